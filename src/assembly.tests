@@ -1,0 +1,64 @@
+const source = """
+  # A comment
+  fn first
+    load r1, [r2]  # another
+  top:
+  again:
+    branch r1, out
+    switch r2, top, out, top
+  out:
+    ret
+
+  fn second
+  top:
+    jump top
+  """
+
+fn complaint(text: Str) -> Text {
+  _ = parse(text) catch e { return "{e}" }
+  "accepted"
+}
+
+test "functions get addresses, and labels get offsets in their own function" {
+  [first, second] = parse(source) else panic("expected two functions")
+  expect first.name == "first" and first.address == 0
+  expect first.instructions.map(each => each.opcode) == [:load, :branch, :switch, :ret]
+  expect first.instructions[1].target_offsets == [3]
+  expect first.instructions[2].target_offsets == [1, 3, 1]
+  expect first.labels.map(label => label.offset) == [1, 1, 3]
+  expect second.address == 4 and second.instructions[0].target_offsets == [0]
+}
+
+test "tabs, CR LF and an empty file are accepted" {
+  expect parse(source.replace("\n", "\r\n").replace(" ", "\t")) == parse(source)
+  expect parse("").is_empty()
+}
+
+test "each mistake is reported with its line" {
+  expect complaint("\nret") == "line 2: expected 'fn NAME' before any code"
+  expect complaint("fn a b\nret").starts_with("line 1: 'a b' isn't a name")
+  expect complaint("fn\nret").starts_with("line 1: '' isn't a name")
+  expect complaint("fn a\nret\nfn a\nret") == "line 3: there's already a function named a"
+  expect complaint("fn a\nx:\nx:\nret") == "line 3: this function already has a label named x"
+  expect complaint("fn a\nfly\nret") == "line 2: there's no instruction named 'fly'"
+  expect complaint("fn a\nx:\nret\nfn b\njump x") == "line 5: this function has no label named 'x'"
+  expect complaint("fn a\njump") == "line 2: expected 'jump LABEL'"
+  expect complaint("fn a\nx:\nbranch x\nret") == "line 3: expected 'branch REGISTER, LABEL'"
+  expect complaint("fn a\nx:\nbranch r, x, x\nret") == "line 3: expected 'branch REGISTER, LABEL'"
+  expect complaint("fn a\nret\nx:") == "line 3: no instruction follows the label x"
+  expect complaint("fn a\nx:\nbranch r, x") == "line 3: a has to end with ret, jump or switch"
+  expect complaint("fn a") == "line 1: a has to end with ret, jump or switch"
+  expect parse([10, 255]) fails Invalid { line_number: 2, problem: :not_utf8 }
+}
+
+test "damaged code is refused, or only goes to its own instructions" (at: u16, byte: u8?) {
+  var damaged = copy source.bytes
+  index = Int(at) % damaged.size
+  if byte is some(new_byte) { damaged[index] = new_byte } else { damaged.truncate(index) }
+  functions = parse(damaged) catch _ { return }
+  for function in functions {
+    size = function.instructions.size
+    expect function.instructions.all(each => each.target_offsets.all(offset => offset < size))
+    expect not function.instructions[size - 1].opcode.can_fall_through()
+  }
+}
