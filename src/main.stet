@@ -3,6 +3,7 @@ import cli
 import io
 import system
 import ./assembly
+import ./blocks { Graph }
 
 // Lists the functions in a program.
 data Options { code: cli.File }
@@ -17,7 +18,9 @@ fn run(options: Options) {
     fail Failure { exit_code: 1, message: "{options.code.text()}: {e}" }
   }
 
-  for function in functions { Console.print("fn {function.name} at {function.address}") }
+  for function in functions {
+    Console.print("fn {function.name}: {Graph(function).blocks.size.with_noun("block")}")
+  }
 }
 
 fn main() -> u8 {

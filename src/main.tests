@@ -12,7 +12,7 @@ fn refusal(exit_code: u8, message: Str) -> CommandResult {
 
 test "code is listed, or refused" with scenarios {
   with_tool(() => {
-    expect run_command("code") == CommandResult { stdout: "fn f at 0\n" }
+    expect run_command("code") == CommandResult { stdout: "fn f: 1 block\n" }
     expect run_command("bad") == refusal(1, "bad: line 2: there's no instruction named 'fly'")
     expect run_command("x") == refusal(2, "\"x\": no such file or folder")
   })

@@ -1,0 +1,52 @@
+// Code for the other tests to work on.
+import ./assembly
+import ./machine { Function }
+
+pub fn function_of(body: Str) -> Function {
+  functions = assembly.parse("fn f\n{body}") catch e { panic("{e}") }
+  functions[0]
+}
+
+pub type Place = Int where 0 <= it < 16
+
+// An instruction of a generated function. A place wraps around to fit the function's size.
+pub type Step = add | div | call | ret | jump(Place) | branch(Place) | switch(Place, Place, Place)
+
+// Any shape can come out, such as dead code, endless loops and loops with several ways in.
+pub fn generated_function(steps: [Step]) -> Function {
+  size = steps.size + 1
+  places: List<Place> = steps.flat_map(step => places_of(step))
+  var body = ""
+  for offset, step in (copy steps) + [Step.ret] {
+    if places.any(place => place % size == offset) { body.add("L{offset}:\n") }
+    labels = places_of(step).map(place => "L{place % size}").join(", ")
+    body.add(match step {
+      :add => "add\n"
+      :div => "div\n"
+      :call => "call g\n"
+      :ret => "ret\n"
+      :jump(_) => "jump {labels}\n"
+      :branch(_) => "branch r, {labels}\n"
+      :switch(_, _, _) => "switch r, {labels}\n"
+    })
+  }
+
+  function_of(body)
+}
+
+fn places_of(step: Step) -> List<Place> {
+  match step {
+    :add | :div | :call | :ret => []
+    :jump(place) | :branch(place) => [place]
+    :switch(a, b, c) => [a, b, c]
+  }
+}
+
+// The offsets that can run just after this one, worked out without any blocks.
+pub fn next_offsets(function: Function, offset: Int) -> List<Int> {
+  instruction = function.instructions[offset]
+  var next = List<Int>()
+  for target in instruction.target_offsets { next.push_unique(target) }
+  if instruction.opcode is not :jump | :switch | :ret { next.push_unique(offset + 1) }
+  next.sorted()
+}
