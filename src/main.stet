@@ -3,24 +3,51 @@ import cli
 import io
 import system
 import ./assembly
-import ./blocks { Graph }
+import ./machine { Function }
+import ./samples { Period, Samples }
 
-// Lists the functions in a program.
-data Options { code: cli.File }
+// Turns instruction samples into block and branch counts.
+data Options {
+  code: cli.File,           // the machine's code
+  samples: cli.FileOrDash,  // the sampled addresses, or - for standard input
+  period: Period = 10_000,  // the cycles from one sample to the next
+}
 
-Options is cli.Cli { code as "CODE" }
+Options is cli.Cli {
+  code as "CODE", samples as "SAMPLES", period as "--period CYCLES"
+}
 
 data Failure { exit_code: u8, message: Text }
 
-fn run(options: Options) {
-  source = io.read(options.code.path()) catch e { fail Failure { exit_code: 2, message: "{e}" } }
-  functions = assembly.parse(source) catch e {
-    fail Failure { exit_code: 1, message: "{options.code.text()}: {e}" }
+fn invalid_input(take message: Text) -> Failure { Failure { exit_code: 1, message } }
+fn unreadable(error: io.Error) -> Failure { Failure { exit_code: 2, message: "{error}" } }
+
+fn read_code(file: cli.File) -> List<Function> {
+  source = io.read(file.path()) catch e { fail unreadable(e) }
+  assembly.parse(source) catch e { fail invalid_input("{file.text()}: {e}") }
+}
+
+fn read_samples(file: cli.FileOrDash, code_size: Size, period: Period) -> Samples {
+  var counted = Samples(code_size, period), line_number = 0
+  io.reader_or_stdin(file.path()).each_line(line => {
+    line_number += 1
+    counted.add_line(line)
+  }) catch e {
+    fail match e {
+      samples.Problem(problem) =>
+        invalid_input("{file.text()}: line {line_number}: {problem.message}")
+      io.Error(error) => unreadable(error)
+    }
   }
 
-  for function in functions {
-    Console.print("fn {function.name}: {Graph(function).blocks.size.with_noun("block")}")
-  }
+  counted
+}
+
+fn run(options: Options) {
+  functions = read_code(options.code)
+  code_size = functions.sum(function => function.instructions.size)
+  counted = read_samples(options.samples, code_size, options.period)
+  Console.print("{counted.total.with_noun("sample")}, {counted.outside_code} outside the code")
 }
 
 fn main() -> u8 {

@@ -2,7 +2,7 @@
 import server/scenarios { CommandResult, run_command }
 
 fn with_tool(scene: fn()) {
-  files = [("code", "fn f\n  ret\n"), ("bad", "fn f\n  fly\n")]
+  files = [("code", "fn f\n  ret\n"), ("samples", "0 2\n7\n"), ("bad", "fn f\n  fly\n")]
   scenarios.run(main, autostart: false, files: files.map(x => (x.0, x.1.bytes)), scene)
 }
 
@@ -10,10 +10,26 @@ fn refusal(exit_code: u8, message: Str) -> CommandResult {
   CommandResult { exit_code, stderr: "branchcounts: {message}\n" }
 }
 
-test "code is listed, or refused" with scenarios {
+test "samples come from a file or from standard input" with scenarios {
   with_tool(() => {
-    expect run_command("code") == CommandResult { stdout: "fn f: 1 block\n" }
-    expect run_command("bad") == refusal(1, "bad: line 2: there's no instruction named 'fly'")
-    expect run_command("x") == refusal(2, "\"x\": no such file or folder")
+    expect run_command("code samples").stdout.starts_with("3 samples")
+    expect run_command("code -", input: "0 2\n7\n") == run_command("code samples")
+  })
+}
+
+test "invalid input exits with 1, and says where" with scenarios {
+  with_tool(() => {
+    expect run_command("bad samples")
+      == refusal(1, "bad: line 2: there's no instruction named 'fly'")
+    expect run_command("code -", input: "0\n0 100000000000\n")
+      == refusal(1, "-: line 2: the samples stand for more than 10^15 cycles")
+  })
+}
+
+test "a missing file or a wrong option exits with 2" with scenarios {
+  with_tool(() => {
+    expect run_command("x samples") == refusal(2, "\"x\": no such file or folder")
+    expect run_command("code x") == refusal(2, "\"x\": no such file or folder")
+    expect run_command("code samples --period 0").exit_code == 2
   })
 }

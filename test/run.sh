@@ -3,4 +3,4 @@
 set -eu
 
 printf 'fn f\n  ret\n' > code
-"$PROGRAM" code | grep -q '^fn f'
+echo 0 | "$PROGRAM" code - | grep -q '^1 sample'
