@@ -1,0 +1,218 @@
+// Finds the whole-number circulation that's closest to an estimate for each arc.
+//
+// A flow x on an arc costs weight * (x - estimate * ln x). That's least at the estimate, and is the
+// usual measure of misfit for a quantity that was sampled. It's convex, so this is a minimum-cost
+// flow in which each unit on an arc has a higher price than the one before.
+//
+// The method is capacity scaling (Ahuja, Magnanti and Orlin, "Network Flows", section 14.5). Flow
+// moves in steps of a power of two, which is halved until it's 1. Each node has a potential, and no
+// step is ever left whose price is less than the rise in potential along it. So there's no cycle of
+// steps that would lower the cost.
+
+pub data Arc {
+  from: Size,
+  to: Size,
+  weight: F64 = 0.0,
+  estimate: F64 = 0.0,
+  is_required: Bool = false,  // Its flow has to be at least 1.
+}
+
+// Prices are whole numbers, so that sums of them are exact. This many make one unit of weight.
+const price_scale = 1_048_576.0
+
+// This is worth more than any cycle of arcs costs, so a lower price would change nothing.
+const lowest_price = -(1 << 60)
+
+// The price of a step that can't be taken.
+const blocked = Int.max_value()
+
+// Returns the price of each unit as the flow rises from `low` to `low + step`, which is the cost's
+// slope in the middle. It's rounded away from zero, so that an estimate always wins a near tie.
+pub fn Arc.price(self, low: Int, step: Int) -> Int {
+  if @is_required and low + step == 1 { return lowest_price }
+  slope = price_scale * @weight * (1.0 - @estimate / (F64(low) + 0.5 * F64(step)))
+  (if slope > 0.0 { slope.ceil() } else { slope.floor() }).to_int_clamped(low: lowest_price)
+}
+
+// Returns the flow on each arc. Every node has to be reachable from every other that has an arc.
+pub fn circulate(node_count: Size, arcs: [Arc]) -> List<Size> {
+  var circulation = Circulation(node_count, arcs), search = Search(node_count, arcs)
+  var step = first_step(arcs)
+  while step >= 1 {
+    for index, arc in arcs { settle(edit circulation, edit search, arc, index, step) }
+    for node in 0..node_count {
+      while circulation.surplus[node] > 0 { drain(edit circulation, edit search, arcs, node, step) }
+    }
+
+    step /= 2
+  }
+
+  if not is_cheapest(arcs, circulation.flows, search.nodes) { panic("a cheaper flow exists") }
+  circulation.flows
+}
+
+fn first_step(arcs: [Arc]) -> Int {
+  var largest = 1.0
+  for arc in arcs { largest = max(largest, arc.estimate) }
+  whole = largest.to_int(low: 1) else panic("an estimate fits in an Int")
+  1 << (whole.bit_width() - 1)
+}
+
+// Prices an arc for a new size of step, and takes any step along it that has become worthwhile.
+fn settle(edit circulation: Circulation, edit search: Search, arc: Arc, index: Size, step: Int) {
+  rise = search.nodes[arc.to].potential - search.nodes[arc.from].potential
+  while arc.price(circulation.flows[index], step) < rise { circulation.add(arc, index, step) }
+  while circulation.flows[index] >= step
+      and arc.price(circulation.flows[index] - step, step) > rise {
+    circulation.add(arc, index, -step)
+  }
+
+  search.set_prices(arc, index, circulation.flows[index], step)
+}
+
+// Moves one step of a node's surplus to a node that's short, along the cheapest path.
+fn drain(edit circulation: Circulation, edit search: Search, arcs: [Arc], source: Size, step: Int) {
+  var node = search.nearest_shortage(source, circulation.surplus)
+  while node != source {
+    index = Int(search.nodes[node].arrived_by)
+    arc = arcs[index]
+    is_forward = arc.to == node
+    circulation.add(arc, index, if is_forward { step } else { -step })
+    search.set_prices(arc, index, circulation.flows[index], step)
+    node = if is_forward { arc.from } else { arc.to }
+  }
+}
+
+// Any change to a circulation is a set of cycles, around which the potentials cancel out. So if no
+// unit can be added or removed for less than the rise in potential, no change lowers the cost.
+fn is_cheapest(arcs: [Arc], flows: [Size], nodes: [Node]) -> Bool {
+  for index, arc in arcs {
+    rise = nodes[arc.to].potential - nodes[arc.from].potential
+    if arc.price(flows[index], 1) < rise { return false }
+    if flows[index] > 0 and arc.price(flows[index] - 1, 1) > rise { return false }
+  }
+
+  true
+}
+
+// A node's surplus is what flows in, less what flows out.
+data Circulation { flows: List<Size>, surplus: List<Int> }
+
+fn Circulation.new(node_count: Size, arcs: [Arc]) -> Circulation {
+  Circulation { flows: List.filled(arcs.size, 0), surplus: List.filled(node_count, 0) }
+}
+
+fn Circulation.add(edit self, arc: Arc, index: Size, amount: Int) {
+  @flows[index] += amount
+  @surplus[arc.from] -= amount
+  @surplus[arc.to] += amount
+}
+
+// A step along an arc, or back against it.
+data Move { to: u32 = 0, arc: u32 = 0, price: Int = blocked }
+
+// Its moves are first_move..end_move. The last two fields belong to the search that's under way.
+data Node {
+  first_move: u32 = 0,
+  end_move: u32 = 0,
+  potential: Int = 0,
+  distance: Int = blocked,
+  arrived_by: u32 = 0,
+}
+
+// The state of Dijkstra's search, which is kept so that a short search touches little memory.
+data Search {
+  nodes: List<Node>,
+  moves: List<Move>,
+  moves_of_arc: List<(u32, u32)>,
+  touched: List<u32> = [],
+  level: List<u32> = [],  // These are as near as the nearest node, and so skip the heap.
+  farther: Heap<(Int, u32)> = Heap(),
+}
+
+fn Search.new(node_count: Size, arcs: [Arc]) -> Search {
+  var degrees = List.filled(node_count, u32(0))
+  for arc in arcs {
+    degrees[arc.from] += 1
+    degrees[arc.to] += 1
+  }
+
+  var nodes = List<Node>(), move_count = u32(0)
+  for degree in degrees {
+    nodes.push(Node { first_move: move_count, end_move: move_count })
+    move_count += degree
+  }
+
+  var search = Search { nodes, moves: List.filled(move_count, Move {}), moves_of_arc: [] }
+  for index, arc in arcs {
+    forward = search.add_move(arc.from, arc.to, index)
+    backward = search.add_move(arc.to, arc.from, index)
+    search.moves_of_arc.push((forward, backward))
+  }
+
+  search
+}
+
+fn Search.add_move(edit self, from: Size, to: Size, arc: Size) -> u32 {
+  at = @nodes[from].end_move
+  @moves[at] = Move { to: u32(to), arc: u32(arc) }
+  @nodes[from].end_move += 1
+  at
+}
+
+fn Search.set_prices(edit self, arc: Arc, index: Size, flow: Size, step: Int) {
+  (forward, backward) = @moves_of_arc[index]
+  @moves[forward].price = arc.price(flow, step)
+  @moves[backward].price = if flow >= step { -arc.price(flow - step, step) } else { blocked }
+}
+
+// Returns the nearest node that's short of flow, and leaves the path to it in `arrived_by`. The
+// potentials then rise along that path by exactly its prices.
+fn Search.nearest_shortage(edit self, source: Size, surplus: [Int]) -> Size {
+  @nodes[source].distance = 0
+  @touched.push(u32(source))
+  var node = source, distance = 0
+  while surplus[node] >= 0 {
+    @reach_neighbors(node, distance)
+    (distance, node) = @next_nearest(distance)
+  }
+
+  for index in @touched {
+    edit touched = @nodes[index]
+    if touched.distance < distance { touched.potential -= distance - touched.distance }
+    touched.distance = blocked
+  }
+
+  @touched.clear()
+  @level.clear()
+  @farther.clear()
+  node
+}
+
+fn Search.reach_neighbors(edit self, from: Size, distance: Int) {
+  base = distance + @nodes[from].potential
+  for at in @nodes[from].first_move..@nodes[from].end_move {
+    move = @moves[at]
+    if move.price == blocked { continue }
+    edit neighbor = @nodes[move.to]
+    through = base + move.price - neighbor.potential
+    if through >= neighbor.distance { continue }
+
+    if neighbor.distance == blocked { @touched.push(move.to) }
+    neighbor.distance = through
+    neighbor.arrived_by = move.arc
+    if through == distance {
+      @level.push(move.to)
+    } else {
+      @farther.push((through, move.to), (a, b) => a.0 < b.0)
+    }
+  }
+}
+
+fn Search.next_nearest(edit self, distance: Int) -> (Int, Size) {
+  if @level.pop() is some(node) { return (distance, node) }
+  loop {
+    (queued, node) = @farther.pop((a, b) => a.0 < b.0) else panic("the network is connected")
+    if queued == @nodes[node].distance { return (queued, node) }
+  }
+}
