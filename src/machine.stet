@@ -49,3 +49,12 @@ pub fn Opcode.can_fall_through(self) -> Bool {
     :jump | :switch | :back_to_caller => false
   }
 }
+
+// An interrupt that's still waiting is taken here, so a sample never leaves its function.
+pub fn Opcode.takes_interrupt(self) -> Bool { @control is :call | :back_to_caller }
+
+pub type Delay = Int where 0 <= it <= 16, "has to be from 0 to 16"
+
+// An interrupt lands this many instructions after the one in which the timer fired. Each delay in
+// the range is as likely as the others.
+pub data Skid { least: Delay, most: Delay } where least <= most
