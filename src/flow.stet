@@ -34,7 +34,7 @@ pub fn Arc.price(self, low: Int, step: Int) -> Int {
   (if slope > 0.0 { slope.ceil() } else { slope.floor() }).to_int_clamped(low: lowest_price)
 }
 
-// Returns the flow on each arc. Every node has to be reachable from every other that has an arc.
+// Returns the flow on each arc. An arc that has an estimate or is required has to be on a cycle.
 pub fn circulate(node_count: Size, arcs: [Arc]) -> List<Size> {
   var circulation = Circulation(node_count, arcs), search = Search(node_count, arcs)
   var step = first_step(arcs)
@@ -212,7 +212,8 @@ fn Search.reach_neighbors(edit self, from: Size, distance: Int) {
 fn Search.next_nearest(edit self, distance: Int) -> (Int, Size) {
   if @level.pop() is some(node) { return (distance, node) }
   loop {
-    (queued, node) = @farther.pop((a, b) => a.0 < b.0) else panic("the network is connected")
+    (queued, node) =
+      @farther.pop((a, b) => a.0 < b.0) else panic("a surplus can go back the way it came")
     if queued == @nodes[node].distance { return (queued, node) }
   }
 }

@@ -1,0 +1,131 @@
+// Adjusts a function's estimates until they agree, by making them a flow network.
+//
+// Each block is an arc from its start to its end, and each edge is an arc from one block's end to
+// another's start. One more node stands for the callers, and joins the exits back to the entry.
+import ./blocks { Graph }
+import ./counts { Counts }
+import ./flow { Arc }
+import ./samples { Period }
+import ./skid { Evidence, Shifted }
+
+// The runs that the evidence suggests, taken by itself.
+pub fn estimated_runs(evidence: Evidence, period: Period) -> F64 {
+  if evidence.samples == 0.0 { 0.0 } else { evidence.samples * F64(period) / evidence.cycles }
+}
+
+// The arcs are those of the blocks, then of the edges, then the entry, and then the exits.
+pub type Network { arcs: List<Arc> }
+
+// `landed` has the samples that landed in each block. Those in unreachable blocks are left out.
+pub fn Network.new(graph: Graph, landed: [Size], shifted: Shifted, period: Period) -> Network {
+  var arcs = List<Arc>(), was_entered = false
+  for index, block in graph.blocks {
+    has_run = block.is_reachable and landed[index] > 0
+    was_entered = was_entered or has_run
+    evidence = shifted.blocks[index]
+    arcs.push(Arc {
+      from: start_node(index),
+      to: end_node(index),
+      weight: evidence.cycles,
+      estimate: if block.is_reachable { estimated_runs(evidence, period) } else { 0.0 },
+      is_required: has_run,
+    })
+  }
+
+  for index, edge in graph.edges {
+    evidence = shifted.edges[index]
+    arcs.push(Arc {
+      from: end_node(edge.from),
+      to: start_node(edge.to),
+      weight: evidence.cycles,
+      estimate: estimated_runs(evidence, period),
+    })
+  }
+
+  arcs.push(Arc { from: callers, to: start_node(0), is_required: was_entered })
+  for index, block in graph.blocks {
+    exit = block.exit else continue
+
+    // An unfinished run costs a whole sample, or it would be a cheap way to explain any noise.
+    weight = match exit {
+      :returns => 0.0
+      :unfinished => F64(period)
+    }
+
+    arcs.push(Arc { from: end_node(index), to: callers, weight })
+  }
+
+  Network { arcs }
+}
+
+const callers = 0
+fn start_node(block: Size) -> Size { 2 * block + 1 }
+fn end_node(block: Size) -> Size { 2 * block + 2 }
+
+// Returns the closest counts that balance. They may have a loop that's never entered.
+pub fn Network.solve(self, graph: Graph) -> Counts {
+  flows = flow.circulate(2 * graph.blocks.size + 1, @arcs)
+  entry_arc = graph.blocks.size + graph.edges.size
+  var exits: List<Size> = List.filled(graph.blocks.size, 0), exit_arc = entry_arc + 1
+  for index, block in graph.blocks {
+    if block.exit is not none {
+      exits[index] = flows[exit_arc]
+      exit_arc += 1
+    }
+  }
+
+  Counts {
+    entries: flows[entry_arc],
+    blocks: flows[..graph.blocks.size],
+    edges: flows[graph.blocks.size..entry_arc],
+    exits,
+  }
+}
+
+// A loop's samples don't say that it was entered, so each loop that comes out stranded has a way in
+// required of it. Each pass requires another edge, so the passes end.
+pub fn Network.solve_connected(take self, graph: Graph) -> Counts {
+  var network = self
+  loop {
+    counts = network.solve(graph)
+    stranded = counts.stranded_blocks(graph)
+    if stranded.is_empty() { return counts }
+
+    var way_in = cheapest_ways_in(graph, counts)
+    for start in stranded {
+      var block = start
+      while way_in[block].take() is some(edge) {
+        if counts.edges[edge] == 0 { network.arcs[graph.blocks.size + edge].is_required = true }
+        block = graph.edges[edge].from
+      }
+    }
+  }
+}
+
+// An edge that's already used is free, and wins a tie, so that a loop only gets one new way in.
+data Way { added_cycles: Int, is_new: Bool, edge: Size }
+
+Way is Ordered
+
+// Returns the last edge of the path to each block that adds the fewest cycles to the counts.
+fn cheapest_ways_in(graph: Graph, counts: Counts) -> List<Size?> {
+  var way_in = List<Size?>.filled(graph.blocks.size, none), ways = Heap<Way>()
+  var block: Size = 0, added_cycles = 0
+  loop {
+    for edge in graph.blocks[block].first_edge..graph.blocks[block].end_edge {
+      is_new = counts.edges[edge] == 0
+      extra = if is_new { graph.blocks[graph.edges[edge].to].cycles } else { 0 }
+      ways.push(Way { added_cycles: added_cycles + extra, is_new, edge }, (a, b) => a < b)
+    }
+
+    loop {
+      way = ways.pop((a, b) => a < b) else return way_in
+      block = graph.edges[way.edge].to
+      if block != 0 and way_in[block] is none {
+        way_in[block] = way.edge
+        added_cycles = way.added_cycles
+        break
+      }
+    }
+  }
+}

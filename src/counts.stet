@@ -1,0 +1,43 @@
+// A function's counts, and the rules that they have to follow.
+import ./blocks { Graph }
+
+// There's one count for each block and edge of the graph, so none can be on a missing branch.
+// `exits` has the runs of the function that ended in each block.
+pub data Counts { entries: Size, blocks: List<Size>, edges: List<Size>, exits: List<Size> }
+
+pub fn Counts.zero(graph: Graph) -> Counts {
+  zeros: List<Size> = List.filled(graph.blocks.size, 0)
+  Counts { entries: 0, blocks: zeros, edges: List.filled(graph.edges.size, 0), exits: zeros }
+}
+
+// Whether each block's count is both what flows into it and what flows out.
+pub fn Counts.is_balanced(self, graph: Graph) -> Bool {
+  size = graph.blocks.size
+  if @blocks.size != size or @exits.size != size or @edges.size != graph.edges.size { return false }
+
+  var inflows = List.filled(size, 0), outflows = List.filled(size, 0)
+  for index, edge in graph.edges {
+    inflows[edge.to] += @edges[index]
+    outflows[edge.from] += @edges[index]
+  }
+
+  for index, block in graph.blocks {
+    if inflows[index] + (if index == 0 { @entries } else { 0 }) != @blocks[index] { return false }
+    if outflows[index] + @exits[index] != @blocks[index] { return false }
+    if @exits[index] > 0 and block.exit is none { return false }
+  }
+
+  true
+}
+
+// Returns the blocks that ran, but that no run from the entry leads to. A loop can balance that
+// way.
+pub fn Counts.stranded_blocks(self, graph: Graph) -> List<Size> {
+  is_reached = graph.reached(edge => @edges[edge] > 0)
+  var stranded = List<Size>()
+  for index, count in @blocks {
+    if count > 0 and not (@entries > 0 and is_reached[index]) { stranded.push(index) }
+  }
+
+  stranded
+}
