@@ -1,0 +1,75 @@
+import random
+import ./helpers { Step, function_of, generated_function }
+import ./simulator { Workload }
+
+// Returns how far the block counts are from the truth, as a percentage, on average over simulated
+// functions. The first figure takes each block's own samples at face value.
+fn errors(period: Period, late_by: Skid) -> (F64, F64) {
+  var plain = 0.0, corrected = 0.0
+  for seed in 0..20 {
+    var rng = random.new(seed)
+    sketch = simulator.sketch(edit rng, 3)
+    function = function_of(sketch.body)
+    workload = Workload { calls: 2000, odds: sketch.odds, period, skid: late_by }
+    recording = simulator.record(function, workload, edit rng)
+    profile = Profile(function, recording.landed, late_by, period)
+    all_runs = F64(profile.graph.blocks.sum(block => recording.runs[block.start]))
+    for index, block in profile.graph.blocks {
+      truth = recording.runs[block.start]
+      plain += F64((profile.landed[index] * period / block.cycles - truth).abs()) / all_runs
+      corrected += F64((profile.counts.blocks[index] - truth).abs()) / all_runs
+    }
+  }
+
+  (100.0 * plain / 20.0, 100.0 * corrected / 20.0)
+}
+
+test "with many samples, the counts come close to the truth" {
+  (plain, corrected) = errors(20, Skid { least: 1, most: each(1, 3, 8) })
+  expect corrected < 3.0 and corrected < plain / 10.0
+}
+
+test "with few samples, they're still much closer than the samples alone" {
+  (plain, corrected) = errors(each(500, 10_000), Skid { least: 1, most: 3 })
+  expect corrected < plain / 2.0
+}
+
+test "the samples that land in two short ways tell which was taken" {
+  function = function_of("branch r, other\nadd\nret\nother:\nadd\nret")
+  profile = Profile(function, [0, 10, 30, 90, 270], Skid { least: 1, most: 1 }, 100)
+  expect profile.counts.edges == [1000, 9000]
+}
+
+test "any samples in any code give counts that follow the rules" (steps: List<Step>, seed: u32) {
+  var rng = random.new(seed)
+  function = generated_function(steps)
+  period = 10.pow(rng.below(10))
+  largest = min(10.pow(rng.below(16)), samples.max_cycles / period / function.instructions.size)
+  by_offset: List<Size> = function.instructions.map(_ => rng.below(2) * rng.below(largest + 1))
+  most = rng.below(17)
+  profile = Profile(function, by_offset, Skid { least: rng.below(most + 1), most }, period)
+  Profile { graph, landed, counts, .. } = profile
+
+  var is_reached = graph.blocks.map(_ => false)
+  is_reached[0] = counts.entries > 0
+  for _ in graph.blocks {
+    for index, edge in graph.edges {
+      if is_reached[edge.from] and counts.edges[index] > 0 { is_reached[edge.to] = true }
+    }
+  }
+
+  for index, block in graph.blocks {
+    var inflow = if index == 0 { Int(counts.entries) } else { 0 }
+    var outflow = Int(counts.exits[index])
+    for at, edge in graph.edges {
+      if edge.to == index { inflow += counts.edges[at] }
+      if edge.from == index { outflow += counts.edges[at] }
+    }
+
+    expect inflow == counts.blocks[index] and outflow == counts.blocks[index]
+    expect is_reached[index] == (counts.blocks[index] > 0)
+    if landed[index] > 0 { expect is_reached[index] == block.is_reachable }
+  }
+
+  expect landed.sum() == by_offset.sum()
+}
