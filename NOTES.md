@@ -4,13 +4,13 @@
 SPEC.md is a brief, so these were decided here. The owner may want them otherwise.
 - **How late is a sample?** A number of instructions in a range that the user gives, each as likely as the others. On this machine a `call` or a `ret` takes any interrupt that's waiting, so a sample never leaves its function. A machine without that rule would need weight to be shifted between functions.
 - **Which adjustments are the smallest?** Those that are smallest next to the sampling noise. Adding up plain differences would give a thinly sampled function no runs at all, since most of its blocks have no samples.
-- **Which blocks are "inferred without samples"?** Every block in which no sample landed, even if some weight was shifted back to it.
+- **Which blocks are "inferred without samples"?** Every block in which no sample landed, even if some weight was shifted back to it. Dead code is labeled unreachable instead, as its count of 0 isn't an inference from samples.
 - **Do a function's entries match its callers' calls?** Not exactly. Each function is solved by itself, as the spec says.
 
 ## Rules that must always hold
 1. What flows into a block is what flows out of it, in whole numbers, counting the function's entries and exits.
 2. No count is negative, and none is on a branch that my code doesn't have.
-3. A block in which no sample landed is labeled as inferred, and no other is.
+3. A reachable block in which no sample landed is labeled as inferred, and no other is.
 4. None of my samples is lost or counted twice, and its weight only moves to code that could have run just before it.
 5. The counts are adjusted no more than they have to be, so counts that already agree are left alone.
 6. The counts describe runs that could have happened: a block that was sampled ran, and a block that ran was reached from its function's entry.

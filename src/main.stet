@@ -3,7 +3,8 @@ import cli
 import io
 import system
 import ./assembly
-import ./machine { Function }
+import ./machine { Delay, Function, Skid }
+import ./report
 import ./samples { Period, Samples }
 
 // Turns instruction samples into block and branch counts.
@@ -11,7 +12,9 @@ data Options {
   code: cli.File,           // the machine's code
   samples: cli.FileOrDash,  // the sampled addresses, or - for standard input
   period: Period = 10_000,  // the cycles from one sample to the next
-}
+  min_skid: Delay = 1,      // the fewest instructions by which a sample is late
+  max_skid: Delay = 3,      // the most instructions by which a sample is late
+} where min_skid <= max_skid, "--min-skid is above --max-skid"
 
 Options is cli.Cli {
   code as "CODE", samples as "SAMPLES", period as "--period CYCLES"
@@ -47,7 +50,11 @@ fn run(options: Options) {
   functions = read_code(options.code)
   code_size = functions.sum(function => function.instructions.size)
   counted = read_samples(options.samples, code_size, options.period)
-  Console.print("{counted.total.with_noun("sample")}, {counted.outside_code} outside the code")
+  pieces =
+    report.write(functions, counted, Skid { least: options.min_skid, most: options.max_skid })
+  io.with_stdout(add => for piece in pieces { add(piece) }) catch e {
+    fail Failure { exit_code: 101, message: "the report is incomplete: {e}" }
+  }
 }
 
 fn main() -> u8 {

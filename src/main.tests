@@ -31,5 +31,21 @@ test "a missing file or a wrong option exits with 2" with scenarios {
     expect run_command("x samples") == refusal(2, "\"x\": no such file or folder")
     expect run_command("code x") == refusal(2, "\"x\": no such file or folder")
     expect run_command("code samples --period 0").exit_code == 2
+    expect run_command("code samples --max-skid 17").exit_code == 2
+    expect run_command("code samples --min-skid 4").stderr.contains("is above --max-skid")
+  })
+}
+
+test "the options reach the report" with scenarios {
+  with_tool(() => {
+    printed = run_command("code samples --period 50 --min-skid 2 --max-skid 5").stdout
+    expect printed.starts_with("3 samples, one every 50 cycles, landing 2 to 5 instructions late")
+    expect printed.contains("fn f: 2 samples (66.7%), 50 entries")
+  })
+}
+
+test "having no samples isn't an error" with scenarios {
+  with_tool(() => {
+    expect run_command("code -", input: "").stdout.ends_with("\nfn f: no samples\n")
   })
 }
