@@ -5,6 +5,7 @@ import system
 import ./assembly
 import ./machine { Delay, Function, Skid }
 import ./report
+import ./routes { RouteCount }
 import ./samples { Period, Samples }
 
 // Turns instruction samples into block and branch counts.
@@ -14,6 +15,7 @@ data Options {
   period: Period = 10_000,  // the cycles from one sample to the next
   min_skid: Delay = 1,      // the fewest instructions by which a sample is late
   max_skid: Delay = 3,      // the most instructions by which a sample is late
+  routes: RouteCount = 3,   // the most routes to print for each function
 } where min_skid <= max_skid, "--min-skid is above --max-skid"
 
 Options is cli.Cli {
@@ -50,8 +52,8 @@ fn run(options: Options) {
   functions = read_code(options.code)
   code_size = functions.sum(function => function.instructions.size)
   counted = read_samples(options.samples, code_size, options.period)
-  pieces =
-    report.write(functions, counted, Skid { least: options.min_skid, most: options.max_skid })
+  late_by = Skid { least: options.min_skid, most: options.max_skid }
+  pieces = report.write(functions, counted, late_by, options.routes)
   io.with_stdout(add => for piece in pieces { add(piece) }) catch e {
     fail Failure { exit_code: 101, message: "the report is incomplete: {e}" }
   }

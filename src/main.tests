@@ -41,6 +41,8 @@ test "the options reach the report" with scenarios {
     printed = run_command("code samples --period 50 --min-skid 2 --max-skid 5").stdout
     expect printed.starts_with("3 samples, one every 50 cycles, landing 2 to 5 instructions late")
     expect printed.contains("fn f: 2 samples (66.7%), 50 entries")
+    expect printed.contains("likely route")
+    expect not run_command("code samples --routes 0").stdout.contains("likely route")
   })
 }
 

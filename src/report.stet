@@ -2,14 +2,21 @@
 import parallel
 import unicode { Align }
 import ./adjust
-import ./blocks { Block }
+import ./blocks { Block, Exit }
 import ./machine { Function, Skid }
 import ./profile { Profile }
+import ./routes { Route, RouteCount }
 import ./samples { Period, Samples }
 
 // Returns the report in pieces. The functions with the most samples come first.
-pub fn write(functions: [Function], counted: Samples, late_by: Skid) -> List<Text> {
-  var sections = parallel.map(functions, function => section(function, counted, late_by))
+pub fn write(
+  functions: [Function],
+  counted: Samples,
+  late_by: Skid,
+  route_count: RouteCount,
+) -> List<Text> {
+  var sections =
+    parallel.map(functions, function => section(function, counted, late_by, route_count))
   sections.sort_by_int(each => -each.samples)
 
   var pieces: List<Text> = [summary(counted, late_by)]
@@ -35,7 +42,12 @@ fn summary(counted: Samples, late_by: Skid) -> Text {
 
 data Section { samples: Size, text: Text }
 
-fn section(function: Function, counted: Samples, late_by: Skid) -> Section {
+fn section(
+  function: Function,
+  counted: Samples,
+  late_by: Skid,
+  route_count: RouteCount,
+) -> Section {
   by_offset = counted.by_address[function.address..function.address + function.instructions.size]
   total = by_offset.sum()
   if total == 0 {
@@ -52,6 +64,12 @@ fn section(function: Function, counted: Samples, late_by: Skid) -> Section {
   }
 
   add_table(edit text, block_rows(found, counted.period), block_alignments)
+  hot = routes.hottest(found.graph, found.counts, route_count)
+  if not hot.is_empty() {
+    text.add("\n")
+    add_table(edit text, route_rows(found, hot), [:right, :right, :left])
+  }
+
   Section { samples: total, text }
 }
 
@@ -88,15 +106,13 @@ fn block_rows(found: Profile, period: Period) -> List<List<Text>> {
   var rows: List<List<Text>> = [block_headings]
   for index, block in found.graph.blocks {
     evidence = found.shifted.blocks[index]
-    estimate = adjust.estimated_runs(evidence, period).round().to_int()
-      else panic("the sampled time fits in an Int")
     count = found.counts.blocks[index]
     var row: List<Text> = [
       block.name,
       block.cycles.with_commas(),
       found.landed[index].with_commas(),
       evidence.samples.to_fixed(1),
-      estimate.with_commas(),
+      rounded(adjust.estimated_runs(evidence, period)),
       count.with_commas(),
       basis(block, found.landed[index]).name,
     ]
@@ -122,9 +138,53 @@ fn ways_out(found: Profile, index: Size) -> List<(Str, Size)> {
   }
 
   exits = found.counts.exits[index]
-  if block.exit == :returns { ways.push(("(return)", exits)) }
-  if block.exit == :unfinished and exits > 0 { ways.push(("(unfinished)", exits)) }
+  if block.exit is some(exit) and (exit == :returns or exits > 0) {
+    ways.push((exit_name(exit), exits))
+  }
+
   ways
+}
+
+table exit_name(exit: Exit) -> Str {
+  :returns    => "(return)"
+  :unfinished => "(unfinished)"
+}
+
+fn route_rows(found: Profile, hot: [Route]) -> List<List<Text>> {
+  var rows: List<List<Text>> = [["runs", "cycles", "likely route (? is inferred)"]]
+  for route in hot {
+    var stops = "", cycles = 0
+    for index in route.blocks {
+      block = found.graph.blocks[index]
+      stops.add(
+        if basis(block, found.landed[index]) == :inferred {
+          "{block.name}? > "
+        } else {
+          "{block.name} > "
+        }
+      )
+      cycles += block.cycles
+    }
+
+    if route.back_to is some(top) {
+      stops.add("(back to {found.graph.blocks[top].name})")
+    } else {
+      last = found.graph.blocks[route.blocks[route.blocks.size - 1]]
+      stops.add(exit_name(last.exit else panic("only an exit has a count of exits")))
+    }
+
+    rows.push([
+      if route.runs < 0.5 { "<1" } else { rounded(route.runs) },
+      cycles.with_commas(),
+      stops,
+    ])
+  }
+
+  rows
+}
+
+fn rounded(runs: F64) -> Text {
+  (runs.round().to_int() else panic("the sampled time fits in an Int")).with_commas()
 }
 
 // Only none and all are shown as 0.0% and 100.0%.

@@ -5,7 +5,7 @@ import ./helpers { Step, generated_function, next_offsets }
 fn report_for(functions: [Function], lines: Str, late_by: Skid) -> Text {
   var counted = Samples(functions.sum(function => function.instructions.size), 100)
   for line in lines.lines() { counted.add_line(line) }
-  write(functions, counted, late_by).join("")
+  write(functions, counted, late_by, 3).join("")
 }
 
 const code = """
@@ -40,6 +40,9 @@ test "a report, worked by hand" {
         join        2      20     20.0     1,000    750  sampled      (return)    750
         dead        2       2      2.0       100      0  unreachable  (return)      0
 
+        runs  cycles  likely route (? is inferred)
+         750       4  @1 > cheap? > join > (return)
+
       fn idle: no samples
 
       """
@@ -68,7 +71,8 @@ test "the printed counts balance, follow real branches and are labeled" (
 
   rows = text.lines().map(line => line.words().list())
   heading = rows.find_where(row => row.first() == "block") else panic("no table")
-  table = rows[heading + 1..]
+  below = rows[heading + 1..]
+  table = below[..below.find_where(row => row.is_empty()) else below.size]
   starts = table.filter(row => row.size > 3).map(row => number(row[0][1..]))  // As in L7 or @7
 
   var inflows = List.filled(size, 0), outflows = List.filled(size, 0), counts = List.filled(size, 0)
