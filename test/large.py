@@ -1,0 +1,118 @@
+#!/usr/bin/env python3
+"""Runs the built program, $PROGRAM, on large inputs, and checks that what it prints balances."""
+import collections
+import os
+import random
+import subprocess
+import time
+
+CYCLES = {"add": 1, "mov": 1, "store": 2, "call": 2, "mul": 3, "load": 4, "div": 20}
+OPCODES = ["add", "add", "mov", "mov", "load", "load", "store", "mul", "div", "call"]
+
+
+class Program:
+    """Code of nested choices and loops, and the time that's spent at each address."""
+
+    def __init__(self):
+        self.random = random.Random(1)
+        self.lines, self.time, self.labels = [], [], 0
+
+    def emit(self, text, cycles, runs):
+        self.lines.append(text)
+        self.time.append(cycles * runs)
+
+    def new_label(self):
+        self.labels += 1
+        return f"L{self.labels}"
+
+    def straight(self, runs):
+        for opcode in self.random.choices(OPCODES, k=self.random.randint(1, 6)):
+            self.emit(opcode, CYCLES[opcode], runs)
+
+    def statement(self, runs, depth):
+        self.straight(runs)
+        if depth == 0:
+            return
+        label, chance = self.new_label(), self.random.choice([0.01, 0.2, 0.5, 0.7, 0.9])
+        if self.random.random() < 0.3:
+            self.lines.append(f"{label}:")
+            self.statement(runs / (1 - chance), depth - 1)
+            self.emit(f"branch r, {label}", 1, runs / (1 - chance))
+        else:
+            self.emit(f"branch r, {label}", 1, runs)
+            self.statement(runs * (1 - chance), depth - 1)
+            self.emit(f"jump {label}_end", 1, runs * (1 - chance))
+            self.lines.append(f"{label}:")
+            self.statement(runs * chance, depth - 1)
+            self.lines.append(f"{label}_end:")
+        self.straight(runs)
+
+    def function(self, statements, runs):
+        self.lines.append(f"fn {self.new_label()}")
+        for _ in range(statements):
+            self.statement(runs, self.random.randint(1, 3))
+        self.emit("ret", 2, runs)
+
+    def interpreter(self, cases):
+        labels = [self.new_label() for _ in range(cases)]
+        self.lines += ["fn interpreter", "top:"]
+        self.emit("switch r, " + ", ".join(labels), 3, cases)
+        for label in labels:
+            self.lines.append(f"{label}:")
+            runs = self.random.expovariate(1)
+            self.statement(runs, 1)
+            self.emit("jump top", 1, runs)
+
+
+def check_balance(report):
+    for section in report.split("\nfn ")[1:]:
+        title, *rows = section.split("\n\n")[0].splitlines()
+        if title.endswith("no samples"):
+            continue
+        counts, inflow, outflow = {}, collections.Counter(), collections.Counter()
+        for row in rows:
+            words = row.replace(",", "").split()
+            if words[0] in ("block", "not"):
+                continue
+            if len(words) > 3:
+                block = words[0]
+                counts[block] = int(words[5])
+                assert (words[6] == "inferred") == (words[2] == "0"), row
+                assert words[2] == "0" or counts[block] > 0, row
+                words = words[7:]
+            inflow[words[0]] += int(words[1])
+            outflow[block] += int(words[1])
+        inflow[next(iter(counts))] += int(title.replace(",", "").split()[-2])
+        for block, count in counts.items():
+            assert inflow[block] == count == outflow[block], (title, block)
+
+
+def run(name, program, sample_count):
+    with open(f"{name}.asm", "w") as file:
+        file.write("\n".join(program.lines))
+    last = len(program.time) - 1
+    fired = program.random.choices(range(last + 1), program.time, k=sample_count)
+    with open(f"{name}.samples", "w") as file:
+        file.writelines(f"{min(at + 1 + i % 3, last)}\n" for i, at in enumerate(fired))
+
+    start = time.monotonic()
+    command = [os.environ["PROGRAM"], f"{name}.asm", f"{name}.samples"]
+    report = subprocess.run(command, check=True, stdout=subprocess.PIPE, text=True).stdout
+    print(f"{name}: {last + 1:,} instructions in {time.monotonic() - start:.1f} s", flush=True)
+    assert report.startswith(f"{sample_count:,} samples")
+    check_balance(report)
+
+
+service = Program()
+for rank in range(10_000):
+    service.function(service.random.randint(1, 5), 1 / (rank + 1))
+run("service", service, 2_000_000)
+
+long_function = Program()
+long_function.function(1_000, 1)
+run("long", long_function, 1_000_000)
+run("long_and_sparse", long_function, 2_000)
+
+interpreter = Program()
+interpreter.interpreter(2_000)
+run("interpreter", interpreter, 1_000_000)
