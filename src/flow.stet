@@ -8,6 +8,7 @@
 // moves in steps of a power of two, which is halved until it's 1. Each node has a potential, and no
 // step is ever left whose price is less than the rise in potential along it. So there's no cycle of
 // steps that would lower the cost.
+import random
 
 pub data Arc {
   from: Size,
@@ -37,11 +38,28 @@ pub fn Arc.price(self, low: Int, step: Int) -> Int {
 // Returns the flow on each arc. An arc that has an estimate or is required has to be on a cycle.
 pub fn circulate(node_count: Size, arcs: [Arc]) -> List<Size> {
   var circulation = Circulation(node_count, arcs), search = Search(node_count, arcs)
+
+  // Going through a long function in order would use up the shortages just ahead, and so make each
+  // search longer than the last. The seed is fixed, so the result is always the same.
+  var order: List<Size> = List.filled_by(node_count, node => node), rng = random.new(0)
+  rng.shuffle(edit order)
+
   var step = first_step(arcs)
   while step >= 1 {
     for index, arc in arcs { settle(edit circulation, edit search, arc, index, step) }
-    for node in 0..node_count {
-      while circulation.surplus[node] > 0 { drain(edit circulation, edit search, arcs, node, step) }
+
+    // A search through a hub is slow, so the other nodes first leave their differences there, where
+    // most of them cancel out.
+    for node in order {
+      while circulation.surplus[node] != 0 and not search.nodes[node].is_hub() {
+        even_out(edit circulation, edit search, arcs, node, step, stops_at_hubs: true)
+      }
+    }
+
+    for node in order {
+      while circulation.surplus[node] != 0 {
+        even_out(edit circulation, edit search, arcs, node, step, stops_at_hubs: false)
+      }
     }
 
     step /= 2
@@ -70,14 +88,25 @@ fn settle(edit circulation: Circulation, edit search: Search, arc: Arc, index: S
   search.set_prices(arc, index, circulation.flows[index], step)
 }
 
-// Moves one step of a node's surplus to a node that's short, along the cheapest path.
-fn drain(edit circulation: Circulation, edit search: Search, arcs: [Arc], source: Size, step: Int) {
-  var node = search.nearest_shortage(source, circulation.surplus)
-  while node != source {
+// Sends away one step of a node's surplus, or fetches one that it lacks, along the cheapest path.
+fn even_out(
+  edit circulation: Circulation,
+  edit search: Search,
+  arcs: [Arc],
+  start: Size,
+  step: Int,
+  stops_at_hubs: Bool,
+) {
+  direction = circulation.surplus[start].sign()
+  var node = search.nearest(start, direction, (index, candidate) => {
+    circulation.surplus[index] * direction < 0 or (stops_at_hubs and candidate.is_hub())
+  })
+
+  while node != start {
     index = Int(search.nodes[node].arrived_by)
     arc = arcs[index]
     is_forward = arc.to == node
-    circulation.add(arc, index, if is_forward { step } else { -step })
+    circulation.add(arc, index, direction * (if is_forward { step } else { -step }))
     search.set_prices(arc, index, circulation.flows[index], step)
     node = if is_forward { arc.from } else { arc.to }
   }
@@ -108,8 +137,8 @@ fn Circulation.add(edit self, arc: Arc, index: Size, amount: Int) {
   @surplus[arc.to] += amount
 }
 
-// A step along an arc, or back against it.
-data Move { to: u32 = 0, arc: u32 = 0, price: Int = blocked }
+// An arc as one of its ends sees it, with the prices of a step to the other end and of one from it.
+data Move { to: u32 = 0, arc: u32 = 0, price_there: Int = blocked, price_back: Int = blocked }
 
 // Its moves are first_move..end_move. The last two fields belong to the search that's under way.
 data Node {
@@ -119,6 +148,9 @@ data Node {
   distance: Int = blocked,
   arrived_by: u32 = 0,
 }
+
+// A hub has many arcs, as a large switch does.
+fn Node.is_hub(self) -> Bool { @end_move - @first_move > 16 }
 
 // The state of Dijkstra's search, which is kept so that a short search touches little memory.
 data Search {
@@ -162,24 +194,30 @@ fn Search.add_move(edit self, from: Size, to: Size, arc: Size) -> u32 {
 
 fn Search.set_prices(edit self, arc: Arc, index: Size, flow: Size, step: Int) {
   (forward, backward) = @moves_of_arc[index]
-  @moves[forward].price = arc.price(flow, step)
-  @moves[backward].price = if flow >= step { -arc.price(flow - step, step) } else { blocked }
+  up = arc.price(flow, step)
+  down = if flow >= step { -arc.price(flow - step, step) } else { blocked }
+  (@moves[forward].price_there, @moves[forward].price_back) = (up, down)
+  (@moves[backward].price_there, @moves[backward].price_back) = (down, up)
 }
 
-// Returns the nearest node that's short of flow, and leaves the path to it in `arrived_by`. The
-// potentials then rise along that path by exactly its prices.
-fn Search.nearest_shortage(edit self, source: Size, surplus: [Int]) -> Size {
-  @nodes[source].distance = 0
-  @touched.push(u32(source))
-  var node = source, distance = 0
-  while surplus[node] >= 0 {
-    @reach_neighbors(node, distance)
+// Returns the nearest goal, and leaves the path to it in `arrived_by`. The potentials then rise
+// along that path by exactly its prices. The direction is 1 for a path from the start, and -1 for
+// a path to it.
+fn Search.nearest(edit self, start: Size, direction: Int, is_goal: fn(Size, Node) -> Bool) -> Size {
+  @nodes[start].distance = 0
+  @touched.push(u32(start))
+  var node = start, distance = 0
+  while not is_goal(node, @nodes[node]) {
+    @reach_neighbors(node, distance, direction)
     (distance, node) = @next_nearest(distance)
   }
 
   for index in @touched {
     edit touched = @nodes[index]
-    if touched.distance < distance { touched.potential -= distance - touched.distance }
+    if touched.distance < distance {
+      touched.potential -= direction * (distance - touched.distance)
+    }
+
     touched.distance = blocked
   }
 
@@ -189,13 +227,14 @@ fn Search.nearest_shortage(edit self, source: Size, surplus: [Int]) -> Size {
   node
 }
 
-fn Search.reach_neighbors(edit self, from: Size, distance: Int) {
-  base = distance + @nodes[from].potential
+fn Search.reach_neighbors(edit self, from: Size, distance: Int, direction: Int) {
+  potential = @nodes[from].potential
   for at in @nodes[from].first_move..@nodes[from].end_move {
     move = @moves[at]
-    if move.price == blocked { continue }
+    price = if direction > 0 { move.price_there } else { move.price_back }
+    if price == blocked { continue }
     edit neighbor = @nodes[move.to]
-    through = base + move.price - neighbor.potential
+    through = distance + price - direction * (neighbor.potential - potential)
     if through >= neighbor.distance { continue }
 
     if neighbor.distance == blocked { @touched.push(move.to) }
@@ -213,7 +252,7 @@ fn Search.next_nearest(edit self, distance: Int) -> (Int, Size) {
   if @level.pop() is some(node) { return (distance, node) }
   loop {
     (queued, node) =
-      @farther.pop((a, b) => a.0 < b.0) else panic("a surplus can go back the way it came")
+      @farther.pop((a, b) => a.0 < b.0) else panic("the steps that unbalanced a node can be undone")
     if queued == @nodes[node].distance { return (queued, node) }
   }
 }

@@ -85,7 +85,16 @@ test "no flow on a small network is cheaper" (seed: u32) {
 test "no cycle of a larger network lowers the cost" (seed: u32) {
   var rng = random.new(seed)
   node_count = 2 + rng.below(30)
-  arcs = random_network(edit rng, node_count, rng.below(40), 10.pow(rng.below(13)))
+  var arcs = random_network(edit rng, node_count, rng.below(40), 10.pow(rng.below(13)))
+
+  // Sometimes, more arcs make hubs of two nodes.
+  for _ in 0..rng.below(2) * 20 {
+    other = rng.below(node_count)
+    estimate = arcs[rng.below(arcs.size)].estimate
+    arcs.push(Arc { from: 0, to: other, weight: 2.0, estimate })
+    arcs.push(Arc { from: other, to: 1, weight: 3.0, estimate: estimate * rng.float() })
+  }
+
   flows = circulate(node_count, arcs)
   expect is_allowed(node_count, arcs, flows)
 
