@@ -1,0 +1,36 @@
+// Checks the demo against the simulated run that its samples came from.
+import random
+import ./assembly
+import ./machine { Skid }
+import ./profile { Profile }
+import ./simulator { Workload }
+
+const calls = 500_000
+const code: [u8] = embed "../demo/stream.asm"
+const recorded: [u8] = embed "../demo/stream.samples"
+
+test "the demo's samples are the simulator's, and its counts are near the true ones" {
+  odds = Map.of_pairs<Text, F64>([
+    ("expired", 0.0),
+    ("hit", 9.0),
+    ("packet", 7.0),
+    ("low", 0.25),
+    ("high", 3.75),
+  ])
+  late_by = Skid { least: 1, most: 3 }
+  var rng = random.new(1), lines = "# address count\n"
+  for function in assembly.parse(code).first_items(2) {
+    recording =
+      simulator.record(function, Workload { calls, odds, period: 10_000, skid: late_by }, edit rng)
+    for offset, count in recording.landed {
+      if count > 0 { lines.add("{function.address + offset} {count}\n") }
+    }
+
+    found = Profile(function, recording.landed, late_by, 10_000)
+    for index, block in found.graph.blocks {
+      expect (found.counts.blocks[index] - recording.runs[block.start]).abs() < calls / 25
+    }
+  }
+
+  expect lines.bytes == recorded
+}
