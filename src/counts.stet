@@ -1,5 +1,5 @@
 // A function's counts, and the rules that they have to follow.
-import ./blocks { Graph }
+import ./blocks { Edge, Graph }
 
 // There's one count for each block and edge of the graph, so none can be on a missing branch.
 // `exits` has the runs of the function that ended in each block.
@@ -10,13 +10,48 @@ pub fn Counts.zero(graph: Graph) -> Counts {
   Counts { entries: 0, blocks: zeros, edges: List.filled(graph.edges.size, 0), exits: zeros }
 }
 
-// Whether each block's count is both what flows into it and what flows out.
+// Each block's count is both what flows into it and what flows out, and runs only end at exits.
+pub spec fn flow_is_conserved(graph: Graph, counts: Counts) -> Bool {
+  counts.blocks.size == graph.blocks.size
+    and counts.exits.size == graph.blocks.size
+    and counts.edges.size == graph.edges.size
+    and every block in 0..graph.blocks.size {
+      counts.blocks[block]
+          == (if block == 0 { counts.entries } else { 0 })
+            + inflow(graph.edges, counts.edges, graph.edges.size, block)
+        and counts.blocks[block]
+          == counts.exits[block] + outflow(graph.edges, counts.edges, graph.edges.size, block)
+        and (counts.exits[block] == 0 or graph.blocks[block].exit is not none)
+    }
+}
+
+// These add up the first `size` edges.
+spec fn inflow(edges: [Edge], counts: [Size], size: Int, block: Int) -> Int {
+  if size <= 0 or size > edges.size or size > counts.size { return 0 }
+  inflow(edges, counts, size - 1, block)
+    + if edges[size - 1].to == block { counts[size - 1] } else { 0 }
+}
+
+spec fn outflow(edges: [Edge], counts: [Size], size: Int, block: Int) -> Int {
+  if size <= 0 or size > edges.size or size > counts.size { return 0 }
+  outflow(edges, counts, size - 1, block)
+    + if edges[size - 1].from == block { counts[size - 1] } else { 0 }
+}
+
 pub fn Counts.is_balanced(self, graph: Graph) -> Bool {
+  claim result == flow_is_conserved(graph, self)
+
   size = graph.blocks.size
   if @blocks.size != size or @exits.size != size or @edges.size != graph.edges.size { return false }
 
   var inflows = List.filled(size, 0), outflows = List.filled(size, 0)
   for index, edge in graph.edges {
+    invariant inflows.size == size and outflows.size == size
+    invariant every block in 0..size { inflows[block] == inflow(graph.edges, @edges, index, block) }
+    invariant every block in 0..size {
+      outflows[block] == outflow(graph.edges, @edges, index, block)
+    }
+
     inflows[edge.to] += @edges[index]
     outflows[edge.from] += @edges[index]
   }

@@ -1,7 +1,7 @@
 // Works out one function's counts from its samples.
 import ./adjust { Network }
 import ./blocks { Graph }
-import ./counts { Counts }
+import ./counts { Counts, flow_is_conserved }
 import ./machine { Function, Skid }
 import ./samples { Period }
 import ./skid { Shifted }
@@ -21,6 +21,8 @@ pub fn Profile.new(
   late_by: Skid,
   period: Period,
 ) -> Profile {
+  claim flow_is_conserved(result.graph, result.counts)
+
   graph = Graph(function)
   landed: List<Size> = graph.blocks.map(block => by_offset[block.start..block.end].sum())
   var guess = Counts.zero(graph)

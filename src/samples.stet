@@ -39,6 +39,10 @@ pub fn Samples.add_line(edit self, line: [u8]) fails Problem {
 fn Samples.add(edit self, address: u64, count: u64) fails Problem {
   claim fails == ((old @total + count) * @period > max_cycles)
   claim if succeeds { @total == old @total + count }
+  claim @by_address.size == old @by_address.size
+  claim every at in 0..@by_address.size {
+    @by_address[at] == (old @by_address)[at] + if succeeds and at == address { count } else { 0 }
+  }
 
   number = Size.of(count) else fail :too_many
   if number > max_cycles or i128(@total + number) * @period > max_cycles { fail :too_many }
