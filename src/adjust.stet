@@ -18,6 +18,9 @@ pub type Network { arcs: List<Arc> }
 
 // `landed` has the samples that landed in each block. Those in unreachable blocks are left out.
 pub fn Network.new(graph: Graph, landed: [Size], shifted: Shifted, period: Period) -> Network {
+  require landed.size == graph.blocks.size
+  require shifted.blocks.size == graph.blocks.size, shifted.edges.size == graph.edges.size
+
   var arcs = List<Arc>(), was_entered = false
   for index, block in graph.blocks {
     has_run = block.is_reachable and landed[index] > 0

@@ -46,7 +46,6 @@ pub fn Counts.is_balanced(self, graph: Graph) -> Bool {
 
   var inflows = List.filled(size, 0), outflows = List.filled(size, 0)
   for index, edge in graph.edges {
-    invariant inflows.size == size and outflows.size == size
     invariant every block in 0..size { inflows[block] == inflow(graph.edges, @edges, index, block) }
     invariant every block in 0..size {
       outflows[block] == outflow(graph.edges, @edges, index, block)
