@@ -14,3 +14,13 @@ SPEC.md is a brief, so these were decided here. The owner may want them otherwis
 4. None of my samples is lost or counted twice, and its weight only moves to code that could have run just before it.
 5. The counts are adjusted no more than they have to be, so counts that already agree are left alone.
 6. The counts describe runs that could have happened: a block that was sampled ran, and a block that ran was reached from its function's entry.
+
+## Other rules
+- Samples outside the code are left out, and the report says how many.
+- A sample that no path leads to, such as one just after a `call` when the least skid is 1, stays where it landed, and the report says how many did. In dead code, it adds no runs.
+- A function with no samples gets one line and no counts. Functions are printed with the most samples first, and then by address.
+- A sampled loop that the samples give no way into is entered at least once, by the way that adds the fewest cycles. That's a floor, and not an estimate of how often it was entered.
+- A loop that can never return gets an `(unfinished)` exit, for the run that was still going when the sampling stopped.
+- Where no samples tell two ways of a branch apart, the one that adds fewer cycles gets all of the runs, and a tie goes to either. The same input always gives the same report.
+- A branch that never ran has no probabilities. Only a way that was never or always taken shows 0.0% or 100.0%.
+- Several labels on one instruction name one block, by the first of them. Several ways from a branch to one block are one edge.

@@ -1,2 +1,94 @@
 # branchcounts
-Turns noisy instruction samples into block and branch counts that agree with each other.
+Turns noisy instruction samples into block and branch counts that agree with each other. It shifts each late sample back along the paths that could lead to it, allows for what each instruction costs, and solves a minimum-cost flow for each function. It prints the counts, each branch's probabilities and the likeliest routes.
+
+    stet build
+    tmp/main demo/stream.asm demo/stream.samples
+
+The report begins like this. The simulated run behind it had 500,000 entries, and went around `packet` 3,998,045 times.
+
+```text
+6,415 samples, one every 10,000 cycles, landing 1 to 3 instructions late
+
+fn send_chunk: 5,543 samples (86.4%), 501,515 entries
+  block    cycles  landed  shifted   estimate      count  basis     goes to       times  chance
+  @0            6     142    278.5    464,167    501,515  sampled   lookup      501,515  100.0%
+                                                                    expired           0    0.0%
+  lookup       10     452    509.9    509,864    501,515  sampled   miss         67,796   13.5%
+                                                                    hit         433,719   86.5%
+  miss          5      47     34.9     69,818     67,796  sampled   hit          67,796
+  hit          20      83   1015.2    507,622    501,515  sampled   packet      501,515
+  packet        9   4,578   3593.3  3,992,501  4,016,060  sampled   packet    3,514,545   87.5%
+                                                                    done        501,515   12.5%
+  done          2     241    111.2    556,154    501,515  sampled   (return)    501,515
+  expired       4       0      0.0          0          0  inferred  (return)          0
+
+       runs  cycles  likely route (? is inferred)
+  3,075,658       9  packet > (back to packet)
+    438,887      11  packet > done > (return)
+    379,557      45  @0 > lookup > hit > packet > (back to packet)
+```
+
+- **cycles** is what one run of the block or route costs. A block without a label is named by its address, as in `@0`.
+- **landed** is the samples at the block's addresses, and **shifted** is its share once they've been moved back. `hit` is a `div`, and most of its samples landed in `packet`.
+- **estimate** is shifted × period ÷ cycles, and **count** is that once it's been adjusted. The samples that crossed a branch while they were late also weigh on which way it went.
+- **basis** is `inferred` if no sample landed in the block, and `unreachable` if it's dead code.
+- A **route** starts at the entry or the top of a loop, and ends at an exit or by going around again. Its runs assume that branches are independent.
+
+| Option | Default | Meaning |
+|-|-|-|
+| `--period CYCLES` | 10000 | The cycles from one sample to the next, up to 10^9 |
+| `--min-skid N`, `--max-skid N` | 1 and 3 | How many instructions late a sample can be, from 0 to 16 |
+| `--routes N` | 3 | The most routes for each function, up to 100 |
+
+It exits with 1 for a mistake in either file, and with 2 for a wrong option or a file that it can't read.
+
+## The input
+In both files, `#` starts a comment.
+
+**Code** has `fn NAME`, `LABEL:` or one instruction on each line, as in demo/stream.asm. Instructions have the addresses 0, 1, 2 and so on through the file. A label belongs to its function, which has to end with `ret`, `jump` or `switch`. Operands other than labels aren't read.
+
+| Cycles | Instructions |
+|-|-|
+| 1 | `nop`, `mov`, `add`, `sub`, `xor`, `mask`, `shift`, `cmp`, `jump LABEL`, `branch REGISTER, LABEL` |
+| 2 | `store`, `call`, `ret` |
+| 3 | `mul`, `switch REGISTER, LABEL, LABEL...` |
+| 4 | `load` |
+| 20 | `div` |
+
+The timer can fire in any cycle. Its interrupt lands a few instructions later, with each delay in the range equally likely, or at a `call` or `ret` if one comes first.
+
+**Samples** have a decimal address on each line, and optionally a count. Together they can stand for up to 10^15 cycles. To read them from standard input, pass `-`:
+
+    echo '12 40' | tmp/main demo/stream.asm - --period 5000
+
+## Accuracy and speed
+This is how far the block counts were from the truth, on 20 simulated functions with the default skid.
+
+| A sample every | Each block's own samples | branchcounts |
+|-|-|-|
+| 20 cycles | 56% | 1.3% |
+| 500 cycles | 58% | 8% |
+| 10,000 cycles, or about 80 for a function | 87% | 28% |
+
+On four cores, 10,000 functions with 1.1 million instructions and 2 million samples take about a second and 150 MB, and ten times that takes 10 seconds. One huge function is slower: a switch with 2,000 cases takes a second, but one with 20,000 takes two minutes.
+
+## What's proved, checked and tested
+**Proved**
+- Each sample that's read is added once, at its own address or as outside the code. Parsing its line is only tested.
+- A reachable block's basis is `inferred` exactly when its number of landed samples is 0. Adding up that number and printing the label are only tested.
+- The balance check accepts exactly the counts in which each block's inflow and outflow equal its count, and runs end only at exits.
+
+**Ruled out by types:** a count can't be negative or fractional, and there's one for each edge that was found and no others. Finding the edges is only tested.
+
+**Checked on every run,** so that a failure stops the program before it prints anything
+- Each function's counts pass the balance check. The solver itself isn't proved.
+- No other flow has a lower cost for the same estimates and required runs, with prices rounded to about a millionth of a cycle.
+- Each block that ran is reached from the entry by edges that ran. A function is solved again until that's so.
+
+**Only tested**
+- Shifting loses no weight, and matches a plain version that lists every path.
+- The flow matches a search of all small flows, and leaves estimates that agree alone.
+- A reachable block in which a sample landed has run.
+- The printed report balances, and only names branches that the instructions have.
+- The routes add up to the edge counts, and the ones printed are the likeliest.
+- The counts are near the true ones on a simulated machine.
