@@ -51,3 +51,235 @@ test "having no samples isn't an error" with scenarios {
     expect run_command("code -", input: "").stdout.ends_with("\nfn f: no samples\n")
   })
 }
+
+// Runs the command on this code, with the samples on standard input, and compares its whole report.
+fn expect_report(code: Str, options: Str, lines: Str, expected: Str) {
+  scenarios.run(main, autostart: false, files: [("code", code.bytes)], () => {
+    expect run_command("code - {options}".trim(), input: lines)
+      == CommandResult { stdout: "{expected}\n" }
+  })
+}
+
+const copy_loop = """
+  fn copy
+  top:
+    load
+    add
+    add
+    add
+    add
+    add
+    branch r, top
+  done:
+    add
+    add
+    add
+    add
+    ret
+  """
+
+const fork = """
+  fn fork
+    load
+    load
+    branch r, b
+  a:
+    load
+    ret
+  b:
+    load
+    ret
+  """
+
+const pick = """
+  fn pick
+    load
+    load
+    add
+    add
+    switch r, low, mid, high
+  low:
+    load
+    add
+    add
+    add
+    ret
+  mid:
+    load
+    add
+    add
+    add
+    ret
+  high:
+    load
+    add
+    add
+    add
+    ret
+  """
+
+const bare_branch = """
+  fn test
+    branch r, b
+  a:
+    add
+    ret
+  b:
+    add
+    ret
+  """
+
+test "a loop's estimates that agree are its counts" with scenarios {
+  expect_report(
+    copy_loop,
+    "",
+    "5 100\n11 6\n",
+    """
+      106 samples, one every 10,000 cycles, landing 1 to 3 instructions late
+
+      fn copy: 106 samples (100.0%), 10,000 entries
+        block  cycles  landed  shifted  estimate    count  basis    goes to    times  chance
+        top        10     100    100.0   100,000  100,000  sampled  top       90,000   90.0%
+                                                                    done      10,000   10.0%
+        done        6       6      6.0    10,000   10,000  sampled  (return)  10,000
+
+          runs  cycles  likely route (? is inferred)
+        90,000      10  top > (back to top)
+        10,000      16  top > done > (return)
+      """,
+  )
+}
+
+test "samples that crossed a loop's branch as its estimates do change nothing" with scenarios {
+  expect_report(
+    copy_loop,
+    "",
+    "0 36\n5 60\n7 4\n11 6\n",
+    """
+      106 samples, one every 10,000 cycles, landing 1 to 3 instructions late
+
+      fn copy: 106 samples (100.0%), 10,000 entries
+        block  cycles  landed  shifted  estimate    count  basis    goes to    times  chance
+        top        10      96    100.0   100,000  100,000  sampled  top       90,000   90.0%
+                                                                    done      10,000   10.0%
+        done        6      10      6.0    10,000   10,000  sampled  (return)  10,000
+
+          runs  cycles  likely route (? is inferred)
+        90,000      10  top > (back to top)
+        10,000      16  top > done > (return)
+      """,
+  )
+}
+
+test "a branch's estimates that agree are its counts" with scenarios {
+  expect_report(
+    fork,
+    "--max-skid 1 --period 100",
+    "1 35\n2 35\n3 14\n4 42\n5 6\n6 18\n",
+    """
+      150 samples, one every 100 cycles, landing 1 instruction late
+
+      fn fork: 150 samples (100.0%), 1,000 entries
+        block  cycles  landed  shifted  estimate  count  basis    goes to   times  chance
+        @0          9      70     90.0     1,000  1,000  sampled  a           700   70.0%
+                                                                  b           300   30.0%
+        a           6      56     42.0       700    700  sampled  (return)    700
+        b           6      24     18.0       300    300  sampled  (return)    300
+
+        runs  cycles  likely route (? is inferred)
+         700      15  @0 > a > (return)
+         300      15  @0 > b > (return)
+      """,
+  )
+}
+
+test "a switch's estimates that agree are its counts" with scenarios {
+  expect_report(
+    pick,
+    "--period 1000",
+    "3 120\n5 5\n9 45\n10 3\n14 27\n15 2\n19 18\n",
+    """
+      220 samples, one every 1,000 cycles, landing 1 to 3 instructions late
+
+      fn pick: 220 samples (100.0%), 10,000 entries
+        block  cycles  landed  shifted  estimate   count  basis    goes to   times  chance
+        @0         13     120    130.0    10,000  10,000  sampled  low       5,000   50.0%
+                                                                   mid       3,000   30.0%
+                                                                   high      2,000   20.0%
+        low         9      50     45.0     5,000   5,000  sampled  (return)  5,000
+        mid         9      30     27.0     3,000   3,000  sampled  (return)  3,000
+        high        9      20     18.0     2,000   2,000  sampled  (return)  2,000
+
+         runs  cycles  likely route (? is inferred)
+        5,000      22  @0 > low > (return)
+        3,000      22  @0 > mid > (return)
+        2,000      22  @0 > high > (return)
+      """,
+  )
+}
+
+test "estimates that disagree share the sampled time" with scenarios {
+  expect_report(
+    fork,
+    "--max-skid 1 --period 100",
+    "1 40\n2 40\n3 28\n4 42\n5 12\n6 18\n",
+    """
+      180 samples, one every 100 cycles, landing 1 instruction late
+
+      fn fork: 180 samples (100.0%), 1,200 entries
+        block  cycles  landed  shifted  estimate  count  basis    goes to   times  chance
+        @0          9      80    120.0     1,333  1,200  sampled  a           840   70.0%
+                                                                  b           360   30.0%
+        a           6      70     42.0       700    840  sampled  (return)    840
+        b           6      30     18.0       300    360  sampled  (return)    360
+
+        runs  cycles  likely route (? is inferred)
+         840      15  @0 > a > (return)
+         360      15  @0 > b > (return)
+      """,
+  )
+}
+
+test "samples that crossed a branch say which way it went, and add no time" with scenarios {
+  expect_report(
+    bare_branch,
+    "--max-skid 1 --period 10",
+    "1 10\n3 30\n",
+    """
+      40 samples, one every 10 cycles, landing 1 instruction late
+
+      fn test: 40 samples (100.0%), 100 entries
+        block  cycles  landed  shifted  estimate  count  basis     goes to   times  chance
+        @0          1       0     40.0       400    100  inferred  a            25   25.0%
+                                                                   b            75   75.0%
+        a           3      10      0.0         0     25  sampled   (return)     25
+        b           3      30      0.0         0     75  sampled   (return)     75
+
+        runs  cycles  likely route (? is inferred)
+          75       4  @0? > b > (return)
+          25       4  @0? > a > (return)
+      """,
+  )
+}
+
+test "fewer samples crossing a branch give the same counts" with scenarios {
+  expect_report(
+    fork,
+    "--max-skid 1 --period 100",
+    "1 40\n2 40\n3 7\n4 42\n5 3\n6 18\n",
+    """
+      150 samples, one every 100 cycles, landing 1 instruction late
+
+      fn fork: 150 samples (100.0%), 1,000 entries
+        block  cycles  landed  shifted  estimate  count  basis    goes to   times  chance
+        @0          9      80     90.0     1,000  1,000  sampled  a           700   70.0%
+                                                                  b           300   30.0%
+        a           6      49     42.0       700    700  sampled  (return)    700
+        b           6      21     18.0       300    300  sampled  (return)    300
+
+        runs  cycles  likely route (? is inferred)
+         700      15  @0 > a > (return)
+         300      15  @0 > b > (return)
+      """,
+  )
+}

@@ -40,6 +40,22 @@ test "the samples that land in two short ways tell which was taken" {
   expect profile.counts.edges == [1000, 9000]
 }
 
+test "a hot loop is counted well, even if more samples cross its branch than the skid suggests" {
+  var rng = random.new(1)
+  function = function_of("mov\ntop:\nadd\nadd\nadd\ndiv\nadd\nbranch r, top\nadd\nadd\nadd\nret")
+  always_3 = Skid { least: 3, most: 3 }
+  workload = Workload {
+    calls: 2000,
+    odds: Map.of_pairs([("top", 9.0)]),
+    period: 50,
+    skid: always_3,
+  }
+
+  recording = simulator.record(function, workload, edit rng)
+  counts = Profile(function, recording.landed, Skid { least: 1, most: 3 }, 50).counts
+  expect (counts.blocks[1] - recording.runs[1]).abs() < recording.runs[1] / 100
+}
+
 test "any samples in any code give counts that follow the rules" (steps: List<Step>, seed: u32) {
   var rng = random.new(seed)
   function = generated_function(steps)
