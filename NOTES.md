@@ -1,21 +1,23 @@
 # Notes
 
 ## Open questions
-SPEC.md is a brief, so these were decided here. The owner may want them otherwise.
-- **How late is a sample?** A number of instructions in a range that the user gives, each as likely as the others. On this machine a `call` or a `ret` takes any interrupt that's waiting, so a sample never leaves its function. A machine without that rule would need weight to be shifted between functions.
-- **Which adjustments are the smallest?** Those that are smallest next to the sampling noise. Adding up plain differences would give a thinly sampled function no runs at all, since most of its blocks have no samples.
-- **Which blocks are "inferred without samples"?** Every block in which no sample landed, even if some weight was shifted back to it. Dead code is labeled unreachable instead, as its count of 0 isn't an inference from samples.
-- **Do a function's entries match its callers' calls?** Not exactly. Each function is solved by itself, as the spec says.
+None.
 
 ## Rules that must always hold
 1. What flows into a block is what flows out of it, in whole numbers, counting the function's entries and exits.
 2. No count is negative, and none is on a branch that my code doesn't have.
 3. A reachable block in which no sample landed is labeled as inferred, and no other is.
 4. None of my samples is lost or counted twice, and its weight only moves to code that could have run just before it.
-5. The counts are adjusted no more than they have to be, so counts that already agree are left alone.
+5. The counts are adjusted no more than they have to be. If a function's estimates agree, and the samples that crossed its branches don't favor other ways, its counts are those estimates.
 6. The counts describe runs that could have happened: a block that was sampled ran, and a block that ran was reached from its function's entry.
+7. A function's counts stand for the time that was sampled in it, no more and no less: counts times cycles add up to its samples times the period. The only exceptions are rounding to whole runs, the fewest runs that a sampled block forces, unfinished runs, and samples in dead code.
 
 ## Other rules
+- A sample is late by a number of instructions in a range that the user gives, each as likely as the others. A `call` or a `ret` takes any interrupt that's waiting, so a sample never leaves its function.
+- The smallest adjustments are those that are smallest next to the sampling noise. Adding up plain differences would give a thinly sampled function no runs at all.
+- A block in which no sample landed is inferred, even if some weight was shifted back to it. Dead code is labeled unreachable instead.
+- Each function is solved by itself, so its entries needn't match its callers' calls.
+- Samples that crossed a branch while late weigh on which way it went. They don't add or remove running time.
 - Samples outside the code are left out, and the report says how many.
 - A sample that no path leads to, such as one just after a `call` when the least skid is 1, stays where it landed, and the report says how many did. In dead code, it adds no runs.
 - A function with no samples gets one line and no counts. Functions are printed with the most samples first, and then by address.

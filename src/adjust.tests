@@ -1,4 +1,6 @@
-import ./helpers { function_of }
+import random
+import ./helpers { Step, function_of, generated_function }
+import ./machine { Skid }
 
 // Adjusts samples that weren't late, given for each block.
 fn adjusted(body: Str, landed: [Size], period: Period = 100) -> Counts {
@@ -51,4 +53,71 @@ test "an endless loop is entered once, and left unfinished" {
 test "samples in dead code give it no runs" {
   expect adjusted("ret\ndead:\njump dead", [2, 50]).blocks == [100, 0]
   expect adjusted("ret\ndead:\njump dead", [0, 50]).blocks == [0, 0]
+}
+
+// Returns counts that agree, by walking through the function. A walk that doesn't return is
+// dropped.
+fn walked_counts(graph: Graph, edit rng: random.Rng) -> Counts {
+  var counts = Counts.zero(graph)
+  largest = 10.pow(rng.below(12))
+  for _ in 0..8 {
+    runs = 1 + rng.below(largest)
+    var longer = counts, at = 0
+    longer.entries += runs
+    for _ in 0..50 {
+      block = graph.blocks[at]
+      longer.blocks[at] += runs
+      if block.exit == :returns {
+        longer.exits[at] += runs
+        counts = longer
+        break
+      }
+
+      edge = block.first_edge + rng.below(block.end_edge - block.first_edge)
+      longer.edges[edge] += runs
+      at = graph.edges[edge].to
+    }
+  }
+
+  counts
+}
+
+test "estimates that agree are the counts, however many samples crossed in their proportions" (
+  steps: List<Step>,
+  seed: u32,
+) {
+  var rng = random.new(seed)
+  function = generated_function(steps)
+  graph = Graph(function)
+  for _ in 0..20 {
+    agreed = walked_counts(graph, edit rng)
+    period = 10.pow(rng.below(10))
+    crossing_cycles = graph.blocks.map(_ => [0.0, 0.001, 1.0, 7.0, 300.0, 1.0e6][rng.below(6)])
+    var shifted = skid.shift_back(
+      function,
+      graph,
+      function.instructions.map(_ => 0),
+      Skid { least: 1, most: 3 },
+      agreed.blocks,
+      agreed.edges,
+    )
+
+    for index, block in graph.blocks {
+      shifted.blocks[index].samples = F64(agreed.blocks[index] * block.cycles) / F64(period)
+    }
+
+    for index, edge in graph.edges {
+      if graph.blocks[edge.from].is_branch() {
+        shifted.edges[index].samples =
+          F64(agreed.edges[index]) * crossing_cycles[edge.from] / F64(period)
+      }
+    }
+
+    landed: List<Size> = agreed.blocks.map(runs => min(runs, 1))
+    counts = Network(graph, landed, shifted, period).solve_connected(graph)
+    expect counts.blocks == agreed.blocks
+    for index, edge in graph.edges {
+      if crossing_cycles[edge.from] > 0.0 { expect counts.edges[index] == agreed.edges[index] }
+    }
+  }
 }

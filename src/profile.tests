@@ -56,7 +56,8 @@ test "a hot loop is counted well, even if more samples cross its branch than the
   expect (counts.blocks[1] - recording.runs[1]).abs() < recording.runs[1] / 100
 }
 
-test "any samples in any code give counts that follow the rules" (steps: List<Step>, seed: u32) {
+// Returns samples of any size that's allowed, their period, and their profile with any skid.
+fn drawn_profile(steps: [Step], seed: u32) -> (List<Size>, Period, Profile) {
   var rng = random.new(seed)
   function = generated_function(steps)
   period = 10.pow(rng.below(10))
@@ -64,6 +65,11 @@ test "any samples in any code give counts that follow the rules" (steps: List<St
   by_offset: List<Size> = function.instructions.map(_ => rng.below(2) * rng.below(largest + 1))
   most = rng.below(17)
   profile = Profile(function, by_offset, Skid { least: rng.below(most + 1), most }, period)
+  (by_offset, period, profile)
+}
+
+test "any samples in any code give counts that follow the rules" (steps: List<Step>, seed: u32) {
+  (by_offset, _, profile) = drawn_profile(steps, seed)
   Profile { graph, landed, counts, .. } = profile
 
   var is_reached = graph.blocks.map(_ => false)
@@ -88,4 +94,29 @@ test "any samples in any code give counts that follow the rules" (steps: List<St
   }
 
   expect landed.sum() == by_offset.sum()
+}
+
+fn expect_sampled_time(profile: Profile, period: Period) {
+  Profile { graph, landed, counts, .. } = profile
+  var sampled = 0, counted = 0, one_run_of_each = 0, unfinished = 0
+  var forced = counts.edges.count(runs => runs == 1)
+  for index, block in graph.blocks {
+    if not block.is_reachable { continue }
+    sampled += landed[index] * period
+    counted += counts.blocks[index] * block.cycles
+    one_run_of_each += block.cycles
+    if block.exit == :unfinished { unfinished += counts.exits[index] }
+    if landed[index] > 0 and counts.blocks[index] == 1 { forced += 1 }
+  }
+
+  // Only a single run can be a forced one. It needs a way in and a way out, which may overlap.
+  expect counted <= sampled + one_run_of_each + forced * 2 * one_run_of_each
+  expect counted >= sampled - one_run_of_each - unfinished * period
+}
+
+test "the counts stand for the sampled time, whatever the samples" (steps: List<Step>, seed: u32) {
+  for variation in 0..20 {
+    (_, period, profile) = drawn_profile(steps, seed +% u32(variation))
+    expect_sampled_time(profile, period)
+  }
 }
