@@ -2,48 +2,72 @@
 //
 // Each block is an arc from its start to its end, and each edge is an arc from one block's end to
 // another's start. One more node stands for the callers, and joins the exits back to the entry.
-import ./blocks { Graph }
+import ./blocks { Block, Graph }
 import ./counts { Counts }
 import ./flow { Arc }
 import ./samples { Period }
-import ./skid { Evidence, Shifted }
+import ./skid { Shifted }
+import ./ways
 
-// The runs that the evidence suggests, taken by itself.
-pub fn estimated_runs(evidence: Evidence, period: Period) -> F64 {
-  if evidence.samples == 0.0 { 0.0 } else { evidence.samples * F64(period) / evidence.cycles }
+// The runs that a block's samples suggest, taken by themselves.
+pub fn estimated_runs(block: Block, samples: F64, period: Period) -> F64 {
+  samples * F64(period) / F64(block.cycles)
+}
+
+// Returns the counts to report. `guess` has each block's runs from the round before.
+pub fn final_counts(
+  graph: Graph,
+  landed: [Size],
+  shifted: Shifted,
+  period: Period,
+  guess: [Size],
+) -> Counts {
+  // The guess is only near the counts, so it would pull on estimates that need no adjusting.
+  estimates: List<Size> = List.filled_by(graph.blocks.size, index => {
+    if not graph.blocks[index].is_reachable { return 0 }
+    runs = estimated_runs(graph.blocks[index], shifted.blocks[index], period)
+    runs.round().to_int(low: 0) else panic("the sampled time fits in an Int")
+  })
+
+  do_agree = Network(graph, landed, shifted, period, estimates).solve(graph).blocks == estimates
+  best_guess = if do_agree { estimates[..] } else { guess }
+  Network(graph, landed, shifted, period, best_guess).solve_connected(graph)
 }
 
 // The arcs are those of the blocks, then of the edges, then the entry, and then the exits.
 pub type Network { arcs: List<Arc> }
 
 // `landed` has the samples that landed in each block. Those in unreachable blocks are left out.
-pub fn Network.new(graph: Graph, landed: [Size], shifted: Shifted, period: Period) -> Network {
-  require landed.size == graph.blocks.size
+// `guess` has each block's runs, or 0 where they aren't known.
+pub fn Network.new(
+  graph: Graph,
+  landed: [Size],
+  shifted: Shifted,
+  period: Period,
+  guess: [Size],
+) -> Network {
+  require landed.size == graph.blocks.size, guess.size == graph.blocks.size
   require shifted.blocks.size == graph.blocks.size, shifted.edges.size == graph.edges.size
 
   var arcs = List<Arc>(), was_entered = false
   for index, block in graph.blocks {
     has_run = block.is_reachable and landed[index] > 0
     was_entered = was_entered or has_run
-    evidence = shifted.blocks[index]
+    samples = if block.is_reachable { shifted.blocks[index] } else { 0.0 }
     arcs.push(Arc {
       from: start_node(index),
       to: end_node(index),
-      weight: evidence.cycles,
-      estimate: if block.is_reachable { estimated_runs(evidence, period) } else { 0.0 },
+      weight: F64(block.cycles),
+      estimate: estimated_runs(block, samples, period),
       is_required: has_run,
     })
   }
 
-  for index, edge in graph.edges {
-    evidence = shifted.edges[index]
-    arcs.push(Arc {
-      from: end_node(edge.from),
-      to: start_node(edge.to),
-      weight: evidence.cycles,
-      estimate: estimated_runs(evidence, period),
-    })
+  for edge in graph.edges {
+    arcs.push(Arc { from: end_node(edge.from), to: start_node(edge.to) })
   }
+
+  ways.weigh(edit arcs, graph, shifted.edges.map(samples => samples * F64(period)), guess)
 
   arcs.push(Arc { from: callers, to: start_node(0), is_required: was_entered })
   for index, block in graph.blocks {
@@ -87,7 +111,7 @@ pub fn Network.solve(self, graph: Graph) -> Counts {
 
 // A loop's samples don't say that it was entered, so each loop that comes out stranded has a way in
 // required of it. Each pass requires another edge, so the passes end.
-pub fn Network.solve_connected(take self, graph: Graph) -> Counts {
+fn Network.solve_connected(take self, graph: Graph) -> Counts {
   var network = self
   loop {
     counts = network.solve(graph)

@@ -1,19 +1,11 @@
 import random
 import ./helpers { Step, function_of, generated_function }
-import ./machine { Skid }
 
 // Adjusts samples that weren't late, given for each block.
 fn adjusted(body: Str, landed: [Size], period: Period = 100) -> Counts {
   graph = Graph(function_of(body))
-  shifted = Shifted {
-    blocks: List.filled_by(landed.size, i => Evidence {
-      samples: F64(landed[i]),
-      cycles: F64(graph.blocks[i].cycles),
-    }),
-    edges: graph.edges.map(_ => Evidence {}),
-  }
-
-  counts = Network(graph, landed, shifted, period).solve_connected(graph)
+  shifted = Shifted { blocks: landed.map(count => F64(count)), edges: graph.edges.map(_ => 0.0) }
+  counts = final_counts(graph, landed, shifted, period, Counts.zero(graph).blocks)
   expect counts.is_balanced(graph)
   counts
 }
@@ -87,37 +79,56 @@ test "estimates that agree are the counts, however many samples crossed in their
   seed: u32,
 ) {
   var rng = random.new(seed)
-  function = generated_function(steps)
-  graph = Graph(function)
+  graph = Graph(generated_function(steps))
   for _ in 0..20 {
     agreed = walked_counts(graph, edit rng)
     period = 10.pow(rng.below(10))
     crossing_cycles = graph.blocks.map(_ => [0.0, 0.001, 1.0, 7.0, 300.0, 1.0e6][rng.below(6)])
-    var shifted = skid.shift_back(
-      function,
-      graph,
-      function.instructions.map(_ => 0),
-      Skid { least: 1, most: 3 },
-      agreed.blocks,
-      agreed.edges,
-    )
-
+    var shifted = Shifted { blocks: graph.blocks.map(_ => 0.0), edges: graph.edges.map(_ => 0.0) }
     for index, block in graph.blocks {
-      shifted.blocks[index].samples = F64(agreed.blocks[index] * block.cycles) / F64(period)
+      shifted.blocks[index] = F64(agreed.blocks[index] * block.cycles) / F64(period)
     }
 
     for index, edge in graph.edges {
       if graph.blocks[edge.from].is_branch() {
-        shifted.edges[index].samples =
-          F64(agreed.edges[index]) * crossing_cycles[edge.from] / F64(period)
+        shifted.edges[index] = F64(agreed.edges[index]) * crossing_cycles[edge.from] / F64(period)
       }
     }
 
     landed: List<Size> = agreed.blocks.map(runs => min(runs, 1))
-    counts = Network(graph, landed, shifted, period).solve_connected(graph)
+    guess: List<Size> = agreed.blocks.map(runs => rng.below(2 * runs + 2))
+    counts = final_counts(graph, landed, shifted, period, guess)
     expect counts.blocks == agreed.blocks
     for index, edge in graph.edges {
       if crossing_cycles[edge.from] > 0.0 { expect counts.edges[index] == agreed.edges[index] }
     }
   }
+}
+
+// The only samples fired in the first block, and crossed the edges as given.
+fn ways_taken(body: Str, fired: Size, crossed: [F64], guess: [Size]) -> List<Size> {
+  graph = Graph(function_of(body))
+  var landed = Counts.zero(graph).blocks
+  landed[0] = fired
+  shifted = Shifted { blocks: landed.map(count => F64(count)), edges: crossed }
+  final_counts(graph, landed, shifted, 100, guess).edges
+}
+
+test "crossing samples say which way a branch went, even if none fired in its block" {
+  // Each way through these takes 24 cycles.
+  after_a_label = "div\nhead:\nbranch r, b\nadd\nret\nb:\nadd\nret"
+  expect ways_taken(after_a_label, 240, [0.0, 60.0, 180.0], [0, 0, 0, 0]) == [1000, 250, 750]
+
+  after_a_branch = "div\nbranch r, c\nbranch r, b\nret\nb:\nret\nc:\nadd\nret"
+  expect ways_taken(after_a_branch, 240, [96.0, 144.0, 24.0, 72.0], [0, 0, 0, 0, 0])
+    == [400, 600, 100, 300]
+
+  // This takes 25.
+  after_a_join = "div\nbranch r, c\njump join\nc:\nadd\njoin:\nbranch r, b\nret\nb:\nret"
+  expect ways_taken(
+    after_a_join,
+    250,
+    [100.0, 150.0, 0.0, 0.0, 50.0, 200.0],
+    [1000, 400, 600, 1000, 0, 0],
+  ) == [400, 600, 400, 600, 200, 800]
 }

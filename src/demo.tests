@@ -28,7 +28,10 @@ test "the demo's samples are the simulator's, and its counts are near the true o
 
     found = Profile(function, recording.landed, late_by, 10_000)
     for index, block in found.graph.blocks {
-      expect (found.counts.blocks[index] - recording.runs[block.start]).abs() < calls / 25
+      // The loop's 3,600 samples leave it uncertain by their square root, which is 1 part in 60.
+      truth = recording.runs[block.start]
+      limit = if block.name == "packet" { truth / 60 } else { calls / 25 }
+      expect (found.counts.blocks[index] - truth).abs() < limit
     }
   }
 

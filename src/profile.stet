@@ -28,12 +28,13 @@ pub fn Profile.new(
   var guess = Counts.zero(graph)
   for _ in 1..max_rounds {
     shifted = skid.shift_back(function, graph, by_offset, late_by, guess.blocks, guess.edges)
-    previous = replace(edit guess, Network(graph, landed, shifted, period).solve(graph))
+    network = Network(graph, landed, shifted, period, guess.blocks)
+    previous = replace(edit guess, network.solve(graph))
     if has_settled(graph, previous, guess, period) { break }
   }
 
   shifted = skid.shift_back(function, graph, by_offset, late_by, guess.blocks, guess.edges)
-  counts = Network(graph, landed, shifted, period).solve_connected(graph)
+  counts = adjust.final_counts(graph, landed, shifted, period, guess.blocks)
   if not counts.is_balanced(graph) { panic("the counts of {function.name} don't balance") }
   Profile { graph, landed, shifted, counts }
 }

@@ -105,14 +105,14 @@ const block_alignments: List<Align> = [
 fn block_rows(found: Profile, period: Period) -> List<List<Text>> {
   var rows: List<List<Text>> = [block_headings]
   for index, block in found.graph.blocks {
-    evidence = found.shifted.blocks[index]
+    shifted = found.shifted.blocks[index]
     count = found.counts.blocks[index]
     var row: List<Text> = [
       block.name,
       block.cycles.with_commas(),
       found.landed[index].with_commas(),
-      evidence.samples.to_fixed(1),
-      rounded(adjust.estimated_runs(evidence, period)),
+      shifted.to_fixed(1),
+      rounded(adjust.estimated_runs(block, shifted, period)),
       count.with_commas(),
       basis(block, found.landed[index]).name,
     ]

@@ -7,14 +7,11 @@
 import ./blocks { Graph }
 import ./machine { Function, Skid }
 
-// The samples that tell how often a block or an edge ran, and the cycles in each of its runs that
-// could have given one. For an edge, they're the samples that crossed it while they were late.
-pub data Evidence { samples: F64 = 0.0, cycles: F64 = 0.0 }
-
-// Each sample's weight is in the blocks once. Of the edges, only a branch's have evidence.
+// Each sample's weight is in the blocks once. An edge has the samples that crossed it while they
+// were late, if it's one of a branch's ways.
 pub data Shifted {
-  blocks: List<Evidence>,
-  edges: List<Evidence>,
+  blocks: List<F64>,
+  edges: List<F64>,
   unexplained: Size = 0,  // No path leads to these samples, so they stay where they landed.
 }
 
@@ -57,29 +54,20 @@ pub fn shift_back(
   }
 
   // A yield is the samples that a cycle goes on to give, if it's at that instruction by this delay.
-  var edges = List.filled(graph.edges.size, Evidence {}), yields = List.filled(landed.size, 0.0)
-  var chance_of_more = 0.0
+  var edges = List.filled(graph.edges.size, 0.0), yields = List.filled(landed.size, 0.0)
   for delay in reverse 0..=skid.most {
     var earlier = rates.map(rate => rate * chance_of(skid, delay))
     for hop in hops {
       onward = hop.chance * yields[hop.to]
       earlier[hop.from] += onward
-      if hop.edge is some(edge) {
-        edges[edge].samples += waiting[delay][hop.from] * onward
-        edges[edge].cycles += waiting[delay][hop.from] * chance_of_more / runs[hop.from]
-      }
+      if hop.edge is some(edge) { edges[edge] += waiting[delay][hop.from] * onward }
     }
 
     yields = earlier
-    chance_of_more += chance_of(skid, delay)
   }
 
   for at, cycles in fired { weights[at] += cycles * yields[at] }
-  blocks = graph.blocks.map(block => Evidence {
-    samples: total(weights[block.start..block.end]),
-    cycles: F64(block.cycles),
-  })
-
+  blocks = graph.blocks.map(block => total(weights[block.start..block.end]))
   Shifted { blocks, edges, unexplained }
 }
 

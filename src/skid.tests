@@ -7,9 +7,7 @@ fn shift_unguessed(body: Str, landed: [Size], skid: Skid) -> Shifted {
   shift_back(function, graph, landed, skid, graph.blocks.map(_ => 0), graph.edges.map(_ => 0))
 }
 
-fn rounded(evidence: [Evidence]) -> Text {
-  evidence.map(each => each.samples.to_fixed(1)).join(" ")
-}
+fn rounded(weights: [F64]) -> Text { weights.map(weight => weight.to_fixed(1)).join(" ") }
 
 const one_late = Skid { least: 1, most: 1 }
 
@@ -120,15 +118,7 @@ test "each sample is shared among exactly its possible paths" (steps: List<Step>
 
   shifted = shift_back(function, graph, landed, skid, block_runs, edge_runs)
   expect shifted.unexplained == unexplained
-  for index, weight in blocks { expect is_close(weight, shifted.blocks[index].samples) }
-  for index, weight in edges { expect is_close(weight, shifted.edges[index].samples) }
-  expect is_close(F64(landed.sum()), total(shifted.blocks.map(each => each.samples)))
-}
-
-test "a branch is witnessed by the cycles that are late enough to cross it" {
-  shifted =
-    shift_unguessed("div\nbranch r, x\nadd\nx:\nret", [0, 0, 0, 0], Skid { least: 1, most: 2 })
-
-  // The branch's one cycle always crosses, and the div's 20 do half of the time.
-  expect is_close(shifted.edges[0].cycles, 11.0) and is_close(shifted.edges[1].cycles, 11.0)
+  for index, weight in blocks { expect is_close(weight, shifted.blocks[index]) }
+  for index, weight in edges { expect is_close(weight, shifted.edges[index]) }
+  expect is_close(F64(landed.sum()), total(shifted.blocks))
 }
