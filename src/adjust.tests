@@ -132,3 +132,15 @@ test "crossing samples say which way a branch went, even if none fired in its bl
     [1000, 400, 600, 1000, 0, 0],
   ) == [400, 600, 400, 600, 200, 800]
 }
+
+test "a guess that's off adds or removes no time" {
+  body = "div\nbranch r, c\njump join\nc:\nadd\njoin:\nbranch r, b\nret\nb:\nret"
+  guess: List<Size> = [1000, 400, 600, each(500, 2000), 0, 0]
+  taken = ways_taken(body, 250, [100.0, 150.0, 0.0, 0.0, 50.0, 200.0], guess)
+  expect taken[0] + taken[1] == 1000
+}
+
+test "large counts stand for the sampled time, to the run" {
+  counts = adjusted("add\na:\nmul\nb:\nret", [5_000_000, 400_000, 600_000], 1_000_000)
+  expect counts.blocks == [1_000_000_000_000, 1_000_000_000_000, 1_000_000_000_000]
+}
