@@ -7,6 +7,7 @@ import ./counts { Counts }
 import ./flow { Arc }
 import ./samples { Period }
 import ./skid { Shifted }
+import ./timing
 import ./ways
 
 // The runs that a block's samples suggest, taken by themselves.
@@ -35,7 +36,7 @@ pub fn final_counts(
 }
 
 // The arcs are those of the blocks, then of the edges, then the entry, and then the exits.
-pub type Network { arcs: List<Arc> }
+pub type Network { arcs: List<Arc>, node_count: Size, samples: Size, period: Period }
 
 // `landed` has the samples that landed in each block. Those in unreachable blocks are left out.
 // `guess` has each block's runs, or 0 where they aren't known.
@@ -49,10 +50,10 @@ pub fn Network.new(
   require landed.size == graph.blocks.size, guess.size == graph.blocks.size
   require shifted.blocks.size == graph.blocks.size, shifted.edges.size == graph.edges.size
 
-  var arcs = List<Arc>(), was_entered = false
+  var arcs = List<Arc>(), live_samples: Size = 0
   for index, block in graph.blocks {
     has_run = block.is_reachable and landed[index] > 0
-    was_entered = was_entered or has_run
+    if has_run { live_samples += landed[index] }
     samples = if block.is_reachable { shifted.blocks[index] } else { 0.0 }
     arcs.push(Arc {
       from: start_node(index),
@@ -69,7 +70,7 @@ pub fn Network.new(
 
   ways.weigh(edit arcs, graph, shifted.edges.map(samples => samples * F64(period)), guess)
 
-  arcs.push(Arc { from: callers, to: start_node(0), is_required: was_entered })
+  arcs.push(Arc { from: callers, to: start_node(0), is_required: live_samples > 0 })
   for index, block in graph.blocks {
     exit = block.exit else continue
 
@@ -82,7 +83,7 @@ pub fn Network.new(
     arcs.push(Arc { from: end_node(index), to: callers, weight })
   }
 
-  Network { arcs }
+  Network { arcs, node_count: 2 * graph.blocks.size + 1, samples: live_samples, period }
 }
 
 const callers = 0
@@ -91,7 +92,23 @@ fn end_node(block: Size) -> Size { 2 * block + 2 }
 
 // Returns the closest counts that balance. They may have a loop that's never entered.
 pub fn Network.solve(self, graph: Graph) -> Counts {
-  flows = flow.circulate(2 * graph.blocks.size + 1, @arcs)
+  counts_of(graph, flow.circulate(@node_count, @arcs))
+}
+
+// Does the same, and makes the counts stand for the sampled time, less a sample at most for each
+// unfinished run.
+fn Network.solve_in_time(self, graph: Graph) -> Counts {
+  flows = flow.circulate(@node_count, @arcs)
+  var unfinished = 0
+  for index, exits in counts_of(graph, flows).exits {
+    if graph.blocks[index].exit == :unfinished { unfinished += exits }
+  }
+
+  least = max(@samples - unfinished, 0) * @period
+  counts_of(graph, timing.fit(graph, @node_count, @arcs, flows, least, @samples * @period))
+}
+
+fn counts_of(graph: Graph, flows: [Size]) -> Counts {
   entry_arc = graph.blocks.size + graph.edges.size
   var exits: List<Size> = List.filled(graph.blocks.size, 0), exit_arc = entry_arc + 1
   for index, block in graph.blocks {
@@ -114,7 +131,7 @@ pub fn Network.solve(self, graph: Graph) -> Counts {
 fn Network.solve_connected(take self, graph: Graph) -> Counts {
   var network = self
   loop {
-    counts = network.solve(graph)
+    counts = network.solve_in_time(graph)
     stranded = counts.stranded_blocks(graph)
     if stranded.is_empty() { return counts }
 

@@ -49,11 +49,12 @@ test "samples in dead code give it no runs" {
 
 // Returns counts that agree, by walking through the function. A walk that doesn't return is
 // dropped.
-fn walked_counts(graph: Graph, edit rng: random.Rng) -> Counts {
+// They're multiples of the period, so that they stand for a whole number of samples.
+fn walked_counts(graph: Graph, period: Period, edit rng: random.Rng) -> Counts {
   var counts = Counts.zero(graph)
-  largest = 10.pow(rng.below(12))
+  largest = 10.pow(rng.below(12)).ceil_div(period)
   for _ in 0..8 {
-    runs = 1 + rng.below(largest)
+    runs = period * (1 + rng.below(largest))
     var longer = counts, at = 0
     longer.entries += runs
     for _ in 0..50 {
@@ -81,12 +82,14 @@ test "estimates that agree are the counts, however many samples crossed in their
   var rng = random.new(seed)
   graph = Graph(generated_function(steps))
   for _ in 0..20 {
-    agreed = walked_counts(graph, edit rng)
     period = 10.pow(rng.below(10))
+    agreed = walked_counts(graph, period, edit rng)
     crossing_cycles = graph.blocks.map(_ => [0.0, 0.001, 1.0, 7.0, 300.0, 1.0e6][rng.below(6)])
-    var shifted = Shifted { blocks: graph.blocks.map(_ => 0.0), edges: graph.edges.map(_ => 0.0) }
-    for index, block in graph.blocks {
-      shifted.blocks[index] = F64(agreed.blocks[index] * block.cycles) / F64(period)
+    landed: List<Size> =
+      List.filled_by(graph.blocks.size, i => agreed.blocks[i] * graph.blocks[i].cycles / period)
+    var shifted = Shifted {
+      blocks: landed.map(count => F64(count)),
+      edges: graph.edges.map(_ => 0.0),
     }
 
     for index, edge in graph.edges {
@@ -95,7 +98,6 @@ test "estimates that agree are the counts, however many samples crossed in their
       }
     }
 
-    landed: List<Size> = agreed.blocks.map(runs => min(runs, 1))
     guess: List<Size> = agreed.blocks.map(runs => rng.below(2 * runs + 2))
     counts = final_counts(graph, landed, shifted, period, guess)
     expect counts.blocks == agreed.blocks
@@ -143,4 +145,10 @@ test "a guess that's off adds or removes no time" {
 test "large counts stand for the sampled time, to the run" {
   counts = adjusted("add\na:\nmul\nb:\nret", [5_000_000, 400_000, 600_000], 1_000_000)
   expect counts.blocks == [1_000_000_000_000, 1_000_000_000_000, 1_000_000_000_000]
+}
+
+test "forced runs aren't paid for by the loops that force them" {
+  loops = ["a", "b", "c"].map(name => "{name}:\nbranch r, {name}\nret\n").join("")
+  expect adjusted("div\nswitch r, a, b, c\n{loops}", [0, 1, 0, 2, 0, 3, 0]).blocks
+    == [3, 100, 1, 200, 1, 300, 1]
 }

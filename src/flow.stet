@@ -10,12 +10,18 @@
 // steps that would lower the cost.
 import random
 
+// How the cost of an arc's flow grows with its distance from the estimate.
+pub type Misfit =
+  | sampling  // as above
+  | squared   // for rounding, since it tells one unit from the next however large the flow is
+
 pub data Arc {
   from: Size,
   to: Size,
   weight: F64 = 0.0,
   estimate: F64 = 0.0,
   is_required: Bool = false,  // Its flow has to be at least 1.
+  misfit: Misfit = :sampling,
 }
 
 // Prices are whole numbers, so that sums of them are exact. This many make one unit of weight.
@@ -31,7 +37,12 @@ const blocked = Int.max_value()
 // slope in the middle. It's rounded away from zero, so that an estimate always wins a near tie.
 pub fn Arc.price(self, low: Int, step: Int) -> Int {
   if @is_required and low + step == 1 { return lowest_price }
-  slope = price_scale * @weight * (1.0 - @estimate / (F64(low) + 0.5 * F64(step)))
+  middle = F64(low) + 0.5 * F64(step)
+  slope = price_scale * @weight * match @misfit {
+    :sampling => 1.0 - @estimate / middle
+    :squared => (middle - @estimate) / F64(step)  // Measuring in steps keeps large ones in range.
+  }
+
   (if slope > 0.0 { slope.ceil() } else { slope.floor() }).to_int_clamped(low: lowest_price)
 }
 

@@ -20,6 +20,12 @@ test "estimates that agree are left alone" {
   expect circulate(2, ring([1.0, 20.0], [F64(count), F64(count)])) == [count, count]
 }
 
+test "a squared misfit gives the nearest whole flow, however large" {
+  count = each(0, 7, 1_000_003, 99_999_999_999_999)
+  arcs = ring([1.0, 3.0], [F64(count) + 5.0, F64(count) + 0.75])
+  expect circulate(2, arcs.map(arc => Arc { ..arc, misfit: :squared })) == [count + 2, count + 2]
+}
+
 test "a required arc is used, however much that costs" {
   var arcs = ring([1.0, 1.0e9], [0.0, 0.0])
   arcs[0].is_required = true

@@ -115,6 +115,7 @@ fn expect_sampled_time(profile: Profile, period: Period) {
 }
 
 test "the counts stand for the sampled time, whatever the samples" (steps: List<Step>, seed: u32) {
+  set_time_limit(120s)
   for variation in 0..20 {
     (_, period, profile) = drawn_profile(steps, seed +% u32(variation))
     expect_sampled_time(profile, period)

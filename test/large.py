@@ -1,11 +1,12 @@
 #!/usr/bin/env python3
-"""Runs the built program, $PROGRAM, on large inputs, and checks that what it prints balances."""
+"""Runs the built program, $PROGRAM, on large inputs, and checks its counts' balance and time."""
 import collections
 import os
 import random
 import subprocess
 import time
 
+PERIOD = 10_000
 CYCLES = {"add": 1, "mov": 1, "store": 2, "call": 2, "mul": 3, "load": 4, "div": 20}
 OPCODES = ["add", "add", "mov", "mov", "load", "load", "store", "mul", "div", "call"]
 
@@ -64,12 +65,13 @@ class Program:
             self.emit("jump top", 1, runs)
 
 
-def check_balance(report):
+def check_counts(report):
     for section in report.split("\nfn ")[1:]:
         title, *rows = section.split("\n\n")[0].splitlines()
         if title.endswith("no samples"):
             continue
         counts, inflow, outflow = {}, collections.Counter(), collections.Counter()
+        counted = one_run_of_each = forced = 0
         for row in rows:
             words = row.replace(",", "").split()
             if words[0] in ("block", "not"):
@@ -77,14 +79,20 @@ def check_balance(report):
             if len(words) > 3:
                 block = words[0]
                 counts[block] = int(words[5])
+                counted += counts[block] * int(words[1])
+                one_run_of_each += int(words[1])
                 assert (words[6] == "inferred") == (words[2] == "0"), row
                 assert words[2] == "0" or counts[block] > 0, row
                 words = words[7:]
             inflow[words[0]] += int(words[1])
             outflow[block] += int(words[1])
+            forced += words[1] == "1"  # Only a single run can be a forced one.
         inflow[next(iter(counts))] += int(title.replace(",", "").split()[-2])
         for block, count in counts.items():
             assert inflow[block] == count == outflow[block], (title, block)
+        missing = int(title.replace(",", "").split()[1]) * PERIOD - counted
+        assert missing <= one_run_of_each + inflow["(unfinished)"] * PERIOD, (title, counted)
+        assert -missing <= one_run_of_each * (1 + forced), (title, counted)
 
 
 def run(name, program, sample_count):
@@ -100,7 +108,7 @@ def run(name, program, sample_count):
     report = subprocess.run(command, check=True, stdout=subprocess.PIPE, text=True).stdout
     print(f"{name}: {last + 1:,} instructions in {time.monotonic() - start:.1f} s", flush=True)
     assert report.startswith(f"{sample_count:,} samples")
-    check_balance(report)
+    check_counts(report)
 
 
 service = Program()
