@@ -30,9 +30,22 @@ pub fn final_counts(
     runs.round().to_int(low: 0) else panic("the sampled time fits in an Int")
   })
 
-  do_agree = Network(graph, landed, shifted, period, estimates).solve(graph).blocks == estimates
+  do_agree = could_agree(graph, estimates)
+    and Network(graph, landed, shifted, period, estimates).solve(graph).blocks == estimates
   best_guess = if do_agree { estimates[..] } else { guess }
   Network(graph, landed, shifted, period, best_guess).solve_connected(graph)
+}
+
+// No block can run more often than all those that lead to it. That's much quicker to test than to
+// solve for, and noisy estimates seldom pass.
+fn could_agree(graph: Graph, runs: [Size]) -> Bool {
+  var most_in = List.filled(runs.size, 0)
+  for edge in graph.edges { most_in[edge.to] += runs[edge.from] }
+  for block in 1..runs.size {
+    if runs[block] > most_in[block] { return false }
+  }
+
+  true
 }
 
 // The arcs are those of the blocks, then of the edges, then the entry, and then the exits.
