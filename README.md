@@ -9,28 +9,28 @@ The report begins like this. The simulated run behind it had 500,000 entries, an
 ```text
 6,415 samples, one every 10,000 cycles, landing 1 to 3 instructions late
 
-fn send_chunk: 5,543 samples (86.4%), 501,515 entries
+fn send_chunk: 5,543 samples (86.4%), 514,332 entries
   block    cycles  landed  shifted   estimate      count  basis     goes to       times  chance
-  @0            6     142    278.5    464,167    501,515  sampled   lookup      501,515  100.0%
+  @0            6     142    278.5    464,167    514,332  sampled   lookup      514,332  100.0%
                                                                     expired           0    0.0%
-  lookup       10     452    509.9    509,864    501,515  sampled   miss         67,796   13.5%
-                                                                    hit         433,719   86.5%
-  miss          5      47     34.9     69,818     67,796  sampled   hit          67,796
-  hit          20      83   1015.2    507,622    501,515  sampled   packet      501,515
-  packet        9   4,578   3593.3  3,992,501  4,016,060  sampled   packet    3,514,545   87.5%
-                                                                    done        501,515   12.5%
-  done          2     241    111.2    556,154    501,515  sampled   (return)    501,515
+  lookup       10     452    512.6    512,626    514,332  sampled   miss         68,125   13.2%
+                                                                    hit         446,207   86.8%
+  miss          5      47     34.9     69,762     68,125  sampled   hit          68,125
+  hit          20      83   1044.5    522,231    514,332  sampled   packet      514,332
+  packet        9   4,578   3561.3  3,957,000  3,949,417  sampled   packet    3,435,085   87.0%
+                                                                    done        514,332   13.0%
+  done          2     241    111.2    556,154    514,332  sampled   (return)    514,332
   expired       4       0      0.0          0          0  inferred  (return)          0
 
        runs  cycles  likely route (? is inferred)
-  3,075,658       9  packet > (back to packet)
-    438,887      11  packet > done > (return)
-    379,557      45  @0 > lookup > hit > packet > (back to packet)
+  2,987,734       9  packet > (back to packet)
+    447,351      11  packet > done > (return)
+    388,098      45  @0 > lookup > hit > packet > (back to packet)
 ```
 
 - **cycles** is what one run of the block or route costs. A block without a label is named by its address, as in `@0`.
 - **landed** is the samples at the block's addresses, and **shifted** is its share once they've been moved back. `hit` is a `div`, and most of its samples landed in `packet`.
-- **estimate** is shifted × period ÷ cycles, and **count** is that once it's been adjusted. The samples that crossed a branch while they were late also weigh on which way it went.
+- **estimate** is shifted × period ÷ cycles, and **count** is that once it's been adjusted. The samples that crossed a branch while they were late also weigh on which way it went, but add no running time. Over a function, counts × cycles come to its samples × period, apart from rounding to whole runs, the fewest runs that a sampled block forces, unfinished runs and samples in dead code.
 - **basis** is `inferred` if no sample landed in the block, and `unreachable` if it's dead code.
 - A **route** starts at the entry or the top of a loop, and ends at an exit or by going around again. Its runs assume that branches are independent.
 
@@ -66,9 +66,9 @@ This is how far the block counts were from the truth, on 20 simulated functions 
 
 | A sample every | Each block's own samples | branchcounts |
 |-|-|-|
-| 20 cycles | 56% | 1.3% |
+| 20 cycles | 56% | 1.2% |
 | 500 cycles | 58% | 8% |
-| 10,000 cycles, or about 80 for a function | 87% | 28% |
+| 10,000 cycles, or about 80 for a function | 87% | 26% |
 
 On four cores, 10,000 functions with 1.1 million instructions and 2 million samples take about a second and 150 MB, and ten times that takes 10 seconds. One huge function is slower: a switch with 2,000 cases takes a second, but one with 20,000 takes two minutes.
 
@@ -82,12 +82,14 @@ On four cores, 10,000 functions with 1.1 million instructions and 2 million samp
 
 **Checked on every run,** so that a failure stops the program before it prints anything
 - Each function's counts pass the balance check. The solver itself isn't proved.
-- No other flow has a lower cost for the same estimates and required runs, with prices rounded to about a millionth of a cycle.
+- Each flow that's solved has the lowest cost for its estimates and required runs, with prices rounded to about a millionth of a cycle. If that flow misses the sampled time, the counts are a multiple of it, rounded to whole runs.
 - Each block that ran is reached from the entry by edges that ran. A function is solved again until that's so.
 
 **Only tested**
 - Shifting loses no weight, and matches a plain version that lists every path.
-- The flow matches a search of all small flows, and leaves estimates that agree alone.
+- The flow matches a search of all small flows.
+- Estimates that agree are the counts, however many samples crossed each branch in the same proportions.
+- The counts stand for the sampled time, with the exceptions above.
 - A reachable block in which a sample landed has run.
 - The printed report balances, and only names branches that the instructions have.
 - The routes add up to the edge counts, and the ones printed are the likeliest.
