@@ -112,13 +112,7 @@ pub fn Network.solve(self, graph: Graph) -> Counts {
 // unfinished run.
 fn Network.solve_in_time(self, graph: Graph) -> Counts {
   flows = flow.circulate(@node_count, @arcs)
-  var unfinished = 0
-  for index, exits in counts_of(graph, flows).exits {
-    if graph.blocks[index].exit == :unfinished { unfinished += exits }
-  }
-
-  least = max(@samples - unfinished, 0) * @period
-  counts_of(graph, timing.fit(graph, @node_count, @arcs, flows, least, @samples * @period))
+  counts_of(graph, timing.fit(graph, @node_count, @arcs, flows, @samples, @period))
 }
 
 fn counts_of(graph: Graph, flows: [Size]) -> Counts {

@@ -42,6 +42,28 @@ test "an endless loop is entered once, and left unfinished" {
   expect counts == Counts { entries: 1, blocks: [1, 1000], edges: [1, 999], exits: [0, 1] }
 }
 
+test "samples before an endless loop give no more unfinished runs than there are samples" {
+  // 883 runs of these 10 cycles, with a sample for each, leave 1,170 cycles unaccounted for.
+  body = "load\nload\nadd\ntop:\njump top"
+  expect adjusted(body, [884, 0], 10_000).exits == [0, 884]
+  expect adjusted("add\ntop:\njump top", [8, 0], 23).exits == [0, 8]
+
+  // Each run accounts for 10,010 cycles, so 999,000 would be too few.
+  expect adjusted(body, [1_000_000, 0], 10_000).exits == [0, 999_001]
+}
+
+test "several endless loops aren't all rounded down" {
+  // Each way has 8 samples, which are 7.24 runs of its 84 cycles and a sample. With 7 runs each,
+  // 1,696 cycles would be missing, and rounding only allows for 651.
+  loops = ["a", "b", "c", "d", "e", "f", "g", "h"].map(
+    name => "{name}:\ndiv\ndiv\ndiv\ndiv\n{name}2:\njump {name}2\n"
+  )
+  var landed: List<Size> = [0]
+  for _ in loops { landed.extend([8, 0]) }
+  counts = adjusted("switch r, a, b, c, d, e, f, g, h\n{loops.join("")}", landed, 800)
+  expect counts.entries * (84 + 800) >= 64 * 800 - (3 + 8 * 81) and counts.entries <= 64
+}
+
 test "samples in dead code give it no runs" {
   expect adjusted("ret\ndead:\njump dead", [2, 50]).blocks == [100, 0]
   expect adjusted("ret\ndead:\njump dead", [0, 50]).blocks == [0, 0]

@@ -5,19 +5,21 @@
 // leaves each branch's probabilities as they were.
 import ./blocks { Graph }
 import ./flow { Arc }
+import ./samples { Period }
 
 // Only blocks take time, so their rounding comes before that of the edges.
 const edge_weight = 0.01
 
-// Returns a flow that takes from `least` to `most` cycles, apart from rounding and forced runs. If
-// this one already does, it's left alone. The arcs are in a Network's order.
+// Returns a flow that stands for the samples' time, apart from rounding, forced runs and a sample
+// at most for each unfinished run. If this one already does, it's left alone. The arcs are in a
+// Network's order.
 pub fn fit(
   graph: Graph,
   node_count: Size,
   arcs: [Arc],
   take flows: List<Size>,
-  least: Int,
-  most: Int,
+  samples: Size,
+  period: Period,
 ) -> List<Size> {
   var rounding = 0
   for index, block in graph.blocks {
@@ -25,12 +27,45 @@ pub fn fit(
   }
 
   cycles = cycles_of(graph, flows)
-  target = cycles.clamp(least, most)
-  is_near = (cycles - target).abs() <= rounding
-    or (cycles > target
-      and cycles - target <= rounding + forced_cycles(graph, node_count, arcs, flows))
-  if is_near { return flows }
-  scaled(graph, node_count, arcs, flows, F64(target) / F64(cycles))
+  excess = cycles - samples * period
+  if excess > rounding and excess > rounding + forced_cycles(graph, node_count, arcs, flows) {
+    return scaled(graph, node_count, arcs, flows, F64(samples * period) / F64(cycles))
+  }
+
+  var missing = shortfall(graph, flows, samples, period)
+  if missing <= rounding { return flows }
+
+  // Scaling adds unfinished runs too, and each accounts for a sample. So a few more of those may
+  // make up the time long before the blocks' cycles do.
+  by_cycles = F64(cycles + missing) / F64(cycles)
+  unfinished = unfinished_runs(graph, flows)
+  var wanted = unfinished
+  while wanted > 0 {
+    wanted += missing.mul_div(unfinished, cycles + unfinished * period, :ceiling)
+      else panic("it's a share of the missing time")
+    by_runs = F64(wanted) / F64(unfinished)
+    if by_runs >= by_cycles { break }
+    raised = scaled(graph, node_count, arcs, flows, by_runs)
+    missing = shortfall(graph, raised, samples, period)
+    if missing <= rounding { return raised }
+  }
+
+  scaled(graph, node_count, arcs, flows, by_cycles)
+}
+
+// Returns the sampled time that neither the blocks nor the unfinished runs account for.
+fn shortfall(graph: Graph, flows: [Size], samples: Size, period: Period) -> Int {
+  max(samples - unfinished_runs(graph, flows), 0) * period - cycles_of(graph, flows)
+}
+
+fn unfinished_runs(graph: Graph, flows: [Size]) -> Int {
+  var runs = 0, exit_arc = graph.blocks.size + graph.edges.size + 1
+  for block in graph.blocks {
+    if block.exit == :unfinished { runs += flows[exit_arc] }
+    if block.exit is not none { exit_arc += 1 }
+  }
+
+  runs
 }
 
 fn cycles_of(graph: Graph, flows: [Size]) -> Int {
