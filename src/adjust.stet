@@ -99,7 +99,7 @@ pub fn Network.new(
   Network { arcs, node_count: 2 * graph.blocks.size + 1, samples: live_samples, period }
 }
 
-const callers = 0
+pub const callers = 0
 fn start_node(block: Size) -> Size { 2 * block + 1 }
 fn end_node(block: Size) -> Size { 2 * block + 2 }
 

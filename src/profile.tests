@@ -121,3 +121,24 @@ test "the counts stand for the sampled time, whatever the samples" (steps: List<
     expect_sampled_time(profile, period)
   }
 }
+
+test "rounding a scaled flow doesn't drop an unfinished run, and its sample's time" {
+  function = function_of(
+    "branch r, a\nb:\nswitch r, c, d, e\njump b\nf:\njump g\na:\njump h\nh:\nadd\ni:\nbranch r, f\n"
+      + "j:\njump c\nc:\nbranch r, k\nd:\nswitch r, c, j, l\ne:\nadd\nl:\nswitch r, a, d, i\n"
+      + "g:\ndiv\nbranch r, b\nk:\nswitch r, d, g, i\nbranch r, l\nret"
+  )
+  by_offset: List<Size> = [670, 0, 0, 0, 0, 0, 0, 79, 0, 0, 102, 0, 478, 0, 719, 0, 0]
+  profile = Profile(function, by_offset, Skid { least: 0, most: 1 }, 10_000_000)
+  expect_sampled_time(profile, 10_000_000)
+  expect profile.counts.exits.sum() == 670
+}
+
+test "a guess that's off gives no more unfinished runs than there are samples" {
+  function = function_of(
+    "branch r, a\nb:\ndiv\nc:\nbranch r, c\nd:\njump e\ne:\ndiv\nf:\nswitch r, f, e\ng:\njump h\n"
+      + "branch r, g\ndiv\ndiv\nbranch r, e\njump d\nh:\nadd\na:\nbranch r, b\nret"
+  )
+  by_offset: List<Size> = List.filled_by(15, offset => if offset == 3 { 87 } else { 0 })
+  expect Profile(function, by_offset, Skid { least: 1, most: 3 }, 10_000).counts.exits.sum() == 87
+}

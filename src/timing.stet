@@ -3,6 +3,7 @@
 // The cheapest flow would do that by itself, if its prices were exact and its branches ran as often
 // as was guessed. Neither is quite so. What's left is made up by scaling the whole flow, which
 // leaves each branch's probabilities as they were.
+import ./adjust { callers }
 import ./blocks { Graph }
 import ./flow { Arc }
 import ./samples { Period }
@@ -21,51 +22,47 @@ pub fn fit(
   samples: Size,
   period: Period,
 ) -> List<Size> {
-  var rounding = 0
+  var rounding = 0, running_blocks = 0
   for index, block in graph.blocks {
     if flows[index] > 0 or arcs[index].estimate > 0.0 { rounding += block.cycles }
+    if flows[index] > 0 { running_blocks += 1 }
   }
 
   cycles = cycles_of(graph, flows)
+  unfinished = unfinished_arcs(graph).sum(arc => flows[arc])
   excess = cycles - samples * period
-  if excess > rounding and excess > rounding + forced_cycles(graph, node_count, arcs, flows) {
-    return scaled(graph, node_count, arcs, flows, F64(samples * period) / F64(cycles))
-  }
+  missing = max(samples - unfinished, 0) * period - cycles
+  is_too_high = unfinished > samples + running_blocks
+    or (excess > rounding and excess > rounding + forced_cycles(graph, node_count, arcs, flows))
 
-  var missing = shortfall(graph, flows, samples, period)
-  if missing <= rounding { return flows }
-
-  // Scaling adds unfinished runs too, and each accounts for a sample. So a few more of those may
-  // make up the time long before the blocks' cycles do.
-  by_cycles = F64(cycles + missing) / F64(cycles)
-  unfinished = unfinished_runs(graph, flows)
-  var wanted = unfinished
-  while wanted > 0 {
-    wanted += missing.mul_div(unfinished, cycles + unfinished * period, :ceiling)
+  factor = if is_too_high {
+    min(ratio(samples * period, cycles), ratio(samples, unfinished))
+  } else if missing > rounding {
+    // Scaling adds unfinished runs too, and each accounts for a sample. So a few more of those may
+    // make up the time long before the blocks' cycles do.
+    more = missing.mul_div(unfinished, cycles + unfinished * period, :ceiling)
       else panic("it's a share of the missing time")
-    by_runs = F64(wanted) / F64(unfinished)
-    if by_runs >= by_cycles { break }
-    raised = scaled(graph, node_count, arcs, flows, by_runs)
-    missing = shortfall(graph, raised, samples, period)
-    if missing <= rounding { return raised }
+    min(ratio(cycles + missing, cycles), ratio(unfinished + more, unfinished))
+  } else {
+    return flows
   }
 
-  scaled(graph, node_count, arcs, flows, by_cycles)
+  scaled(graph, node_count, arcs, flows, factor)
 }
 
-// Returns the sampled time that neither the blocks nor the unfinished runs account for.
-fn shortfall(graph: Graph, flows: [Size], samples: Size, period: Period) -> Int {
-  max(samples - unfinished_runs(graph, flows), 0) * period - cycles_of(graph, flows)
+// No multiple of nothing reaches what's wanted.
+fn ratio(wanted: Int, found: Int) -> F64 {
+  if found == 0 { F64.infinity() } else { F64(wanted) / F64(found) }
 }
 
-fn unfinished_runs(graph: Graph, flows: [Size]) -> Int {
-  var runs = 0, exit_arc = graph.blocks.size + graph.edges.size + 1
+fn unfinished_arcs(graph: Graph) -> List<Size> {
+  var found = List<Size>(), exit_arc = graph.blocks.size + graph.edges.size + 1
   for block in graph.blocks {
-    if block.exit == :unfinished { runs += flows[exit_arc] }
+    if block.exit == :unfinished { found.push(exit_arc) }
     if block.exit is not none { exit_arc += 1 }
   }
 
-  runs
+  found
 }
 
 fn cycles_of(graph: Graph, flows: [Size]) -> Int {
@@ -95,15 +92,37 @@ fn scaled(
   take flows: List<Size>,
   factor: F64,
 ) -> List<Size> {
-  var used = List<Size>(), targets = List<Arc>()
+  var used = List<Size>(), targets = List<Arc>(), all_weights = 0.0
   for index, arc in arcs {
     if flows[index] == 0 { continue }
     used.push(index)
     weight = if index < graph.blocks.size { F64(graph.blocks[index].cycles) } else { edge_weight }
     targets.push(Arc { ..arc, weight, estimate: factor * F64(flows[index]), misfit: :squared })
+    all_weights += weight
   }
 
+  // An unfinished run accounts for a whole sample, so their total mustn't give way to the rounding
+  // of the blocks. They go through one more node, whose way out outweighs all the other arcs.
+  var unfinished = 0
+  for arc in unfinished_arcs(graph) {
+    if flows[arc] == 0 { continue }
+    unfinished += flows[arc]
+    targets[used.partition_point(index => index < arc)].to = node_count
+  }
+
+  if unfinished > 0 {
+    estimate = (factor * F64(unfinished)).round()
+    targets.push(Arc {
+      from: node_count,
+      to: callers,
+      weight: 4.0 * all_weights,
+      estimate,
+      misfit: :squared,
+    })
+  }
+
+  rounded = flow.circulate(node_count + Int(unfinished > 0), targets)
   var result = flows
-  for at, runs in flow.circulate(node_count, targets) { result[used[at]] = runs }
+  for at, index in used { result[index] = rounded[at] }
   result
 }
