@@ -1,6 +1,8 @@
 // Code for the other tests to work on.
+import random
 import ./assembly
-import ./machine { Function }
+import ./machine { Function, Skid }
+import ./samples { Period }
 
 pub fn function_of(body: Str) -> Function {
   functions = assembly.parse("fn f\n{body}") catch e { panic("{e}") }
@@ -49,4 +51,18 @@ pub fn next_offsets(function: Function, offset: Int) -> List<Int> {
   for target in instruction.target_offsets { next.push_unique(target) }
   if instruction.opcode is not :jump | :switch | :ret { next.push_unique(offset + 1) }
   next.sorted()
+}
+
+// All that one function's counts depend on.
+pub data Input { function: Function, by_offset: List<Size>, late_by: Skid, period: Period }
+
+// Returns samples of any size that's allowed, with any period and skid.
+pub fn drawn_input(steps: [Step], seed: u32) -> Input {
+  var rng = random.new(seed)
+  function = generated_function(steps)
+  period = 10.pow(rng.below(10))
+  largest = min(10.pow(rng.below(16)), samples.max_cycles / period / function.instructions.size)
+  by_offset: List<Size> = function.instructions.map(_ => rng.below(2) * rng.below(largest + 1))
+  most = rng.below(17)
+  Input { function, by_offset, late_by: Skid { least: rng.below(most + 1), most }, period }
 }

@@ -1,5 +1,5 @@
 import random
-import ./helpers { Step, function_of, generated_function }
+import ./helpers { Input, Step, drawn_input, function_of }
 import ./simulator { Workload }
 
 // Returns how far the block counts are from the truth, as a percentage, on average over simulated
@@ -56,21 +56,9 @@ test "a hot loop is counted well, even if more samples cross its branch than the
   expect (counts.blocks[1] - recording.runs[1]).abs() < recording.runs[1] / 100
 }
 
-// Returns samples of any size that's allowed, their period, and their profile with any skid.
-fn drawn_profile(steps: [Step], seed: u32) -> (List<Size>, Period, Profile) {
-  var rng = random.new(seed)
-  function = generated_function(steps)
-  period = 10.pow(rng.below(10))
-  largest = min(10.pow(rng.below(16)), samples.max_cycles / period / function.instructions.size)
-  by_offset: List<Size> = function.instructions.map(_ => rng.below(2) * rng.below(largest + 1))
-  most = rng.below(17)
-  profile = Profile(function, by_offset, Skid { least: rng.below(most + 1), most }, period)
-  (by_offset, period, profile)
-}
-
 test "any samples in any code give counts that follow the rules" (steps: List<Step>, seed: u32) {
-  (by_offset, _, profile) = drawn_profile(steps, seed)
-  Profile { graph, landed, counts, .. } = profile
+  Input { function, by_offset, late_by, period } = drawn_input(steps, seed)
+  Profile { graph, landed, counts, .. } = Profile(function, by_offset, late_by, period)
 
   var is_reached = graph.blocks.map(_ => false)
   is_reached[0] = counts.entries > 0
@@ -94,51 +82,4 @@ test "any samples in any code give counts that follow the rules" (steps: List<St
   }
 
   expect landed.sum() == by_offset.sum()
-}
-
-fn expect_sampled_time(profile: Profile, period: Period) {
-  Profile { graph, landed, counts, .. } = profile
-  var sampled = 0, counted = 0, one_run_of_each = 0, unfinished = 0
-  var forced = counts.edges.count(runs => runs == 1)
-  for index, block in graph.blocks {
-    if not block.is_reachable { continue }
-    sampled += landed[index] * period
-    counted += counts.blocks[index] * block.cycles
-    one_run_of_each += block.cycles
-    if block.exit == :unfinished { unfinished += counts.exits[index] }
-    if landed[index] > 0 and counts.blocks[index] == 1 { forced += 1 }
-  }
-
-  // Only a single run can be a forced one. It needs a way in and a way out, which may overlap.
-  expect counted <= sampled + one_run_of_each + forced * 2 * one_run_of_each
-  expect counted >= sampled - one_run_of_each - unfinished * period
-}
-
-test "the counts stand for the sampled time, whatever the samples" (steps: List<Step>, seed: u32) {
-  set_time_limit(120s)
-  for variation in 0..20 {
-    (_, period, profile) = drawn_profile(steps, seed +% u32(variation))
-    expect_sampled_time(profile, period)
-  }
-}
-
-test "rounding a scaled flow doesn't drop an unfinished run, and its sample's time" {
-  function = function_of(
-    "branch r, a\nb:\nswitch r, c, d, e\njump b\nf:\njump g\na:\njump h\nh:\nadd\ni:\nbranch r, f\n"
-      + "j:\njump c\nc:\nbranch r, k\nd:\nswitch r, c, j, l\ne:\nadd\nl:\nswitch r, a, d, i\n"
-      + "g:\ndiv\nbranch r, b\nk:\nswitch r, d, g, i\nbranch r, l\nret"
-  )
-  by_offset: List<Size> = [670, 0, 0, 0, 0, 0, 0, 79, 0, 0, 102, 0, 478, 0, 719, 0, 0]
-  profile = Profile(function, by_offset, Skid { least: 0, most: 1 }, 10_000_000)
-  expect_sampled_time(profile, 10_000_000)
-  expect profile.counts.exits.sum() == 670
-}
-
-test "a guess that's off gives no more unfinished runs than there are samples" {
-  function = function_of(
-    "branch r, a\nb:\ndiv\nc:\nbranch r, c\nd:\njump e\ne:\ndiv\nf:\nswitch r, f, e\ng:\njump h\n"
-      + "branch r, g\ndiv\ndiv\nbranch r, e\njump d\nh:\nadd\na:\nbranch r, b\nret"
-  )
-  by_offset: List<Size> = List.filled_by(15, offset => if offset == 3 { 87 } else { 0 })
-  expect Profile(function, by_offset, Skid { least: 1, most: 3 }, 10_000).counts.exits.sum() == 87
 }
