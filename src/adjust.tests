@@ -1,5 +1,5 @@
 import random
-import ./helpers { Step, function_of, generated_function }
+import ./helpers { Step, function_of, generated_function, walked_counts }
 
 // Adjusts samples that weren't late, given for each block.
 fn adjusted(body: Str, landed: [Size], period: Period = 100) -> Counts {
@@ -67,34 +67,6 @@ test "several endless loops aren't all rounded down" {
 test "samples in dead code give it no runs" {
   expect adjusted("ret\ndead:\njump dead", [2, 50]).blocks == [100, 0]
   expect adjusted("ret\ndead:\njump dead", [0, 50]).blocks == [0, 0]
-}
-
-// Returns counts that agree, by walking through the function. A walk that doesn't return is
-// dropped.
-// They're multiples of the period, so that they stand for a whole number of samples.
-fn walked_counts(graph: Graph, period: Period, edit rng: random.Rng) -> Counts {
-  var counts = Counts.zero(graph)
-  largest = 10.pow(rng.below(12)).ceil_div(period)
-  for _ in 0..8 {
-    runs = period * (1 + rng.below(largest))
-    var longer = counts, at = 0
-    longer.entries += runs
-    for _ in 0..50 {
-      block = graph.blocks[at]
-      longer.blocks[at] += runs
-      if block.exit == :returns {
-        longer.exits[at] += runs
-        counts = longer
-        break
-      }
-
-      edge = block.first_edge + rng.below(block.end_edge - block.first_edge)
-      longer.edges[edge] += runs
-      at = graph.edges[edge].to
-    }
-  }
-
-  counts
 }
 
 test "estimates that agree are the counts, however many samples crossed in their proportions" (
@@ -173,4 +145,63 @@ test "forced runs aren't paid for by the loops that force them" {
   loops = ["a", "b", "c"].map(name => "{name}:\nbranch r, {name}\nret\n").join("")
   expect adjusted("div\nswitch r, a, b, c\n{loops}", [0, 1, 0, 2, 0, 3, 0]).blocks
     == [3, 100, 1, 200, 1, 300, 1]
+}
+
+test "scaling to the sampled time keeps each branch's probabilities" (
+  steps: List<Step>,
+  seed: u32,
+) {
+  var rng = random.new(seed)
+  graph = Graph(generated_function(steps))
+  for _ in 0..5 {
+    landed: List<Size> = graph.blocks.map(_ => 10_000 + rng.below(1_000_000))
+    crossed = graph.edges.map(edge => if graph.blocks[edge.from].is_branch() {
+      F64(rng.below(100_000))
+    } else {
+      0.0
+    })
+
+    shifted = Shifted { blocks: landed.map(count => F64(count)), edges: crossed }
+    network = Network(graph, landed, shifted, 1000, Counts.zero(graph).blocks)
+    before = network.solve(graph)
+
+    // With a quarter to four times the samples that its estimates stand for, it has to be scaled,
+    // unless unfinished runs account for the difference.
+    quarters = [1, 2, 3, 5, 7, 16][rng.below(6)]
+    after = Network { ..network, samples: network.samples * quarters / 4 }.solve_in_time(graph)
+    expect after.is_balanced(graph)
+    if graph.blocks.all(block => block.exit != :unfinished) {
+      expect (F64(after.blocks.sum()) / F64(before.blocks.sum()) - F64(quarters) / 4.0).abs()
+        < 0.001
+    }
+
+    for index, edge in graph.edges {
+      if before.edges[index] == 0 {
+        expect after.edges[index] == 0
+        continue
+      }
+
+      // Rounding each block can move a run.
+      chance = F64(before.edges[index]) / F64(before.blocks[edge.from])
+      moved = F64(after.edges[index]) - chance * F64(after.blocks[edge.from])
+      expect moved.abs() <= F64(graph.blocks.size)
+    }
+  }
+}
+
+test "scaling keeps the probabilities that the blocks' counts don't settle" {
+  // Both a and b can go to c or to d.
+  graph = Graph(function_of("branch r, b\nswitch r, c, d\nb:\nswitch r, c, d\nc:\nret\nd:\nret"))
+  landed: List<Size> = [100, 120, 180, 80, 120]
+  shifted = Shifted {
+    blocks: landed.map(count => F64(count)),
+    edges: [0.0, 0.0, 10.0, 30.0, 30.0, 30.0],
+  }
+
+  network = Network(graph, landed, shifted, 10, Counts.zero(graph).blocks)
+  expect network.solve_in_time(graph).edges == [400, 600, 100, 300, 300, 300]
+  expect Network { ..network, samples: 1800 }.solve_in_time(graph).edges
+    == [1200, 1800, 300, 900, 900, 900]
+  expect Network { ..network, samples: 300 }.solve_in_time(graph).edges
+    == [200, 300, 50, 150, 150, 150]
 }

@@ -1,6 +1,8 @@
 // Code for the other tests to work on.
 import random
 import ./assembly
+import ./blocks { Graph }
+import ./counts { Counts }
 import ./machine { Function, Skid }
 import ./samples { Period }
 
@@ -15,12 +17,14 @@ pub type Place = Int where 0 <= it < 16
 pub type Step = add | div | call | ret | jump(Place) | branch(Place) | switch(Place, Place, Place)
 
 // Any shape can come out, such as dead code, endless loops and loops with several ways in.
-pub fn generated_function(steps: [Step]) -> Function {
+// `padding` is the number of nops before each step.
+pub fn generated_function(steps: [Step], padding: Size = 0) -> Function {
   size = steps.size + 1
   places: List<Place> = steps.flat_map(step => places_of(step))
   var body = ""
   for offset, step in (copy steps) + [Step.ret] {
     if places.any(place => place % size == offset) { body.add("L{offset}:\n") }
+    body.add("nop\n".repeat(padding))
     labels = places_of(step).map(place => "L{place % size}").join(", ")
     body.add(match step {
       :add => "add\n"
@@ -65,4 +69,31 @@ pub fn drawn_input(steps: [Step], seed: u32) -> Input {
   by_offset: List<Size> = function.instructions.map(_ => rng.below(2) * rng.below(largest + 1))
   most = rng.below(17)
   Input { function, by_offset, late_by: Skid { least: rng.below(most + 1), most }, period }
+}
+
+// Returns counts that agree, by walking through the function. A walk that doesn't return is
+// dropped. They're multiples of the period, so that they stand for a whole number of samples.
+pub fn walked_counts(graph: Graph, period: Period, edit rng: random.Rng) -> Counts {
+  var counts = Counts.zero(graph)
+  largest = 10.pow(rng.below(12)).ceil_div(period)
+  for _ in 0..8 {
+    runs = period * (1 + rng.below(largest))
+    var longer = counts, at = 0
+    longer.entries += runs
+    for _ in 0..50 {
+      block = graph.blocks[at]
+      longer.blocks[at] += runs
+      if block.exit == :returns {
+        longer.exits[at] += runs
+        counts = longer
+        break
+      }
+
+      edge = block.first_edge + rng.below(block.end_edge - block.first_edge)
+      longer.edges[edge] += runs
+      at = graph.edges[edge].to
+    }
+  }
+
+  counts
 }

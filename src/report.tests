@@ -1,9 +1,11 @@
 import random
 import ./assembly
-import ./helpers { Step, generated_function, next_offsets }
+import ./blocks { Graph }
+import ./helpers { Input, Step, drawn_input, generated_function, next_offsets, walked_counts }
+import ./printed { number }
 
-fn report_for(functions: [Function], lines: Str, late_by: Skid) -> Text {
-  var counted = Samples(functions.sum(function => function.instructions.size), 100)
+fn report_for(functions: [Function], lines: Str, late_by: Skid, period: Period = 100) -> Text {
+  var counted = Samples(functions.sum(function => function.instructions.size), period)
   for line in lines.lines() { counted.add_line(line) }
   write(functions, counted, late_by, 3).join("")
 }
@@ -53,10 +55,6 @@ test "a share is only rounded to none or all if it is" {
     == ["0.0%", "<0.1%", "12.5%", ">99.9%", "100.0%"]
 }
 
-fn number(word: Str) -> Int {
-  word.replace(",", "").parse_digits(10) else panic("not a count: {word}")
-}
-
 // This reads the printed text, and compares it with the instructions and samples themselves.
 test "the printed counts balance, follow real branches and are labeled" (
   steps: List<Step>,
@@ -66,7 +64,7 @@ test "the printed counts balance, follow real branches and are labeled" (
   function = generated_function(steps)
   size = function.instructions.size
   landed = List.filled_by(size, offset => Int(offset == size - 1) + rng.below(2) * rng.below(50))
-  lines = List.filled_by(size, offset => "{offset} {landed[offset]}").join("\n")
+  lines = sample_lines(landed)
   text = report_for([function], lines, Skid { least: rng.below(2), most: 1 + rng.below(4) })
 
   rows = text.lines().map(line => line.words().list())
@@ -74,6 +72,11 @@ test "the printed counts balance, follow real branches and are labeled" (
   below = rows[heading + 1..]
   table = below[..below.find_where(row => row.is_empty()) else below.size]
   starts = table.filter(row => row.size > 3).map(row => number(row[0][1..]))  // As in L7 or @7
+
+  var can_run = Set.of([0])
+  for _ in 0..size {
+    can_run.extend(can_run.keys().flat_map(at => next_offsets(function, at)))
+  }
 
   var inflows = List.filled(size, 0), outflows = List.filled(size, 0), counts = List.filled(size, 0)
   inflows[0] = number(rows[2][5])
@@ -85,7 +88,8 @@ test "the printed counts balance, follow real branches and are labeled" (
       counts[start] = number(row[5])
       expect number(row[2]) == landed[start..end].sum()
       label = if number(row[2]) == 0 { "inferred" } else { "sampled" }
-      expect row[6] == label or (row[6] == "unreachable" and counts[start] == 0)
+      expect row[6] == if can_run.has(start) { label } else { "unreachable" }
+      expect can_run.has(start) or counts[start] == 0
     }
 
     way = if row.size > 3 { row[7..] } else { row[..] }
@@ -99,4 +103,147 @@ test "the printed counts balance, follow real branches and are labeled" (
   }
 
   expect inflows == counts and outflows == counts
+}
+
+fn sample_lines(by_address: [Int]) -> Text {
+  List.filled_by(by_address.size, address => "{address} {by_address[address]}").join("\n")
+}
+
+// Each sample lands where only one block could have fired it, so that the estimates agree exactly.
+test "late samples whose estimates agree are printed with those counts" (
+  steps: List<Step>,
+  seed: u32,
+) {
+  set_time_limit(120s)
+  var rng = random.new(seed)
+  most = [0, 1, 2, 3, 3, 5, 16][rng.below(7)]
+  late_by = Skid { least: rng.below(most + 1), most }
+  function = generated_function(steps, padding: most)
+  graph = Graph(function)
+  for _ in 0..4 {
+    period = 10.pow(rng.below(10))
+    agreed = walked_counts(graph, period, edit rng)
+    var by_offset = function.instructions.map(_ => 0)
+    for index, block in graph.blocks {
+      can_cross = late_by.least > 0
+        and function.instructions[block.end - 1].opcode != :call
+        and every way in graph.edges[block.first_edge..block.end_edge] {
+          graph.edges.count(edge => edge.to == way.to) == 1
+        }
+
+      crossing_cycles = if can_cross { rng.below(block.cycles + 1) } else { 0 }
+      var left = agreed.blocks[index] * block.cycles / period
+      for edge in block.first_edge..block.end_edge {
+        crossing = agreed.edges[edge] * crossing_cycles / period
+        by_offset[
+          graph.blocks[graph.edges[edge].to].start + rng.below(max(late_by.least, 1))
+        ] += crossing
+        left -= crossing
+      }
+
+      by_offset[block.start + most] += left
+    }
+
+    // With no samples there's no table, and too many are refused.
+    if not 0 < by_offset.sum() * period <= samples.max_cycles { continue }
+    text = report_for([function], sample_lines(by_offset), late_by, period)
+    rows = printed.sections(text)[0].rows
+    expect rows.size == graph.blocks.size
+    for index, row in rows {
+      expect row.estimate == agreed.blocks[index] and row.count == agreed.blocks[index]
+
+      // Its ways are settled too, if samples crossed them.
+      block = graph.blocks[index]
+      ways = graph.edges[block.first_edge..block.end_edge].map(edge => graph.blocks[edge.to].start)
+      if ways.any(start => by_offset[start..start + late_by.least].sum() > 0) {
+        expect row.ways.map(way => way.times)
+          == agreed.edges[block.first_edge..block.end_edge].map(runs => Int(runs))
+      }
+    }
+  }
+}
+
+fn expect_percent(shown: Str, part: Int, whole: Int) {
+  exact = 100.0 * F64(part) / F64(whole)
+  expect (shown == "0.0%") == (part == 0) and (shown == "100.0%") == (part == whole)
+  stated = match shown {
+    "<0.1%" => 0.0
+    ">99.9%" => 100.0
+    else => shown.strip_suffix("%")?.to_float() else panic("not a percentage: {shown}")
+  }
+
+  expect (stated - exact).abs() <= 0.05 + 1.0e-9
+}
+
+test "each function is printed once, by its samples and then by its address" (
+  sampled: List<u8>,
+  seed: u32,
+) {
+  // The totals are often equal, or 0.
+  var rng = random.new(seed), source = "", by_address = List<Int>()
+  totals = sampled.map(count => Int(count % 4) * [1, 1, 7, 1_000_000_000][rng.below(4)])
+  names = List.filled_by(totals.size, index => "f{rng.below(10)}_{index}")
+  for index, total in totals {
+    source.add("fn {names[index]}\n{["add", "div"][rng.below(2)]}\nret\n")
+    first = rng.below(total + 1)
+    by_address.extend([first, total - first])
+  }
+
+  by_address.push(rng.below(3))  // These are outside the code.
+  text = report_for(assembly.parse(source), sample_lines(by_address), Skid { least: 0, most: 1 })
+  sections = printed.sections(text)
+  expect sections.size == totals.size
+  for index, total in totals {
+    place = totals.count(other => other > total) + totals[..index].count(other => other == total)
+    title = sections[place].title.words().list()
+    expect title[0] == "{names[index]}:"
+    if total == 0 {
+      expect title[1] == "no" and sections[place].rows.is_empty()
+    } else {
+      expect number(title[1]) == total and sections[place].rows[0].landed == total
+      expect_percent(title[3].trim_prefix("(").trim_suffix("),"), total, by_address.sum())
+    }
+  }
+}
+
+fn printed_section(input: Input) -> printed.Section {
+  lines = sample_lines(input.by_offset.map(count => Int(count)))
+  printed.sections(report_for([input.function], lines, input.late_by, input.period))[0]
+}
+
+test "a printed chance is its way's share of a branch that ran" (steps: List<Step>, seed: u32) {
+  for row in printed_section(drawn_input(steps, seed)).rows {
+    is_branch = row.ways.count(way => way.to != "(unfinished)") > 1
+    for way in row.ways {
+      expect (way.chance is not none) == (is_branch and row.count > 0)
+      if way.chance is some(chance) { expect_percent(chance, way.times, row.count) }
+    }
+  }
+}
+
+test "a printed route follows ways that were taken, with their cycles and marks" (
+  steps: List<Step>,
+  seed: u32,
+) {
+  input = drawn_input(steps, seed)
+  shown = printed_section(input)
+  found = Profile(input.function, input.by_offset, input.late_by, input.period)
+  hot = routes.hottest(found.graph, found.counts, 3)
+  expect shown.routes.size == hot.size and hot.is_empty() == (found.counts.entries == 0)
+  for rank, route in shown.routes {
+    rows = hot[rank].blocks.map(index => shown.rows[index])
+    expect route.stops.size == rows.size + 1 and route.cycles == rows.sum(row => row.cycles)
+    for at, row in rows {
+      expect route.stops[at] == "{row.name}{if row.landed == 0 { "?" } else { "" }}"
+      next = route.stops[at + 1].trim_suffix("?")
+      expect row.ways.any(way => way.times > 0 and (next == way.to or next == "(back to {way.to})"))
+    }
+
+    top = hot[rank].back_to.map(index => "{shown.rows[index].name})")
+    expect route.stops[rows.size].strip_prefix("(back to ") == top
+    expect (route.runs == "<1") == (hot[rank].runs < 0.5)
+    if route.runs != "<1" {
+      expect (F64(number(route.runs)) - hot[rank].runs).abs() <= 0.5
+    }
+  }
 }
