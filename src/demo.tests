@@ -1,6 +1,8 @@
 // Checks the demo against the simulated run that its samples came from.
 import random
 import ./assembly
+import ./helpers { Input }
+import ./likeliest
 import ./machine { Skid }
 import ./profile { Profile }
 import ./simulator { Workload }
@@ -27,11 +29,15 @@ test "the demo's samples are the simulator's, and its counts are near the true o
     }
 
     found = Profile(function, recording.landed, late_by, 10_000)
+    best = likeliest.runs(Input { function, by_offset: recording.landed, late_by, period: 10_000 })
     for index, block in found.graph.blocks {
       // The loop's 3,600 samples leave it uncertain by their square root, which is 1 part in 60.
       truth = recording.runs[block.start]
       limit = if block.name == "packet" { truth / 60 } else { calls / 25 }
       expect (found.counts.blocks[index] - truth).abs() < limit
+
+      // The sampling noise is in the likeliest counts too, so they're a much closer mark.
+      expect (F64(found.counts.blocks[index]) - best[block.start]).abs() < 20_000.0
     }
   }
 

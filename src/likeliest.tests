@@ -1,0 +1,86 @@
+// Searches directly for the counts that make a function's samples likeliest. That's the best that
+// the samples allow, so it's a closer mark than the truth. It uses no blocks, shifting or flows.
+import ./helpers { Input, next_offsets }
+
+// Returns how often each instruction ran. The function's loops have to be short.
+pub fn runs(input: Input) -> List<F64> {
+  var odds = input.function.instructions.map(_ => 1.0), best = log_likelihood(input, odds)
+  var factor = 2.0
+  while factor > 1.00001 {
+    before = best
+    for label in input.function.labels {
+      for change in [factor, 1.0 / factor] {
+        var tried = odds
+        tried[label.offset] *= change
+        score = log_likelihood(input, tried)
+        if score > best + 1.0e-9 { (odds, best) = (tried, score) }
+      }
+    }
+
+    if best == before { factor = factor.sqrt() }
+  }
+
+  per_call = runs_per_call(input, chances_of(input, odds))
+  calls = F64(input.by_offset.sum() * input.period) / cycles_at(input, per_call).sum()
+  per_call.map(each => each * calls)
+}
+
+data Hop { from: Int, to: Int, chance: F64 }
+
+// `odds` says how likely a branch is to go to each offset, against its other ways.
+fn chances_of(input: Input, odds: [F64]) -> List<Hop> {
+  var hops = List<Hop>()
+  for from in 0..odds.size {
+    ways = next_offsets(input.function, from)
+    all = ways.map(to => odds[to]).sum()
+    for to in ways { hops.push(Hop { from, to, chance: odds[to] / all }) }
+  }
+
+  hops
+}
+
+// Follows a call for its first 1,000 instructions.
+fn runs_per_call(input: Input, hops: [Hop]) -> List<F64> {
+  var total = input.by_offset.map(_ => 0.0), here = copy total
+  here[0] = 1.0
+  for _ in 0..1000 {
+    for offset, chance in here { total[offset] += chance }
+    var next = here.map(_ => 0.0)
+    for hop in hops { next[hop.to] += here[hop.from] * hop.chance }
+    here = next
+  }
+
+  total
+}
+
+fn cycles_at(input: Input, per_call: [F64]) -> List<F64> {
+  List.filled_by(
+    per_call.size,
+    at => per_call[at] * F64(input.function.instructions[at].opcode.cycles),
+  )
+}
+
+fn log_likelihood(input: Input, odds: [F64]) -> F64 {
+  hops = chances_of(input, odds)
+  is_stop = input.function.instructions.map(each => each.opcode is :call | :ret)
+  var waiting = cycles_at(input, runs_per_call(input, hops)), landing = waiting.map(_ => 0.0)
+  for delay in 0..=input.late_by.most {
+    if delay >= input.late_by.least {
+      for offset, cycles in waiting { landing[offset] += cycles }
+    }
+
+    var next = List.filled_by(waiting.size, at => if is_stop[at] { waiting[at] } else { 0.0 })
+    for hop in hops {
+      if not is_stop[hop.from] { next[hop.to] += waiting[hop.from] * hop.chance }
+    }
+
+    waiting = next
+  }
+
+  var score = 0.0
+  for offset, count in input.by_offset {
+    if count > 0 { score += F64(count) * (landing[offset] / landing.sum()).ln() }
+  }
+
+  score
+}
