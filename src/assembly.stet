@@ -1,6 +1,8 @@
 // Reads the machine's code from its text form, which README.md describes. Only the labels among an
 // instruction's operands are read, since registers and constants don't change where it can go.
-import ./machine { Function, Instruction, Label, Opcode }
+import ./machine {
+  Function, Instruction, Label, Opcode, are_in_order, has_valid_targets, is_labeled,
+}
 
 pub type Problem =
   | not_utf8
@@ -80,7 +82,11 @@ fn parse_function(header: Line, body: [Line], address: Size) -> Function {
 
   // The labels come first, since a jump can name one that's further down.
   var labels = List<Label>(), offsets = Map<Text, Size>(), size: Size = 0
-  for line in body {
+  for at, line in body {
+    invariant are_in_order(labels) and every label in labels { label.offset <= size }
+    invariant every _, offset in offsets { is_labeled(labels, offset) }
+    invariant size == body[..at].count(each => not each.text.ends_with(":"))
+
     if line.text.strip_suffix(":") is some(word) {
       label = line.checked_name(word)
       if offsets.has(label) { fail line.invalid(:duplicate_label(label)) }
@@ -92,7 +98,10 @@ fn parse_function(header: Line, body: [Line], address: Size) -> Function {
   }
 
   var instructions = List<Instruction>()
-  for line in body {
+  for at, line in body {
+    invariant every instruction in instructions { has_valid_targets(instruction, labels) }
+    invariant instructions.size == body[..at].count(each => not each.text.ends_with(":"))
+
     if not line.text.ends_with(":") { instructions.push(parse_instruction(line, offsets)) }
   }
 
@@ -105,10 +114,20 @@ fn parse_function(header: Line, body: [Line], address: Size) -> Function {
     fail last_line.invalid(:runs_off_end(name))
   }
 
-  Function { name, address, instructions, labels }
+  Function(name, address, instructions, labels)
 }
 
 fn parse_instruction(line: Line, offsets: Map<Text, Size>) -> Instruction {
+  claim if succeeds {
+    (result.target_offsets.size > 0) == (result.opcode is :jump | :branch | :switch)
+  }
+
+  claim if succeeds {
+    every target in result.target_offsets {
+      any _, offset in offsets { offset == target }
+    }
+  }
+
   (word, operands) = first_word(line.text)
   opcode = Opcode.from_name(word) else fail line.invalid(:unknown_opcode(word))
   after_register = operands.cut(',').1 else ""

@@ -35,12 +35,48 @@ pub table Opcode | cycles: Cycles | control: Control {
 pub data Instruction { opcode: Opcode, target_offsets: List<Size> }
 pub data Label { name: Text, offset: Size }
 
-// The labels are in order of their offsets.
-pub data Function {
-  name: Text,
+pub type Function {
+  pub readonly name: Text,
+  pub readonly address: Size,
+  pub readonly instructions: List<Instruction>,
+  pub readonly labels: List<Label>,
+}
+  claim is_well_formed(@instructions, @labels)
+
+// The labels are in order, and each is on an instruction. Only a jump, a branch or a switch has
+// targets, which are all labels, and the last instruction can't run off the end.
+pub spec fn is_well_formed(instructions: [Instruction], labels: [Label]) -> Bool {
+  instructions.size > 0
+    and not instructions[instructions.size - 1].opcode.can_fall_through()
+    and are_in_order(labels)
+    and (every label in labels { label.offset < instructions.size })
+    and every instruction in instructions { has_valid_targets(instruction, labels) }
+}
+
+pub spec fn are_in_order(labels: [Label]) -> Bool {
+  every later in 0..labels.size {
+    every earlier in 0..later { labels[earlier].offset <= labels[later].offset }
+  }
+}
+
+pub spec fn has_valid_targets(instruction: Instruction, labels: [Label]) -> Bool {
+  (instruction.target_offsets.size > 0) == (instruction.opcode is :jump | :branch | :switch)
+    and every offset in instruction.target_offsets { is_labeled(labels, offset) }
+}
+
+pub spec fn is_labeled(labels: [Label], offset: Int) -> Bool {
+  any label in labels { label.offset == offset }
+}
+
+pub fn Function.new(
+  take name: Text,
   address: Size,
-  instructions: List<Instruction>,
-  labels: List<Label>,
+  take instructions: List<Instruction>,
+  take labels: List<Label>,
+) -> Function {
+  proved require is_well_formed(instructions, labels)
+
+  Function { name, address, instructions, labels }
 }
 
 pub fn Opcode.can_fall_through(self) -> Bool {
