@@ -1,5 +1,6 @@
 // Splits a function into basic blocks, and finds the edges between them.
 import ./machine { Function, Opcode }
+import ./shape
 
 // The ways that a run of the function can end in a block.
 pub type Exit =
@@ -21,13 +22,21 @@ pub data Block {
 pub data Edge { from: Size, to: Size }
 
 // Block 0 is the entry. No two edges join the same blocks, and every block can reach an exit.
-pub data Graph { blocks: List<Block>, edges: List<Edge> }
+pub type Graph { pub readonly blocks: List<Block>, pub readonly edges: List<Edge> }
+  claim @blocks.size > 0 and shape.list_their_edges(@blocks, @edges, @blocks.size)
+  claim shape.are_distinct(@edges)
 
 pub fn Block.is_branch(self) -> Bool { @end_edge - @first_edge > 1 }
 
 pub fn Graph.new(function: Function) -> Graph {
-  var graph = Graph { blocks: split(function), edges: [] }
-  graph.add_edges(function)
+  claim shape.are_blocks_of(function, result.blocks)
+  claim shape.has_only_real_edges(function, result.blocks, result.edges)
+  claim shape.has_every_edge(function, result.blocks, result.edges, result.blocks.size)
+  claim every block in result.blocks {
+    (block.exit == :returns) == shape.ends_with_ret(function, block)
+  }
+
+  var graph = join(function, split(function))
   graph.mark_reachable()
   graph.mark_endless_loops()
   graph
@@ -36,10 +45,32 @@ pub fn Graph.new(function: Function) -> Graph {
 // A block starts at the entry, at each label, and after each instruction that can go elsewhere.
 // A call doesn't end one, since it comes back.
 fn split(function: Function) -> List<Block> {
+  claim shape.are_blocks_of(function, result) and every block in result { block.exit is none }
+
   var blocks = List<Block>(), next_label = 0, has_ended = true
   for offset, instruction in function.instructions {
+    invariant shape.cover(blocks, offset)
+    invariant every each in blocks {
+      each.exit is none and shape.is_straight(function, each.start, each.end, each.cycles)
+    }
+
+    invariant has_ended
+      or (offset > 0
+        and function.instructions[offset - 1].opcode is not :jump | :branch | :switch | :ret)
+    invariant 0 <= next_label <= function.labels.size
+    invariant every at in 0..next_label {
+      any each in blocks { each.start == function.labels[at].offset }
+    }
+
+    invariant every at in next_label..function.labels.size { function.labels[at].offset >= offset }
+
+    spec first_label = next_label
     var name: Text? = none
     while function.labels.get(next_label) is some(label) and label.offset == offset {
+      invariant first_label <= next_label <= function.labels.size
+        and (name is none) == (next_label == first_label)
+      invariant every at in first_label..next_label { function.labels[at].offset == offset }
+
       if name is none { name = label.name }
       next_label += 1
     }
@@ -58,22 +89,110 @@ fn split(function: Function) -> List<Block> {
   blocks
 }
 
-fn Graph.add_edges(edit self, function: Function) {
-  for from in 0..@blocks.size {
-    last = function.instructions[@blocks[from].end - 1]
-    var targets = last.target_offsets.map(offset => @blocks.partition_point(b => b.start < offset))
-    if last.opcode.can_fall_through() { targets.push(from + 1) }
-    targets.sort()
-    targets.dedup()
+// Adds the edges, and the exits that return.
+fn join(function: Function, unjoined: [Block]) -> Graph {
+  proved require shape.are_blocks_of(function, unjoined)
+  proved require every block in unjoined { block.exit is none }
+  claim have_same_code(result.blocks, unjoined)
+  claim shape.has_only_real_edges(function, unjoined, result.edges)
+  claim shape.has_every_edge(function, unjoined, result.edges, unjoined.size)
+  claim every block in result.blocks {
+    (block.exit == :returns) == shape.ends_with_ret(function, block)
+  }
 
-    @blocks[from].first_edge = @edges.size
-    for to in targets { @edges.push(Edge { from, to }) }
-    @blocks[from].end_edge = @edges.size
-    if last.opcode == Opcode.ret { @blocks[from].exit = :returns }
+  var blocks = copy unjoined, edges = List<Edge>()
+  for from in 0..blocks.size {
+    invariant have_same_code(blocks, unjoined)
+    invariant shape.list_their_edges(blocks, edges, from) and shape.are_distinct(edges)
+    invariant shape.has_only_real_edges(function, unjoined, edges)
+    invariant shape.has_every_edge(function, unjoined, edges, from)
+    invariant every index, block in blocks {
+      (block.exit == :returns) == (index < from and shape.ends_with_ret(function, block))
+    }
+
+    blocks[from].first_edge = edges.size
+    edges.append(next_blocks(function, unjoined, from).map(to => Edge { from, to }))
+    blocks[from].end_edge = edges.size
+    if function.instructions[blocks[from].end - 1].opcode == Opcode.ret {
+      blocks[from].exit = :returns
+    }
+  }
+
+  Graph { blocks, edges }
+}
+
+spec fn have_same_code(some_blocks: [Block], others: [Block]) -> Bool {
+  some_blocks.size == others.size and every index, block in some_blocks {
+    block.start == others[index].start
+      and block.end == others[index].end
+      and block.cycles == others[index].cycles
   }
 }
 
+// Returns the blocks that can run just after this one, in order.
+fn next_blocks(function: Function, blocks: [Block], from: Size) -> List<Size> {
+  proved require shape.are_blocks_of(function, blocks) and from < blocks.size
+  claim every later in 0..result.size {
+    every earlier in 0..later { result[earlier] < result[later] }
+  }
+
+  claim every to in result {
+    to < blocks.size and shape.can_follow(function, blocks[from].end - 1, blocks[to].start)
+  }
+
+  claim every offset: Int {
+    if shape.can_follow(function, blocks[from].end - 1, offset) {
+      any to in result { blocks[to].start == offset }
+    }
+  }
+
+  last = function.instructions[blocks[from].end - 1]
+  var targets = last.target_offsets.map(offset => block_at(blocks, offset))
+  prove every offset in last.target_offsets {
+    any block in blocks { block.start == offset }
+  }
+
+  prove every at, to in targets {
+    to < blocks.size and blocks[to].start == last.target_offsets[at]
+  }
+
+  if last.opcode.can_fall_through() {
+    prove from + 1 < blocks.size and blocks[from + 1].start == blocks[from].end
+    targets.push(from + 1)
+  }
+
+  prove every to in targets {
+    to < blocks.size and shape.can_follow(function, blocks[from].end - 1, blocks[to].start)
+  }
+
+  prove every at, offset in last.target_offsets { blocks[targets[at]].start == offset }
+  prove every offset: Int {
+    if shape.can_follow(function, blocks[from].end - 1, offset) {
+      any to in targets { blocks[to].start == offset }
+    }
+  }
+
+  spec unsorted = targets
+  targets.sort()
+  targets.dedup()
+  prove every to in targets { unsorted.has(to) }
+  prove every to in unsorted { targets.has(to) }
+  targets
+}
+
+fn block_at(blocks: [Block], offset: Size) -> Size {
+  proved require blocks.size > 0 and shape.cover(blocks, blocks[blocks.size - 1].end)
+  claim every index, block in blocks {
+    if block.start == offset { result == index }
+  }
+
+  blocks.partition_point(block => block.start < offset)
+}
+
 fn Graph.mark_reachable(edit self) {
+  claim @edges == old @edges and have_same_code(@blocks, old @blocks)
+  claim every index, block in @blocks { block.exit == (old @blocks)[index].exit }
+
   for index, is_reached in @reached(_ => true) { @blocks[index].is_reachable = is_reached }
 }
 
@@ -97,6 +216,11 @@ pub fn Graph.reached(self, is_open: fn(Int) -> Bool) -> List<Bool> {
 // Without an exit, nothing could flow into an endless loop. Every loop has an edge that goes
 // backward in the code, so that's where the exits are put.
 fn Graph.mark_endless_loops(edit self) {
+  claim @edges == old @edges and have_same_code(@blocks, old @blocks)
+  claim every index, block in @blocks {
+    (block.exit == :returns) == ((old @blocks)[index].exit == :returns)
+  }
+
   var sources = List.filled(@blocks.size, List<Size>())
   for edge in @edges { sources[edge.to].push(edge.from) }
 
