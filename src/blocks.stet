@@ -32,6 +32,7 @@ pub fn Graph.new(function: Function) -> Graph {
   claim shape.are_blocks_of(function, result.blocks)
   claim shape.has_only_real_edges(function, result.blocks, result.edges)
   claim shape.has_every_edge(function, result.blocks, result.edges, result.blocks.size)
+  claim shape.know_if_reachable(result.blocks, result.edges)
   claim every block in result.blocks {
     (block.exit == :returns) == shape.ends_with_ret(function, block)
   }
@@ -192,24 +193,57 @@ fn block_at(blocks: [Block], offset: Size) -> Size {
 fn Graph.mark_reachable(edit self) {
   claim @edges == old @edges and have_same_code(@blocks, old @blocks)
   claim every index, block in @blocks { block.exit == (old @blocks)[index].exit }
+  claim shape.know_if_reachable(@blocks, @edges)
 
-  for index, is_reached in @reached(_ => true) { @blocks[index].is_reachable = is_reached }
+  for index, is_reached in @reached(@edges.map(_ => true)) {
+    @blocks[index].is_reachable = is_reached
+  }
 }
 
 // Returns whether each block can be reached from the entry, along the edges that are open.
-pub fn Graph.reached(self, is_open: fn(Int) -> Bool) -> List<Bool> {
+pub fn Graph.reached(self, is_open: [Bool]) -> List<Bool> {
+  require is_open.size == @edges.size
+  claim result.size == @blocks.size
+  claim every block, is_reached in result { is_reached == shape.has_path(@edges, is_open, block) }
+
   var is_reached = List.filled(@blocks.size, false), pending: List<Size> = [0]
   is_reached[0] = true
+  proof shape.entry_has_path(@edges, is_open)
   while pending.pop() is some(from) {
+    invariant is_reached[0]
+      and every block in pending { block < @blocks.size and is_reached[block] }
+    invariant every block, is_marked in is_reached {
+      if is_marked { shape.has_path(@edges, is_open, block) }
+    }
+
+    invariant every index, each in @edges {
+      if is_open[index] and is_reached[each.from] { is_reached[each.to] or pending.has(each.from) }
+    }
+
     for edge in @blocks[from].first_edge..@blocks[from].end_edge {
+      invariant is_reached[0]
+        and is_reached[from]
+        and every block in pending { block < @blocks.size and is_reached[block] }
+      invariant every block, is_marked in is_reached {
+        if is_marked { shape.has_path(@edges, is_open, block) }
+      }
+
+      invariant every index, each in @edges {
+        if is_open[index] and is_reached[each.from] {
+          is_reached[each.to] or pending.has(each.from) or (each.from == from and index >= edge)
+        }
+      }
+
       to = @edges[edge].to
-      if not is_reached[to] and is_open(edge) {
+      if not is_reached[to] and is_open[edge] {
+        proof shape.path_goes_on(@edges, is_open, edge)
         is_reached[to] = true
         pending.push(to)
       }
     }
   }
 
+  proof shape.paths_stay_inside(@edges, is_open, is_reached)
   is_reached
 }
 
@@ -220,6 +254,8 @@ fn Graph.mark_endless_loops(edit self) {
   claim every index, block in @blocks {
     (block.exit == :returns) == ((old @blocks)[index].exit == :returns)
   }
+
+  claim every index, block in @blocks { block.is_reachable == (old @blocks)[index].is_reachable }
 
   var sources = List.filled(@blocks.size, List<Size>())
   for edge in @edges { sources[edge.to].push(edge.from) }

@@ -67,7 +67,7 @@ pub fn Counts.is_balanced(self, graph: Graph) -> Bool {
 // Returns the blocks that ran, but that no run from the entry leads to. A loop can balance that
 // way.
 pub fn Counts.stranded_blocks(self, graph: Graph) -> List<Size> {
-  is_reached = graph.reached(edge => @edges[edge] > 0)
+  is_reached = graph.reached(@edges.map(runs => runs > 0))
   var stranded = List<Size>()
   for index, count in @blocks {
     if count > 0 and not (@entries > 0 and is_reached[index]) { stranded.push(index) }

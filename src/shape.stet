@@ -92,3 +92,84 @@ pub spec fn list_their_edges(blocks: [Block], edges: [Edge], size: Int) -> Bool 
 pub spec fn ends_with_ret(function: Function, block: Block) -> Bool {
   function.instructions.get(block.end - 1) is some(last) and last.opcode is :ret
 }
+
+pub spec fn know_if_reachable(blocks: [Block], edges: [Edge]) -> Bool {
+  every index, block in blocks {
+    block.is_reachable == has_path(edges, edges.map(_ => true), index)
+  }
+}
+
+// Whether some path of open edges leads from the entry to a block.
+pub spec fn has_path(edges: [Edge], is_open: [Bool], block: Int) -> Bool {
+  any steps: Steps { is_reached_in(edges, is_open, block, steps.count) }
+}
+
+pub spec data Steps { count: Int }
+
+pub spec fn is_reached_in(edges: [Edge], is_open: [Bool], block: Int, steps: Int) -> Bool {
+  if steps <= 0 { return block == 0 }
+  any index, edge in edges {
+    edge.to == block
+      and is_open.get(index) == true
+      and is_reached_in(edges, is_open, edge.from, steps - 1)
+  }
+}
+
+// No open edge leads out of the marked blocks, which include the entry.
+pub spec fn is_closed(edges: [Edge], is_open: [Bool], is_marked: [Bool]) -> Bool {
+  is_marked.get(0) == true and every index, edge in edges {
+    if is_open.get(index) == true and is_marked.get(edge.from) == true {
+      is_marked.get(edge.to) == true
+    }
+  }
+}
+
+pub proof fn entry_has_path(edges: [Edge], is_open: [Bool]) {
+  claim has_path(edges, is_open, 0)
+
+  path_of(edges, is_open, 0, Steps { count: 0 })
+}
+
+pub proof fn path_goes_on(edges: [Edge], is_open: [Bool], edge: Int) {
+  require 0 <= edge < edges.size,
+    is_open.get(edge) == true,
+    has_path(edges, is_open, edges[edge].from)
+  claim has_path(edges, is_open, edges[edge].to)
+
+  prove every steps: Steps {
+    if is_reached_in(edges, is_open, edges[edge].from, steps.count) {
+      has_path(edges, is_open, edges[edge].to)
+    }
+  } by {
+    path_of(edges, is_open, edges[edge].to, Steps { count: max(steps.count, 0) + 1 })
+  }
+}
+
+proof fn path_of(edges: [Edge], is_open: [Bool], block: Int, steps: Steps) {
+  require is_reached_in(edges, is_open, block, steps.count)
+  claim has_path(edges, is_open, block)
+}
+
+pub proof fn paths_stay_inside(edges: [Edge], is_open: [Bool], is_marked: [Bool]) {
+  require is_closed(edges, is_open, is_marked)
+  claim every block in 0..is_marked.size {
+    if has_path(edges, is_open, block) { is_marked[block] }
+  }
+
+  prove every steps: Steps {
+    every block: Int {
+      if is_reached_in(edges, is_open, block, steps.count) { is_marked.get(block) == true }
+    }
+  } by {
+    steps_stay_inside(edges, is_open, is_marked, steps.count)
+  }
+}
+
+proof fn steps_stay_inside(edges: [Edge], is_open: [Bool], is_marked: [Bool], steps: Int) {
+  require is_closed(edges, is_open, is_marked)
+  claim every block: Int {
+    if is_reached_in(edges, is_open, block, steps) { is_marked.get(block) == true }
+  }
+
+  if steps > 0 { steps_stay_inside(edges, is_open, is_marked, steps - 1) }
+}
