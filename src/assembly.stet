@@ -44,10 +44,19 @@ const name_characters = ascii_set_where(c => c.is_letter() or c.is_digit() or c 
 
 // Returns the functions in order of their addresses.
 pub fn parse(source: [u8]) -> List<Function> fails Invalid {
+  // Each address is in just one function.
+  claim if succeeds {
+    every index, function in result {
+      function.address == result[..index].sum(each => each.instructions.size)
+    }
+  }
+
   var functions = List<Function>(), names = Set<Text>(), address: Size = 0
   lines = nonblank_lines(source)
   var start = 0
   while start < lines.size {
+    invariant address == functions.sum(each => each.instructions.size)
+
     header = lines[start]
     if not is_header(header) { fail header.invalid(:outside_function) }
     rest = lines[start + 1..]

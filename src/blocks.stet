@@ -25,6 +25,9 @@ pub data Edge { from: Size, to: Size }
 pub type Graph { pub readonly blocks: List<Block>, pub readonly edges: List<Edge> }
   claim @blocks.size > 0 and shape.list_their_edges(@blocks, @edges, @blocks.size)
   claim shape.are_distinct(@edges)
+  claim every block in @blocks {
+    (block.exit == :returns) == (block.first_edge == block.end_edge)
+  }
 
 pub fn Block.is_branch(self) -> Bool { @end_edge - @first_edge > 1 }
 
@@ -111,6 +114,10 @@ fn join(function: Function, unjoined: [Block]) -> Graph {
       (block.exit == :returns) == (index < from and shape.ends_with_ret(function, block))
     }
 
+    invariant every block in blocks[..from] {
+      (block.exit == :returns) == (block.first_edge == block.end_edge)
+    }
+
     blocks[from].first_edge = edges.size
     edges.append(next_blocks(function, unjoined, from).map(to => Edge { from, to }))
     blocks[from].end_edge = edges.size
@@ -133,6 +140,7 @@ spec fn have_same_code(some_blocks: [Block], others: [Block]) -> Bool {
 // Returns the blocks that can run just after this one, in order.
 fn next_blocks(function: Function, blocks: [Block], from: Size) -> List<Size> {
   proved require shape.are_blocks_of(function, blocks) and from < blocks.size
+  claim result.is_empty() == shape.ends_with_ret(function, blocks[from])
   claim every later in 0..result.size {
     every earlier in 0..later { result[earlier] < result[later] }
   }
@@ -173,6 +181,12 @@ fn next_blocks(function: Function, blocks: [Block], from: Size) -> List<Size> {
     }
   }
 
+  prove last.opcode is :ret
+    or shape.can_follow(
+      function,
+      blocks[from].end - 1,
+      last.target_offsets.first() else blocks[from].end,
+    )
   spec unsorted = targets
   targets.sort()
   targets.dedup()

@@ -4,6 +4,7 @@ import ./blocks { Graph }
 import ./counts { Counts, flow_is_conserved }
 import ./machine { Function, Skid }
 import ./samples { Period }
+import ./shape
 import ./skid { Shifted }
 
 // Shifting needs a guess at the counts, and the counts come from what was shifted, so the two take
@@ -21,10 +22,13 @@ pub fn Profile.new(
   late_by: Skid,
   period: Period,
 ) -> Profile {
+  require by_offset.size == function.instructions.size
+  claim result.graph == Graph(function)
+  claim have_landed(result.graph, by_offset, result.landed)
   claim flow_is_conserved(result.graph, result.counts)
 
   graph = Graph(function)
-  landed: List<Size> = graph.blocks.map(block => by_offset[block.start..block.end].sum())
+  landed = by_block(graph, by_offset)
   var guess = Counts.zero(graph)
   for _ in 1..max_rounds {
     shifted = skid.shift_back(function, graph, by_offset, late_by, guess.blocks, guess.edges)
@@ -37,6 +41,29 @@ pub fn Profile.new(
   counts = adjust.final_counts(graph, landed, shifted, period, guess.blocks)
   if not counts.is_balanced(graph) { panic("the counts of {function.name} don't balance") }
   Profile { graph, landed, shifted, counts }
+}
+
+// Each block has the samples at its own offsets, and together they have every sample once.
+pub spec fn have_landed(graph: Graph, by_offset: [Size], landed: [Size]) -> Bool {
+  landed.size == graph.blocks.size
+    and landed.sum() == by_offset.sum()
+    and every index, block in graph.blocks {
+      block.start <= block.end <= by_offset.size
+        and landed[index] == by_offset[block.start..block.end].sum()
+    }
+}
+
+fn by_block(graph: Graph, by_offset: [Size]) -> List<Size> {
+  proved require shape.cover(graph.blocks, by_offset.size)
+  claim have_landed(graph, by_offset, result)
+
+  landed: List<Size> = graph.blocks.map(block => by_offset[block.start..block.end].sum())
+  prove every index in 0..landed.size {
+    landed[..index + 1].sum() == by_offset[..graph.blocks[index].end].sum()
+  }
+
+  prove landed[..landed.size].sum() == by_offset[..graph.blocks[landed.size - 1].end].sum()
+  landed
 }
 
 // The noise in a number of samples is about its square root.

@@ -2,9 +2,11 @@
 import parallel
 import unicode { Align }
 import ./adjust
-import ./blocks { Block, Exit }
+import ./blocks { Block, Exit, Graph }
+import ./counts { flow_is_conserved }
 import ./machine { Function, Skid }
-import ./profile { Profile }
+import ./profile { Profile, have_landed }
+import ./rows_shown
 import ./routes { Route, RouteCount }
 import ./samples { Period, Samples }
 
@@ -48,6 +50,17 @@ fn section(
   late_by: Skid,
   route_count: RouteCount,
 ) -> Section {
+  // The table is made from this function's own code and samples, and from counts that balance.
+  claim before block_rows(shown, _) {
+    shown.graph == Graph(function)
+      and have_landed(
+        shown.graph,
+        counted.by_address[function.address..function.address + function.instructions.size],
+        shown.landed,
+      )
+      and flow_is_conserved(shown.graph, shown.counts)
+  }
+
   by_offset = counted.by_address[function.address..function.address + function.instructions.size]
   total = by_offset.sum()
   if total == 0 {
@@ -101,36 +114,69 @@ const block_alignments: List<Align> = [
   :right,
 ]
 
-// A block has a row for each way out of it.
+// After the headings, there are just each block's rows, in order.
 fn block_rows(found: Profile, period: Period) -> List<List<Text>> {
-  var rows: List<List<Text>> = [block_headings]
-  for index, block in found.graph.blocks {
-    shifted = found.shifted.blocks[index]
-    count = found.counts.blocks[index]
-    var row: List<Text> = [
-      block.name,
-      block.cycles.with_commas(),
-      found.landed[index].with_commas(),
-      shifted.to_fixed(1),
-      rounded(adjust.estimated_runs(block, shifted, period)),
-      count.with_commas(),
-      basis(block, found.landed[index]).name,
-    ]
+  proved require rows_shown.has_every_count(found)
+  claim result.size == rows_shown.first_row(found, found.graph.blocks.size)
+  claim every index in 0..found.graph.blocks.size {
+    rows_shown.show_block(result, rows_shown.first_row(found, index), found, index)
+  }
 
-    ways = ways_out(found, index)
-    for (destination, times) in ways {
-      blanks = List<Text>.filled(row.size, "")
-      row.push(destination)
-      row.push(times.with_commas())
-      if block.is_branch() and count > 0 { row.push(percent(times, count)) }
-      rows.push(replace(edit row, blanks))
+  var rows: List<List<Text>> = [block_headings]
+  for index in 0..found.graph.blocks.size {
+    invariant rows.size == rows_shown.first_row(found, index)
+    invariant every done in 0..index {
+      rows_shown.show_block(rows, rows_shown.first_row(found, done), found, done)
     }
+
+    rows.append(rows_of_block(found, index, period))
+  }
+
+  rows
+}
+
+// A block has a row for each way out of it.
+fn rows_of_block(found: Profile, index: Size, period: Period) -> List<List<Text>> {
+  proved require rows_shown.has_every_count(found) and index < found.graph.blocks.size
+  claim result.size == rows_shown.way_count(found, index)
+    and rows_shown.show_block(result, 0, found, index)
+
+  block = found.graph.blocks[index]
+  shifted = found.shifted.blocks[index]
+  count = found.counts.blocks[index]
+  var row: List<Text> = [
+    block.name,
+    block.cycles.with_commas(),
+    found.landed[index].with_commas(),
+    shifted.to_fixed(1),
+    rounded(adjust.estimated_runs(block, shifted, period)),
+    count.with_commas(),
+    basis(block, found.landed[index]).name,
+  ]
+
+  var rows = List<List<Text>>()
+  for way, (destination, times) in ways_out(found, index) {
+    invariant rows.size == way and row.size == 7 and rows_shown.begins_row(row, found, index, way)
+    invariant every done, each in rows { rows_shown.is_row(each, found, index, done) }
+
+    blanks = List<Text>.filled(row.size, "")
+    row.push(destination)
+    row.push(times.with_commas())
+    if block.is_branch() and count > 0 { row.push(percent(times, count)) }
+    rows.push(replace(edit row, blanks))
   }
 
   rows
 }
 
 fn ways_out(found: Profile, index: Size) -> List<(Str, Size)> {
+  proved require rows_shown.has_every_count(found) and index < found.graph.blocks.size
+  claim result.size == rows_shown.way_count(found, index)
+  claim every way, (destination, times) in result {
+    destination == rows_shown.destination(found, index, way)
+      and times == rows_shown.times(found, index, way)
+  }
+
   block = found.graph.blocks[index]
   var ways = List<(Str, Size)>()
   for edge in block.first_edge..block.end_edge {

@@ -1,0 +1,87 @@
+// What the rows of a function's table have to show. Only claims use this.
+import ./profile { Profile }
+
+pub spec fn has_every_count(found: Profile) -> Bool {
+  size = found.graph.blocks.size
+  found.landed.size == size
+    and found.counts.blocks.size == size
+    and found.counts.exits.size == size
+    and found.counts.edges.size == found.graph.edges.size
+}
+
+// From `first` on, there's a row for each way out of the block, and so at least one.
+pub spec fn show_block(rows: [List<Text>], first: Int, found: Profile, index: Int) -> Bool {
+  require has_every_count(found), 0 <= index < found.graph.blocks.size
+
+  0 <= first < first + way_count(found, index) <= rows.size
+    and every at in first..first + way_count(found, index) {
+      is_row(rows[at], found, index, at - first)
+    }
+}
+
+// Row 0 has the headings.
+pub spec fn first_row(found: Profile, index: Int) -> Int {
+  require has_every_count(found), index <= found.graph.blocks.size
+
+  if index <= 0 { 1 } else { first_row(found, index - 1) + way_count(found, index - 1) }
+}
+
+// A block's ways are its edges, and then its exit, if it returns or a run was unfinished there.
+pub spec fn way_count(found: Profile, index: Int) -> Int {
+  require has_every_count(found), 0 <= index < found.graph.blocks.size
+
+  block = found.graph.blocks[index]
+  has_exit = block.exit == :returns or (block.exit == :unfinished and found.counts.exits[index] > 0)
+  block.end_edge - block.first_edge + if has_exit { 1 } else { 0 }
+}
+
+pub spec fn is_row(row: [Text], found: Profile, index: Int, way: Int) -> Bool {
+  require has_every_count(found), 0 <= index < found.graph.blocks.size, way >= 0
+
+  row.size >= 9
+    and begins_row(row, found, index, way)
+    and row[7] == destination(found, index, way)
+    and row[8] == decimal_with_commas(times(found, index, way))
+}
+
+// Only a block's first row has its name, samples, count and label.
+pub spec fn begins_row(row: [Text], found: Profile, index: Int, way: Int) -> Bool {
+  require has_every_count(found), 0 <= index < found.graph.blocks.size
+
+  if row.size < 7 { return false }
+  if way > 0 {
+    return every column in 0..7 { row[column] == "" }
+  }
+
+  block = found.graph.blocks[index]
+  row[0] == block.name
+    and row[2] == decimal_with_commas(found.landed[index])
+    and row[5] == decimal_with_commas(found.counts.blocks[index])
+    and if not block.is_reachable {
+      row[6] == "unreachable"
+    } else if found.landed[index] == 0 {
+      row[6] == "inferred"
+    } else {
+      row[6] == "sampled"
+    }
+}
+
+pub spec fn destination(found: Profile, index: Int, way: Int) -> [u8] {
+  require 0 <= index < found.graph.blocks.size, way >= 0
+
+  block = found.graph.blocks[index]
+  edge = block.first_edge + way
+  if edge < block.end_edge {
+    return found.graph.blocks[found.graph.edges[edge].to].name.bytes
+  }
+
+  if block.exit == :returns { "(return)".bytes } else { "(unfinished)".bytes }
+}
+
+pub spec fn times(found: Profile, index: Int, way: Int) -> Int {
+  require has_every_count(found), 0 <= index < found.graph.blocks.size, way >= 0
+
+  block = found.graph.blocks[index]
+  edge = block.first_edge + way
+  if edge < block.end_edge { found.counts.edges[edge] } else { found.counts.exits[index] }
+}
