@@ -3,7 +3,7 @@
 // Each block is an arc from its start to its end, and each edge is an arc from one block's end to
 // another's start. One more node stands for the callers, and joins the exits back to the entry.
 import ./blocks { Block, Graph }
-import ./counts { Counts }
+import ./counts { Counts, are_connected }
 import ./flow { Arc }
 import ./samples { Period }
 import ./skid { Shifted }
@@ -23,6 +23,8 @@ pub fn final_counts(
   period: Period,
   guess: [Size],
 ) -> Counts {
+  claim are_connected(graph, result)
+
   // The guess is only near the counts, so it would pull on estimates that need no adjusting.
   estimates: List<Size> = List.filled_by(graph.blocks.size, index => {
     if not graph.blocks[index].is_reachable { return 0 }
@@ -136,6 +138,8 @@ fn counts_of(graph: Graph, flows: [Size]) -> Counts {
 // A loop's samples don't say that it was entered, so each loop that comes out stranded has a way in
 // required of it. Each pass requires another edge, so the passes end.
 fn Network.solve_connected(take self, graph: Graph) -> Counts {
+  claim are_connected(graph, result)
+
   var network = self
   loop {
     counts = network.solve_in_time(graph)

@@ -1,5 +1,7 @@
 // A function's counts, and the rules that they have to follow.
 import ./blocks { Edge, Graph }
+import ./samples { Period }
+import ./shape
 
 // There's one count for each block and edge of the graph, so none can be on a missing branch.
 // `exits` has the runs of the function that ended in each block.
@@ -64,9 +66,20 @@ pub fn Counts.is_balanced(self, graph: Graph) -> Bool {
   true
 }
 
+// Each block that ran is reached from the entry, by edges that ran.
+pub spec fn are_connected(graph: Graph, counts: Counts) -> Bool {
+  every index, count in counts.blocks { count == 0 or is_entered(graph, counts, index) }
+}
+
+spec fn is_entered(graph: Graph, counts: Counts, block: Int) -> Bool {
+  counts.entries > 0 and shape.has_path(graph.edges, counts.edges.map(runs => runs > 0), block)
+}
+
 // Returns the blocks that ran, but that no run from the entry leads to. A loop can balance that
 // way.
 pub fn Counts.stranded_blocks(self, graph: Graph) -> List<Size> {
+  claim result.is_empty() == are_connected(graph, self)
+
   is_reached = graph.reached(@edges.map(runs => runs > 0))
   var stranded = List<Size>()
   for index, count in @blocks {
@@ -74,4 +87,33 @@ pub fn Counts.stranded_blocks(self, graph: Graph) -> List<Size> {
   }
 
   stranded
+}
+
+// `landed` has the samples that landed in each block.
+pub fn Counts.ran_where_sampled(self, graph: Graph, landed: [Size]) -> Bool {
+  every index, block in graph.blocks {
+    @blocks[index] > 0 or landed[index] == 0 or not block.is_reachable
+  }
+}
+
+// Returns whether counts times cycles come to the samples' time, with rule 7's exceptions. It's
+// generous to forced runs, since finding the fewest would take a search.
+pub fn Counts.stand_for_time(self, graph: Graph, landed: [Size], period: Period) -> Bool {
+  var live_blocks = 0, one_run_of_each = 0, sampled = 0, counted = 0, unfinished = 0
+  for index, block in graph.blocks {
+    counted += @blocks[index] * block.cycles
+    if block.exit == :unfinished { unfinished += @exits[index] }
+    if block.is_reachable {
+      live_blocks += 1
+      one_run_of_each += block.cycles
+      sampled += landed[index]
+    }
+  }
+
+  // Only a single run can be a forced one. It needs a way in and a way out, which may overlap.
+  single_runs = @blocks.count(runs => runs == 1) + @edges.count(runs => runs == 1)
+  forced = min(single_runs, live_blocks) * 2 * one_run_of_each
+  unfinished <= sampled + live_blocks
+    and counted >= (sampled - unfinished) * period - one_run_of_each
+    and counted <= sampled * period + one_run_of_each + forced
 }

@@ -31,3 +31,37 @@ test "a loop that runs without being entered is stranded" {
   expect counts.is_balanced(loop_graph()) and counts.stranded_blocks(loop_graph()) == [1]
   expect good_counts().stranded_blocks(loop_graph()).is_empty()
 }
+
+test "a sampled block has to have run, unless it's dead code" {
+  graph = Graph(function_of("branch r, b\nret\nb:\nret\ndead:\nret"))
+  counts = Counts { entries: 1, blocks: [1, 1, 0, 0], edges: [1, 0], exits: [0, 1, 0, 0] }
+  expect counts.ran_where_sampled(graph, [0, 1, 0, 5])
+  expect not counts.ran_where_sampled(graph, [0, 1, 1, 0])
+}
+
+test "the time can be off by one run of each block, and no more" {
+  // The counts take 15 cycles, and one run of each block takes 4.
+  sampled = each(0..30)
+  expect good_counts().stand_for_time(loop_graph(), [0, sampled, 0], 1) == (11 <= sampled <= 19)
+}
+
+test "a forced run allows for more time, and dead code for none" {
+  graph = Graph(function_of("div\ntop:\nbranch r, top\nret\ndead:\ndiv\nret"))
+  laps = each(3..200)
+  counts = Counts {
+    entries: 1,
+    blocks: [1, laps, 1, 0],
+    edges: [1, laps - 1, 1],
+    exits: [0, 0, 1, 0],
+  }
+
+  // One run of each block takes 23 cycles, and each of the three may force twice that.
+  expect counts.stand_for_time(graph, [0, 5, 0, 99], 10) == (50 - 23 <= 22 + laps <= 50 + 7 * 23)
+}
+
+test "unfinished runs account for a sample each, and can't far outnumber them" {
+  graph = Graph(function_of("add\ntop:\njump top"))
+  runs = each(0, 883, 884, 886, 887, 1000)
+  counts = Counts { entries: runs, blocks: [runs, runs], edges: [runs, 0], exits: [0, runs] }
+  expect counts.stand_for_time(graph, [884, 0], 10_000) == (884 <= runs <= 886)
+}

@@ -1,7 +1,7 @@
 // Works out one function's counts from its samples.
 import ./adjust { Network }
 import ./blocks { Graph }
-import ./counts { Counts, flow_is_conserved }
+import ./counts { Counts, are_connected, flow_is_conserved }
 import ./machine { Function, Skid }
 import ./samples { Period }
 import ./shape
@@ -27,6 +27,11 @@ pub fn Profile.new(
   claim have_landed(result.graph, by_offset, result.landed)
   claim flow_is_conserved(result.graph, result.counts)
 
+  // These hold because they're checked on every call.
+  claim are_connected(result.graph, result.counts)
+  claim result.counts.ran_where_sampled(result.graph, result.landed)
+  claim result.counts.stand_for_time(result.graph, result.landed, period)
+
   graph = Graph(function)
   landed = by_block(graph, by_offset)
   var guess = Counts.zero(graph)
@@ -40,6 +45,14 @@ pub fn Profile.new(
   shifted = skid.shift_back(function, graph, by_offset, late_by, guess.blocks, guess.edges)
   counts = adjust.final_counts(graph, landed, shifted, period, guess.blocks)
   if not counts.is_balanced(graph) { panic("the counts of {function.name} don't balance") }
+  if not counts.ran_where_sampled(graph, landed) {
+    panic("a sampled block of {function.name} has no runs")
+  }
+
+  if not counts.stand_for_time(graph, landed, period) {
+    panic("the counts of {function.name} miss its sampled time")
+  }
+
   Profile { graph, landed, shifted, counts }
 }
 
