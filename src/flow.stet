@@ -8,6 +8,8 @@
 // moves in steps of a power of two, which is halved until it's 1. Each node has a potential, and no
 // step is ever left whose price is less than the rise in potential along it. So there's no cycle of
 // steps that would lower the cost.
+part proofs/flow
+
 import random
 
 // How the cost of an arc's flow grows with its distance from the estimate.
@@ -46,18 +48,35 @@ pub fn Arc.price(self, low: Int, step: Int) -> Int {
   (if slope > 0.0 { slope.ceil() } else { slope.floor() }).to_int_clamped(low: lowest_price)
 }
 
+// What flows into a node along the first `size` arcs, less what flows out of it.
+pub spec fn net_flow(arcs: [Arc], flows: [Size], size: Int, node: Int) -> Int {
+  if size <= 0 or size > arcs.size or size > flows.size { return 0 }
+  net_flow(arcs, flows, size - 1, node)
+    + (if arcs[size - 1].to == node { flows[size - 1] } else { 0 })
+    - (if arcs[size - 1].from == node { flows[size - 1] } else { 0 })
+}
+
 // Returns the flow on each arc. An arc that has an estimate or is required has to be on a cycle.
 pub fn circulate(node_count: Size, arcs: [Arc]) -> List<Size> {
+  claim result.size == arcs.size
+  claim every node in 0..node_count { net_flow(arcs, result, arcs.size, node) == 0 }
+
   var circulation = Circulation(node_count, arcs), search = Search(node_count, arcs)
 
   // Going through a long function in order would use up the shortages just ahead, and so make each
   // search longer than the last. The seed is fixed, so the result is always the same.
   var order: List<Size> = List.filled_by(node_count, node => node), rng = random.new(0)
+  prove every node in 0..node_count { order[node] == node and order.has(node) }
   rng.shuffle(edit order)
+  prove every node in 0..node_count { order.has(node) }
 
   var step = first_step(arcs)
   while step >= 1 {
-    for index, arc in arcs { settle(edit circulation, edit search, arc, index, step) }
+    invariant is_tallied(arcs, circulation) and follows_arcs(arcs, search)
+    invariant circulation.surplus.size == node_count
+      and every surplus in circulation.surplus { surplus == 0 }
+
+    for index in 0..arcs.size { settle(edit circulation, edit search, arcs, index, step) }
 
     // A search through a hub is slow, so the other nodes first leave their differences there, where
     // most of them cancel out.
@@ -67,8 +86,18 @@ pub fn circulate(node_count: Size, arcs: [Arc]) -> List<Size> {
       }
     }
 
-    for node in order {
+    for at, node in order {
+      invariant is_tallied(arcs, circulation)
+        and follows_arcs(arcs, search)
+        and circulation.surplus.size == node_count
+      invariant every done in order[..at] { circulation.surplus.get(done) == 0 }
+
       while circulation.surplus[node] != 0 {
+        invariant is_tallied(arcs, circulation)
+          and follows_arcs(arcs, search)
+          and circulation.surplus.size == node_count
+        invariant every done in order[..at] { circulation.surplus.get(done) == 0 }
+
         even_out(edit circulation, edit search, arcs, node, step, stops_at_hubs: false)
       }
     }
@@ -88,12 +117,17 @@ fn first_step(arcs: [Arc]) -> Int {
 }
 
 // Prices an arc for a new size of step, and takes any step along it that has become worthwhile.
-fn settle(edit circulation: Circulation, edit search: Search, arc: Arc, index: Size, step: Int) {
+fn settle(edit circulation: Circulation, edit search: Search, arcs: [Arc], index: Size, step: Int) {
+  proved require is_tallied(arcs, circulation) and follows_arcs(arcs, search)
+  claim is_tallied(arcs, circulation) and follows_arcs(arcs, search)
+  claim circulation.surplus.size == old circulation.surplus.size
+
+  arc = arcs[index]
   rise = search.nodes[arc.to].potential - search.nodes[arc.from].potential
-  while arc.price(circulation.flows[index], step) < rise { circulation.add(arc, index, step) }
+  while arc.price(circulation.flows[index], step) < rise { circulation.add(arcs, index, step) }
   while circulation.flows[index] >= step
       and arc.price(circulation.flows[index] - step, step) > rise {
-    circulation.add(arc, index, -step)
+    circulation.add(arcs, index, -step)
   }
 
   search.set_prices(arc, index, circulation.flows[index], step)
@@ -108,16 +142,38 @@ fn even_out(
   step: Int,
   stops_at_hubs: Bool,
 ) {
+  proved require is_tallied(arcs, circulation) and follows_arcs(arcs, search)
+  claim is_tallied(arcs, circulation) and follows_arcs(arcs, search)
+  claim circulation.surplus.size == old circulation.surplus.size
+
+  // Only the two ends of the path change, so a node that's even stays even.
+  claim every node, surplus in old circulation.surplus {
+    if surplus == 0 and node != start and not stops_at_hubs { circulation.surplus[node] == 0 }
+  }
+
   direction = circulation.surplus[start].sign()
   var node = search.nearest(start, direction, (index, candidate) => {
     circulation.surplus[index] * direction < 0 or (stops_at_hubs and candidate.is_hub())
   })
 
+  spec goal = node
+  prove stops_at_hubs or circulation.surplus.get(goal) != 0
+  proof lone_node_has_no_flow(arcs, circulation.flows, arcs.size, goal)
   while node != start {
+    invariant is_tallied(arcs, circulation) and follows_arcs(arcs, search)
+    invariant circulation.surplus.size == old circulation.surplus.size
+    invariant stops_at_hubs or any each in arcs { each.from == node or each.to == node }
+    invariant stops_at_hubs or every other, surplus in old circulation.surplus {
+      circulation.surplus[other]
+        == surplus
+          + (if other == goal { direction * step } else { 0 })
+          - (if other == node { direction * step } else { 0 })
+    }
+
     index = Int(search.nodes[node].arrived_by)
     arc = arcs[index]
     is_forward = arc.to == node
-    circulation.add(arc, index, direction * (if is_forward { step } else { -step }))
+    circulation.add(arcs, index, direction * (if is_forward { step } else { -step }))
     search.set_prices(arc, index, circulation.flows[index], step)
     node = if is_forward { arc.from } else { arc.to }
   }
@@ -139,13 +195,19 @@ fn is_cheapest(arcs: [Arc], flows: [Size], nodes: [Node]) -> Bool {
 data Circulation { flows: List<Size>, surplus: List<Int> }
 
 fn Circulation.new(node_count: Size, arcs: [Arc]) -> Circulation {
+  claim is_tallied(arcs, result) and result.surplus.size == node_count
+  claim every surplus in result.surplus { surplus == 0 }
+
   Circulation { flows: List.filled(arcs.size, 0), surplus: List.filled(node_count, 0) }
 }
 
-fn Circulation.add(edit self, arc: Arc, index: Size, amount: Int) {
+fn Circulation.add(edit self, arcs: [Arc], index: Size, amount: Int) {
+  claim if is_tallied(arcs, old self) { is_tallied(arcs, self) }
+
   @flows[index] += amount
-  @surplus[arc.from] -= amount
-  @surplus[arc.to] += amount
+  @surplus[arcs[index].from] -= amount
+  @surplus[arcs[index].to] += amount
+  proof one_flow_changes(arcs, old @flows, @flows, index, arcs.size)
 }
 
 // An arc as one of its ends sees it, with the prices of a step to the other end and of one from it.
@@ -174,6 +236,8 @@ data Search {
 }
 
 fn Search.new(node_count: Size, arcs: [Arc]) -> Search {
+  claim follows_arcs(arcs, result)
+
   var degrees = List.filled(node_count, u32(0))
   for arc in arcs {
     degrees[arc.from] += 1
@@ -188,6 +252,8 @@ fn Search.new(node_count: Size, arcs: [Arc]) -> Search {
 
   var search = Search { nodes, moves: List.filled(move_count, Move {}), moves_of_arc: [] }
   for index, arc in arcs {
+    invariant moves_follow_arcs(arcs, search) and arrivals_follow_arcs(arcs, search.nodes, index)
+
     forward = search.add_move(arc.from, arc.to, index)
     backward = search.add_move(arc.to, arc.from, index)
     search.moves_of_arc.push((forward, backward))
@@ -200,10 +266,15 @@ fn Search.add_move(edit self, from: Size, to: Size, arc: Size) -> u32 {
   at = @nodes[from].end_move
   @moves[at] = Move { to: u32(to), arc: u32(arc) }
   @nodes[from].end_move += 1
+  @nodes[from].arrived_by = u32(arc)  // So it's one of the node's own arcs, even before a search.
   at
 }
 
 fn Search.set_prices(edit self, arc: Arc, index: Size, flow: Size, step: Int) {
+  claim every arcs: List<Arc> {
+    if follows_arcs(arcs, old self) { follows_arcs(arcs, self) }
+  }
+
   (forward, backward) = @moves_of_arc[index]
   up = arc.price(flow, step)
   down = if flow >= step { -arc.price(flow - step, step) } else { blocked }
@@ -215,6 +286,11 @@ fn Search.set_prices(edit self, arc: Arc, index: Size, flow: Size, step: Int) {
 // along that path by exactly its prices. The direction is 1 for a path from the start, and -1 for
 // a path to it.
 fn Search.nearest(edit self, start: Size, direction: Int, is_goal: fn(Size, Node) -> Bool) -> Size {
+  claim any found: Node { is_goal(result, found) }
+  claim every arcs: List<Arc> {
+    if follows_arcs(arcs, old self) { follows_arcs(arcs, self) }
+  }
+
   @nodes[start].distance = 0
   @touched.push(u32(start))
   var node = start, distance = 0
@@ -239,6 +315,10 @@ fn Search.nearest(edit self, start: Size, direction: Int, is_goal: fn(Size, Node
 }
 
 fn Search.reach_neighbors(edit self, from: Size, distance: Int, direction: Int) {
+  claim every arcs: List<Arc> {
+    if follows_arcs(arcs, old self) { follows_arcs(arcs, self) }
+  }
+
   potential = @nodes[from].potential
   for at in @nodes[from].first_move..@nodes[from].end_move {
     move = @moves[at]
