@@ -2,9 +2,11 @@
 //
 // Each block is an arc from its start to its end, and each edge is an arc from one block's end to
 // another's start. One more node stands for the callers, and joins the exits back to the entry.
+part proofs/adjust
+
 import ./blocks { Block, Graph }
-import ./counts { Counts, are_connected }
-import ./flow { Arc }
+import ./counts { Counts, are_connected, flow_is_conserved, inflow, outflow }
+import ./flow { Arc, net_flow }
 import ./samples { Period }
 import ./skid { Shifted }
 import ./timing
@@ -23,6 +25,7 @@ pub fn final_counts(
   period: Period,
   guess: [Size],
 ) -> Counts {
+  claim flow_is_conserved(graph, result)
   claim are_connected(graph, result)
 
   // The guess is only near the counts, so it would pull on estimates that need no adjusting.
@@ -64,9 +67,12 @@ pub fn Network.new(
 ) -> Network {
   require landed.size == graph.blocks.size, guess.size == graph.blocks.size
   require shifted.blocks.size == graph.blocks.size, shifted.edges.size == graph.edges.size
+  claim is_network_of(graph, result.node_count, result.arcs)
 
   var arcs = List<Arc>(), live_samples: Size = 0
   for index, block in graph.blocks {
+    invariant arcs.size == index and has_block_arcs(arcs, index)
+
     has_run = block.is_reachable and landed[index] > 0
     if has_run { live_samples += landed[index] }
     samples = if block.is_reachable { shifted.blocks[index] } else { 0.0 }
@@ -79,7 +85,10 @@ pub fn Network.new(
     })
   }
 
-  for edge in graph.edges {
+  for index, edge in graph.edges {
+    invariant arcs.size == graph.blocks.size + index
+    invariant has_block_arcs(arcs, graph.blocks.size) and has_edge_arcs(graph, arcs, index)
+
     arcs.push(Arc { from: end_node(edge.from), to: start_node(edge.to) })
   }
 
@@ -87,6 +96,10 @@ pub fn Network.new(
 
   arcs.push(Arc { from: callers, to: start_node(0), is_required: live_samples > 0 })
   for index, block in graph.blocks {
+    invariant has_block_arcs(arcs, graph.blocks.size)
+      and has_edge_arcs(graph, arcs, graph.edges.size)
+    invariant has_caller_arcs(graph, arcs, index)
+
     exit = block.exit else continue
 
     // An unfinished run costs a whole sample, or it would be a cheap way to explain any noise.
@@ -105,26 +118,61 @@ pub const callers = 0
 fn start_node(block: Size) -> Size { 2 * block + 1 }
 fn end_node(block: Size) -> Size { 2 * block + 2 }
 
+// The callers' node is left out, since it's no part of a block.
+pub spec fn balances_in_blocks(node_count: Int, arcs: [Arc], flows: [Size]) -> Bool {
+  flows.size == arcs.size
+    and every node in 1..node_count { net_flow(arcs, flows, arcs.size, node) == 0 }
+}
+
+pub spec fn exits_go_to_callers(graph: Graph, arcs: [Arc]) -> Bool {
+  every at in graph.blocks.size + graph.edges.size + 1..arcs.size { arcs[at].to == callers }
+}
+
 // Returns the closest counts that balance. They may have a loop that's never entered.
 pub fn Network.solve(self, graph: Graph) -> Counts {
-  counts_of(graph, flow.circulate(@node_count, @arcs))
+  proved require is_network_of(graph, @node_count, @arcs)
+  claim flow_is_conserved(graph, result)
+
+  @counts_of(graph, flow.circulate(@node_count, @arcs))
 }
 
 // Does the same, and makes the counts stand for the sampled time, less a sample at most for each
 // unfinished run.
 fn Network.solve_in_time(self, graph: Graph) -> Counts {
+  proved require is_network_of(graph, @node_count, @arcs)
+  claim flow_is_conserved(graph, result)
+
   flows = flow.circulate(@node_count, @arcs)
-  counts_of(graph, timing.fit(graph, @node_count, @arcs, flows, @samples, @period))
+  @counts_of(graph, timing.fit(graph, @node_count, @arcs, flows, @samples, @period))
 }
 
-fn counts_of(graph: Graph, flows: [Size]) -> Counts {
+fn Network.counts_of(self, graph: Graph, flows: [Size]) -> Counts {
+  proved require is_network_of(graph, @node_count, @arcs)
+  proved require balances_in_blocks(@node_count, @arcs, flows)
+  claim flow_is_conserved(graph, result)
+
   entry_arc = graph.blocks.size + graph.edges.size
   var exits: List<Size> = List.filled(graph.blocks.size, 0), exit_arc = entry_arc + 1
   for index, block in graph.blocks {
+    invariant exit_arc == exit_arc_of(graph, index)
+    invariant every at, count in exits {
+      count == if at < index { exit_flow(graph, flows, at) } else { 0 }
+    }
+
     if block.exit is not none {
       exits[index] = flows[exit_arc]
       exit_arc += 1
     }
+  }
+
+  spec edges = flows[graph.blocks.size..entry_arc]
+  prove every block in 0..graph.blocks.size {
+    flows[block]
+        == (if block == 0 { flows[entry_arc] } else { 0 })
+          + inflow(graph.edges, edges, edges.size, block)
+      and flows[block] == exits[block] + outflow(graph.edges, edges, edges.size, block)
+  } by {
+    flows_at_block(graph, @node_count, @arcs, flows, block)
   }
 
   Counts {
@@ -138,10 +186,14 @@ fn counts_of(graph: Graph, flows: [Size]) -> Counts {
 // A loop's samples don't say that it was entered, so each loop that comes out stranded has a way in
 // required of it. Each pass requires another edge, so the passes end.
 fn Network.solve_connected(take self, graph: Graph) -> Counts {
+  proved require is_network_of(graph, @node_count, @arcs)
+  claim flow_is_conserved(graph, result)
   claim are_connected(graph, result)
 
   var network = self
   loop {
+    invariant is_network_of(graph, network.node_count, network.arcs)
+
     counts = network.solve_in_time(graph)
     stranded = counts.stranded_blocks(graph)
     if stranded.is_empty() { return counts }

@@ -28,13 +28,13 @@ pub spec fn flow_is_conserved(graph: Graph, counts: Counts) -> Bool {
 }
 
 // These add up the first `size` edges.
-spec fn inflow(edges: [Edge], counts: [Size], size: Int, block: Int) -> Int {
+pub spec fn inflow(edges: [Edge], counts: [Size], size: Int, block: Int) -> Int {
   if size <= 0 or size > edges.size or size > counts.size { return 0 }
   inflow(edges, counts, size - 1, block)
     + if edges[size - 1].to == block { counts[size - 1] } else { 0 }
 }
 
-spec fn outflow(edges: [Edge], counts: [Size], size: Int, block: Int) -> Int {
+pub spec fn outflow(edges: [Edge], counts: [Size], size: Int, block: Int) -> Int {
   if size <= 0 or size > edges.size or size > counts.size { return 0 }
   outflow(edges, counts, size - 1, block)
     + if edges[size - 1].from == block { counts[size - 1] } else { 0 }

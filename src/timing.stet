@@ -3,9 +3,11 @@
 // The cheapest flow would do that by itself, if its prices were exact and its branches ran as often
 // as was guessed. Neither is quite so. What's left is made up by scaling the whole flow, which
 // leaves each branch's probabilities as they were.
-import ./adjust { callers }
+part proofs/timing
+
+import ./adjust { balances_in_blocks, callers, exits_go_to_callers }
 import ./blocks { Graph }
-import ./flow { Arc }
+import ./flow { Arc, net_flow }
 import ./samples { Period }
 
 // Only blocks take time, so their rounding comes before that of the edges.
@@ -22,6 +24,9 @@ pub fn fit(
   samples: Size,
   period: Period,
 ) -> List<Size> {
+  proved require exits_go_to_callers(graph, arcs) and balances_in_blocks(node_count, arcs, flows)
+  claim balances_in_blocks(node_count, arcs, result)
+
   var rounding = 0, running_blocks = 0
   for index, block in graph.blocks {
     if flows[index] > 0 or arcs[index].estimate > 0.0 { rounding += block.cycles }
@@ -56,6 +61,8 @@ fn ratio(wanted: Int, found: Int) -> F64 {
 }
 
 fn unfinished_arcs(graph: Graph) -> List<Size> {
+  claim every arc in result { arc > graph.blocks.size + graph.edges.size }
+
   var found = List<Size>(), exit_arc = graph.blocks.size + graph.edges.size + 1
   for block in graph.blocks {
     if block.exit == :unfinished { found.push(exit_arc) }
@@ -92,8 +99,15 @@ fn scaled(
   take flows: List<Size>,
   factor: F64,
 ) -> List<Size> {
+  proved require exits_go_to_callers(graph, arcs) and flows.size == arcs.size
+  claim balances_in_blocks(node_count, arcs, result)
+
   var used = List<Size>(), targets = List<Arc>(), all_weights = 0.0
   for index, arc in arcs {
+    invariant lists_used_arcs(flows, used, index)
+      and have_same_ends(node_count, arcs, used, targets)
+    invariant targets.size == used.size
+
     if flows[index] == 0 { continue }
     used.push(index)
     weight = if index < graph.blocks.size { F64(graph.blocks[index].cycles) } else { edge_weight }
@@ -105,6 +119,8 @@ fn scaled(
   // of the blocks. They go through one more node, whose way out outweighs all the other arcs.
   var unfinished = 0
   for arc in unfinished_arcs(graph) {
+    invariant have_same_ends(node_count, arcs, used, targets) and targets.size == used.size
+
     if flows[arc] == 0 { continue }
     unfinished += flows[arc]
     targets[used.partition_point(index => index < arc)].to = node_count
@@ -122,7 +138,21 @@ fn scaled(
   }
 
   rounded = flow.circulate(node_count + Int(unfinished > 0), targets)
-  var result = flows
-  for at, index in used { result[index] = rounded[at] }
-  result
+  var nearest = flows
+  for at, index in used {
+    invariant nearest.size == arcs.size and lists_used_arcs(nearest, used, arcs.size)
+    invariant every done in 0..at { nearest[used[done]] == rounded[done] }
+
+    nearest[index] = rounded[at]
+  }
+
+  prove every node in 1..node_count {
+    net_flow(arcs, nearest, arcs.size, node) == net_flow(targets, rounded, targets.size, node)
+  } by {
+    unused_arcs_add_nothing(
+      node_count, arcs, nearest, used, targets, rounded, arcs.size, used.size, node,
+    )
+  }
+
+  nearest
 }

@@ -17,6 +17,10 @@ const most_crossing_cycles = 320.0
 // `arcs` has those of the blocks and then of the edges. `crossed` has the time of the samples that
 // crossed each edge, and `guess` has each block's runs.
 pub fn weigh(edit arcs: [Arc], graph: Graph, crossed: [F64], guess: [Size]) {
+  claim every at, arc in arcs {
+    arc.from == (old arcs)[at].from and arc.to == (old arcs)[at].to
+  }
+
   arc_before = arcs_before(graph)
   for index, block in graph.blocks {
     wanted = crossed[block.first_edge..block.end_edge].sum()
