@@ -91,6 +91,8 @@ def check_counts(report):
         for block, count in counts.items():
             assert inflow[block] == count == outflow[block], (title, block)
         missing = int(title.replace(",", "").split()[1]) * PERIOD - counted
+        # The only endless loop here is the interpreter's, which has no code before it.
+        assert inflow["(unfinished)"] == title.startswith("interpreter"), title
         assert missing <= one_run_of_each + inflow["(unfinished)"] * PERIOD, (title, counted)
         assert -missing <= one_run_of_each * (1 + forced), (title, counted)
 
