@@ -71,8 +71,6 @@ pub fn Network.new(
 
   var arcs = List<Arc>(), live_samples: Size = 0
   for index, block in graph.blocks {
-    invariant arcs.size == index and has_block_arcs(arcs, index)
-
     has_run = block.is_reachable and landed[index] > 0
     if has_run { live_samples += landed[index] }
     samples = if block.is_reachable { shifted.blocks[index] } else { 0.0 }
@@ -96,8 +94,6 @@ pub fn Network.new(
 
   arcs.push(Arc { from: callers, to: start_node(0), is_required: live_samples > 0 })
   for index, block in graph.blocks {
-    invariant has_block_arcs(arcs, graph.blocks.size)
-      and has_edge_arcs(graph, arcs, graph.edges.size)
     invariant has_caller_arcs(graph, arcs, index)
 
     exit = block.exit else continue
@@ -192,8 +188,6 @@ fn Network.solve_connected(take self, graph: Graph) -> Counts {
 
   var network = self
   loop {
-    invariant is_network_of(graph, network.node_count, network.arcs)
-
     counts = network.solve_in_time(graph)
     stranded = counts.stranded_blocks(graph)
     if stranded.is_empty() { return counts }

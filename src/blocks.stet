@@ -54,9 +54,6 @@ fn split(function: Function) -> List<Block> {
   var blocks = List<Block>(), next_label = 0, has_ended = true
   for offset, instruction in function.instructions {
     invariant shape.cover(blocks, offset)
-    invariant every each in blocks {
-      each.exit is none and shape.is_straight(function, each.start, each.end, each.cycles)
-    }
 
     invariant has_ended
       or (offset > 0
@@ -107,16 +104,7 @@ fn join(function: Function, unjoined: [Block]) -> Graph {
   var blocks = copy unjoined, edges = List<Edge>()
   for from in 0..blocks.size {
     invariant have_same_code(blocks, unjoined)
-    invariant shape.list_their_edges(blocks, edges, from) and shape.are_distinct(edges)
-    invariant shape.has_only_real_edges(function, unjoined, edges)
     invariant shape.has_every_edge(function, unjoined, edges, from)
-    invariant every index, block in blocks {
-      (block.exit == :returns) == (index < from and shape.ends_with_ret(function, block))
-    }
-
-    invariant every block in blocks[..from] {
-      (block.exit == :returns) == (block.first_edge == block.end_edge)
-    }
 
     blocks[from].first_edge = edges.size
     edges.append(next_blocks(function, unjoined, from).map(to => Edge { from, to }))
@@ -165,28 +153,14 @@ fn next_blocks(function: Function, blocks: [Block], from: Size) -> List<Size> {
     to < blocks.size and blocks[to].start == last.target_offsets[at]
   }
 
-  if last.opcode.can_fall_through() {
-    prove from + 1 < blocks.size and blocks[from + 1].start == blocks[from].end
-    targets.push(from + 1)
-  }
+  if last.opcode.can_fall_through() { targets.push(from + 1) }
 
-  prove every to in targets {
-    to < blocks.size and shape.can_follow(function, blocks[from].end - 1, blocks[to].start)
-  }
-
-  prove every at, offset in last.target_offsets { blocks[targets[at]].start == offset }
   prove every offset: Int {
     if shape.can_follow(function, blocks[from].end - 1, offset) {
       any to in targets { blocks[to].start == offset }
     }
   }
 
-  prove last.opcode is :ret
-    or shape.can_follow(
-      function,
-      blocks[from].end - 1,
-      last.target_offsets.first() else blocks[from].end,
-    )
   spec unsorted = targets
   targets.sort()
   targets.dedup()
@@ -222,7 +196,6 @@ pub fn Graph.reached(self, is_open: [Bool]) -> List<Bool> {
 
   var is_reached = List.filled(@blocks.size, false), pending: List<Size> = [0]
   is_reached[0] = true
-  proof shape.entry_has_path(@edges, is_open)
   while pending.pop() is some(from) {
     invariant is_reached[0]
       and every block in pending { block < @blocks.size and is_reached[block] }
@@ -230,18 +203,12 @@ pub fn Graph.reached(self, is_open: [Bool]) -> List<Bool> {
       if is_marked { shape.has_path(@edges, is_open, block) }
     }
 
+    // An open edge only leaves the reached blocks from one that's still pending.
     invariant every index, each in @edges {
       if is_open[index] and is_reached[each.from] { is_reached[each.to] or pending.has(each.from) }
     }
 
     for edge in @blocks[from].first_edge..@blocks[from].end_edge {
-      invariant is_reached[0]
-        and is_reached[from]
-        and every block in pending { block < @blocks.size and is_reached[block] }
-      invariant every block, is_marked in is_reached {
-        if is_marked { shape.has_path(@edges, is_open, block) }
-      }
-
       invariant every index, each in @edges {
         if is_open[index] and is_reached[each.from] {
           is_reached[each.to] or pending.has(each.from) or (each.from == from and index >= edge)

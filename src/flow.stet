@@ -66,15 +66,12 @@ pub fn circulate(node_count: Size, arcs: [Arc]) -> List<Size> {
   // Going through a long function in order would use up the shortages just ahead, and so make each
   // search longer than the last. The seed is fixed, so the result is always the same.
   var order: List<Size> = List.filled_by(node_count, node => node), rng = random.new(0)
-  prove every node in 0..node_count { order[node] == node and order.has(node) }
   rng.shuffle(edit order)
-  prove every node in 0..node_count { order.has(node) }
 
   var step = first_step(arcs)
   while step >= 1 {
-    invariant is_tallied(arcs, circulation) and follows_arcs(arcs, search)
-    invariant circulation.surplus.size == node_count
-      and every surplus in circulation.surplus { surplus == 0 }
+    // The flow balances before and after each size of step.
+    invariant every surplus in circulation.surplus { surplus == 0 }
 
     for index in 0..arcs.size { settle(edit circulation, edit search, arcs, index, step) }
 
@@ -87,11 +84,6 @@ pub fn circulate(node_count: Size, arcs: [Arc]) -> List<Size> {
     }
 
     for at, node in order {
-      invariant is_tallied(arcs, circulation)
-        and follows_arcs(arcs, search)
-        and circulation.surplus.size == node_count
-      invariant every done in order[..at] { circulation.surplus.get(done) == 0 }
-
       while circulation.surplus[node] != 0 {
         invariant is_tallied(arcs, circulation)
           and follows_arcs(arcs, search)
@@ -157,11 +149,7 @@ fn even_out(
   })
 
   spec goal = node
-  prove stops_at_hubs or circulation.surplus.get(goal) != 0
-  proof lone_node_has_no_flow(arcs, circulation.flows, arcs.size, goal)
   while node != start {
-    invariant is_tallied(arcs, circulation) and follows_arcs(arcs, search)
-    invariant circulation.surplus.size == old circulation.surplus.size
     invariant stops_at_hubs or any each in arcs { each.from == node or each.to == node }
     invariant stops_at_hubs or every other, surplus in old circulation.surplus {
       circulation.surplus[other]
@@ -207,7 +195,6 @@ fn Circulation.add(edit self, arcs: [Arc], index: Size, amount: Int) {
   @flows[index] += amount
   @surplus[arcs[index].from] -= amount
   @surplus[arcs[index].to] += amount
-  proof one_flow_changes(arcs, old @flows, @flows, index, arcs.size)
 }
 
 // An arc as one of its ends sees it, with the prices of a step to the other end and of one from it.
@@ -252,8 +239,6 @@ fn Search.new(node_count: Size, arcs: [Arc]) -> Search {
 
   var search = Search { nodes, moves: List.filled(move_count, Move {}), moves_of_arc: [] }
   for index, arc in arcs {
-    invariant moves_follow_arcs(arcs, search) and arrivals_follow_arcs(arcs, search.nodes, index)
-
     forward = search.add_move(arc.from, arc.to, index)
     backward = search.add_move(arc.to, arc.from, index)
     search.moves_of_arc.push((forward, backward))

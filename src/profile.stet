@@ -75,7 +75,6 @@ fn by_block(graph: Graph, by_offset: [Size]) -> List<Size> {
     landed[..index + 1].sum() == by_offset[..graph.blocks[index].end].sum()
   }
 
-  prove landed[..landed.size].sum() == by_offset[..graph.blocks[landed.size - 1].end].sum()
   landed
 }
 

@@ -123,14 +123,7 @@ fn block_rows(found: Profile, period: Period) -> List<List<Text>> {
   }
 
   var rows: List<List<Text>> = [block_headings]
-  for index in 0..found.graph.blocks.size {
-    invariant rows.size == rows_shown.first_row(found, index)
-    invariant every done in 0..index {
-      rows_shown.show_block(rows, rows_shown.first_row(found, done), found, done)
-    }
-
-    rows.append(rows_of_block(found, index, period))
-  }
+  for index in 0..found.graph.blocks.size { rows.append(rows_of_block(found, index, period)) }
 
   rows
 }

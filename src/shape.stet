@@ -124,12 +124,6 @@ pub spec fn is_closed(edges: [Edge], is_open: [Bool], is_marked: [Bool]) -> Bool
   }
 }
 
-pub proof fn entry_has_path(edges: [Edge], is_open: [Bool]) {
-  claim has_path(edges, is_open, 0)
-
-  path_of(edges, is_open, 0, Steps { count: 0 })
-}
-
 pub proof fn path_goes_on(edges: [Edge], is_open: [Bool], edge: Int) {
   require 0 <= edge < edges.size,
     is_open.get(edge) == true,

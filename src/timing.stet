@@ -106,7 +106,6 @@ fn scaled(
   for index, arc in arcs {
     invariant lists_used_arcs(flows, used, index)
       and have_same_ends(node_count, arcs, used, targets)
-    invariant targets.size == used.size
 
     if flows[index] == 0 { continue }
     used.push(index)
@@ -119,8 +118,6 @@ fn scaled(
   // of the blocks. They go through one more node, whose way out outweighs all the other arcs.
   var unfinished = 0
   for arc in unfinished_arcs(graph) {
-    invariant have_same_ends(node_count, arcs, used, targets) and targets.size == used.size
-
     if flows[arc] == 0 { continue }
     unfinished += flows[arc]
     targets[used.partition_point(index => index < arc)].to = node_count
@@ -139,12 +136,7 @@ fn scaled(
 
   rounded = flow.circulate(node_count + Int(unfinished > 0), targets)
   var nearest = flows
-  for at, index in used {
-    invariant nearest.size == arcs.size and lists_used_arcs(nearest, used, arcs.size)
-    invariant every done in 0..at { nearest[used[done]] == rounded[done] }
-
-    nearest[index] = rounded[at]
-  }
+  for at, index in used { nearest[index] = rounded[at] }
 
   prove every node in 1..node_count {
     net_flow(arcs, nearest, arcs.size, node) == net_flow(targets, rounded, targets.size, node)

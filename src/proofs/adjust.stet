@@ -66,12 +66,6 @@ proof fn flows_at_block(graph: Graph, node_count: Int, arcs: [Arc], flows: [Size
   claim net_flow(arcs, flows, arcs.size, 2 * block + 1) == at_start
   claim net_flow(arcs, flows, arcs.size, 2 * block + 2) == at_end - exit_flow(graph, flows, block)
 
-  prove every size in 0..first + 1 {
-    net_flow(arcs, flows, size, 2 * block + 1) == (if block < size { -flows[block] } else { 0 })
-      and net_flow(arcs, flows, size, 2 * block + 2)
-        == (if block < size { flows[block] } else { 0 })
-  }
-
   prove every size in first..entry_arc + 1 {
     net_flow(arcs, flows, size, 2 * block + 1)
         == inflow(graph.edges, edges, size - first, block) - flows[block]

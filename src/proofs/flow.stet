@@ -37,24 +37,3 @@ spec fn arrivals_follow_arcs(arcs: [Arc], nodes: [Node], size: Int) -> Bool {
 spec fn is_end_of(arcs: [Arc], index: Int, node: Int) -> Bool {
   0 <= index < arcs.size and (arcs[index].from == node or arcs[index].to == node)
 }
-
-proof fn one_flow_changes(arcs: [Arc], before: [Size], after: [Size], index: Int, size: Int) {
-  require 0 <= index < arcs.size, index < before.size, after.size == before.size
-  require every at in 0..before.size { at == index or after[at] == before[at] }
-  claim if size <= arcs.size and size <= before.size {
-    every node: Int {
-      change = if index < size { after[index] - before[index] } else { 0 }
-      net_flow(arcs, after, size, node)
-        == net_flow(arcs, before, size, node)
-          + (if arcs[index].to == node { change } else { 0 })
-          - (if arcs[index].from == node { change } else { 0 })
-    }
-  }
-
-  if size > 0 { one_flow_changes(arcs, before, after, index, size - 1) }
-}
-
-proof fn lone_node_has_no_flow(arcs: [Arc], flows: [Size], size: Int, node: Int) {
-  claim net_flow(arcs, flows, size, node) == 0
-    or any arc in arcs { arc.from == node or arc.to == node }
-}
