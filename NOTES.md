@@ -1,7 +1,7 @@
 # Notes
 
 ## Open questions
-None.
+- Should samples that land before an endless loop count as that many entries? Code there runs once for each entry, and each entry is an unfinished run that accounts for a sample. So with the default period, 884 such samples give 884 entries, whose cycles are far below the sampled time. Rule 7 allows that, and it's been kept. The other choice is one entry, with those samples left out as dead code's are.
 
 ## Rules that must always hold
 1. What flows into a block is what flows out of it, in whole numbers, counting the function's entries and exits.

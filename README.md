@@ -73,24 +73,30 @@ This is how far the block counts were from the truth, on 20 simulated functions 
 On four cores, 10,000 functions with 1.1 million instructions and 2 million samples take about a second and 150 MB, and ten times that takes 10 seconds. One huge function is slower: a switch with 2,000 cases takes a second, but one with 20,000 takes two minutes.
 
 ## What's proved, checked and tested
-**Proved**
-- Each sample that's read is added once, at its own address or as outside the code. Parsing its line is only tested.
-- A reachable block's basis is `inferred` exactly when its number of landed samples is 0. Adding up that number and printing the label are only tested.
-- The balance check accepts exactly the counts in which each block's inflow and outflow equal its count, and runs end only at exits.
+`stet prove --list-claims` lists the claims. They're about runs that print a report: it isn't proved that the program ends, or that it never panics.
 
-**Ruled out by types:** a count can't be negative or fractional, and there's one for each edge that was found and no others. Finding the edges is only tested.
+**Proved**
+- **Samples.** Each sample that's read is added once, at its own address or as outside the code. No address is in two functions, and a block's `landed` is the sum of the samples at its addresses. Parsing a sample's line is only tested.
+- **Blocks and edges.** A function's blocks have each of its instructions once, and their cycles add up. The edges are exactly the ways that the blocks' last instructions can go, and just those that end with `ret` return. Each jump that's read goes to a label in its function. That the opcode and the label are the ones in the text is only tested, as are the blocks' names and where the `(unfinished)` exits go.
+- **Balance.** What flows into each block and what flows out both equal its count, and runs end only at exits. That's proved of the solver and the scaling themselves, and doesn't rest on a check.
+- **Labels.** A block is `unreachable` exactly if no path leads to it from the entry. Any other is `inferred` exactly if no sample landed in it.
+- **Rows.** The rows of a function's table have each block once, with its own landed samples, count and label, and then each of its own ways out with that way's count, and no others. The proof stops at those cells. Lining them up and printing them are only tested.
+
+**Ruled out by types:** a count can't be negative or fractional.
 
 **Checked on every run,** so that a failure stops the program before it prints anything
-- Each function's counts pass the balance check. The solver itself isn't proved.
+- A reachable block in which a sample landed has run.
+- Each block that ran is reached from the entry by edges that ran. A function is solved again until that's so, and the check is proved to mean that.
+- The counts stand for the sampled time, give or take one run of each block, and less a sample at most for each unfinished run. There are no more of those than samples and blocks together. This check is generous to forced runs: each count of 1, up to one for each block, allows for two more runs of every block. So in a large function with many such counts, it could miss an excess.
 - Each flow that's solved has the lowest cost for its estimates and required runs, with prices rounded to about a millionth of a cycle. If that flow misses the sampled time, the counts are a multiple of it, rounded to whole runs.
-- Each block that ran is reached from the entry by edges that ran. A function is solved again until that's so.
 
 **Only tested**
+- Valid input passes those checks.
 - Shifting loses no weight, and matches a plain version that lists every path.
 - The flow matches a search of all small flows.
-- Estimates that agree are the counts, however many samples crossed each branch in the same proportions.
-- The counts stand for the sampled time, with the exceptions above.
-- A reachable block in which a sample landed has run.
-- The printed report balances, and only names branches that the instructions have.
-- The routes add up to the edge counts, and the ones printed are the likeliest.
-- The counts are near the true ones on a simulated machine.
+- Estimates that agree are the counts, however many samples crossed each branch in the same proportions. From samples to report, that's drawn with samples that only one block could have fired.
+- Forced runs add no more than the cheapest run through each block that a sample could be from. With a long period, unfinished runs are limited by the samples that nothing else can explain.
+- Scaling to the sampled time keeps each branch's probabilities, apart from rounding.
+- The printed text has those rows, with the right chances, and has the functions in order.
+- The routes add up to the edge counts. The ones printed are the likeliest, with their own runs, cycles and `?` marks.
+- The counts are near the true ones on a simulated machine. The demo's are within 20,000 runs of those that a separate search finds likeliest for its samples.
