@@ -247,3 +247,11 @@ test "a printed route follows ways that were taken, with their cycles and marks"
     }
   }
 }
+
+test "a loop's only route has as many runs as its way back, however many that is" {
+  functions = assembly.parse("fn f\ntop:\njump top")
+  text = report_for(functions, "0 98765432101", Skid { least: 1, most: 3 }, 10_000)
+  shown = printed.sections(text)[0]
+  expect shown.rows[0].ways[0].times == 987_654_321_009_999
+  expect shown.routes[0].runs == "987,654,321,009,999"
+}
