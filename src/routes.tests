@@ -1,7 +1,8 @@
 import random
-import ./helpers { Step, function_of, generated_function }
+import ./helpers { Step, function_of, generated_function, walked_counts }
 import ./machine { Skid }
 import ./profile { Profile }
+import ./samples
 
 test "a loop with a choice in it, worked by hand" {
   graph = Graph(function_of("mov\ntop:\nbranch r, skip\nadd\nskip:\nbranch r, top\nret"))
@@ -55,4 +56,36 @@ test "all the routes add up to the counts, and fewer are the best of them" (
   for i in 1..all.size { expect all[i - 1].runs >= all[i].runs }
   expect hottest(graph, counts, 2).map(route => route.runs)
     == all.first_items(2).map(route => route.runs)
+}
+
+test "the routes that end in each way add up to its count, at the largest sizes" (
+  steps: List<Step>,
+  seed: u32,
+) {
+  var rng = random.new(seed)
+  graph = Graph(generated_function(steps.first_items(8)))
+  walked = walked_counts(graph, 1, edit rng)
+  var cycles = 1
+  for index, block in graph.blocks { cycles += walked.blocks[index] * block.cycles }
+  factor = samples.max_cycles / cycles
+  counts = Counts {
+    entries: walked.entries * factor,
+    blocks: walked.blocks.map(runs => runs * factor),
+    edges: walked.edges.map(runs => runs * factor),
+    exits: walked.exits.map(runs => runs * factor),
+  }
+
+  all = hottest(graph, counts, 100)
+  if all.size == 100 { return }  // A full list may have been cut short.
+
+  var endings = List<(Size, Size?, Size)>()
+  for block, count in counts.exits { endings.push((block, none, count)) }
+  for index, edge in graph.edges { endings.push((edge.from, edge.to, counts.edges[index])) }
+  for (last, back_to, count) in endings {
+    ending = all.filter(route => route.blocks.last() == last and route.back_to == back_to)
+    if ending.is_empty() { continue }
+
+    // Each route is printed to the nearest run.
+    expect (ending.map(route => route.runs).sum() - F64(count)).abs() < 0.5 * F64(ending.size)
+  }
 }
