@@ -13,8 +13,24 @@ pub data Route { blocks: List<Size>, back_to: Size?, runs: F64 }
 // The rest of a route from some block. `rank` says which of the next block's tails follows.
 type Next = exit | back(to: Size) | onward(to: Size, rank: Size)
 
-// This holds a logarithm, since a long route's chance is too small for a float.
-data Tail { log_chance: F64, next: Next }
+data Tail { chance: Wide, next: Next }
+
+// A positive number, fraction * 2^exponent. A long route's chance is too small for a float, and a
+// logarithm would lose the last digits of a large count.
+data Wide { exponent: Int, fraction: F64 }
+
+fn Wide.ratio(part: Size, whole: Size) -> Wide {
+  (fraction, exponent) = (F64(part) / F64(whole)).frexp()
+  Wide { exponent, fraction }
+}
+
+fn Wide.times(self, other: Wide) -> Wide {
+  (fraction, carry) = (@fraction * other.fraction).frexp()
+  Wide { exponent: @exponent + other.exponent + carry, fraction }
+}
+
+fn Wide.largest_first(self) -> (Int, F64) { (-@exponent, -@fraction) }
+fn Wide.to_float(self) -> F64 { @fraction.ldexp(@exponent) }
 
 // Returns the routes with the most runs, in order. The counts have to balance.
 pub fn hottest(graph: Graph, counts: Counts, wanted: RouteCount) -> List<Route> {
@@ -26,27 +42,24 @@ pub fn hottest(graph: Graph, counts: Counts, wanted: RouteCount) -> List<Route> 
   for from in post_order(graph, counts) {
     var found = List<Tail>()
     if counts.exits[from] > 0 {
-      found.push(Tail {
-        log_chance: log_share(counts.exits[from], counts.blocks[from]),
-        next: :exit,
-      })
+      found.push(Tail { chance: Wide.ratio(counts.exits[from], counts.blocks[from]), next: :exit })
     }
 
     for edge in graph.blocks[from].first_edge..graph.blocks[from].end_edge {
       if counts.edges[edge] == 0 { continue }
       to = graph.edges[edge].to
-      log_chance = log_share(counts.edges[edge], counts.blocks[from])
+      chance = Wide.ratio(counts.edges[edge], counts.blocks[from])
       if is_done[to] {
         for rank, tail in tails[to] {
-          found.push(Tail { log_chance: log_chance + tail.log_chance, next: :onward(to, rank) })
+          found.push(Tail { chance: chance.times(tail.chance), next: :onward(to, rank) })
         }
       } else {
         starts[to] += counts.edges[edge]
-        found.push(Tail { log_chance, next: :back(to) })
+        found.push(Tail { chance, next: :back(to) })
       }
     }
 
-    found.sort_by(tail => -tail.log_chance)
+    found.sort_by(tail => tail.chance.largest_first())
     found.truncate(wanted)
     tails[from] = found
     is_done[from] = true
@@ -56,20 +69,18 @@ pub fn hottest(graph: Graph, counts: Counts, wanted: RouteCount) -> List<Route> 
   for start, count in starts {
     if count == 0 { continue }
     for rank, tail in tails[start] {
-      candidates.push(Candidate { start, rank, log_runs: F64(count).ln() + tail.log_chance })
+      candidates.push(Candidate { start, rank, runs: Wide.ratio(count, 1).times(tail.chance) })
     }
   }
 
-  candidates.sort_by(candidate => -candidate.log_runs)
+  candidates.sort_by(candidate => candidate.runs.largest_first())
   candidates.first_items(wanted).map(candidate => follow(tails, candidate))
 }
 
-data Candidate { start: Size, rank: Size, log_runs: F64 }
-
-fn log_share(part: Size, whole: Size) -> F64 { (F64(part) / F64(whole)).ln() }
+data Candidate { start: Size, rank: Size, runs: Wide }
 
 fn follow(tails: [List<Tail>], candidate: Candidate) -> Route {
-  var route = Route { blocks: [candidate.start], back_to: none, runs: candidate.log_runs.exp() }
+  var route = Route { blocks: [candidate.start], back_to: none, runs: candidate.runs.to_float() }
   var next = tails[candidate.start][candidate.rank].next
   while next is :onward(to, rank) {
     route.blocks.push(to)

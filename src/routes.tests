@@ -89,3 +89,18 @@ test "the routes that end in each way add up to its count, at the largest sizes"
     expect (ending.map(route => route.runs).sum() - F64(count)).abs() < 0.5 * F64(ending.size)
   }
 }
+
+test "the likeliest route is found even if its chance is too small for a float" {
+  // Each of the 2,000 branches skips its add 3 times in 5.
+  var body = "", counts = Counts { entries: 5, blocks: [5], edges: [], exits: [5] }
+  for index in 0..2000 {
+    body.add("branch r, s{index}\nadd\ns{index}:\n")
+    counts.blocks.extend([2, 5])
+    counts.edges.extend([2, 3, 2])
+    counts.exits.extend([0, 0])
+  }
+
+  counts.exits.reverse()
+  expect hottest(Graph(function_of("{body}ret")), counts, 2).map(route => route.blocks.size)
+    == [2001, 2002]
+}
