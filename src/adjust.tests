@@ -205,3 +205,8 @@ test "scaling keeps the probabilities that the blocks' counts don't settle" {
   expect Network { ..network, samples: 300 }.solve_in_time(graph).edges
     == [200, 300, 50, 150, 150, 150]
 }
+
+test "a run isn't left unfinished in setup code that jumps back to its loop" {
+  counts = adjusted("jump setup\nspin:\nadd\njump spin\nsetup:\ndiv\njump spin", [0, 0, 5], 10_000)
+  expect counts.blocks == [5, 5, 5] and counts.exits == [0, 5, 0]
+}
