@@ -51,3 +51,23 @@ test "every block can reach an exit" (steps: List<Step>) {
 
   expect not can_exit.has(false)
 }
+
+// The offsets that can run at some time after this one.
+fn later_offsets(function: Function, offset: Int) -> Set<Int> {
+  var found = Set.of(next_offsets(function, offset))
+  loop {
+    before = found.size
+    found.extend(found.keys().flat_map(at => next_offsets(function, at)))
+    if found.size == before { return found }
+  }
+}
+
+test "a run can only be unfinished in a loop that can never return" (steps: List<Step>) {
+  function = generated_function(steps)
+  for block in Graph(function).blocks {
+    if block.exit != :unfinished { continue }
+    later = later_offsets(function, block.end - 1)
+    expect later.has(block.start)
+    expect later.all(offset => function.instructions[offset].opcode != :ret)
+  }
+}
