@@ -1,4 +1,5 @@
 // Splits a function into basic blocks, and finds the edges between them.
+import graph as graphs
 import ./machine { Function, Opcode }
 import ./shape
 
@@ -229,7 +230,7 @@ pub fn Graph.reached(self, is_open: [Bool]) -> List<Bool> {
 }
 
 // Without an exit, nothing could flow into an endless loop. Every loop has an edge that goes
-// backward in the code, so that's where the exits are put.
+// backward in the code, so that's where the exits are put. Not every such edge is in a loop.
 fn Graph.mark_endless_loops(edit self) {
   claim @edges == old @edges and have_same_code(@blocks, old @blocks)
   claim every index, block in @blocks {
@@ -238,24 +239,18 @@ fn Graph.mark_endless_loops(edit self) {
 
   claim every index, block in @blocks { block.is_reachable == (old @blocks)[index].is_reachable }
 
-  var sources = List.filled(@blocks.size, List<Size>())
-  for edge in @edges { sources[edge.to].push(edge.from) }
-
-  var can_return = @blocks.map(block => block.exit == :returns), pending = List<Size>()
-  for index, returns in can_return {
-    if returns { pending.push(index) }
-  }
-
-  while pending.pop() is some(to) {
-    for from in sources[to] {
-      if not can_return[from] {
-        can_return[from] = true
-        pending.push(from)
-      }
-    }
-  }
-
+  links = @links()
+  can_return = links.ancestors(@blocks.map(block => block.exit == :returns))
+  components = links.strongly_connected_components().labels
   for edge in @edges {
-    if edge.to <= edge.from and not can_return[edge.from] { @blocks[edge.from].exit = :unfinished }
+    closes_loop = edge.to <= edge.from and components[edge.to] == components[edge.from]
+    if closes_loop and not can_return[edge.from] { @blocks[edge.from].exit = :unfinished }
   }
+}
+
+// Returns just the edges, for the library's searches.
+fn Graph.links(self) -> graphs.Graph {
+  graphs.Graph.of(@blocks, (links, block) => {
+    for edge in @edges[block.first_edge..block.end_edge] { links.add(edge.to) }
+  })
 }
