@@ -283,3 +283,12 @@ test "fewer samples crossing a branch give the same counts" with scenarios {
       """,
   )
 }
+
+test "either file can start with a byte-order mark" with scenarios {
+  with_tool(() => {
+    plain = run_command("code samples")
+    path = each("code", "samples")
+    scenarios.write_file(path, "\u{feff}{scenarios.read_file(path) else panic("no file")}")
+    expect run_command("code samples") == plain
+  })
+}
