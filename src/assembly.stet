@@ -40,6 +40,7 @@ Invalid is Shown {
 // A line without its comment and the space around it.
 data Line { number: Int, text: Str }
 
+const byte_order_mark = "\u{feff}"
 const name_characters = ascii_set_where(c => c.is_letter() or c.is_digit() or c is '_' | '.')
 
 // Returns the functions in order of their addresses.
@@ -75,7 +76,7 @@ pub fn parse(source: [u8]) -> List<Function> fails Invalid {
 
 fn nonblank_lines(source: [u8]) -> List<Line> {
   var lines = List<Line>(), number = 0
-  for bytes in source.split('\n') {
+  for bytes in (source.strip_prefix(byte_order_mark) else source).split('\n') {
     number += 1
     code = bytes.cut('#').0.utf8() else fail Invalid { line_number: number, problem: :not_utf8 }
     if not code.is_blank() { lines.push(Line { number, text: code.trim() }) }
