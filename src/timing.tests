@@ -156,3 +156,16 @@ test "a guess that's off gives no more unfinished runs than there are samples" {
   input = Input { function, by_offset, late_by: Skid { least: 1, most: 3 }, period: 10_000 }
   expect counts_in_time(input).exits.sum() == 87
 }
+
+test "a sample that could be from any of many loops doesn't force a run through each" {
+  names = List.filled_by(20, index => "l{index}")
+  loops = names.map(name => "{name}:\nbranch r, out\ndiv\njump {name}\n").join("")
+  function = function_of(
+    "{"div\n".repeat(100)}switch r, plain, {names.join(", ")}\n{loops}plain:\ncall g\nout:\nadd\nret"
+  )
+
+  // They land on the call and on the add, and stand for less time than one run takes.
+  by_offset: List<Size> = List.filled_by(164, offset => Int(offset is 161 | 162))
+  input = Input { function, by_offset, late_by: Skid { least: 1, most: 3 }, period: 1000 }
+  expect counts_in_time(input).entries == 1
+}
