@@ -1,6 +1,7 @@
+import random
 import ./counts { Counts }
 import ./helpers { Input, Step, drawn_input, function_of, next_offsets }
-import ./machine { Skid }
+import ./machine { Function, Skid }
 import ./profile { Profile }
 
 // Returns the fewest cycles from the end of each block to the end of another, or to its own again.
@@ -36,13 +37,11 @@ fn within_skid(input: Input, offsets: [Int]) -> List<Int> {
   found.keys()
 }
 
-// Each block that a sample landed in, or may have fired in, can force the cheapest run through it.
+// Each block that a sample landed in can force the cheapest run through it.
 fn most_forced_cycles(input: Input, graph: Graph, paths: [List<Int?>]) -> Int {
   var cycles = 0
   for index, block in graph.blocks {
-    if not block.is_reachable { continue }
-    offsets = List.filled_by(block.end - block.start, at => block.start + at)
-    if within_skid(input, offsets).all(offset => input.by_offset[offset] == 0) { continue }
+    if not block.is_reachable or input.by_offset[block.start..block.end].sum() == 0 { continue }
 
     // A run is only left unfinished if it can't return.
     var ways_out = List<(Bool, Int)>()
@@ -168,4 +167,80 @@ test "a sample that could be from any of many loops doesn't force a run through 
   by_offset: List<Size> = List.filled_by(164, offset => Int(offset is 161 | 162))
   input = Input { function, by_offset, late_by: Skid { least: 1, most: 3 }, period: 1000 }
   expect counts_in_time(input).entries == 1
+}
+
+// Returns loops that lead to one another in any way, each with one top. The code before them costs
+// far more than any samples that they're given stand for, so every run is a forced one.
+fn costly_loops(edit rng: random.Rng) -> Function {
+  size = 1 + rng.below(6)
+  var body = "div\n".repeat(200)
+  for index in 0..=size {
+    var ways: List<Text> = ["l{index + 1 + rng.below(size + 1 - index)}"]
+    for later in index + 1..=size + 1 {
+      if rng.chance(if index == 0 { 0.6 } else { 0.3 }) { ways.push("l{later}") }
+    }
+
+    onward = ways.join(", ")
+    (top, inner) = ("l{index}", "inner{index}")
+    body.add(match if index == 0 { 0 } else { rng.below(6) } {
+      0 => "switch r, {onward}\n"
+      1 => "call g\n"
+      2 => "load\nswitch r, {top}, {onward}\n"
+      3 => "switch r, {inner}, {onward}\n{inner}:\ndiv\njump {top}\n"
+      4 => "branch r, {inner}\nmul\n{inner}:\nswitch r, {top}, {onward}\n"
+      else => "switch r, {inner}, {onward}\n{inner}:\nload\nbranch r, {inner}\njump {top}\n"
+    })
+
+    body.add("l{index + 1}:\n")
+  }
+
+  function_of("{body}add\nret")
+}
+
+// Searches every walk for the fewest runs that, between them, go through all of these blocks.
+fn fewest_runs(graph: Graph, sampled: [Int]) -> Int {
+  var seen = Set<(Int, Int)>(), covered = Set.of([0]), runs = 0  // Each sampled block has a bit.
+  while not covered.has((1 << sampled.size) - 1) {
+    runs += 1
+    var pending = covered.map(bits => (0, bits))
+    while pending.pop() is some((index, before)) {
+      bits = before | (sampled.find(index).map(at => 1 << at) else 0)
+      if seen.has((index, bits)) { continue }
+      seen.add((index, bits))
+      block = graph.blocks[index]
+      if block.exit is not none { covered.add(bits) }
+      for edge in graph.edges[block.first_edge..block.end_edge] { pending.push((edge.to, bits)) }
+    }
+  }
+
+  runs
+}
+
+// Gives a few samples to some of these blocks.
+fn expect_fewest_runs(function: Function, choices: [Int], edit rng: random.Rng) {
+  graph = Graph(function)
+  var sampled = choices.filter(index => graph.blocks[index].is_reachable)
+  rng.shuffle(edit sampled)
+  sampled.truncate(1 + rng.below(5))
+
+  var by_offset: List<Size> = function.instructions.map(_ => 0)
+  for index in sampled { by_offset[graph.blocks[index].start] = 1 + rng.below(3) }
+  most = rng.below(5)
+  late_by = Skid { least: rng.below(most + 1), most }
+  expect counts_in_time(Input { function, by_offset, late_by, period: 100 }).entries
+    == fewest_runs(graph, sampled)
+}
+
+test "loops with no samples force no runs, whatever weight is shifted to them" (seed: u32) {
+  set_time_limit(120s)
+  var rng = random.new(seed)
+  for _ in 0..5 {
+    function = costly_loops(edit rng)
+    var outside_loops = List<Int>()
+    for index, paths in cheapest_paths(Graph(function)) {
+      if paths[index] is none { outside_loops.push(index) }
+    }
+
+    expect_fewest_runs(function, outside_loops, edit rng)
+  }
 }
