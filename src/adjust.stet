@@ -179,8 +179,9 @@ fn Network.counts_of(self, graph: Graph, flows: [Size]) -> Counts {
   }
 }
 
-// A loop's samples don't say that it was entered, so each loop that comes out stranded has a way in
-// required of it. Each pass requires another edge, so the passes end.
+// A loop's samples don't say that it was entered, so it can come out stranded. If it has to run, a
+// way in is required of it. If it only has shifted weight, its time goes to the rest of the
+// function. Each pass requires another edge or clears an estimate, so the passes end.
 fn Network.solve_connected(take self, graph: Graph) -> Counts {
   proved require is_network_of(graph, @node_count, @arcs)
   claim flow_is_conserved(graph, result)
@@ -192,8 +193,17 @@ fn Network.solve_connected(take self, graph: Graph) -> Counts {
     stranded = counts.stranded_blocks(graph)
     if stranded.is_empty() { return counts }
 
+    needed = stranded.filter(block => arcs_of(graph, block).any(at => network.arcs[at].is_required))
+    if needed.is_empty() {
+      for at in stranded.flat_map(block => arcs_of(graph, block)) {
+        network.arcs[at].estimate = 0.0
+      }
+
+      continue
+    }
+
     var way_in = cheapest_ways_in(graph, counts)
-    for start in stranded {
+    for start in needed {
       var block = start
       while way_in[block].take() is some(edge) {
         if counts.edges[edge] == 0 { network.arcs[graph.blocks.size + edge].is_required = true }
@@ -201,6 +211,16 @@ fn Network.solve_connected(take self, graph: Graph) -> Counts {
       }
     }
   }
+}
+
+// Returns the arcs of a block and of the edges that leave it.
+fn arcs_of(graph: Graph, block: Size) -> List<Size> {
+  var arcs: List<Size> = [block]
+  for edge in graph.blocks[block].first_edge..graph.blocks[block].end_edge {
+    arcs.push(graph.blocks.size + edge)
+  }
+
+  arcs
 }
 
 // An edge that's already used is free, and wins a tie, so that a loop only gets one new way in.
