@@ -210,3 +210,9 @@ test "a run isn't left unfinished in setup code that jumps back to its loop" {
   counts = adjusted("jump setup\nspin:\nadd\njump spin\nsetup:\ndiv\njump spin", [0, 0, 5], 10_000)
   expect counts.blocks == [5, 5, 5] and counts.exits == [0, 5, 0]
 }
+
+test "sampled loops that one run can go through are entered by one run" {
+  loops = ["a", "b", "c"].map(name => "{name}:\nbranch r, {name}\nadd\n").join("")
+  expect adjusted("div\nswitch r, a, b, c\n{loops}ret", [0, 1, 0, 2, 0, 3, 0]).blocks
+    == [1, 100, 1, 200, 1, 300, 1]
+}
