@@ -244,3 +244,12 @@ test "loops with no samples force no runs, whatever weight is shifted to them" (
     expect_fewest_runs(function, outside_loops, edit rng)
   }
 }
+
+test "sampled blocks force only the fewest runs that go through them all" (seed: u32) {
+  set_time_limit(120s)
+  var rng = random.new(seed)
+  for _ in 0..5 {
+    function = costly_loops(edit rng)
+    expect_fewest_runs(function, List.filled_by(Graph(function).blocks.size, at => at), edit rng)
+  }
+}
