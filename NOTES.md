@@ -2,6 +2,7 @@
 
 ## Open questions
 - Should samples that land before an endless loop count as that many entries? Code there runs once for each entry, and each entry is an unfinished run that accounts for a sample. So with the default period, 884 such samples give 884 entries, whose cycles are far below the sampled time. Rule 7 allows that, and it's been kept. The other choice is one entry, with those samples left out as dead code's are.
+- Do loops that can be entered at several blocks need the very fewest forced runs? Each gets the way in that adds the fewest cycles for it alone, so several of them may get separate runs where one would do. That's more than rule 7 allows. The other choice is a search, whose time can grow exponentially with such loops.
 
 ## Rules that must always hold
 1. What flows into a block is what flows out of it, in whole numbers, counting the function's entries and exits.
@@ -21,7 +22,7 @@
 - Samples outside the code are left out, and the report says how many.
 - A sample that no path leads to, such as one just after a `call` when the least skid is 1, stays where it landed, and the report says how many did. In dead code, it adds no runs.
 - A function with no samples gets one line and no counts. Functions are printed with the most samples first, and then by address.
-- A sampled loop that the samples give no way into is entered at least once, by the way that adds the fewest cycles. That's a floor, and not an estimate of how often it was entered.
+- A sampled loop that the samples give no way into is entered at least once. Such loops share runs where they can, and take the ways that adjust the counts least. That's a floor, and not an estimate of how often it was entered.
 - A loop in which no sample landed forces no run. If the weight that was shifted to it is too little to enter it, that time is spread over the rest of its function.
 - A loop that can never return gets an `(unfinished)` exit, for the run that was still going when the sampling stopped. Each unfinished run can account for up to one sample's time. There are no more of them than the function has samples, apart from rounding and forced runs, which add at most one for each block.
 - Rounding to whole runs can leave a function's time off by up to one run of each of its blocks.

@@ -95,7 +95,7 @@ On four cores, 10,000 functions with 1.1 million instructions and 2 million samp
 - Shifting loses no weight, and matches a plain version that lists every path.
 - The flow matches a search of all small flows.
 - Estimates that agree are the counts, however many samples crossed each branch in the same proportions. From samples to report, that's drawn with samples that only one block could have fired.
-- Forced runs add no more than the cheapest run through each sampled block. With a long period, unfinished runs are limited by the samples that nothing else can explain.
+- Forced runs are as few as a search of every walk finds, where each loop is entered at one block. In any code, they add no more than the cheapest run through each sampled block. With a long period, unfinished runs are limited by the samples that nothing else can explain.
 - Scaling to the sampled time keeps each branch's probabilities, apart from rounding.
 - The printed text has those rows, with the right chances, and has the functions in order.
 - The routes add up to the edge counts. The ones printed are the likeliest, with their own runs, cycles and `?` marks.

@@ -4,7 +4,7 @@
 // another's start. One more node stands for the callers, and joins the exits back to the entry.
 part proofs/adjust
 
-import ./blocks { Block, Graph }
+import ./blocks { Block, Edge, Graph }
 import ./counts { Counts, are_connected, flow_is_conserved, inflow, outflow }
 import ./flow { Arc, net_flow }
 import ./samples { Period }
@@ -181,17 +181,23 @@ fn Network.counts_of(self, graph: Graph, flows: [Size]) -> Counts {
 
 // A loop's samples don't say that it was entered, so it can come out stranded. If it has to run, a
 // way in is required of it. If it only has shifted weight, its time goes to the rest of the
-// function. Each pass requires another edge or clears an estimate, so the passes end.
+// function. Each later pass requires another edge or clears an estimate, so the passes end.
 fn Network.solve_connected(take self, graph: Graph) -> Counts {
   proved require is_network_of(graph, @node_count, @arcs)
   claim flow_is_conserved(graph, result)
   claim are_connected(graph, result)
 
-  var network = self
+  var network = self, is_first_pass = true
   loop {
     counts = network.solve_in_time(graph)
     stranded = counts.stranded_blocks(graph)
     if stranded.is_empty() { return counts }
+
+    if is_first_pass {
+      for at in network.ways_to_tops(graph) { network.arcs[at].is_required = true }
+      is_first_pass = false
+      continue
+    }
 
     needed = stranded.filter(block => arcs_of(graph, block).any(at => network.arcs[at].is_required))
     if needed.is_empty() {
@@ -202,6 +208,7 @@ fn Network.solve_connected(take self, graph: Graph) -> Counts {
       continue
     }
 
+    // A loop that can be entered at several blocks has no one top, so it gets a way of its own.
     var way_in = cheapest_ways_in(graph, counts)
     for start in needed {
       var block = start
@@ -211,6 +218,45 @@ fn Network.solve_connected(take self, graph: Graph) -> Counts {
       }
     }
   }
+}
+
+// Returns the arc of an edge into each loop that the samples show was entered. A loop's top is the
+// block that every way to the rest of it goes through. One flow chooses all of the ways, so that
+// the loops share runs where they can.
+fn Network.ways_to_tops(self, graph: Graph) -> List<Size> {
+  dominators = graph.links().dominators(0)
+  var has_run = graph.blocks.map(_ => false)
+  for sampled in 0..graph.blocks.size {
+    var next: Size? = if @arcs[sampled].is_required { sampled } else { none }
+    while next is some(block) and not has_run[block] {
+      has_run[block] = true
+      next = dominators.immediate_dominator(block)
+    }
+  }
+
+  // The edges to a top from outside its loop go through one more node, whose way on is required.
+  // The function's entry is required already.
+  var arcs = copy @arcs, doors = Map<Size, Size>()
+  for Edge { from, to } in graph.edges {
+    if to == 0 or not has_run[to] or not dominators.dominates(to, from) or doors.has(to) {
+      continue
+    }
+
+    door = @node_count + doors.size
+    doors[to] = door
+    arcs.push(Arc { from: door, to: start_node(to), is_required: true })
+  }
+
+  var ways_in = List.filled(doors.size, List<Size>())
+  for index, edge in graph.edges {
+    door = doors.get(edge.to) else continue
+    if dominators.dominates(edge.to, edge.from) { continue }
+    arcs[graph.blocks.size + index].to = door
+    ways_in[door - @node_count].push(graph.blocks.size + index)
+  }
+
+  flows = flow.circulate(@node_count + doors.size, arcs)
+  ways_in.map(choices => choices.max_by(at => flows[at]) else panic("a top that ran has a way in"))
 }
 
 // Returns the arcs of a block and of the edges that leave it.

@@ -249,7 +249,7 @@ fn Graph.mark_endless_loops(edit self) {
 }
 
 // Returns just the edges, for the library's searches.
-fn Graph.links(self) -> graphs.Graph {
+pub fn Graph.links(self) -> graphs.Graph {
   graphs.Graph.of(@blocks, (links, block) => {
     for edge in @edges[block.first_edge..block.end_edge] { links.add(edge.to) }
   })
