@@ -83,3 +83,17 @@ test "any samples in any code give counts that follow the rules" (steps: List<St
 
   expect landed.sum() == by_offset.sum()
 }
+
+test "a branch's chance isn't thrown off by the blocks that follow it" {
+  // These are just the samples to expect, if 1 run in 20 skips the add.
+  var body = "div\nbranch r, skip\nadd\nskip:\nload\nadd\nadd\ncall g\n"
+  var landed: List<Size> = [0, 400_000, 399_000, 439_000, 139_000, 120_000, 300_000]
+  for index in 0..each(0, 100) {
+    body.add("b{index}:\ndiv\ncall g\n")
+    landed.extend([0, 1_320_000])
+  }
+
+  landed.push(120_000)
+  counts = Profile(function_of("{body}ret"), landed, Skid { least: 1, most: 3 }, 10_000).counts
+  expect (F64(counts.edges[1]) / F64(counts.entries) - 0.05).abs() < 0.01
+}
