@@ -25,7 +25,7 @@ pub fn runs(input: Input) -> List<F64> {
   per_call.map(each => each * calls)
 }
 
-data Hop { from: Int, to: Int, chance: F64 }
+pub data Hop { from: Int, to: Int, chance: F64 }
 
 // `odds` says how likely a branch is to go to each offset, against its other ways.
 fn chances_of(input: Input, odds: [F64]) -> List<Hop> {
@@ -60,10 +60,10 @@ fn cycles_at(input: Input, per_call: [F64]) -> List<F64> {
   )
 }
 
-fn log_likelihood(input: Input, odds: [F64]) -> F64 {
-  hops = chances_of(input, odds)
+// Returns the share of the samples that should land on each instruction, given how often each runs.
+pub fn landing_shares(input: Input, per_call: [F64], hops: [Hop]) -> List<F64> {
   is_stop = input.function.instructions.map(each => each.opcode is :call | :ret)
-  var waiting = cycles_at(input, runs_per_call(input, hops)), landing = waiting.map(_ => 0.0)
+  var waiting = cycles_at(input, per_call), landing = waiting.map(_ => 0.0)
   for delay in 0..=input.late_by.most {
     if delay >= input.late_by.least {
       for offset, cycles in waiting { landing[offset] += cycles }
@@ -77,9 +77,16 @@ fn log_likelihood(input: Input, odds: [F64]) -> F64 {
     waiting = next
   }
 
+  all = landing.sum()
+  landing.map(cycles => cycles / all)
+}
+
+fn log_likelihood(input: Input, odds: [F64]) -> F64 {
+  hops = chances_of(input, odds)
+  shares = landing_shares(input, runs_per_call(input, hops), hops)
   var score = 0.0
   for offset, count in input.by_offset {
-    if count > 0 { score += F64(count) * (landing[offset] / landing.sum()).ln() }
+    if count > 0 { score += F64(count) * shares[offset].ln() }
   }
 
   score

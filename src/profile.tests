@@ -1,5 +1,6 @@
 import random
-import ./helpers { Input, Step, drawn_input, function_of }
+import ./helpers { Input, Step, drawn_input, function_of, walked_counts }
+import ./likeliest { Hop }
 import ./simulator { Workload }
 
 // Returns how far the block counts are from the truth, as a percentage, on average over simulated
@@ -96,4 +97,41 @@ test "a branch's chance isn't thrown off by the blocks that follow it" {
   landed.push(120_000)
   counts = Profile(function_of("{body}ret"), landed, Skid { least: 1, most: 3 }, 10_000).counts
   expect (F64(counts.edges[1]) / F64(counts.entries) - 0.05).abs() < 0.01
+}
+
+// Returns where this many samples should land, if the counts are true.
+fn expected_samples(input: Input, graph: Graph, counts: Counts, total: Int) -> List<F64> {
+  var runs = List<F64>(), hops = List<Hop>()
+  for index, block in graph.blocks {
+    runs.grow_to(block.end, F64(counts.blocks[index]))
+    for from in block.start..block.end - 1 { hops.push(Hop { from, to: from + 1, chance: 1.0 }) }
+    for edge in block.first_edge..block.end_edge {
+      if counts.edges[edge] == 0 { continue }
+      chance = F64(counts.edges[edge]) / F64(counts.blocks[index])
+      hops.push(Hop { from: block.end - 1, to: graph.blocks[graph.edges[edge].to].start, chance })
+    }
+  }
+
+  likeliest.landing_shares(input, runs, hops).map(share => share * F64(total))
+}
+
+test "samples with no noise give counts that explain them, to within the usual noise" {
+  set_time_limit(120s)
+  var rng = random.new(each(0..100))
+  function = function_of(simulator.sketch(edit rng, 2).body)
+  graph = Graph(function)
+  total = 10.pow(4 + rng.below(4))
+  input = Input { function, by_offset: [], late_by: Skid { least: 1, most: 3 }, period: 10_000 }
+  landed: List<Size> = expected_samples(input, graph, walked_counts(graph, 1, edit rng), total)
+    .map(count => count.round().to_int(low: 0) else panic("not a count"))
+
+  counts = Profile(function, landed, input.late_by, input.period).counts
+  var chi_squared = 0.0
+  for offset, expected in expected_samples(input, graph, counts, total) {
+    chi_squared += (F64(landed[offset]) - expected).powi(2) / max(expected, 1.0)
+  }
+
+  // Real samples miss even the true counts by 1 for each address, on average. This is three
+  // standard deviations above that.
+  expect chi_squared < F64(landed.size) + 3.0 * F64(2 * landed.size).sqrt()
 }
