@@ -9,23 +9,23 @@ The report begins like this. The simulated run behind it had 500,000 entries, an
 ```text
 6,415 samples, one every 10,000 cycles, landing 1 to 3 instructions late
 
-fn send_chunk: 5,543 samples (86.4%), 514,332 entries
+fn send_chunk: 5,543 samples (86.4%), 514,014 entries
   block    cycles  landed  shifted   estimate      count  basis     goes to       times  chance
-  @0            6     142    278.5    464,167    514,332  sampled   lookup      514,332  100.0%
+  @0            6     142    278.5    464,167    514,014  sampled   lookup      514,014  100.0%
                                                                     expired           0    0.0%
-  lookup       10     452    512.6    512,626    514,332  sampled   miss         68,125   13.2%
-                                                                    hit         446,207   86.8%
-  miss          5      47     34.9     69,762     68,125  sampled   hit          68,125
-  hit          20      83   1044.5    522,231    514,332  sampled   packet      514,332
-  packet        9   4,578   3561.3  3,957,000  3,949,417  sampled   packet    3,435,085   87.0%
-                                                                    done        514,332   13.0%
-  done          2     241    111.2    556,154    514,332  sampled   (return)    514,332
+  lookup       10     452    512.5    512,512    514,014  sampled   miss         68,131   13.3%
+                                                                    hit         445,883   86.7%
+  miss          5      47     34.9     69,775     68,131  sampled   hit          68,131
+  hit          20      83   1043.3    521,666    514,014  sampled   packet      514,014
+  packet        9   4,578   3562.5  3,958,376  3,950,756  sampled   packet    3,436,742   87.0%
+                                                                    done        514,014   13.0%
+  done          2     241    111.2    556,154    514,014  sampled   (return)    514,014
   expired       4       0      0.0          0          0  inferred  (return)          0
 
        runs  cycles  likely route (? is inferred)
-  2,987,734       9  packet > (back to packet)
-    447,351      11  packet > done > (return)
-    388,098      45  @0 > lookup > hit > packet > (back to packet)
+  2,989,604       9  packet > (back to packet)
+    447,138      11  packet > done > (return)
+    387,871      45  @0 > lookup > hit > packet > (back to packet)
 ```
 
 - **cycles** is what one run of the block or route costs. A block without a label is named by its address, as in `@0`.
@@ -70,7 +70,7 @@ This is how far the block counts were from the truth, on 20 simulated functions 
 | 500 cycles | 58% | 8% |
 | 10,000 cycles, or about 80 for a function | 87% | 26% |
 
-On four cores, 10,000 functions with 1.1 million instructions and 2 million samples take about a second and 150 MB, and ten times that takes 10 seconds. One huge function is slower: a switch with 2,000 cases takes a second, but one with 20,000 takes two minutes.
+On four cores, 10,000 functions with 1.1 million instructions and 2 million samples take about a second and 150 MB, and ten times that takes 12 seconds. One huge function is slower: a switch with 1,000 cases takes a second, but one with 8,000 takes a minute, and one with 20,000 takes six.
 
 ## What's proved, checked and tested
 `stet prove --list-claims` lists the claims. They're about runs that print a report: it isn't proved that the program ends, or that it never panics.
@@ -99,4 +99,5 @@ On four cores, 10,000 functions with 1.1 million instructions and 2 million samp
 - Scaling to the sampled time keeps each branch's probabilities, apart from rounding.
 - The printed text has those rows, with the right chances, and has the functions in order.
 - The routes add up to the edge counts. The ones printed are the likeliest, with their own runs, cycles and `?` marks.
+- Samples with no noise give counts that explain them, to within the noise that real ones would have.
 - The counts are near the true ones on a simulated machine. The demo's are within 20,000 runs of those that a separate search finds likeliest for its samples.

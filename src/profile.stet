@@ -8,9 +8,10 @@ import ./shape
 import ./skid { Shifted }
 
 // Shifting needs a guess at the counts, and the counts come from what was shifted, so the two take
-// turns. They stop when a round moves less than this share of the sampling noise.
+// turns. They stop when a round moves no block by more than this share of its sampling noise.
+// A short way around a join can take hundreds of rounds.
 const settled_share = 0.05
-const max_rounds = 32
+const max_rounds = 1000
 
 // `landed` has the samples that landed in each block.
 pub data Profile { graph: Graph, landed: List<Size>, shifted: Shifted, counts: Counts }
@@ -78,14 +79,12 @@ fn by_block(graph: Graph, by_offset: [Size]) -> List<Size> {
   landed
 }
 
-// The noise in a number of samples is about its square root.
+// The noise in a number of samples is about its square root, and at least one sample. Rounding can
+// move a run too.
 fn has_settled(graph: Graph, before: Counts, after: Counts, period: Period) -> Bool {
-  var moved = 0.0, noise = 0.0
-  for index, block in graph.blocks {
-    samples_per_run = F64(block.cycles) / F64(period)
-    moved += F64((after.blocks[index] - before.blocks[index]).abs()) * samples_per_run
-    noise += (F64(after.blocks[index]) * samples_per_run).sqrt()
+  every index, block in graph.blocks {
+    runs_per_sample = F64(period) / F64(block.cycles)
+    noise = max(F64(after.blocks[index]) / runs_per_sample, 1.0).sqrt() * runs_per_sample
+    F64((after.blocks[index] - before.blocks[index]).abs()) <= settled_share * noise + 1.0
   }
-
-  moved <= settled_share * noise
 }
