@@ -59,6 +59,21 @@ test "a forced run allows for more time, and dead code for none" {
   expect counts.stand_for_time(graph, [0, 5, 0, 99], 10) == (50 - 23 <= 22 + laps <= 50 + 7 * 23)
 }
 
+test "runs through blocks that have no samples don't pass for forced ones" {
+  names = List.filled_by(20, index => "l{index}")
+  cases = names.map(name => "{name}:\nret\n").join("")
+  graph = Graph(function_of("{"div\n".repeat(100)}switch r, {names.join(", ")}\n{cases}"))
+
+  // Each case runs once, which is forced only if a sample landed in it.
+  once: List<Size> = List.filled(20, 1)
+  var counts = Counts { entries: 20, blocks: once, edges: once, exits: once }
+  counts.blocks.insert(0, 20)
+  counts.exits.insert(0, 0)
+  sampled_cases = each(1, 2, 20)
+  landed: List<Size> = List.filled_by(21, block => Int(1 <= block <= sampled_cases))
+  expect counts.stand_for_time(graph, landed, 100) == (sampled_cases == 20)
+}
+
 test "unfinished runs account for a sample each, and can't far outnumber them" {
   graph = Graph(function_of("add\ntop:\njump top"))
   runs = each(0, 883, 884, 886, 887, 1000)
