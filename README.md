@@ -87,7 +87,7 @@ On four cores, 10,000 functions with 1.1 million instructions and 2 million samp
 **Checked on every run,** so that a failure stops the program before it prints anything
 - A reachable block in which a sample landed has run.
 - Each block that ran is reached from the entry by edges that ran. A function is solved again until that's so, and the check is proved to mean that.
-- The counts stand for the sampled time, give or take one run of each block, and less a sample at most for each unfinished run. There are no more of those than samples and blocks together. This check is generous to forced runs: each count of 1, up to one for each block, allows for two more runs of every block. So in a large function with many such counts, it could miss an excess.
+- The counts stand for the sampled time, give or take one run of each block, and less a sample at most for each unfinished run. There are no more of those than samples and blocks together. This check is generous to forced runs: each count of 1, up to one for each sampled block, allows for two more runs of every block. So in a large function with many sampled blocks and many such counts, it could miss an excess.
 - Each flow that's solved has the lowest cost for its estimates and required runs, with prices rounded to about a millionth of a cycle. If that flow misses the sampled time, the counts are a multiple of it, rounded to whole runs.
 
 **Only tested**

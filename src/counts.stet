@@ -99,7 +99,8 @@ pub fn Counts.ran_where_sampled(self, graph: Graph, landed: [Size]) -> Bool {
 // Returns whether counts times cycles come to the samples' time, with rule 7's exceptions. It's
 // generous to forced runs, since finding the fewest would take a search.
 pub fn Counts.stand_for_time(self, graph: Graph, landed: [Size], period: Period) -> Bool {
-  var live_blocks = 0, one_run_of_each = 0, sampled = 0, counted = 0, unfinished = 0
+  var live_blocks = 0, sampled_blocks = 0, one_run_of_each = 0
+  var sampled = 0, counted = 0, unfinished = 0
   for index, block in graph.blocks {
     counted += @blocks[index] * block.cycles
     if block.exit == :unfinished { unfinished += @exits[index] }
@@ -107,12 +108,14 @@ pub fn Counts.stand_for_time(self, graph: Graph, landed: [Size], period: Period)
       live_blocks += 1
       one_run_of_each += block.cycles
       sampled += landed[index]
+      if landed[index] > 0 { sampled_blocks += 1 }
     }
   }
 
-  // Only a single run can be a forced one. It needs a way in and a way out, which may overlap.
+  // Only a single run can be a forced one, and each sampled block forces one at most. It needs a
+  // way in and a way out, which may overlap.
   single_runs = @blocks.count(runs => runs == 1) + @edges.count(runs => runs == 1)
-  forced = min(single_runs, live_blocks) * 2 * one_run_of_each
+  forced = min(single_runs, sampled_blocks) * 2 * one_run_of_each
   unfinished <= sampled + live_blocks
     and counted >= (sampled - unfinished) * period - one_run_of_each
     and counted <= sampled * period + one_run_of_each + forced

@@ -55,8 +55,9 @@ test "a forced run allows for more time, and dead code for none" {
     exits: [0, 0, 1, 0],
   }
 
-  // One run of each block takes 23 cycles, and each of the three may force twice that.
-  expect counts.stand_for_time(graph, [0, 5, 0, 99], 10) == (50 - 23 <= 22 + laps <= 50 + 7 * 23)
+  // One run of each block takes 23 cycles, and the one that's live and sampled may force twice
+  // that.
+  expect counts.stand_for_time(graph, [0, 5, 0, 99], 10) == (50 - 23 <= 22 + laps <= 50 + 3 * 23)
 }
 
 test "runs through blocks that have no samples don't pass for forced ones" {
