@@ -40,7 +40,7 @@ fn send_chunk: 5,543 samples (86.4%), 514,014 entries
 | `--min-skid N`, `--max-skid N` | 1 and 3 | How many instructions late a sample can be, from 0 to 16 |
 | `--routes N` | 3 | The most routes for each function, up to 100 |
 
-It exits with 1 for a mistake in either file, and with 2 for a wrong option or a file that it can't read.
+It exits with 1 for a mistake in either file, with 2 for a wrong option or a file that it can't read, and with 101 if it can't write the report.
 
 ## The input
 In both files, `#` starts a comment.
@@ -76,11 +76,11 @@ On four cores, 10,000 functions with 1.1 million instructions and 2 million samp
 `stet prove --list-claims` lists the claims. They're about runs that print a report: it isn't proved that the program ends, or that it never panics.
 
 **Proved**
-- **Samples.** Each sample that's read is added once, at its own address or as outside the code. No address is in two functions, and a block's `landed` is the sum of the samples at its addresses. Parsing a sample's line is only tested.
+- **Samples.** Adding a sample counts it once, at its own address or as outside the code. No address is in two functions, and a block's `landed` is the sum of the samples at its addresses. Parsing the lines, and adding each one's samples just once, are only tested.
 - **Blocks and edges.** A function's blocks have each of its instructions once, and their cycles add up. The edges are exactly the ways that the blocks' last instructions can go, and just those that end with `ret` return. Each jump that's read goes to a label in its function. That the opcode and the label are the ones in the text is only tested, as are the blocks' names and where the `(unfinished)` exits go.
 - **Balance.** What flows into each block and what flows out both equal its count, and runs end only at exits. That's proved of the solver and the scaling themselves, and doesn't rest on a check.
 - **Labels.** A block is `unreachable` exactly if no path leads to it from the entry. Any other is `inferred` exactly if no sample landed in it.
-- **Rows.** The rows of a function's table have each block once, with its own landed samples, count and label, and then each of its own ways out with that way's count, and no others. The proof stops at those cells. Lining them up and printing them are only tested.
+- **Rows.** The rows of a function's table have each block once, with its own landed samples, count and label, and then each of its own ways out with that way's count, and no others. The proof stops at those cells. Lining them up and printing them are only tested, as are the other columns and the entries in a function's title.
 
 **Ruled out by types:** a count can't be negative or fractional.
 
