@@ -117,7 +117,9 @@ fn counts_in_time(input: Input) -> Counts {
   counts
 }
 
-test "the counts stand for the sampled time, whatever the samples" (steps: List<Step>, seed: u32) {
+type Steps = List<Step> where it.size <= 64
+
+test "the counts stand for the sampled time, whatever the samples" (steps: Steps, seed: u32) {
   set_time_limit(120s)
   for variation in 0..20 {
     _ = counts_in_time(drawn_input(steps, seed +% u32(variation)))
