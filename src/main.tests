@@ -292,3 +292,58 @@ test "either file can start with a byte-order mark" with scenarios {
     expect run_command("code samples") == plain
   })
 }
+
+fn expect_refusal(code: Str, lines: Str, message: Str) {
+  scenarios.run(main, autostart: false, files: [("code", code.bytes)], () => {
+    expect run_command("code -", input: lines) == refusal(1, "code: {message}")
+  })
+}
+
+test "a switch whose register was forgotten is refused" with scenarios {
+  expect_refusal(
+    "fn pick\nload\nswitch low, high\nlow:\nload\nadd\nadd\nret\nhigh:\nload\nadd\nadd\nret\n",
+    "1 70\n4 80\n8 80\n",
+    "line 3: 'low' is a label, but the first operand has to be a register",
+  )
+}
+
+test "a branch whose register was forgotten is refused" with scenarios {
+  (operands, message) = each(
+    ("top, done", "line 4: 'top' is a label, but the first operand has to be a register"),
+    ("top", "line 4: expected 'branch REGISTER, LABEL'"),
+  )
+  expect_refusal("fn scan\ntop:\nload\nbranch {operands}\nadd\ndone:\nret\n", "1 5\n", message)
+}
+
+const never_late = "--period 100 --min-skid 0 --max-skid 0 --routes 0"
+
+test "a register can share its name with another function's label" with scenarios {
+  expect_report(
+    """
+      fn pick
+        load
+        switch kind, low, high
+      low:
+        ret
+      high:
+        ret
+      fn other
+      kind:
+        ret
+      """,
+    never_late,
+    "0 4\n1 3\n2 1\n3 1\n",
+    """
+      9 samples, one every 100 cycles, landing 0 instructions late
+
+      fn pick: 9 samples (100.0%), 100 entries
+        block  cycles  landed  shifted  estimate  count  basis    goes to   times  chance
+        @0          7       7      7.0       100    100  sampled  low          50   50.0%
+                                                                  high         50   50.0%
+        low         2       1      1.0        50     50  sampled  (return)     50
+        high        2       1      1.0        50     50  sampled  (return)     50
+
+      fn other: no samples
+      """,
+  )
+}
