@@ -62,3 +62,37 @@ test "damaged code is refused, or only goes to its own instructions" (at: u16, b
     expect not function.instructions[size - 1].opcode.can_fall_through()
   }
 }
+
+type Word = r | above | here | below
+type Gap = comma | spaced_comma | space | tab
+type LaterWords = List<(Gap, Word)> where it.size <= 4
+
+test "each label that's given to a branch or a switch is a target, or the code is refused" (
+  first: Word,
+  rest: LaterWords,
+) {
+  opcode = each("branch", "switch")
+  var line = "{opcode} {first.name}", words: List<Word> = [first]
+  for (gap, word) in rest {
+    line.add(match gap {
+      :comma => ","
+      :spaced_comma => " , "
+      :space => " "
+      :tab => "\t"
+    })
+
+    line.add(word.name)
+    words.push(word)
+  }
+
+  functions = parse("fn f\nabove:\nnop\nhere:\n{line}\nbelow:\nret\nfn g\nr:\nret") catch e {
+    is_written_right = first == :r
+      and (rest.size == 1 or (rest.size > 1 and opcode == "switch"))
+      and rest.all(((gap, word)) => word != :r and gap is :comma | :spaced_comma)
+    expect e.line_number == 5 and not is_written_right
+    return
+  }
+
+  given: List<Size> = words.filter_map(word => [Word.above, Word.here, Word.below].find(word))
+  expect functions[0].instructions[1].target_offsets == given
+}
