@@ -4,7 +4,6 @@
 - Should samples that land before an endless loop count as that many entries? Code there runs once for each entry, and each entry is an unfinished run that accounts for a sample. So with the default period, 884 such samples give 884 entries, whose cycles are far below the sampled time. Rule 7 allows that, and it's been kept. The other choice is one entry, with those samples left out as dead code's are.
 - Do loops that can be entered at several blocks need the very fewest forced runs? Each gets the way in that adds the fewest cycles for it alone, so several of them may get separate runs where one would do. That's more than rule 7 allows. The other choice is a search, whose time can grow exponentially with such loops.
 - Does a switch with many thousands of cases have to be quick? Its time grows with about the square of its cases, since each round solves its flow afresh, a path at a time. One choice is a solver that starts from the round before. The other is fewer rounds, which biases the chances of short ways.
-- Should the first operand of a `branch` or a `switch` be refused if it names a label? It's taken as the register and isn't read, so `switch a, b` goes only to `b`, and `a` may be shown as unreachable. Refusing it would also refuse code that has a register and a label with one name.
 
 ## Rules that must always hold
 1. What flows into a block is what flows out of it, in whole numbers, counting the function's entries and exits.
@@ -32,3 +31,4 @@
 - Where no samples tell two ways of a branch apart, the one that adds fewer cycles gets all of the runs, and a tie goes to either. The same input always gives the same report.
 - A branch that never ran has no probabilities. Only a way that was never or always taken shows 0.0% or 100.0%.
 - Several labels on one instruction name one block, by the first of them. Several ways from a branch to one block are one edge.
+- A label that's any word of a `branch`'s or a `switch`'s first operand is refused, as in `switch r low, high`. Any other mistake in that function's body is reported first.

@@ -45,7 +45,7 @@ It exits with 1 for a mistake in either file, with 2 for a wrong option or a fil
 ## The input
 In both files, `#` starts a comment.
 
-**Code** has `fn NAME`, `LABEL:` or one instruction on each line, as in demo/stream.asm. Instructions have the addresses 0, 1, 2 and so on through the file. A label belongs to its function, which has to end with `ret`, `jump` or `switch`. Operands other than labels aren't read.
+**Code** has `fn NAME`, `LABEL:` or one instruction on each line, as in demo/stream.asm. Instructions have the addresses 0, 1, 2 and so on through the file. A label belongs to its function, which has to end with `ret`, `jump` or `switch`. The register of a `branch` or a `switch` can't share its name with a label of its function, so code that leaves out the register, or the comma after it, is refused. Otherwise, operands other than labels aren't read.
 
 | Cycles | Instructions |
 |-|-|

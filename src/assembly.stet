@@ -13,6 +13,7 @@ pub type Problem =
   | unknown_opcode(Text)
   | unknown_label(Text)
   | bad_operands(usage: Text)
+  | label_as_register(Text)
   | label_at_end(Text)
   | runs_off_end(function: Text)
 
@@ -29,6 +30,7 @@ Invalid is Shown {
       :unknown_opcode(word) => "there's no instruction named '{word}'"
       :unknown_label(name) => "this function has no label named '{name}'"
       :bad_operands(usage) => "expected '{usage}'"
+      :label_as_register(name) => "'{name}' is a label, but the first operand has to be a register"
       :label_at_end(name) => "no instruction follows the label {name}"
       :runs_off_end(name) => "{name} has to end with ret, jump or switch"
     }
@@ -124,6 +126,9 @@ fn parse_function(header: Line, body: [Line], address: Size) -> Function {
     fail last_line.invalid(:runs_off_end(name))
   }
 
+  // This comes last, since any other mistake in a line is reported before it.
+  for line in body { check_register(line, offsets) }
+
   Function(name, address, instructions, labels)
 }
 
@@ -159,6 +164,16 @@ fn parse_instruction(line: Line, offsets: Map<Text, Size>) -> Instruction {
   }
 
   Instruction { opcode, target_offsets }
+}
+
+// A label in the register's place would be dropped from the ways. It gets there if the register is
+// left out, or the comma after it.
+fn check_register(line: Line, offsets: Map<Text, Size>) {
+  (word, operands) = first_word(line.text)
+  if word is not "branch" | "switch" { return }
+  for name in operands.cut(',').0.words() {
+    if offsets.has(name) { fail line.invalid(:label_as_register(name)) }
+  }
 }
 
 // Returns the first word, and the rest of the text.

@@ -51,6 +51,21 @@ test "each mistake is reported with its line" {
   expect parse([10, 255]) fails Invalid { line_number: 2, problem: :not_utf8 }
 }
 
+test "a label that's run together with the register is refused" {
+  expect complaint("fn a\nswitch r x, y\nx:\nret\ny:\nret")
+    == "line 2: 'x' is a label, but the first operand has to be a register"
+}
+
+test "a line's other mistakes are reported before a label in the register's place" {
+  expect complaint("fn a\nx:\nbranch x, x, x\nret") == "line 3: expected 'branch REGISTER, LABEL'"
+  expect complaint("fn a\nx:\nswitch x, y") == "line 3: this function has no label named 'y'"
+  expect complaint("fn a\nx:\nbranch x, x") == "line 3: a has to end with ret, jump or switch"
+}
+
+test "other instructions' operands can have a label's name" {
+  expect complaint("fn a\nx:\nadd x, x\ncall x\nret x") == "accepted"
+}
+
 test "damaged code is refused, or only goes to its own instructions" (at: u16, byte: u8?) {
   var damaged = copy source.bytes
   index = Int(at) % damaged.size
