@@ -218,8 +218,8 @@ fn fewest_runs(graph: Graph, sampled: [Int]) -> Int {
   runs
 }
 
-// Gives a few samples to some of these blocks.
-fn expect_fewest_runs(function: Function, choices: [Int], edit rng: random.Rng) {
+// Gives a few samples to some of these blocks, and returns those too.
+fn thinly_sampled(function: Function, choices: [Int], edit rng: random.Rng) -> (Input, List<Int>) {
   graph = Graph(function)
   var sampled = choices.filter(index => graph.blocks[index].is_reachable)
   rng.shuffle(edit sampled)
@@ -229,8 +229,16 @@ fn expect_fewest_runs(function: Function, choices: [Int], edit rng: random.Rng) 
   for index in sampled { by_offset[graph.blocks[index].start] = 1 + rng.below(3) }
   most = rng.below(5)
   late_by = Skid { least: rng.below(most + 1), most }
-  expect counts_in_time(Input { function, by_offset, late_by, period: 100 }).entries
-    == fewest_runs(graph, sampled)
+  (Input { function, by_offset, late_by, period: 100 }, sampled)
+}
+
+fn expect_fewest_runs(function: Function, choices: [Int], edit rng: random.Rng) {
+  (input, sampled) = thinly_sampled(function, choices, edit rng)
+  expect counts_in_time(input).entries == fewest_runs(Graph(function), sampled)
+}
+
+fn all_blocks(function: Function) -> List<Int> {
+  List.filled_by(Graph(function).blocks.size, at => at)
 }
 
 test "loops with no samples force no runs, whatever weight is shifted to them" (seed: u32) {
@@ -252,6 +260,93 @@ test "sampled blocks force only the fewest runs that go through them all" (seed:
   var rng = random.new(seed)
   for _ in 0..5 {
     function = costly_loops(edit rng)
-    expect_fewest_runs(function, List.filled_by(Graph(function).blocks.size, at => at), edit rng)
+    expect_fewest_runs(function, all_blocks(function), edit rng)
+  }
+}
+
+// Where a run can go when it leaves one of the loops.
+type Onward = one_later_place | any_places
+
+// Returns loops in any order, which can be entered at any of their blocks and end up at `done`.
+// Every run of `start` is a forced one, as in costly_loops. A block may cost so much that its
+// samples stand for just one run.
+fn tangled_loops(onward: Onward, edit rng: random.Rng) -> Text {
+  loops = List.filled_by(2 + rng.below(5), index => {
+    List.filled_by(1 + rng.below(3), at => "l{index}.{at}")
+  })
+
+  places = loops.flat_map(names => copy names) + ["done"]
+  var ways_in: List<Text> = [places[0]], pieces = List<Text>(), later = 0
+  for names in loops {
+    var piece = ""
+    for name in names {
+      piece.add("{name}:\n{"div\n".repeat([0, 0, 1, 5][rng.below(4)])}add\n")
+      if rng.chance(0.5) {
+        ways_in.push(name)
+      } else if rng.chance(0.5) {
+        ways_in.push("to.{name}")
+        pieces.push("to.{name}:\njump {name}\n")
+      }
+    }
+
+    later += names.size
+    ways_on: List<Text> = match onward {
+      :one_later_place => [places[later + rng.below(places.size - later)]]
+      :any_places => places.filter(place => place == "done" or rng.chance(0.15))
+    }
+
+    pieces.push("{piece}switch r, {names[0]}, {ways_on.join(", ")}\n")
+  }
+
+  rng.shuffle(edit pieces)
+  "start:\n{"div\n".repeat(200)}switch r, {ways_in.join(", ")}\n{pieces.join("")}done:\n"
+}
+
+// With one way on from each loop, a run has no choice of the loops that it goes through. So if none
+// of those gets a run of its own, the runs are the fewest.
+test "no run is forced into a loop that another forced run has to go through" (seed: u32) {
+  set_time_limit(120s)
+  var rng = random.new(seed)
+  for _ in 0..5 {
+    body = tangled_loops(:one_later_place, edit rng)
+    function = function_of("{body}nop\nret")
+    (input, sampled) = thinly_sampled(function, all_blocks(function), edit rng)
+    fewest = fewest_runs(Graph(function), sampled)
+    expect counts_in_time(input).entries == fewest
+
+    // The same goes for the times around an outer loop.
+    repeated = Input { ..input, function: function_of("{body}branch r, start\nret") }
+    expect counts_in_time(repeated).blocks[0] == fewest
+  }
+}
+
+// Tries every way to take the rest of a run off these counts of the edges. Returns whether one of
+// them leaves each sampled block reached.
+fn can_drop_run(graph: Graph, edges: [Size], sampled: [Int], path: [Int]) -> Bool {
+  block = graph.blocks[path[path.size - 1]]
+  if block.exit is not none {
+    is_reached = graph.reached(edges.map(runs => runs > 0))
+    return sampled.all(index => is_reached[index])
+  }
+
+  for edge in block.first_edge..block.end_edge {
+    to = Int(graph.edges[edge].to)
+    if edges[edge] == 0 or path.has(to) { continue }
+    var rest = copy edges
+    rest[edge] -= 1
+    if can_drop_run(graph, rest, sampled, (copy path) + [to]) { return true }
+  }
+
+  false
+}
+
+test "in any tangle of loops, some sampled block needs each forced run" (seed: u32) {
+  set_time_limit(120s)
+  var rng = random.new(seed)
+  for _ in 0..5 {
+    function = function_of("{tangled_loops(:any_places, edit rng)}ret")
+    (input, sampled) = thinly_sampled(function, all_blocks(function), edit rng)
+    counts = counts_in_time(input)
+    expect counts.entries == 1 or not can_drop_run(Graph(function), counts.edges, sampled, [0])
   }
 }
