@@ -2,7 +2,6 @@
 
 ## Open questions
 - Should samples that land before an endless loop count as that many entries? Code there runs once for each entry, and each entry is an unfinished run that accounts for a sample. So with the default period, 884 such samples give 884 entries, whose cycles are far below the sampled time. Rule 7 allows that, and it's been kept. The other choice is one entry, with those samples left out as dead code's are.
-- Do loops that can be entered at several blocks need the very fewest forced runs? Each gets the way in that adds the fewest cycles for it alone, so several of them may get separate runs where one would do. That's more than rule 7 allows. The other choice is a search, whose time can grow exponentially with such loops.
 - Does a switch with many thousands of cases have to be quick? Its time grows with about the square of its cases, since each round solves its flow afresh, a path at a time. One choice is a solver that starts from the round before. The other is fewer rounds, which biases the chances of short ways.
 
 ## Rules that must always hold
@@ -12,7 +11,7 @@
 4. None of my samples is lost or counted twice, and its weight only moves to code that could have run just before it.
 5. The counts are adjusted no more than they have to be. If a function's estimates agree, and the samples that crossed its branches don't favor other ways, its counts are those estimates.
 6. The counts describe runs that could have happened: a block that was sampled ran, and a block that ran was reached from its function's entry.
-7. A function's counts stand for the time that was sampled in it, no more and no less: counts times cycles add up to its samples times the period. The only exceptions are rounding to whole runs, the fewest runs that a sampled block forces, unfinished runs, and samples in dead code.
+7. A function's counts stand for the time that was sampled in it, no more and no less: counts times cycles add up to its samples times the period. The only exceptions are rounding to whole runs, the fewest runs that a sampled block forces, unfinished runs, and samples in dead code. A loop gets no forced run of its own if the run that's forced for another loop goes through it anyway. Beyond that, loops with several ways in may get more than the fewest runs.
 
 ## Other rules
 - A sample is late by a number of instructions in a range that the user gives, each as likely as the others. A `call` or a `ret` takes any interrupt that's waiting, so a sample never leaves its function.

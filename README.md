@@ -30,7 +30,7 @@ fn send_chunk: 5,543 samples (86.4%), 514,014 entries
 
 - **cycles** is what one run of the block or route costs. A block without a label is named by its address, as in `@0`.
 - **landed** is the samples at the block's addresses, and **shifted** is its share once they've been moved back. `hit` is a `div`, and most of its samples landed in `packet`.
-- **estimate** is shifted × period ÷ cycles, and **count** is that once it's been adjusted. The samples that crossed a branch while they were late also weigh on which way it went, but add no running time. Over a function, counts × cycles come to its samples × period, apart from rounding to whole runs, the fewest runs that a sampled block forces, unfinished runs and samples in dead code.
+- **estimate** is shifted × period ÷ cycles, and **count** is that once it's been adjusted. The samples that crossed a branch while they were late also weigh on which way it went, but add no running time. Over a function, counts × cycles come to its samples × period, apart from rounding to whole runs, the fewest runs that a sampled block forces, unfinished runs and samples in dead code. A loop gets no forced run of its own if the run that's forced for another loop goes through it anyway. Beyond that, loops with several ways in may get more than the fewest runs.
 - **basis** is `inferred` if no sample landed in the block, and `unreachable` if it's dead code.
 - A **route** starts at the entry or the top of a loop, and ends at an exit or by going around again. Its runs assume that branches are independent.
 

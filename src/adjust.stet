@@ -8,6 +8,7 @@ import ./blocks { Block, Edge, Graph }
 import ./counts { Counts, are_connected, flow_is_conserved, inflow, outflow }
 import ./flow { Arc, net_flow }
 import ./samples { Period }
+import ./sharing { Sharing }
 import ./skid { Shifted }
 import ./timing
 import ./ways
@@ -181,18 +182,29 @@ fn Network.counts_of(self, graph: Graph, flows: [Size]) -> Counts {
 
 // A loop's samples don't say that it was entered, so it can come out stranded. If it has to run, a
 // way in is required of it. If it only has shifted weight, its time goes to the rest of the
-// function. Each later pass requires another edge or clears an estimate, so the passes end.
+// function. Each later pass requires another edge, clears an estimate or drops a required edge that
+// hasn't been dropped before, so there are at most a few passes for each arc.
 fn Network.solve_connected(take self, graph: Graph) -> Counts {
   proved require is_network_of(graph, @node_count, @arcs)
   claim flow_is_conserved(graph, result)
   claim are_connected(graph, result)
 
-  var network = self, is_first_pass = true
+  var network = self, sharing = Sharing(graph), is_first_pass = true, is_tangled = false
   loop {
     counts = network.solve_in_time(graph)
     stranded = counts.stranded_blocks(graph)
-    if stranded.is_empty() { return counts }
+    if stranded.is_empty() {
+      if not is_tangled { return counts }
 
+      sampled = required(network.arcs[..graph.blocks.size])
+      forced = required(network.arcs[graph.blocks.size..graph.blocks.size + graph.edges.size])
+      spare = sharing.drop_spare(graph, counts, sampled, forced)
+      if spare.is_empty() { return counts }
+      for edge in spare { network.arcs[graph.blocks.size + edge].is_required = false }
+      continue
+    }
+
+    sharing.note_laps(graph, counts, stranded)
     if is_first_pass {
       for at in network.ways_to_tops(graph) { network.arcs[at].is_required = true }
       is_first_pass = false
@@ -209,7 +221,8 @@ fn Network.solve_connected(take self, graph: Graph) -> Counts {
     }
 
     // A loop that can be entered at several blocks has no one top, so it gets a way of its own.
-    var way_in = cheapest_ways_in(graph, counts)
+    is_tangled = true
+    var way_in = cheapest_ways_in(graph, counts, sharing.is_relied_on)
     for start in needed {
       var block = start
       while way_in[block].take() is some(edge) {
@@ -259,6 +272,16 @@ fn Network.ways_to_tops(self, graph: Graph) -> List<Size> {
   ways_in.map(choices => choices.max_by(at => flows[at]) else panic("a top that ran has a way in"))
 }
 
+// Returns the positions of the required arcs.
+fn required(arcs: [Arc]) -> List<Size> {
+  var found = List<Size>()
+  for at, arc in arcs {
+    if arc.is_required { found.push(at) }
+  }
+
+  found
+}
+
 // Returns the arcs of a block and of the edges that leave it.
 fn arcs_of(graph: Graph, block: Size) -> List<Size> {
   var arcs: List<Size> = [block]
@@ -274,13 +297,14 @@ data Way { added_cycles: Int, is_new: Bool, edge: Size }
 
 Way is Ordered
 
-// Returns the last edge of the path to each block that adds the fewest cycles to the counts.
-fn cheapest_ways_in(graph: Graph, counts: Counts) -> List<Size?> {
+// Returns the last edge of the path to each block that adds the fewest cycles to the counts. The
+// edges that are relied on count as used, or a loop would get back the way in that was dropped.
+fn cheapest_ways_in(graph: Graph, counts: Counts, is_relied_on: [Bool]) -> List<Size?> {
   var way_in = List<Size?>.filled(graph.blocks.size, none), ways = Heap<Way>()
   var block: Size = 0, added_cycles = 0
   loop {
     for edge in graph.blocks[block].first_edge..graph.blocks[block].end_edge {
-      is_new = counts.edges[edge] == 0
+      is_new = counts.edges[edge] == 0 and not is_relied_on[edge]
       extra = if is_new { graph.blocks[graph.edges[edge].to].cycles } else { 0 }
       ways.push(Way { added_cycles: added_cycles + extra, is_new, edge }, (a, b) => a < b)
     }

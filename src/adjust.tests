@@ -216,3 +216,16 @@ test "sampled loops that one run can go through are entered by one run" {
   expect adjusted("div\nswitch r, a, b, c\n{loops}ret", [0, 1, 0, 2, 0, 3, 0]).blocks
     == [1, 100, 1, 200, 1, 300, 1]
 }
+
+test "twenty loops in a row, each with two ways in, are entered by one run" {
+  var ways = List<Text>(), loops = "", landed: List<Size> = [0]
+  for index in 0..20 {
+    ways.push("a{index}, b{index}")
+    loops.add("a{index}:\nadd\nb{index}:\nadd\nbranch r, a{index}\n")
+    landed.extend([1, 2])
+  }
+
+  landed.push(0)
+  counts = adjusted("div\nswitch r, {ways.join(", ")}, done\n{loops}done:\nret", landed)
+  expect counts.entries == 1 and counts.blocks[1..41].all(runs => runs == 100)
+}
