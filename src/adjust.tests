@@ -229,3 +229,20 @@ test "twenty loops in a row, each with two ways in, are entered by one run" {
   counts = adjusted("div\nswitch r, {ways.join(", ")}, done\n{loops}done:\nret", landed)
   expect counts.entries == 1 and counts.blocks[1..41].all(runs => runs == 100)
 }
+
+// The loop of a and a2 goes on to the tail of the other, which only gets to b by way of `again`.
+fn entered_at_tail(entry: Str, again: Str) -> Counts {
+  adjusted(
+    "{entry}switch r, a, a2, b, b2\na:\nadd\na2:\nadd\nbranch r, a\njump tail\n"
+      + "again:\n{again}b:\nadd\nb2:\nadd\nbranch r, b\ntail:\nbranch r, again\nret",
+    [0, 1, 2, 0, 0, 1, 2, 0, 0],
+  )
+}
+
+test "a run through a loop's unsampled part goes around to the sampled part" {
+  expect entered_at_tail("div\n", "add\n").blocks == [1, 100, 100, 1, 1, 100, 100, 2, 1]
+}
+
+test "a run doesn't go around a loop if that adds more cycles than another run would" {
+  expect entered_at_tail("add\n", "div\n").blocks == [2, 100, 100, 1, 0, 100, 100, 2, 2]
+}
