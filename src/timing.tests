@@ -269,7 +269,7 @@ type Onward = one_later_place | any_places
 
 // Returns loops in any order, which can be entered at any of their blocks and end up at `done`.
 // Every run of `start` is a forced one, as in costly_loops. A block may cost so much that its
-// samples stand for just one run.
+// samples stand for just one run, and a loop may have several ways back.
 fn tangled_loops(onward: Onward, edit rng: random.Rng) -> Text {
   loops = List.filled_by(2 + rng.below(5), index => {
     List.filled_by(1 + rng.below(3), at => "l{index}.{at}")
@@ -279,8 +279,9 @@ fn tangled_loops(onward: Onward, edit rng: random.Rng) -> Text {
   var ways_in: List<Text> = [places[0]], pieces = List<Text>(), later = 0
   for names in loops {
     var piece = ""
-    for name in names {
-      piece.add("{name}:\n{"div\n".repeat([0, 0, 1, 5][rng.below(4)])}add\n")
+    for at, name in names {
+      last: Text = if rng.chance(0.3) { "branch r, {names[rng.below(at + 1)]}" } else { "add" }
+      piece.add("{name}:\n{"div\n".repeat([0, 0, 1, 5][rng.below(4)])}{last}\n")
       if rng.chance(0.5) {
         ways_in.push(name)
       } else if rng.chance(0.5) {
