@@ -190,17 +190,26 @@ fn Network.solve_connected(take self, graph: Graph) -> Counts {
   claim are_connected(graph, result)
 
   var network = self, sharing = Sharing(graph), is_first_pass = true, is_tangled = false
+  var before_detours: Counts? = none
   loop {
     counts = network.solve_in_time(graph)
     stranded = counts.stranded_blocks(graph)
     if stranded.is_empty() {
+      // The ways to the tops were chosen together, so by themselves they have no spare runs.
       if not is_tangled { return counts }
+      if sharing.drop_spare(edit network.arcs, graph, counts, with_detours: false) { continue }
 
-      sampled = required(network.arcs[..graph.blocks.size])
-      forced = required(network.arcs[graph.blocks.size..graph.blocks.size + graph.edges.size])
-      spare = sharing.drop_spare(graph, counts, sampled, forced)
-      if spare.is_empty() { return counts }
-      for edge in spare { network.arcs[graph.blocks.size + edge].is_required = false }
+      // A run may pass by the sampled part of a loop. Going around to it has to save cycles.
+      if before_detours is some(before)
+          and timing.cycles_of(graph, before.blocks) <= timing.cycles_of(graph, counts.blocks) {
+        return before
+      }
+
+      if not sharing.drop_spare(edit network.arcs, graph, counts, with_detours: true) {
+        return counts
+      }
+
+      before_detours = counts
       continue
     }
 
@@ -222,7 +231,7 @@ fn Network.solve_connected(take self, graph: Graph) -> Counts {
 
     // A loop that can be entered at several blocks has no one top, so it gets a way of its own.
     is_tangled = true
-    var way_in = cheapest_ways_in(graph, counts, sharing.is_relied_on)
+    var way_in = cheapest_ways_in(graph, counts, sharing.is_open)
     for start in needed {
       var block = start
       while way_in[block].take() is some(edge) {
@@ -272,16 +281,6 @@ fn Network.ways_to_tops(self, graph: Graph) -> List<Size> {
   ways_in.map(choices => choices.max_by(at => flows[at]) else panic("a top that ran has a way in"))
 }
 
-// Returns the positions of the required arcs.
-fn required(arcs: [Arc]) -> List<Size> {
-  var found = List<Size>()
-  for at, arc in arcs {
-    if arc.is_required { found.push(at) }
-  }
-
-  found
-}
-
 // Returns the arcs of a block and of the edges that leave it.
 fn arcs_of(graph: Graph, block: Size) -> List<Size> {
   var arcs: List<Size> = [block]
@@ -293,20 +292,27 @@ fn arcs_of(graph: Graph, block: Size) -> List<Size> {
 }
 
 // An edge that's already used is free, and wins a tie, so that a loop only gets one new way in.
-data Way { added_cycles: Int, is_new: Bool, edge: Size }
+data Way { is_closed: Bool, added_cycles: Int, is_new: Bool, edge: Size }
 
 Way is Ordered
 
-// Returns the last edge of the path to each block that adds the fewest cycles to the counts. The
-// edges that are relied on count as used, or a loop would get back the way in that was dropped.
-fn cheapest_ways_in(graph: Graph, counts: Counts, is_relied_on: [Bool]) -> List<Size?> {
+// Returns the last edge of the path to each block that adds the fewest cycles to the counts. Paths
+// of open edges come first, or a loop would get back the way in that was just dropped.
+fn cheapest_ways_in(graph: Graph, counts: Counts, is_open: [Bool]) -> List<Size?> {
   var way_in = List<Size?>.filled(graph.blocks.size, none), ways = Heap<Way>()
-  var block: Size = 0, added_cycles = 0
+  var block: Size = 0, added_cycles = 0, is_closed = false
   loop {
     for edge in graph.blocks[block].first_edge..graph.blocks[block].end_edge {
-      is_new = counts.edges[edge] == 0 and not is_relied_on[edge]
+      is_new = counts.edges[edge] == 0
       extra = if is_new { graph.blocks[graph.edges[edge].to].cycles } else { 0 }
-      ways.push(Way { added_cycles: added_cycles + extra, is_new, edge }, (a, b) => a < b)
+      way = Way {
+        is_closed: is_closed or not is_open[edge],
+        added_cycles: added_cycles + extra,
+        is_new,
+        edge,
+      }
+
+      ways.push(way, (a, b) => a < b)
     }
 
     loop {
@@ -315,6 +321,7 @@ fn cheapest_ways_in(graph: Graph, counts: Counts, is_relied_on: [Bool]) -> List<
       if block != 0 and way_in[block] is none {
         way_in[block] = way.edge
         added_cycles = way.added_cycles
+        is_closed = way.is_closed
         break
       }
     }

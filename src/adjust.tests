@@ -246,3 +246,11 @@ test "a run through a loop's unsampled part goes around to the sampled part" {
 test "a run doesn't go around a loop if that adds more cycles than another run would" {
   expect entered_at_tail("add\n", "div\n").blocks == [2, 100, 100, 1, 0, 100, 100, 2, 2]
 }
+
+test "a loop whose samples stand for one lap is shared, inside a loop with two ways in" {
+  // While b has a way in of its own, nothing goes back to it from b2.
+  body = "branch r, done\ntop:\ndiv\nswitch r, a, a2, b\na:\nadd\na2:\nadd\nbranch r, a\n"
+    + "{"div\n".repeat(6)}jump b2\nb:\n{"div\n".repeat(5)}b2:\nbranch r, b\n"
+    + "done:\nbranch r, top\nret"
+  expect adjusted(body, [0, 0, 1, 2, 0, 1, 0, 0, 0]).blocks == [1, 1, 100, 100, 1, 1, 2, 1, 1]
+}

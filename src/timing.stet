@@ -72,7 +72,7 @@ fn unfinished_arcs(graph: Graph) -> List<Size> {
   found
 }
 
-fn cycles_of(graph: Graph, flows: [Size]) -> Int {
+pub fn cycles_of(graph: Graph, flows: [Size]) -> Int {
   var cycles = 0
   for index, block in graph.blocks { cycles += flows[index] * block.cycles }
   cycles
