@@ -60,10 +60,13 @@ pub fn next_offsets(function: Function, offset: Int) -> List<Int> {
 // All that one function's counts depend on.
 pub data Input { function: Function, by_offset: List<Size>, late_by: Skid, period: Period }
 
-// Returns samples of any size that's allowed, with any period and skid.
 pub fn drawn_input(steps: [Step], seed: u32) -> Input {
+  with_drawn_samples(generated_function(steps), seed)
+}
+
+// Returns samples of any size that's allowed, with any period and skid.
+pub fn with_drawn_samples(take function: Function, seed: u32) -> Input {
   var rng = random.new(seed)
-  function = generated_function(steps)
   period = 10.pow(rng.below(10))
   largest = min(10.pow(rng.below(16)), samples.max_cycles / period / function.instructions.size)
   by_offset: List<Size> = function.instructions.map(_ => rng.below(2) * rng.below(largest + 1))

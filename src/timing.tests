@@ -1,6 +1,6 @@
 import random
 import ./counts { Counts }
-import ./helpers { Input, Step, drawn_input, function_of, next_offsets }
+import ./helpers { Input, Step, drawn_input, function_of, next_offsets, with_drawn_samples }
 import ./machine { Function, Skid }
 import ./profile { Profile }
 
@@ -124,6 +124,43 @@ test "the counts stand for the sampled time, whatever the samples" (steps: Steps
   for variation in 0..20 {
     _ = counts_in_time(drawn_input(steps, seed +% u32(variation)))
   }
+}
+
+// Returns steps of every kind. A Step can only name the first few places, which would leave most of
+// a long function dead, so these can name any, and one that doesn't go on can be skipped.
+fn long_function(size: Size, edit rng: random.Rng) -> Function {
+  var body = ""
+  for at in 0..size {
+    near = "L{(at + rng.below(9) - 4).clamp(0, size)}"
+    far = "L{rng.below(size + 1)}"
+    skip = "branch r, L{at + 1}\n"
+    step: Text = match rng.below(7) {
+      0 => "add"
+      1 => "div"
+      2 => "call g"
+      3 => "branch r, {near}"
+      4 => "{skip}ret"
+      5 => "{skip}jump {near}"
+      else => "{skip}switch r, {near}, {far}"
+    }
+
+    body.add("L{at}:\n{step}\n")
+  }
+
+  function_of("{body}L{size}:\nret")
+}
+
+test "the counts stand for the sampled time in functions of several hundred steps" {
+  set_time_limit(120s)
+  size = each(300, 400, 475)
+  var rng = random.new(size)
+  function = long_function(size, edit rng)
+  input = with_drawn_samples(function, u32(size))
+  _ = counts_in_time(input)
+
+  // The check on each run is weakest where many blocks are sampled and many counts are 1.
+  by_offset: List<Size> = function.instructions.map(_ => Int(rng.chance(0.2)))
+  _ = counts_in_time(Input { ..input, by_offset, period: 10 })
 }
 
 test "samples before an endless loop give the runs that account for them" (adds: u8, sampled: u16) {
