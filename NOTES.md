@@ -1,9 +1,5 @@
 # Notes
 
-## Open questions
-- Should samples that land before an endless loop count as that many entries? Code there runs once for each entry, and each entry is an unfinished run that accounts for a sample. So with the default period, 884 such samples give 884 entries, whose cycles are far below the sampled time. Rule 7 allows that, and it's been kept. The other choice is one entry, with those samples left out as dead code's are.
-- Does a switch with many thousands of cases have to be quick? Its time grows with about the square of its cases, since each round solves its flow afresh, a path at a time. One choice is a solver that starts from the round before. The other is fewer rounds, which biases the chances of short ways.
-
 ## Rules that must always hold
 1. What flows into a block is what flows out of it, in whole numbers, counting the function's entries and exits.
 2. No count is negative, and none is on a branch that my code doesn't have.
@@ -12,6 +8,7 @@
 5. The counts are adjusted no more than they have to be. If a function's estimates agree, and the samples that crossed its branches don't favor other ways, its counts are those estimates.
 6. The counts describe runs that could have happened: a block that was sampled ran, and a block that ran was reached from its function's entry.
 7. A function's counts stand for the time that was sampled in it, no more and no less: counts times cycles add up to its samples times the period. The only exceptions are rounding to whole runs, the fewest runs that a sampled block forces, unfinished runs, and samples in dead code. A loop gets no forced run of its own if the run that's forced for another loop goes through it anyway. Beyond that, loops with several ways in may get more than the fewest runs.
+8. No label that I give to a `branch` or a `switch` is silently dropped. It's one of that block's ways, or my code is refused.
 
 ## Other rules
 - A sample is late by a number of instructions in a range that the user gives, each as likely as the others. A `call` or a `ret` takes any interrupt that's waiting, so a sample never leaves its function.
@@ -23,10 +20,12 @@
 - Samples outside the code are left out, and the report says how many.
 - A sample that no path leads to, such as one just after a `call` when the least skid is 1, stays where it landed, and the report says how many did. In dead code, it adds no runs.
 - A function with no samples gets one line and no counts. Functions are printed with the most samples first, and then by address.
-- A sampled loop that the samples give no way into is entered at least once. Such loops share runs where they can, and take the ways that adjust the counts least. That's a floor, and not an estimate of how often it was entered.
+- A sampled loop that the samples give no way into is entered at least once. Loops with one way in share runs where they can, and take the ways that adjust the counts least. Those with several share them as rule 7 says, with no search whose time can grow exponentially, so a run that can leave before the next loop needn't go on to it. That's a floor, and not an estimate of how often it was entered.
 - A forced run may go through a loop with several ways in and pass by an inner loop that has the samples. It's sent around to that, in place of another run, if the function's detours save cycles between them. No detour replaces a run that's forced from inside a loop with several ways in.
 - A loop in which no sample landed forces no run. If the weight that was shifted to it is too little to enter it, that time is spread over the rest of its function.
 - A loop that can never return gets an `(unfinished)` exit, for the run that was still going when the sampling stopped. Each unfinished run can account for up to one sample's time. There are no more of them than the function has samples, apart from rounding and forced runs, which add at most one for each block.
+- Samples that land before an endless loop count as that many entries, since code there runs once for each entry, and each entry is an unfinished run. With the default period, 884 such samples give 884 entries.
+- A switch with many thousands of cases may be slow. Accuracy isn't traded for its speed.
 - Rounding to whole runs can leave a function's time off by up to one run of each of its blocks.
 - Where no samples tell two ways of a branch apart, the one that adds fewer cycles gets all of the runs, and a tie goes to either. The same input always gives the same report.
 - A branch that never ran has no probabilities. Only a way that was never or always taken shows 0.0% or 100.0%.

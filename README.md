@@ -70,7 +70,7 @@ This is how far the block counts were from the truth, on 20 simulated functions 
 | 500 cycles | 58% | 8% |
 | 10,000 cycles, or about 80 for a function | 87% | 26% |
 
-On four cores, 10,000 functions with 1.1 million instructions and 2 million samples take about a second and 150 MB, and ten times that takes 12 seconds. One huge function is slower: a switch with 1,000 cases takes a second, but one with 8,000 takes a minute, and one with 20,000 takes six.
+On four cores, 10,000 functions with 1.1 million instructions and 2 million samples take about a second and 150 MB, and ten times that takes 12 seconds. One huge function is slower: a switch with 1,000 cases takes a second, but one with 8,000 takes a minute, and one with 20,000 takes six. Once a loop with several ways in needs a forced run, sharing the runs adds a few seconds to a function with 8,000 sampled loops, and that grows with the square of their number.
 
 ## What's proved, checked and tested
 `stet prove --list-claims` lists the claims. They're about runs that print a report: it isn't proved that the program ends, or that it never panics.
@@ -92,10 +92,11 @@ On four cores, 10,000 functions with 1.1 million instructions and 2 million samp
 
 **Only tested**
 - Valid input passes those checks.
+- Each label that's given to a `branch` or a `switch` is one of its targets, or the code is refused.
 - Shifting loses no weight, and matches a plain version that lists every path.
 - The flow matches a search of all small flows.
 - Estimates that agree are the counts, however many samples crossed each branch in the same proportions. From samples to report, that's drawn with samples that only one block could have fired.
-- Forced runs are as few as a search of every walk finds, where each loop is entered at one block. In any code, they add no more than the cheapest run through each sampled block. With a long period, unfinished runs are limited by the samples that nothing else can explain.
+- Forced runs are as few as a search of every walk finds, where each loop is entered at one block, or has just one way on. In other tangles, no forced run can be taken away with each sampled block still reached. In any code, they add no more than the cheapest run through each sampled block, which is drawn up to 64 steps, and for three functions of 300 to 475. With a long period, unfinished runs are limited by the samples that nothing else can explain.
 - Scaling to the sampled time keeps each branch's probabilities, apart from rounding.
 - The printed text has those rows, with the right chances, and has the functions in order.
 - The routes add up to the edge counts. The ones printed are the likeliest, with their own runs, cycles and `?` marks.
