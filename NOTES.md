@@ -20,7 +20,7 @@
 - Samples outside the code are left out, and the report says how many.
 - A sample that no path leads to, such as one just after a `call` when the least skid is 1, stays where it landed, and the report says how many did. In dead code, it adds no runs.
 - A function with no samples gets one line and no counts. Functions are printed with the most samples first, and then by address.
-- A sampled loop that the samples give no way into is entered at least once. Loops with one way in share runs where they can, and take the ways that adjust the counts least. Those with several share them as rule 7 says, with no search whose time can grow exponentially, so a run that can leave before the next loop needn't go on to it. That's a floor, and not an estimate of how often it was entered.
+- A sampled loop that the samples give no way into is entered at least once. That's a floor, and not an estimate of how often it was entered. Loops with one way in share runs where they can, and take the ways that adjust the counts least. Those with several share them as rule 7 says, with no search whose time can grow exponentially, so a run that can leave before the next loop needn't go on to it.
 - A forced run may go through a loop with several ways in and pass by an inner loop that has the samples. It's sent around to that, in place of another run, if the function's detours save cycles between them. No detour replaces a run that's forced from inside a loop with several ways in.
 - A loop in which no sample landed forces no run. If the weight that was shifted to it is too little to enter it, that time is spread over the rest of its function.
 - A loop that can never return gets an `(unfinished)` exit, for the run that was still going when the sampling stopped. Each unfinished run can account for up to one sample's time. There are no more of them than the function has samples, apart from rounding and forced runs, which add at most one for each block.

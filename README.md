@@ -96,7 +96,7 @@ On four cores, 10,000 functions with 1.1 million instructions and 2 million samp
 - Shifting loses no weight, and matches a plain version that lists every path.
 - The flow matches a search of all small flows.
 - Estimates that agree are the counts, however many samples crossed each branch in the same proportions. From samples to report, that's drawn with samples that only one block could have fired.
-- Forced runs are as few as a search of every walk finds, where each loop is entered at one block, or has just one way on. In other tangles, no forced run can be taken away with each sampled block still reached. In any code, they add no more than the cheapest run through each sampled block, which is drawn up to 64 steps, and for three functions of 300 to 475. With a long period, unfinished runs are limited by the samples that nothing else can explain.
+- Forced runs are as few as a search of every walk finds, where each loop is entered at one block, or has just one way on. In other tangles, no forced run can be taken away with each sampled block still reached. Both are drawn with a run that costs far more than a way around any loop. In any code, forced runs add no more than the cheapest run through each sampled block, which is drawn up to 64 steps, and for three functions of 300 to 475. With a long period, unfinished runs are limited by the samples that nothing else can explain.
 - Scaling to the sampled time keeps each branch's probabilities, apart from rounding.
 - The printed text has those rows, with the right chances, and has the functions in order.
 - The routes add up to the edge counts. The ones printed are the likeliest, with their own runs, cycles and `?` marks.
