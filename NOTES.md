@@ -1,5 +1,8 @@
 # Notes
 
+## Open questions
+- Should a range allow only a few unfinished runs? The entries and all other ways are to be free, so `(unfinished)` is too. In an endless loop that starts its function, samples can't tell going around from stopping and entering again, so a way back's range can start at 0% however many samples there are. A limit would narrow it, and make ranges depend on the period.
+
 ## Rules that must always hold
 1. What flows into a block is what flows out of it, in whole numbers, counting the function's entries and exits.
 2. No count is negative, and none is on a branch that my code doesn't have.
@@ -9,6 +12,9 @@
 6. The counts describe runs that could have happened: a block that was sampled ran, and a block that ran was reached from its function's entry.
 7. A function's counts stand for the time that was sampled in it, no more and no less: counts times cycles add up to its samples times the period. The only exceptions are rounding to whole runs, the fewest runs that a sampled block forces, unfinished runs, and samples in dead code. A loop gets no forced run of its own if the run that's forced for another loop goes through it anyway. Beyond that, loops with several ways in may get more than the fewest runs.
 8. No label that I give to a `branch` or a `switch` is silently dropped. It's one of that block's ways, or my code is refused.
+9. Every printed chance lies within its range, and every range within 0 to 100%.
+10. Neither `--ranges` nor `--top` changes a count, chance or label of a function that's shown, or which routes it has.
+11. On simulated runs with the right skid, at least nine ranges in ten hold the true chance, whether functions have 30 samples or 20,000.
 
 ## Other rules
 - A sample is late by a number of instructions in a range that the user gives, each as likely as the others. A `call` or a `ret` takes any interrupt that's waiting, so a sample never leaves its function.
@@ -31,3 +37,7 @@
 - A branch that never ran has no probabilities. Only a way that was never or always taken shows 0.0% or 100.0%.
 - Several labels on one instruction name one block, by the first of them. Several ways from a branch to one block are one edge.
 - A label that's any word of a `branch`'s or a `switch`'s first operand is refused, as in `switch r low, high`. Any other mistake in that function's body is reported first.
+- A range runs from the lowest to the highest chance of any balanced counts, whole or not, that make the function's samples at least a seventh as likely as the likeliest counts do. Samples outside the code or in dead code play no part, and any other that no path leads to is time in its own block.
+- A range's ends are rounded outward to whole percents, and then widened to hold the report's own chance. That's the exact share, so 1 run in 99 needs 2%, though it's printed as 1.0%.
+- A branch that ran is decided if one way's printed range starts above the end of each other way's. `(unfinished)` has no range, and no say in that. A `branch` or `switch` whose ways all go to one block has no chances, and isn't counted as a branch.
+- `--top N` solves only the functions that it prints. Their shares are still of all the samples. The `not shown` line counts the other functions, even those with no samples, and leaves out samples outside the code.
