@@ -4,7 +4,7 @@ import io
 import system
 import ./assembly
 import ./machine { Delay, Function, Skid }
-import ./report
+import ./report { Contents, FunctionCount }
 import ./routes { RouteCount }
 import ./samples { Period, Samples }
 
@@ -16,6 +16,7 @@ data Options {
   min_skid: Delay = 1,      // the fewest instructions by which a sample is late
   max_skid: Delay = 3,      // the most instructions by which a sample is late
   routes: RouteCount = 3,   // the most routes to print for each function
+  top: FunctionCount?,      // print only this many functions, those with the most samples
 } where min_skid <= max_skid, "--min-skid is above --max-skid"
 
 Options is cli.Cli {
@@ -53,7 +54,8 @@ fn run(options: Options) {
   code_size = functions.sum(function => function.instructions.size)
   counted = read_samples(options.samples, code_size, options.period)
   late_by = Skid { least: options.min_skid, most: options.max_skid }
-  pieces = report.write(functions, counted, late_by, options.routes)
+  contents = Contents { routes: options.routes, top: options.top }
+  pieces = report.write(functions, counted, late_by, contents)
   io.with_stdout(add => for piece in pieces { add(piece) }) catch e {
     fail Failure { exit_code: 101, message: "the report is incomplete: {e}" }
   }

@@ -487,3 +487,43 @@ test "loops that no one run can go through get a run each" with scenarios {
       """,
   )
 }
+
+test "--top prints the hottest functions, and says what's left" with scenarios {
+  expect_report(
+    """
+      fn a
+        ret
+      fn b
+        ret
+      fn c
+        ret
+      fn d
+        ret
+      """,
+    "--period 100 --min-skid 0 --max-skid 0 --routes 0 --top 2",
+    "0 1\n2 6\n3 1\n9 2\n",
+    """
+      10 samples, one every 100 cycles, landing 0 instructions late
+      left out: 2 samples outside the code
+
+      fn c: 6 samples (60.0%), 300 entries
+        block  cycles  landed  shifted  estimate  count  basis    goes to   times  chance
+        @2          2       6      6.0       300    300  sampled  (return)    300
+
+      fn a: 1 sample (10.0%), 50 entries
+        block  cycles  landed  shifted  estimate  count  basis    goes to   times  chance
+        @0          2       1      1.0        50     50  sampled  (return)     50
+
+      not shown: 2 functions with 1 sample
+      """,
+  )
+}
+
+test "--top takes any whole number from 1 up" with scenarios {
+  with_tool(() => {
+    refused = run_command("code samples --top {each("0", "-1", "1.5", "all", "")}".trim())
+    expect refused.exit_code == 2 and refused.stdout == "" and refused.stderr.contains("--top")
+    expect run_command("code samples --top {each(1, Int.max_value())}")
+      == run_command("code samples")
+  })
+}

@@ -10,20 +10,37 @@ import ./rows_shown
 import ./routes { Route, RouteCount }
 import ./samples { Period, Samples }
 
+pub type FunctionCount = Int where it >= 1, "has to be 1 or more"
+
+// What the user asked to see. With no `top`, that's every function.
+pub data Contents { routes: RouteCount, top: FunctionCount? = none }
+
 // Returns the report in pieces. The functions with the most samples come first.
 pub fn write(
   functions: [Function],
   counted: Samples,
   late_by: Skid,
-  route_count: RouteCount,
+  contents: Contents,
 ) -> List<Text> {
-  var sections =
-    parallel.map(functions, function => section(function, counted, late_by, route_count))
-  sections.sort_by_int(each => -each.samples)
+  totals = functions.map(function => samples_of(function, counted).sum())
+  var order = List.filled_by(functions.size, index => index)
+  order.sort_by_int(index => -totals[index])
+  hidden = order.split_off(min(contents.top else order.size, order.size))
 
   var pieces: List<Text> = [summary(counted, late_by)]
-  for each in take sections { pieces.push(take each.text) }
+  pieces.append(parallel.map(order, index => section(functions[index], counted, late_by, contents)))
+  if not hidden.is_empty() {
+    total = hidden.sum(index => totals[index])
+    pieces.push(
+      "\nnot shown: {hidden.size.with_noun("function")} with {total.with_noun("sample")}\n"
+    )
+  }
+
   pieces
+}
+
+fn samples_of(function: Function, counted: Samples) -> [Size] {
+  counted.by_address[function.address..function.address + function.instructions.size]
 }
 
 fn summary(counted: Samples, late_by: Skid) -> Text {
@@ -42,14 +59,7 @@ fn summary(counted: Samples, late_by: Skid) -> Text {
   text
 }
 
-data Section { samples: Size, text: Text }
-
-fn section(
-  function: Function,
-  counted: Samples,
-  late_by: Skid,
-  route_count: RouteCount,
-) -> Section {
+fn section(function: Function, counted: Samples, late_by: Skid, contents: Contents) -> Text {
   // The table is made from this function's own code and samples, and from counts that balance.
   claim before block_rows(shown, _) {
     shown.graph == Graph(function)
@@ -61,11 +71,9 @@ fn section(
       and flow_is_conserved(shown.graph, shown.counts)
   }
 
-  by_offset = counted.by_address[function.address..function.address + function.instructions.size]
+  by_offset = samples_of(function, counted)
   total = by_offset.sum()
-  if total == 0 {
-    return Section { samples: 0, text: "\nfn {function.name}: no samples\n" }
-  }
+  if total == 0 { return "\nfn {function.name}: no samples\n" }
 
   found = Profile(function, by_offset, late_by, counted.period)
   var text = "\nfn {function.name}: {total.with_noun("sample")} ({percent(total, counted.total)})"
@@ -77,13 +85,13 @@ fn section(
   }
 
   add_table(edit text, block_rows(found, counted.period), block_alignments)
-  hot = routes.hottest(found.graph, found.counts, route_count)
+  hot = routes.hottest(found.graph, found.counts, contents.routes)
   if not hot.is_empty() {
     text.add("\n")
     add_table(edit text, route_rows(found, hot), [:right, :right, :left])
   }
 
-  Section { samples: total, text }
+  text
 }
 
 // What a block's count rests on.

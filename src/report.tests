@@ -4,10 +4,16 @@ import ./blocks { Graph }
 import ./helpers { Input, Step, drawn_input, generated_function, next_offsets, walked_counts }
 import ./printed { number }
 
-fn report_for(functions: [Function], lines: Str, late_by: Skid, period: Period = 100) -> Text {
+fn report_for(
+  functions: [Function],
+  lines: Str,
+  late_by: Skid,
+  period: Period = 100,
+  contents: Contents = Contents { routes: 3 },
+) -> Text {
   var counted = Samples(functions.sum(function => function.instructions.size), period)
   for line in lines.lines() { counted.add_line(line) }
-  write(functions, counted, late_by, 3).join("")
+  write(functions, counted, late_by, contents).join("")
 }
 
 const code = """
@@ -254,4 +260,26 @@ test "a loop's only route has as many runs as its way back, however many that is
   shown = printed.sections(text)[0]
   expect shown.rows[0].ways[0].times == 987_654_321_009_999
   expect shown.routes[0].runs == "987,654,321,009,999"
+}
+
+test "the top functions are the start of the whole report, and the rest are added up" (
+  sampled: List<u8>,
+  wanted: u8,
+) {
+  totals = sampled.map(count => Int(count % 4))
+  functions = assembly.parse(List.filled_by(totals.size, index => "fn f{index}\nret\n").join(""))
+  lines = sample_lines(totals + [5])  // The last are outside the code.
+  late_by = Skid { least: 1, most: 3 }
+  top = 1 + Int(wanted) % (totals.size + 2)
+
+  whole = report_for(functions, lines, late_by)
+  var expected = whole.split_text("\nfn ").list().first_items(top + 1).join("\nfn ")
+  if top < totals.size {
+    rest = copy totals.sorted()[..totals.size - top]
+    expected.add(
+      "\nnot shown: {rest.size.with_noun("function")} with {rest.sum().with_noun("sample")}\n"
+    )
+  }
+
+  expect report_for(functions, lines, late_by, contents: Contents { routes: 3, top }) == expected
 }
