@@ -1,0 +1,103 @@
+// Vectors and symmetric matrices that are mostly zeros.
+
+pub data Term { index: Size, value: F64 }
+
+// The terms are in order, with one at most for each index.
+pub type Vector { pub readonly terms: List<Term> }
+
+pub fn Vector.zero() -> Vector { Vector { terms: [] } }
+
+pub fn Vector.single(index: Size, value: F64) -> Vector {
+  Vector { terms: [Term { index, value }] }
+}
+
+pub fn Vector.add_at(edit self, index: Size, value: F64) {
+  at = @terms.partition_point(term => term.index < index)
+  if at < @terms.size and @terms[at].index == index {
+    @terms[at].value += value
+  } else {
+    @terms.insert(at, Term { index, value })
+  }
+}
+
+pub fn Vector.add(edit self, other: Vector, times: F64) {
+  @terms.reserve(max(other.terms.size - @terms.size, 0))
+  var at = 0
+  for Term { index, value } in other.terms {
+    while at < @terms.size and @terms[at].index < index { at += 1 }
+    if at == @terms.size {
+      @terms.push(Term { index, value: times * value })
+    } else if @terms[at].index == index {
+      @terms[at].value += times * value
+    } else {
+      @terms.insert(at, Term { index, value: times * value })
+    }
+
+    at += 1
+  }
+}
+
+pub fn Vector.dot(self, dense: [F64]) -> F64 {
+  var sum = 0.0
+  for term in @terms { sum += term.value * dense[term.index] }
+  sum
+}
+
+// A row starts at the diagonal, and goes left only as far as it has anything but zeros.
+pub type Symmetric { rows: List<List<F64>> }
+
+pub fn Symmetric.zero(size: Size) -> Symmetric { Symmetric { rows: List.filled(size, [0.0]) } }
+
+pub fn Symmetric.add_at(edit self, row: Size, column: Size, value: F64) {
+  require column <= row
+
+  edit cells = @rows[row]
+  if cells.size <= row - column { cells.grow_to(row - column + 1, 0.0) }
+  cells[row - column] += value
+}
+
+// A matrix's lower Cholesky factor. It has no cells outside the matrix's own rows.
+pub type Factor { rows: List<List<F64>> }
+
+// Adds `extra` to the diagonal first. Returns none unless that's positive definite.
+pub fn Symmetric.factor(self, extra: [F64]) -> Factor? {
+  var rows = List<List<F64>>()
+  for index, given in @rows {
+    var row = given
+    for back in reverse 1..row.size {
+      above = rows[index - back]
+      row[back] = (row[back] - overlap(row[back + 1..], above[1..])) / above[0]
+    }
+
+    pivot = row[0] + extra[index] - overlap(row[1..], row[1..])
+    if not pivot > 0.0 { return none }
+    row[0] = pivot.sqrt()
+    rows.push(row)
+  }
+
+  Factor { rows }
+}
+
+// The dot product of two rows. The shorter one goes on with zeros.
+fn overlap(first: [F64], second: [F64]) -> F64 {
+  var sum = 0.0
+  for at in 0..min(first.size, second.size) { sum += first[at] * second[at] }
+  sum
+}
+
+// Returns the vector that the matrix takes to this one.
+pub fn Factor.solve(self, wanted: Vector) -> List<F64> {
+  var found = List.filled(@rows.size, 0.0)
+  for term in wanted.terms { found[term.index] = term.value }
+  for index, row in @rows {
+    for back in 1..row.size { found[index] -= row[back] * found[index - back] }
+    found[index] /= row[0]
+  }
+
+  for index, row in reverse @rows {
+    found[index] /= row[0]
+    for back in 1..row.size { found[index - back] -= row[back] * found[index] }
+  }
+
+  found
+}
