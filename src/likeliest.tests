@@ -1,5 +1,6 @@
 // Searches directly for the counts that make a function's samples likeliest. That's the best that
 // the samples allow, so it's a closer mark than the truth. It uses no blocks, shifting or flows.
+import ./blocks { Graph }
 import ./helpers { Input, next_offsets }
 
 // Returns how often each instruction ran. The function's loops have to be short.
@@ -90,4 +91,21 @@ fn log_likelihood(input: Input, odds: [F64]) -> F64 {
   }
 
   score
+}
+
+// The log of the likelihood that a range goes by. Each live instruction and way has to have some
+// runs. The graph is only for the samples that no path leads to.
+pub fn score(input: Input, graph: Graph, per_call: [F64], hops: [Hop]) -> F64 {
+  shares = landing_shares(input, per_call, hops)
+  cycles = cycles_at(input, per_call)
+  var total = 0.0
+  for block in graph.blocks {
+    for offset in block.start..block.end {
+      if input.by_offset[offset] == 0 or not block.is_reachable { continue }
+      share = if shares[offset] > 0.0 { shares[offset] } else { cycles[block.start..block.end].sum() / cycles.sum() }
+      total += F64(input.by_offset[offset]) * share.ln()
+    }
+  }
+
+  total
 }

@@ -19,7 +19,7 @@ pub data Shifted {
 const least_runs = 0.001
 
 // One instruction's worth of delay. The edge is given if the hop is one of a branch's ways.
-data Hop { from: Size, to: Size, chance: F64 = 1.0, edge: Size? = none }
+pub data Hop { from: Size, to: Size, chance: F64 = 1.0, edge: Size? = none }
 
 // `landed` has the samples at each offset. A guess of all zeros makes each way equally likely.
 pub fn shift_back(
@@ -71,11 +71,11 @@ pub fn shift_back(
   Shifted { blocks, edges, unexplained }
 }
 
-fn chance_of(skid: Skid, delay: Int) -> F64 {
+pub fn chance_of(skid: Skid, delay: Int) -> F64 {
   if skid.least <= delay <= skid.most { 1.0 / F64(skid.most - skid.least + 1) } else { 0.0 }
 }
 
-fn list_hops(function: Function, graph: Graph, edge_runs: [Size]) -> List<Hop> {
+pub fn list_hops(function: Function, graph: Graph, edge_runs: [Size]) -> List<Hop> {
   var hops = List<Hop>()
   for block in graph.blocks {
     if not block.is_reachable { continue }
@@ -115,7 +115,7 @@ fn runs_by_offset(graph: Graph, block_runs: [Size]) -> List<F64> {
 }
 
 // Returns, for each delay, the cycles whose interrupts would be at each instruction by then.
-fn spread_forward(fired: [F64], hops: [Hop], skid: Skid) -> List<List<F64>> {
+pub fn spread_forward(fired: [F64], hops: [Hop], skid: Skid) -> List<List<F64>> {
   var waiting: List<List<F64>> = [copy fired]
   for delay in 0..skid.most {
     var later = List.filled(fired.size, 0.0)

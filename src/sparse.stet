@@ -20,10 +20,14 @@ pub fn Vector.add_at(edit self, index: Size, value: F64) {
   }
 }
 
-pub fn Vector.add(edit self, other: Vector, times: F64) {
+pub fn Vector.clear(edit self) { @terms.clear() }
+
+// Leaves out the other's terms whose index is above `up_to`.
+pub fn Vector.add(edit self, other: Vector, times: F64, up_to: Int = Int.max_value()) {
   @terms.reserve(max(other.terms.size - @terms.size, 0))
   var at = 0
   for Term { index, value } in other.terms {
+    if index > up_to { break }
     while at < @terms.size and @terms[at].index < index { at += 1 }
     if at == @terms.size {
       @terms.push(Term { index, value: times * value })

@@ -1,0 +1,72 @@
+import random
+import ./helpers { Input, Step, drawn_flows, generated_function }
+import ./likeliest
+
+fn small_input(steps: [Step], edit rng: random.Rng) -> Input {
+  function = generated_function(steps)
+  by_offset: List<Size> = function.instructions.map(_ => rng.below(2) * rng.below(30))
+  most = [0, 1, 3, 3, 6, 16][rng.below(6)]
+  Input { function, by_offset, late_by: Skid { least: rng.below(most + 1), most }, period: 1 }
+}
+
+fn plain_score(input: Input, graph: Graph, circuit: Circuit, flows: [F64]) -> F64 {
+  var runs = input.by_offset.map(_ => 0.0), hops = List<likeliest.Hop>()
+  for index, block in graph.blocks {
+    own = circuit.blocks[index] else continue
+    for at in block.start..block.end { runs[at] = flows[own.runs] }
+    for from in block.start..block.end - 1 {
+      hops.push(likeliest.Hop { from, to: from + 1, chance: 1.0 })
+    }
+
+    taken = own.ways[..block.end_edge - block.first_edge].map(arc => flows[arc])
+    for way, times in taken {
+      to = graph.blocks[graph.edges[block.first_edge + way].to].start
+      hops.push(likeliest.Hop { from: block.end - 1, to, chance: times / taken.sum() })
+    }
+  }
+
+  likeliest.score(input, graph, runs, hops)
+}
+
+test "two sets of counts compare as they do in a plain version" (steps: List<Step>, seed: u32) {
+  var rng = random.new(seed)
+  input = small_input(steps, edit rng)
+  graph = Graph(input.function)
+  model = Likelihood(input.function, graph, input.by_offset, input.late_by)
+  live = graph.blocks.filter(block => block.is_reachable)
+  expect model.samples() == F64(live.sum(block => input.by_offset[block.start..block.end].sum()))
+  if model.samples() == 0.0 { return }
+
+  one = model.scaled(drawn_flows(model.circuit, edit rng), model.samples())
+  other = model.scaled(drawn_flows(model.circuit, edit rng), model.samples())
+  plain =
+    plain_score(input, graph, model.circuit, one) - plain_score(input, graph, model.circuit, other)
+  expect (model.score(one) - model.score(other)).is_near(plain, 1.0e-7)
+}
+
+test "the slopes match small changes in the score" (steps: List<Step>, seed: u32) {
+  var rng = random.new(seed)
+  input = small_input(steps, edit rng)
+  model = Likelihood(input.function, Graph(input.function), input.by_offset, input.late_by)
+  size = 1.0 + model.samples()
+  flows = model.scaled(drawn_flows(model.circuit, edit rng), size)
+  direction = flows.map(_ => rng.float() - 0.5)
+
+  slopes = model.slopes(flows)
+  var rise = 0.0, bend = 0.0
+  for arc, share in direction {
+    rise += slopes.rises[arc] * share
+    for term in slopes.bends[arc].terms {
+      bend += term.value * share * direction[term.index] * if term.index == arc { 1.0 } else { 2.0 }
+    }
+  }
+
+  step = 1.0e-4
+  scores = [-step, 0.0, step].map(
+    length => model.score(
+      List.filled_by(flows.size, arc => flows[arc] * (1.0 + length * direction[arc]))
+    )
+  )
+  expect ((scores[2] - scores[0]) / (2.0 * step)).is_near(rise, 1.0e-6 * size)
+  expect ((2.0 * scores[1] - scores[0] - scores[2]) / (step * step)).is_near(bend, 1.0e-4 * size)
+}
