@@ -17,6 +17,9 @@ pub type Place = Int where 0 <= it < 16
 // An instruction of a generated function. A place wraps around to fit the function's size.
 pub type Step = add | div | call | ret | jump(Place) | branch(Place) | switch(Place, Place, Place)
 
+// Ranges take too long to find for hundreds of steps.
+pub type FewSteps = List<Step> where it.size <= 16
+
 // Any shape can come out, such as dead code, endless loops and loops with several ways in.
 // `padding` is the number of nops before each step.
 pub fn generated_function(steps: [Step], padding: Size = 0) -> Function {

@@ -60,6 +60,18 @@ pub fn Symmetric.add_at(edit self, row: Size, column: Size, value: F64) {
   cells[row - column] += value
 }
 
+// Adds the outer product of two vectors, and its mirror image.
+pub fn Symmetric.add_products(edit self, first: Vector, second: Vector, times: F64) {
+  for one in first.terms {
+    for other in second.terms {
+      product = times * one.value * other.value
+      @add_at(max(one.index, other.index), min(one.index, other.index), if one.index == other.index { 2.0 * product } else { product })
+    }
+  }
+}
+
+pub fn Symmetric.diagonal(self) -> List<F64> { @rows.map(row => row[0]) }
+
 // A matrix's lower Cholesky factor. It has no cells outside the matrix's own rows.
 pub type Factor { rows: List<List<F64>> }
 

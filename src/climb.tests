@@ -1,0 +1,38 @@
+import random
+import ./blocks { Graph }
+import ./helpers { FewSteps, drawn_flows, function_of, generated_function }
+import ./machine { Function, Skid }
+
+fn never_late(function: Function, by_offset: [Size]) -> Climber {
+  Climber(Likelihood(function, Graph(function), by_offset, Skid { least: 0, most: 0 }))
+}
+
+fn Climber.peak(self, start: [F64]) -> Fit {
+  @climb(start, -F64.infinity()) else panic("any score will do")
+}
+
+test "two ways of equal cost are a coin toss" {
+  climber = never_late(function_of("branch r, other\nret\nother:\nret"), [20, 10, 30])
+  circuit = climber.model.circuit
+  way = Way { block: 0, arc: circuit.arcs_of(0).ways[0] }
+  best = climber.peak(climber.floor)
+  expect circuit.chance(best.flows, way).is_near(0.25, 1.0e-5)
+
+  chance = each(0.01, 0.2, 0.5, 0.99)
+  score = best.score + 10.0 * (chance / 0.25).ln() + 30.0 * ((1.0 - chance) / 0.75).ln()
+  pinned = climber.climb(best.flows, score - 1.0e-4, Pin { way, chance }) else panic("not reached")
+  expect circuit.chance(pinned.flows, way).is_near(chance, 1.0e-9)
+  expect climber.climb(best.flows, score + 1.0e-4, Pin { way, chance }) is none
+}
+
+// With no skid, the score is concave.
+test "with no skid, every start climbs to the same score" (steps: FewSteps, seed: u32) {
+  var rng = random.new(seed)
+  function = generated_function(steps)
+  var by_offset: List<Size> =
+    function.instructions.map(_ => rng.below(2) * rng.below(10.pow(rng.below(10))))
+  by_offset[0] += 1
+  climber = never_late(function, by_offset)
+  score = climber.peak(drawn_flows(climber.model.circuit, edit rng)).score
+  expect score.is_near(climber.peak(climber.floor).score, 1.0e-3)
+}
