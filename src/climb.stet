@@ -60,6 +60,10 @@ pub fn Climber.climb(self, start: [F64], needed: F64, pin: Pin? = none) -> Fit? 
   }
 }
 
+pub fn Climber.peak(self, start: [F64]) -> Fit {
+  @climb(start, -F64.infinity()) else panic("any score will do")
+}
+
 fn Climber.set_out(self, start: [F64], pin: Pin?) -> Fit {
   var flows = @model.scaled(start, @model.samples())
   for arc, flow in @floor { flows[arc] += flow }

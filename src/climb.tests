@@ -7,10 +7,6 @@ fn never_late(function: Function, by_offset: [Size]) -> Climber {
   Climber(Likelihood(function, Graph(function), by_offset, Skid { least: 0, most: 0 }))
 }
 
-fn Climber.peak(self, start: [F64]) -> Fit {
-  @climb(start, -F64.infinity()) else panic("any score will do")
-}
-
 test "two ways of equal cost are a coin toss" {
   climber = never_late(function_of("branch r, other\nret\nother:\nret"), [20, 10, 30])
   circuit = climber.model.circuit

@@ -1,0 +1,69 @@
+// Says how far each of a function's chances can be trusted.
+import parallel
+import ./allowed { Percent, Search }
+import ./blocks { Block }
+import ./circuit { Way }
+import ./likelihood { Likelihood }
+import ./machine { Function, Skid }
+import ./profile { Profile }
+
+pub data Range { low: Percent, high: Percent }
+
+pub fn Range.cell(self) -> Text { "{@low}-{@high}%" }
+
+// Returns, for each block, a range for each of its edges if it's a branch that ran, and else none.
+pub fn find(
+  function: Function,
+  by_offset: [Size],
+  late_by: Skid,
+  found: Profile,
+) -> List<List<Range>> {
+  size = found.graph.blocks.size
+  var ranges = List.filled(size, List<Range>())
+  if not any index in 0..size { has_chances(found, index) } { return ranges }
+
+  model = Likelihood(function, found.graph, by_offset, late_by)
+  search = Search(model)
+  ends = parallel.filled_by(size, index => {
+    if not has_chances(found, index) { return List<Range>() }
+    allowed_ranges(
+      search,
+      found.graph.blocks[index],
+      model.circuit.arcs_of(index).ways.map(arc => Way { block: index, arc }),
+    )
+  })
+
+  for index, block in found.graph.blocks {
+    if not has_chances(found, index) { continue }
+    ranges[index] = List.filled_by(block.end_edge - block.first_edge, way => {
+      ends[index][way].widened(
+        found.counts.edges[block.first_edge + way],
+        found.counts.blocks[index],
+      )
+    })
+  }
+
+  ranges
+}
+
+fn has_chances(found: Profile, index: Size) -> Bool {
+  found.graph.blocks[index].is_branch() and found.counts.blocks[index] > 0
+}
+
+// `ways` has the block's edges, and then any exit.
+fn allowed_ranges(search: Search, block: Block, ways: [Way]) -> List<Range> {
+  highs = parallel.map(ways[..block.end_edge - block.first_edge], way => search.end(way, :high))
+
+  // Of just two ways, one is lowest where the other is highest.
+  parallel.filled_by(highs.size, way => Range {
+    low: if ways.size == 2 { 100 - highs[1 - way] } else { search.end(ways[way], :low) },
+    high: highs[way],
+  })
+}
+
+// Whole or forced runs can leave the report's own chance outside what the samples allow.
+fn Range.widened(self, times: Size, count: Size) -> Range {
+  require times <= count, count > 0
+
+  Range { low: min(@low, 100 * times / count), high: max(@high, (100 * times).ceil_div(count)) }
+}

@@ -1,0 +1,69 @@
+import random
+import ./helpers { function_of }
+
+const never_late = Skid { least: 0, most: 0 }
+
+fn ranges_of(body: Str, by_offset: [Size], late_by: Skid, period: Int = 10_000) -> List<Range> {
+  function = function_of(body)
+  found = Profile(function, by_offset, late_by, period)
+  find(function, by_offset, late_by, found).flat_map(ranges => ranges)
+}
+
+fn cells(ranges: [Range]) -> Text { ranges.map(range => range.cell()).join(" ") }
+
+// The usual interval for a coin that came up heads this often, by halving.
+fn coin_end(heads: F64, tosses: F64, toward: F64) -> F64 {
+  best = heads / tosses
+  var inside = best, outside = toward
+  for _ in 0..60 {
+    chance = (inside + outside) / 2.0
+    var drop = 0.0
+    if heads > 0.0 { drop += heads * (best / chance).ln() }
+    if heads < tosses {
+      drop += (tosses - heads) * ((1.0 - best) / (1.0 - chance)).ln()
+    }
+
+    if drop.exp() <= 7.0 { inside = chance } else { outside = chance }
+  }
+
+  100.0 * inside
+}
+
+test "ways of equal cost have the ranges of a coin" {
+  var rng = random.new(each(0..60))
+  ways: List<Size> = List.filled_by(2 + rng.below(3), _ => rng.below(10.pow(rng.below(6))))
+  var body = "switch r, {List.filled_by(ways.size, way => "w{way}").join(", ")}\n"
+  for way in 0..ways.size { body.add("w{way}:\nret\n") }
+
+  var by_offset = copy ways
+  by_offset.insert(0, 1 + rng.below(100))
+  for way, range in ranges_of(body, by_offset, never_late, 1_000_000) {
+    expect F64(range.low) == coin_end(F64(ways[way]), F64(ways.sum()), 0.0).floor()
+    expect F64(range.high) == coin_end(F64(ways[way]), F64(ways.sum()), 1.0).ceil()
+  }
+}
+
+const fork = "branch r, other\nret\nother:\nret"
+
+test "with no samples past a branch, any chance is allowed" {
+  expect cells(ranges_of(fork, [50, 0, 0], never_late)) == "0-100% 0-100%"
+}
+
+test "the most samples that are allowed still leave some doubt" {
+  quarter = 125_000_000_000_000
+  expect cells(ranges_of(fork, [4 * quarter, quarter, 3 * quarter], never_late, 1))
+    == "24-26% 74-76%"
+  expect cells(ranges_of(fork, [4 * quarter, 0, 4 * quarter], never_late, 1)) == "0-1% 99-100%"
+}
+
+test "samples in dead code play no part" {
+  expect ranges_of("{fork}\nret", [5, 3, 9, 500], never_late)
+    == ranges_of(fork, [5, 3, 9], never_late)
+  expect ranges_of("{fork}\nret", [0, 0, 0, 500], never_late).is_empty()
+}
+
+test "a sample that no path leads to is time in its own block" {
+  body = "branch r, other\ncall g\nadd\nret\nother:\ncall g\nadd\nret"
+  expect ranges_of(body, [0, 0, 10, 0, 0, 30, 0], Skid { least: 1, most: 3 })
+    == ranges_of(fork, [0, 10, 30], never_late)
+}
