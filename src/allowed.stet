@@ -58,5 +58,8 @@ fn Search.progress(self, fit: Fit, heading: Heading) -> F64 {
 }
 
 fn Search.reach(self, start: [F64], heading: Heading, progress: Percent) -> Fit? {
-  @climber.climb(start, @needed, Pin { way: heading.way, chance: F64(heading.percent(progress)) / 100.0 })
+  @climber.climb(start, @needed, Pin {
+    way: heading.way,
+    chance: F64(heading.percent(progress)) / 100.0,
+  })
 }

@@ -102,7 +102,12 @@ pub fn score(input: Input, graph: Graph, per_call: [F64], hops: [Hop]) -> F64 {
   for block in graph.blocks {
     for offset in block.start..block.end {
       if input.by_offset[offset] == 0 or not block.is_reachable { continue }
-      share = if shares[offset] > 0.0 { shares[offset] } else { cycles[block.start..block.end].sum() / cycles.sum() }
+      share = if shares[offset] > 0.0 {
+        shares[offset]
+      } else {
+        cycles[block.start..block.end].sum() / cycles.sum()
+      }
+
       total += F64(input.by_offset[offset]) * share.ln()
     }
   }

@@ -16,6 +16,7 @@ data Options {
   min_skid: Delay = 1,      // the fewest instructions by which a sample is late
   max_skid: Delay = 3,      // the most instructions by which a sample is late
   routes: RouteCount = 3,   // the most routes to print for each function
+  ranges: Bool,             // say how far each chance can be trusted
   top: FunctionCount?,      // print only this many functions, those with the most samples
 } where min_skid <= max_skid, "--min-skid is above --max-skid"
 
@@ -54,7 +55,7 @@ fn run(options: Options) {
   code_size = functions.sum(function => function.instructions.size)
   counted = read_samples(options.samples, code_size, options.period)
   late_by = Skid { least: options.min_skid, most: options.max_skid }
-  contents = Contents { routes: options.routes, top: options.top }
+  contents = Contents { routes: options.routes, top: options.top, has_ranges: options.ranges }
   pieces = report.write(functions, counted, late_by, contents)
   io.with_stdout(add => for piece in pieces { add(piece) }) catch e {
     fail Failure { exit_code: 101, message: "the report is incomplete: {e}" }

@@ -527,3 +527,314 @@ test "--top takes any whole number from 1 up" with scenarios {
       == run_command("code samples")
   })
 }
+
+test "the same chance is a finding with many samples, and a guess with few" with scenarios {
+  expect_report(
+    """
+      fn thin
+        load
+        branch r, hit
+      miss:
+        load
+        add
+      hit:
+        mul
+        ret
+      fn thick
+        load
+        branch r, hit
+      miss:
+        load
+        add
+      hit:
+        mul
+        ret
+      """,
+    "--period 100 --min-skid 0 --max-skid 0 --ranges",
+    "0 4\n2 1\n4 4\n6 320\n8 80\n10 320\n",
+    """
+      729 samples, one every 100 cycles, landing 0 instructions late
+
+      fn thick: 720 samples (98.8%), 6,400 entries
+        block  cycles  landed  shifted  estimate  count  basis    goes to   times  chance   range
+        @6          5     320    320.0     6,400  6,400  sampled  miss      1,600   25.0%  19-32%
+                                                                  hit       4,800   75.0%  68-81%
+        miss        5      80     80.0     1,600  1,600  sampled  hit       1,600
+        hit         5     320    320.0     6,400  6,400  sampled  (return)  6,400
+
+         runs  cycles  likely route (? is inferred, ~ is undecided)
+        4,800      10  @6 > hit > (return)
+        1,600      15  @6 > miss > hit > (return)
+
+      fn thin: 9 samples (1.2%), 80 entries
+        undecided: 1 of 1 branch
+        block  cycles  landed  shifted  estimate  count  basis    goes to   times  chance   range
+        @0          5       4      4.0        80     80  sampled  miss         20   25.0%  1-100%
+                                                                  hit          60   75.0%   0-99%
+        miss        5       1      1.0        20     20  sampled  hit          20
+        hit         5       4      4.0        80     80  sampled  (return)     80
+
+        runs  cycles  likely route (? is inferred, ~ is undecided)
+          60      10  @0 ~ hit > (return)
+          20      15  @0 ~ miss > hit > (return)
+      """,
+  )
+}
+
+test "a way that was never taken has a range, and a branch that never ran has none" with scenarios {
+  expect_report(
+    """
+      fn send
+        load
+        branch r, done
+      retry:
+        cmp
+        branch r, done
+      log:
+        store
+      done:
+        mul
+        ret
+      """,
+    "--period 100 --min-skid 0 --max-skid 0 --ranges",
+    "0 8\n5 8\n",
+    """
+      16 samples, one every 100 cycles, landing 0 instructions late
+
+      fn send: 16 samples (100.0%), 160 entries
+        undecided: 1 of 1 branch
+        block  cycles  landed  shifted  estimate  count  basis     goes to   times  chance    range
+        @0          5       8      8.0       160    160  sampled   retry         0    0.0%    0-65%
+                                                                   done        160  100.0%  35-100%
+        retry       2       0      0.0         0      0  inferred  log           0
+                                                                   done          0
+        log         2       0      0.0         0      0  inferred  done          0
+        done        5       8      8.0       160    160  sampled   (return)    160
+
+        runs  cycles  likely route (? is inferred, ~ is undecided)
+         160      10  @0 ~ done > (return)
+      """,
+  )
+}
+
+test "a switch whose two likeliest ways' ranges touch is undecided" with scenarios {
+  expect_report(
+    """
+      fn close
+        load
+        switch r, low, medium, high
+      low:
+        mul
+        ret
+      medium:
+        mul
+        ret
+      high:
+        mul
+        ret
+      fn clear
+        load
+        switch r, low, medium, high
+      low:
+        mul
+        ret
+      medium:
+        mul
+        ret
+      high:
+        mul
+        ret
+      """,
+    "--period 100 --min-skid 0 --max-skid 0 --routes 1 --ranges",
+    "0 420\n2 42\n4 111\n6 147\n8 840\n10 66\n12 237\n14 297\n",
+    """
+      2,160 samples, one every 100 cycles, landing 0 instructions late
+
+      fn clear: 1,440 samples (66.7%), 12,000 entries
+        block   cycles  landed  shifted  estimate   count  basis    goes to   times  chance   range
+        @8           7     840    840.0    12,000  12,000  sampled  low       1,320   11.0%   8-14%
+                                                                    medium    4,740   39.5%  35-44%
+                                                                    high      5,940   49.5%  45-54%
+        low          5      66     66.0     1,320   1,320  sampled  (return)  1,320
+        medium       5     237    237.0     4,740   4,740  sampled  (return)  4,740
+        high         5     297    297.0     5,940   5,940  sampled  (return)  5,940
+
+         runs  cycles  likely route (? is inferred, ~ is undecided)
+        5,940      12  @8 > high > (return)
+
+      fn close: 720 samples (33.3%), 6,000 entries
+        undecided: 1 of 1 branch
+        block   cycles  landed  shifted  estimate  count  basis    goes to   times  chance   range
+        @0           7     420    420.0     6,000  6,000  sampled  low         840   14.0%  10-19%
+                                                                   medium    2,220   37.0%  31-43%
+                                                                   high      2,940   49.0%  43-55%
+        low          5      42     42.0       840    840  sampled  (return)    840
+        medium       5     111    111.0     2,220  2,220  sampled  (return)  2,220
+        high         5     147    147.0     2,940  2,940  sampled  (return)  2,940
+
+         runs  cycles  likely route (? is inferred, ~ is undecided)
+        2,940      12  @0 ~ high > (return)
+      """,
+  )
+}
+
+test "ranges allow for the skid" with scenarios {
+  expect_report(
+    """
+      fn send_chunk
+        load r1, [r0]          # the viewer's session
+        cmp r1, 0
+        branch r1, expired
+      lookup:
+        load r2, [r1]
+        mask r3, r2, 255
+        load r4, [r3]
+        branch r4, hit
+      miss:
+        mov r0, r2
+        call fetch_chunk
+        store r0, [r3]
+      hit:
+        div r5, r4, r6         # the packets in this chunk
+      packet:
+        load r7, [r4]
+        xor r7, r7, r8
+        store r7, [r9]
+        sub r5, r5, 1
+        branch r5, packet
+      done:
+        ret
+      expired:
+        call close_session
+        ret
+
+      fn pick_bitrate
+        load r1, [r0]
+        mul r2, r1, 7
+        shift r2, r2, 3
+        switch r2, low, medium, high
+      low:
+        div r3, r2, r4
+        jump chosen
+      medium:
+        mov r3, 3000
+        jump chosen
+      high:
+        mov r3, 8000
+      chosen:
+        store r3, [r0]
+        ret
+
+      fn close_session
+        store r1, [r0]
+        ret
+      """,
+    "--ranges",
+    "1 4\n2 4\n3 2\n4 7\n5 6\n6 13\n10 2\n11 45\n12 47\n13 51\n14 40\n15 23\n16 6\n20 7\n21 15\n22 21\n23 1\n24 1\n25 3\n27 13\n28 10\n29 44\n",
+    """
+      365 samples, one every 10,000 cycles, landing 1 to 3 instructions late
+
+      fn send_chunk: 250 samples (68.5%), 24,713 entries
+        block    cycles  landed  shifted  estimate    count  basis     goes to     times  chance    range
+        @0            6       8     13.3    22,222   24,713  sampled   lookup     24,713  100.0%  89-100%
+                                                                       expired         0    0.0%    0-11%
+        lookup       10      28     30.0    30,036   24,713  sampled   miss            0    0.0%    0-13%
+                                                                       hit        24,713  100.0%  87-100%
+        miss          5       0      0.0         0        0  inferred  hit             0
+        hit          20       2     50.6    25,284   24,713  sampled   packet     24,713
+        packet        9     206    153.3   170,328  173,433  sampled   packet    148,720   85.8%   79-91%
+                                                                       done       24,713   14.2%    9-21%
+        done          2       6      2.8    13,846   24,713  sampled   (return)   24,713
+        expired       4       0      0.0         0        0  inferred  (return)        0
+
+           runs  cycles  likely route (? is inferred, ~ is undecided)
+        127,528       9  packet > (back to packet)
+         21,192      45  @0 > lookup > hit > packet > (back to packet)
+         21,192      11  packet > done > (return)
+
+      fn pick_bitrate: 115 samples (31.5%), 69,068 entries
+        block   cycles  landed  shifted  estimate   count  basis    goes to    times  chance   range
+        @19         11      43     73.8    67,056  69,068  sampled  low        1,863    2.7%    0-9%
+                                                                    medium     7,655   11.1%   2-28%
+                                                                    high      59,550   86.2%  69-96%
+        low         21       2      3.4     1,622   1,863  sampled  chosen     1,863
+        medium       2       3      1.3     6,254   7,655  sampled  chosen     7,655
+        high         1      13      6.0    59,597  59,550  sampled  chosen    59,550
+        chosen       4      54     30.6    76,555  69,068  sampled  (return)  69,068
+
+          runs  cycles  likely route (? is inferred, ~ is undecided)
+        59,550      16  @19 > high > chosen > (return)
+         7,655      17  @19 > medium > chosen > (return)
+         1,863      36  @19 > low > chosen > (return)
+
+      fn close_session: no samples
+      """,
+  )
+}
+
+test "a range is widened to hold a forced run's chance" with scenarios {
+  expect_report(
+    """
+      fn rare
+        branch r, slow
+        ret
+      slow:
+        div
+        ret
+      """,
+    "--period 1 --min-skid 0 --max-skid 0 --routes 0 --ranges",
+    "0 10\n1 20\n2 1\n",
+    """
+      31 samples, one every 1 cycle, landing 0 instructions late
+
+      fn rare: 31 samples (100.0%), 11 entries
+        block  cycles  landed  shifted  estimate  count  basis    goes to   times  chance    range
+        @0          1      10     10.0        10     11  sampled  @1           10   90.9%  90-100%
+                                                                  slow          1    9.1%    0-10%
+        @1          2      20     20.0        10     10  sampled  (return)     10
+        slow       22       1      1.0         0      1  sampled  (return)      1
+      """,
+  )
+}
+
+test "ranges leave out samples in dead code and outside the code" with scenarios {
+  expect_report(
+    """
+      fn copy
+        mul
+      again:
+        load
+        store
+        branch r, again
+      done:
+        add
+        ret
+      dead:
+        branch r, dead
+        ret
+      """,
+    "--period 100 --min-skid 1 --max-skid 1 --ranges --top 1",
+    "1 4\n2 8\n3 4\n4 1\n5 3\n7 50\n99 9\n",
+    """
+      79 samples, one every 100 cycles, landing 1 instruction late
+      left out: 9 samples outside the code
+
+      fn copy: 70 samples (88.6%), 101 entries
+        not shifted: 50 samples that no path leads to
+        undecided: 1 of 1 branch
+        block  cycles  landed  shifted  estimate  count  basis        goes to   times  chance    range
+        @0          3       0      3.1       102    101  inferred     again       101
+        again       7      16     13.9       199    199  sampled      again        98   49.2%    0-86%
+                                                                      done        101   50.8%  14-100%
+        done        3       4      3.0       100    101  sampled      (return)    101
+        dead        1       0      0.0         0      0  unreachable  dead          0
+                                                                      @7            0
+        @7          2      50     50.0     2,500      0  unreachable  (return)      0
+
+        runs  cycles  likely route (? is inferred, ~ is undecided)
+          51      13  @0? > again ~ done > (return)
+          50      10  @0? > again ~ (back to again)
+          50      10  again ~ done > (return)
+      """,
+  )
+}

@@ -11,16 +11,13 @@ pub data Range { low: Percent, high: Percent }
 
 pub fn Range.cell(self) -> Text { "{@low}-{@high}%" }
 
-// Returns, for each block, a range for each of its edges if it's a branch that ran, and else none.
-pub fn find(
-  function: Function,
-  by_offset: [Size],
-  late_by: Skid,
-  found: Profile,
-) -> List<List<Range>> {
+// A branch that ran has a range for each of its edges, and other blocks have none.
+pub data Ranges { by_block: List<List<Range>> }
+
+pub fn find(function: Function, by_offset: [Size], late_by: Skid, found: Profile) -> Ranges {
   size = found.graph.blocks.size
-  var ranges = List.filled(size, List<Range>())
-  if not any index in 0..size { has_chances(found, index) } { return ranges }
+  var by_block = List.filled(size, List<Range>())
+  if not any index in 0..size { has_chances(found, index) } { return Ranges { by_block } }
 
   model = Likelihood(function, found.graph, by_offset, late_by)
   search = Search(model)
@@ -35,7 +32,7 @@ pub fn find(
 
   for index, block in found.graph.blocks {
     if not has_chances(found, index) { continue }
-    ranges[index] = List.filled_by(block.end_edge - block.first_edge, way => {
+    by_block[index] = List.filled_by(block.end_edge - block.first_edge, way => {
       ends[index][way].widened(
         found.counts.edges[block.first_edge + way],
         found.counts.blocks[index],
@@ -43,7 +40,7 @@ pub fn find(
     })
   }
 
-  ranges
+  Ranges { by_block }
 }
 
 fn has_chances(found: Profile, index: Size) -> Bool {
@@ -66,4 +63,11 @@ fn Range.widened(self, times: Size, count: Size) -> Range {
   require times <= count, count > 0
 
   Range { low: min(@low, 100 * times / count), high: max(@high, (100 * times).ceil_div(count)) }
+}
+
+// A branch that ran is decided if one way's range starts above the end of each other way's.
+pub fn is_undecided(ways: [Range]) -> Bool {
+  not ways.is_empty() and not any leader, range in ways {
+    every way, other in ways { way == leader or range.low > other.high }
+  }
 }

@@ -6,7 +6,7 @@ const never_late = Skid { least: 0, most: 0 }
 fn ranges_of(body: Str, by_offset: [Size], late_by: Skid, period: Int = 10_000) -> List<Range> {
   function = function_of(body)
   found = Profile(function, by_offset, late_by, period)
-  find(function, by_offset, late_by, found).flat_map(ranges => ranges)
+  find(function, by_offset, late_by, found).by_block.flat_map(ranges => ranges)
 }
 
 fn cells(ranges: [Range]) -> Text { ranges.map(range => range.cell()).join(" ") }
@@ -66,4 +66,15 @@ test "a sample that no path leads to is time in its own block" {
   body = "branch r, other\ncall g\nadd\nret\nother:\ncall g\nadd\nret"
   expect ranges_of(body, [0, 0, 10, 0, 0, 30, 0], Skid { least: 1, most: 3 })
     == ranges_of(fork, [0, 10, 30], never_late)
+}
+
+fn undecided(ends: [(Percent, Percent)]) -> Bool {
+  is_undecided(ends.map(((low, high)) => Range { low, high }))
+}
+
+test "a branch is decided only if one way is clear of all the others" {
+  expect not undecided([(0, 49), (51, 100)]) and undecided([(0, 50), (50, 100)])
+  expect not undecided([(20, 35), (36, 60), (20, 35)])
+  expect undecided([(0, 5), (40, 60), (35, 40)])
+  expect not undecided([])
 }

@@ -6,6 +6,7 @@ import ./blocks { Block, Exit, Graph }
 import ./counts { flow_is_conserved }
 import ./machine { Function, Skid }
 import ./profile { Profile, have_landed }
+import ./ranges { Ranges }
 import ./rows_shown
 import ./routes { Route, RouteCount }
 import ./samples { Period, Samples }
@@ -13,7 +14,7 @@ import ./samples { Period, Samples }
 pub type FunctionCount = Int where it >= 1, "has to be 1 or more"
 
 // What the user asked to see. With no `top`, that's every function.
-pub data Contents { routes: RouteCount, top: FunctionCount? = none }
+pub data Contents { routes: RouteCount, top: FunctionCount? = none, has_ranges: Bool = false }
 
 // Returns the report in pieces. The functions with the most samples come first.
 pub fn write(
@@ -61,7 +62,7 @@ fn summary(counted: Samples, late_by: Skid) -> Text {
 
 fn section(function: Function, counted: Samples, late_by: Skid, contents: Contents) -> Text {
   // The table is made from this function's own code and samples, and from counts that balance.
-  claim before block_rows(shown, _) {
+  claim before block_rows(shown, _, _) {
     shown.graph == Graph(function)
       and have_landed(
         shown.graph,
@@ -84,14 +85,28 @@ fn section(function: Function, counted: Samples, late_by: Skid, contents: Conten
     )
   }
 
-  add_table(edit text, block_rows(found, counted.period), block_alignments)
+  trust: Ranges? = if contents.has_ranges {
+    ranges.find(function, by_offset, late_by, found)
+  } else {
+    none
+  }
+
+  if trust is some(all) { text.add(undecided_line(all)) }
+  add_table(edit text, block_rows(found, counted.period, trust), block_alignments)
   hot = routes.hottest(found.graph, found.counts, contents.routes)
   if not hot.is_empty() {
     text.add("\n")
-    add_table(edit text, route_rows(found, hot), [:right, :right, :left])
+    add_table(edit text, route_rows(found, hot, trust), [:right, :right, :left])
   }
 
   text
+}
+
+fn undecided_line(trust: Ranges) -> Text {
+  undecided = trust.by_block.count(ways => ranges.is_undecided(ways))
+  if undecided == 0 { return "" }
+  branches = trust.by_block.count(ways => not ways.is_empty())
+  "  undecided: {undecided.with_commas()} of {branches.with_noun("branch", "branches")}\n"
 }
 
 // What a block's count rests on.
@@ -120,10 +135,11 @@ const block_alignments: List<Align> = [
   :left,
   :right,
   :right,
+  :right,
 ]
 
 // After the headings, there are just each block's rows, in order.
-fn block_rows(found: Profile, period: Period) -> List<List<Text>> {
+fn block_rows(found: Profile, period: Period, trust: Ranges?) -> List<List<Text>> {
   proved require rows_shown.has_every_count(found)
   claim result.size == rows_shown.first_row(found, found.graph.blocks.size)
   claim every index in 0..found.graph.blocks.size {
@@ -131,13 +147,16 @@ fn block_rows(found: Profile, period: Period) -> List<List<Text>> {
   }
 
   var rows: List<List<Text>> = [block_headings]
-  for index in 0..found.graph.blocks.size { rows.append(rows_of_block(found, index, period)) }
+  if trust is not none { rows[0].push("range") }
+  for index in 0..found.graph.blocks.size {
+    rows.append(rows_of_block(found, index, period, trust))
+  }
 
   rows
 }
 
 // A block has a row for each way out of it.
-fn rows_of_block(found: Profile, index: Size, period: Period) -> List<List<Text>> {
+fn rows_of_block(found: Profile, index: Size, period: Period, trust: Ranges?) -> List<List<Text>> {
   proved require rows_shown.has_every_count(found) and index < found.graph.blocks.size
   claim result.size == rows_shown.way_count(found, index)
     and rows_shown.show_block(result, 0, found, index)
@@ -164,6 +183,7 @@ fn rows_of_block(found: Profile, index: Size, period: Period) -> List<List<Text>
     row.push(destination)
     row.push(times.with_commas())
     if block.is_branch() and count > 0 { row.push(percent(times, count)) }
+    if trust is some(all) and all.by_block[index].get(way) is some(range) { row.push(range.cell()) }
     rows.push(replace(edit row, blanks))
   }
 
@@ -197,19 +217,17 @@ table exit_name(exit: Exit) -> Str {
   :unfinished => "(unfinished)"
 }
 
-fn route_rows(found: Profile, hot: [Route]) -> List<List<Text>> {
-  var rows: List<List<Text>> = [["runs", "cycles", "likely route (? is inferred)"]]
+fn route_rows(found: Profile, hot: [Route], trust: Ranges?) -> List<List<Text>> {
+  marks = if trust is none { "? is inferred" } else { "? is inferred, ~ is undecided" }
+  var rows: List<List<Text>> = [["runs", "cycles", "likely route ({marks})"]]
   for route in hot {
     var stops = "", cycles = 0
     for index in route.blocks {
       block = found.graph.blocks[index]
-      stops.add(
-        if basis(block, found.landed[index]) == :inferred {
-          "{block.name}? > "
-        } else {
-          "{block.name} > "
-        }
-      )
+      is_undecided = trust is some(all) and ranges.is_undecided(all.by_block[index])
+      stops.add(block.name)
+      if basis(block, found.landed[index]) == :inferred { stops.add("?") }
+      stops.add(if is_undecided { " ~ " } else { " > " })
       cycles += block.cycles
     }
 

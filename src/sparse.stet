@@ -65,7 +65,11 @@ pub fn Symmetric.add_products(edit self, first: Vector, second: Vector, times: F
   for one in first.terms {
     for other in second.terms {
       product = times * one.value * other.value
-      @add_at(max(one.index, other.index), min(one.index, other.index), if one.index == other.index { 2.0 * product } else { product })
+      @add_at(
+        max(one.index, other.index),
+        min(one.index, other.index),
+        if one.index == other.index { 2.0 * product } else { product },
+      )
     }
   }
 }
