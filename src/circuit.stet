@@ -4,6 +4,7 @@
 // counts that balance are a sum of cycles, and adding or removing a cycle keeps them balanced. A
 // list of `flows` has such a count for each arc, and all of them are above 0.
 import graph as graphs
+import random
 import ./blocks { Graph }
 import ./sparse { Vector }
 
@@ -62,6 +63,12 @@ pub fn Circuit.circulate(self, amounts: [F64], lengths: [u32]) -> List<F64> {
   flows
 }
 
+// Returns flows in which some ways are far hotter than others.
+pub fn Circuit.draw(self, edit rng: random.Rng) -> List<F64> {
+  amounts = @arcs.map(_ => (3.0 * rng.normal()).exp())
+  @circulate(amounts, @arcs.map(_ => u32(1) << rng.below(16)))
+}
+
 fn Circuit.add_cycle(self, edit flows: [F64], arc: Size, amount: F64, lengths: [u32]) {
   (from, to) = @arcs[arc]
   back = @links.shortest_path(to, from, lengths) else panic("a live block can reach an exit")
@@ -71,6 +78,18 @@ fn Circuit.add_cycle(self, edit flows: [F64], arc: Size, amount: F64, lengths: [
 
 // A way out of a live block.
 pub data Way { block: Size, arc: Size }
+
+// The ways of each block that has several.
+pub fn Circuit.branch_ways(self) -> List<Way> {
+  var ways = List<Way>()
+  for block, arcs in @blocks {
+    if arcs is some(own) and own.ways.size > 1 {
+      ways.append(own.ways.map(arc => Way { block, arc }))
+    }
+  }
+
+  ways
+}
 
 pub fn Circuit.chance(self, flows: [F64], way: Way) -> F64 {
   flows[way.arc] / flows[@arcs_of(way.block).runs]

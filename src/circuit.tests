@@ -1,5 +1,5 @@
 import random
-import ./helpers { Step, drawn_flows, generated_function }
+import ./helpers { Step, generated_function }
 
 // This goes by the graph's own edges, and not by the circuit's nodes.
 fn expect_balance(graph: Graph, circuit: Circuit, flows: [F64]) {
@@ -28,7 +28,7 @@ test "any way can be given any chance, by flows that balance" (steps: List<Step>
   var rng = random.new(seed)
   graph = Graph(generated_function(steps))
   circuit = Circuit(graph)
-  start = drawn_flows(circuit, edit rng)
+  start = circuit.draw(edit rng)
   expect_balance(graph, circuit, start)
   for block, each in graph.blocks {
     if not each.is_reachable or not each.is_branch() { continue }
@@ -49,7 +49,7 @@ test "flows split into a cycle for each choice, and each can be scaled" (
   var rng = random.new(seed)
   graph = Graph(generated_function(steps))
   circuit = Circuit(graph)
-  flows = drawn_flows(circuit, edit rng)
+  flows = circuit.draw(edit rng)
   cycles = circuit.split(flows)
   expect cycles.count == 1 + circuit.blocks.filter_map(own => own?.ways.size).sum(ways => ways - 1)
   for shares in cycles.shares {

@@ -1,6 +1,6 @@
 import random
 import ./blocks { Graph }
-import ./helpers { FewSteps, drawn_flows, function_of, generated_function }
+import ./helpers { FewSteps, function_of, generated_function }
 import ./machine { Function, Skid }
 
 fn never_late(function: Function, by_offset: [Size]) -> Climber {
@@ -29,6 +29,6 @@ test "with no skid, every start climbs to the same score" (steps: FewSteps, seed
     function.instructions.map(_ => rng.below(2) * rng.below(10.pow(rng.below(10))))
   by_offset[0] += 1
   climber = never_late(function, by_offset)
-  score = climber.peak(drawn_flows(climber.model.circuit, edit rng)).score
+  score = climber.peak(climber.model.circuit.draw(edit rng)).score
   expect score.is_near(climber.peak(climber.floor).score, 1.0e-3)
 }

@@ -2,7 +2,6 @@
 import random
 import ./assembly
 import ./blocks { Graph }
-import ./circuit { Circuit }
 import ./counts { Counts }
 import ./machine { Function, Skid }
 import ./samples { Period }
@@ -103,10 +102,4 @@ pub fn walked_counts(graph: Graph, period: Period, edit rng: random.Rng) -> Coun
   }
 
   counts
-}
-
-// Returns fractional counts that balance, with some ways far hotter than others.
-pub fn drawn_flows(circuit: Circuit, edit rng: random.Rng) -> List<F64> {
-  amounts = circuit.arcs.map(_ => (3.0 * rng.normal()).exp())
-  circuit.circulate(amounts, circuit.arcs.map(_ => u32(rng.below(100))))
 }

@@ -1,5 +1,5 @@
 import random
-import ./helpers { Input, Step, drawn_flows, generated_function }
+import ./helpers { Input, Step, generated_function }
 import ./likeliest
 
 fn small_input(steps: [Step], edit rng: random.Rng) -> Input {
@@ -37,8 +37,8 @@ test "two sets of counts compare as they do in a plain version" (steps: List<Ste
   expect model.samples() == F64(live.sum(block => input.by_offset[block.start..block.end].sum()))
   if model.samples() == 0.0 { return }
 
-  one = model.scaled(drawn_flows(model.circuit, edit rng), model.samples())
-  other = model.scaled(drawn_flows(model.circuit, edit rng), model.samples())
+  one = model.scaled(model.circuit.draw(edit rng), model.samples())
+  other = model.scaled(model.circuit.draw(edit rng), model.samples())
   plain =
     plain_score(input, graph, model.circuit, one) - plain_score(input, graph, model.circuit, other)
   expect (model.score(one) - model.score(other)).is_near(plain, 1.0e-7)
@@ -49,7 +49,7 @@ test "the slopes match small changes in the score" (steps: List<Step>, seed: u32
   input = small_input(steps, edit rng)
   model = Likelihood(input.function, Graph(input.function), input.by_offset, input.late_by)
   size = 1.0 + model.samples()
-  flows = model.scaled(drawn_flows(model.circuit, edit rng), size)
+  flows = model.scaled(model.circuit.draw(edit rng), size)
   direction = flows.map(_ => rng.float() - 0.5)
 
   slopes = model.slopes(flows)

@@ -78,3 +78,22 @@ test "a branch is decided only if one way is clear of all the others" {
   expect undecided([(0, 5), (40, 60), (35, 40)])
   expect not undecided([])
 }
+
+// One climb misses an end in each of these. A separate search from many starts found the same ends.
+test "counts that are far from the likeliest can be allowed too" {
+  loops = "load\na:\nswitch r, a, b\nb:\nadd\nbranch r, a\nret"
+  expect cells(ranges_of(loops, [0, 1, 0, 1, 1], Skid { least: 3, most: 3 }))
+    == "0-95% 5-100% 0-98% 2-100%"
+
+  tangle = "mul\nadd\na:\nbranch r, a\nb:\nadd\nswitch r, a, b, c\nc:\nload\nret"
+  expect cells(ranges_of(tangle, [2, 0, 1, 1, 0, 2, 24], Skid { least: 8, most: 8 }))
+    == "0-82% 18-100% 0-60% 0-46% 40-100%"
+}
+
+test "a low peak doesn't hide the wider slopes of a higher one" {
+  body = "load\nbranch r, a\nload\njump b\na:\nadd\nb:\nload\nbranch r, c\nadd\nc:\nstore\n"
+    + "branch r, b\nbranch r, d\nload\njump f\nd:\nload\nbranch r, e\nstore\ne:\nadd\nf:\nadd\nret"
+  by_offset: List<Size> = [0, 0, 0, 0, 0, 2, 0, 1, 2, 0, 0, 0, 1, 0, 0, 0, 0, 2, 2]
+  expect cells(ranges_of(body, by_offset, Skid { least: 8, most: 8 }))
+    == "0-100% 0-100% 29-100% 0-71% 35-89% 11-65% 45-100% 0-55% 0-100% 0-100%"
+}
