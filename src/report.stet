@@ -72,6 +72,11 @@ fn section(function: Function, counted: Samples, late_by: Skid, contents: Conten
       and flow_is_conserved(shown.graph, shown.counts)
   }
 
+  // The contents have no say in the counts.
+  claim before block_rows(shown, _, _) {
+    identical(shown, Profile(function, samples_of(function, counted), late_by, counted.period))
+  }
+
   by_offset = samples_of(function, counted)
   total = by_offset.sum()
   if total == 0 { return "\nfn {function.name}: no samples\n" }
@@ -141,6 +146,7 @@ const block_alignments: List<Align> = [
 // After the headings, there are just each block's rows, in order.
 fn block_rows(found: Profile, period: Period, trust: Ranges?) -> List<List<Text>> {
   proved require rows_shown.has_every_count(found)
+  proved require if trust is some(all) { all.suit(found) }
   claim result.size == rows_shown.first_row(found, found.graph.blocks.size)
   claim every index in 0..found.graph.blocks.size {
     rows_shown.show_block(result, rows_shown.first_row(found, index), found, index)
@@ -158,8 +164,10 @@ fn block_rows(found: Profile, period: Period, trust: Ranges?) -> List<List<Text>
 // A block has a row for each way out of it.
 fn rows_of_block(found: Profile, index: Size, period: Period, trust: Ranges?) -> List<List<Text>> {
   proved require rows_shown.has_every_count(found) and index < found.graph.blocks.size
+  proved require if trust is some(all) { all.suit(found) }
   claim result.size == rows_shown.way_count(found, index)
     and rows_shown.show_block(result, 0, found, index)
+  claim every way, row in result { rows_shown.ends_row(row, found, trust, index, way) }
 
   block = found.graph.blocks[index]
   shifted = found.shifted.blocks[index]
@@ -178,6 +186,7 @@ fn rows_of_block(found: Profile, index: Size, period: Period, trust: Ranges?) ->
   for way, (destination, times) in ways_out(found, index) {
     invariant rows.size == way and row.size == 7 and rows_shown.begins_row(row, found, index, way)
     invariant every done, each in rows { rows_shown.is_row(each, found, index, done) }
+    invariant every done, each in rows { rows_shown.ends_row(each, found, trust, index, done) }
 
     blanks = List<Text>.filled(row.size, "")
     row.push(destination)

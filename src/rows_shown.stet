@@ -1,5 +1,6 @@
 // What the rows of a function's table have to show. Only claims use this.
 import ./profile { Profile }
+import ./ranges { Ranges }
 
 pub spec fn has_every_count(found: Profile) -> Bool {
   size = found.graph.blocks.size
@@ -64,6 +65,20 @@ pub spec fn begins_row(row: [Text], found: Profile, index: Int, way: Int) -> Boo
     } else {
       row[6] == "sampled"
     }
+}
+
+// If there are ranges, just the edges of a branch that ran have one, and it holds their share.
+pub spec fn ends_row(row: [Text], found: Profile, trust: Ranges?, index: Int, way: Int) -> Bool {
+  require has_every_count(found), 0 <= index < found.graph.blocks.size, way >= 0
+
+  block = found.graph.blocks[index]
+  count = found.counts.blocks[index]
+  edges = block.end_edge - block.first_edge
+  all = trust else return row.size <= 10
+  if edges < 2 or count == 0 or way >= edges { return row.size <= 10 }
+
+  range = all.by_block.get(index)?.get(way) else return false
+  row.size == 11 and row[10] == range.cell() and range.holds(times(found, index, way), count)
 }
 
 pub spec fn destination(found: Profile, index: Int, way: Int) -> [u8] {
