@@ -1,6 +1,6 @@
 // Reads a report's text back, so that tests can check what a user sees.
 
-pub data Way { to: Text, times: Int, chance: Text? }
+pub data Way { to: Text, times: Int, chance: Text?, range: (Int, Int)? }
 
 pub data Row {
   name: Text,
@@ -12,8 +12,8 @@ pub data Row {
   ways: List<Way>,
 }
 
-// The last stop is the way that the route ends, such as "(return)".
-pub data Route { runs: Text, cycles: Int, stops: List<Text> }
+// The last stop is the way that the route ends, such as "(return)". The steps are between them.
+pub data Route { runs: Text, cycles: Int, stops: List<Text>, steps: List<Text> }
 
 // The title is what follows "fn ".
 pub data Section { title: Text, rows: List<Row>, routes: List<Route> }
@@ -23,13 +23,13 @@ pub fn sections(report: Str) -> List<Section> {
 }
 
 fn read_section(text: Str) -> Section {
-  (table, route_table) = text.cut_text("(? is inferred)\n")
+  (table, route_table) = text.cut_text("likely route")
   lines = table.cut_text("\n\n").0.lines()
   heading = lines.find_where(line => line.starts_with("  block ")) else 0
   var rows = List<Row>()
   for line in lines[heading + 1..] {
     words = line.words().list()
-    if words.size <= 3 {
+    if words.size <= 4 {
       rows[rows.size - 1].ways.push(read_way(words))
       continue
     }
@@ -48,12 +48,22 @@ fn read_section(text: Str) -> Section {
   Section {
     title: lines[0],
     rows,
-    routes: (route_table else "").lines().map(line => read_route(line)),
+    routes: (route_table?.cut('\n').1 else "").lines().map(line => read_route(line)),
   }
 }
 
 fn read_way(words: [Str]) -> Way {
-  Way { to: words[0], times: number(words[1]), chance: words.get(2) }
+  Way {
+    to: words[0],
+    times: number(words[1]),
+    chance: words.get(2),
+    range: words.get(3).map(word => read_range(word)),
+  }
+}
+
+fn read_range(word: Str) -> (Int, Int) {
+  some((low, some(high))) = word.strip_suffix("%")?.cut('-') else panic("not a range: {word}")
+  (number(low), number(high))
 }
 
 fn read_route(line: Str) -> Route {
@@ -62,7 +72,8 @@ fn read_route(line: Str) -> Route {
   Route {
     runs: runs.trim(),
     cycles: number(cycles.trim()),
-    stops: stops.split_text(" > ").map(stop => copy stop),
+    stops: stops.replace(" ~ ", " > ").split_text(" > ").map(stop => copy stop),
+    steps: stops.words().filter(word => word == ">" or word == "~").map(step => copy step),
   }
 }
 

@@ -97,3 +97,9 @@ test "a low peak doesn't hide the wider slopes of a higher one" {
   expect cells(ranges_of(body, by_offset, Skid { least: 8, most: 8 }))
     == "0-100% 0-100% 29-100% 0-71% 35-89% 11-65% 45-100% 0-55% 0-100% 0-100%"
 }
+
+test "unfinished runs are as free as any others" {
+  endless = "top:\nbranch r, top\njump top"
+  expect cells(ranges_of(endless, [1000, 250], never_late)) == "0-79% 21-29%"
+  expect cells(ranges_of("div\n{endless}", [0, 1000, 250], never_late)) == "71-79% 21-29%"
+}

@@ -1,7 +1,9 @@
 import random
 import ./assembly
 import ./blocks { Graph }
-import ./helpers { Input, Step, drawn_input, generated_function, next_offsets, walked_counts }
+import ./helpers {
+  FewSteps, Input, Step, drawn_input, generated_function, next_offsets, walked_counts,
+}
 import ./printed { number }
 
 fn report_for(
@@ -282,4 +284,50 @@ test "the top functions are the start of the whole report, and the rest are adde
   }
 
   expect report_for(functions, lines, late_by, contents: Contents { routes: 3, top }) == expected
+}
+
+fn looks_undecided(row: printed.Row) -> Bool {
+  ends = row.ways.filter_map(way => way.range).sorted_by(range => -range.1)
+  ends.size > 0 and ends[0].0 <= ends[1].1
+}
+
+test "ranges hold the printed chances, decide the marks, and change nothing else" (
+  steps: FewSteps,
+  seed: u32,
+) {
+  set_time_limit(120s)
+  input = drawn_input(steps, seed)
+  lines = sample_lines(input.by_offset.map(count => Int(count)))
+  contents = Contents { routes: 3, top: 1, has_ranges: true }
+  text = report_for([input.function], lines, input.late_by, input.period, contents)
+  var shown = copy printed.sections(text)[0]
+
+  undecided = shown.rows.filter(row => looks_undecided(row)).map(row => copy row.name)
+  branches = shown.rows.count(row => row.ways[0].chance is not none).with_noun("branch", "branches")
+  expect text.contains("undecided:") == (undecided.size > 0)
+  expect text.contains("\n  undecided: {undecided.size} of {branches}\n  block ")
+    == (undecided.size > 0)
+
+  for edit row in shown.rows {
+    for edit way in row.ways {
+      expect (way.range is not none) == (way.chance is not none and way.to != "(unfinished)")
+      (low, high) = way.range.take() else continue
+      chance = match way.chance else "" {
+        "<0.1%" => 0.05
+        ">99.9%" => 99.95
+        else => way.chance?.trim_suffix("%").to_float() else panic("not a percentage")
+      }
+
+      expect 0.0 <= F64(low) <= chance <= F64(high) <= 100.0 and low < high
+    }
+  }
+
+  for edit route in shown.routes {
+    for at, edit step in route.steps {
+      expect (step == "~") == undecided.has(route.stops[at].trim_suffix("?"))
+      step = ">"
+    }
+  }
+
+  expect shown == printed_section(input)
 }
