@@ -24,12 +24,20 @@ pub fn write(
   contents: Contents,
 ) -> List<Text> {
   totals = functions.map(function => samples_of(function, counted).sum())
-  var order = List.filled_by(functions.size, index => index)
-  order.sort_by_int(index => -totals[index])
-  hidden = order.split_off(min(contents.top else order.size, order.size))
+  var shown = List.filled_by(functions.size, index => index)
+  shown.sort_by_int(index => -totals[index])
+  hidden = shown.split_off(min(contents.top else shown.size, shown.size))
+
+  // They're solved by address. Side by side, the hottest would all go to one core.
+  var sections = parallel.map(shown.sorted(), index => Section {
+    samples: totals[index],
+    text: section(functions[index], counted, late_by, contents),
+  })
+
+  sections.sort_by_int(each => -each.samples)
 
   var pieces: List<Text> = [summary(counted, late_by)]
-  pieces.append(parallel.map(order, index => section(functions[index], counted, late_by, contents)))
+  for each in take sections { pieces.push(take each.text) }
   if not hidden.is_empty() {
     total = hidden.sum(index => totals[index])
     pieces.push(
@@ -59,6 +67,8 @@ fn summary(counted: Samples, late_by: Skid) -> Text {
 
   text
 }
+
+data Section { samples: Size, text: Text }
 
 fn section(function: Function, counted: Samples, late_by: Skid, contents: Contents) -> Text {
   // The table is made from this function's own code and samples, and from counts that balance.
