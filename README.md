@@ -1,5 +1,5 @@
 # branchcounts
-Turns noisy instruction samples into block and branch counts that agree with each other. It shifts each late sample back along the paths that could lead to it, allows for what each instruction costs, and solves a minimum-cost flow for each function. It prints the counts, each branch's probabilities and the likeliest routes.
+Turns noisy instruction samples into block and branch counts that agree with each other. It shifts each late sample back along the paths that could lead to it, allows for what each instruction costs, and solves a minimum-cost flow for each function. It prints the counts, each branch's probabilities and the likeliest routes, and can say how far each probability can be trusted.
 
     stet build
     tmp/main demo/stream.asm demo/stream.samples
@@ -39,8 +39,42 @@ fn send_chunk: 5,543 samples (86.4%), 514,014 entries
 | `--period CYCLES` | 10000 | The cycles from one sample to the next, up to 10^9 |
 | `--min-skid N`, `--max-skid N` | 1 and 3 | How many instructions late a sample can be, from 0 to 16 |
 | `--routes N` | 3 | The most routes for each function, up to 100 |
+| `--ranges` | off | Gives each chance a [range](#ranges), and marks the undecided branches |
+| `--top N` | all | Solves and prints just the N functions with the most samples, from 1 up. A last line counts the rest |
 
 It exits with 1 for a mistake in either file, with 2 for a wrong option or a file that it can't read, and with 101 if it can't write the report.
+
+## Ranges
+A range is the chances that your samples can't rule out. A narrow one is a finding, and a wide one is a guess. With `--ranges`, these two branches have the same chances, from 720 samples and from 9:
+
+```text
+goes to   times  chance   range        goes to   times  chance   range
+miss      1,600   25.0%  19-32%        miss         20   25.0%  1-100%
+hit       4,800   75.0%  68-81%        hit          60   75.0%   0-99%
+```
+
+A range runs from the lowest to the highest chance of any balanced counts that make the function's samples at least a seventh as likely as the likeliest counts do. That's the usual 95% likelihood interval, so expect about one range in twenty to miss the truth. Its ends are rounded outward, and widened if the report's own chance is outside them. `(unfinished)` has no range.
+
+**A range relies on the skid being right,** and on the instructions' costs. It only allows for the luck of sampling. With the wrong skid, more samples just give a narrower range around the wrong chance.
+
+A branch or switch is **decided** if one way's range starts above the end of each other way's. The second one above is undecided, so its function says `undecided: 1 of 1 branch`, and its routes step out of it with `~`, as in `@0 ~ hit > (return)`.
+
+This is how often ranges held the true chance, in 60 simulated functions of about 120 instructions and a dozen branches, with the default skid. test/ranges.py measures it, from about 1,500 ranges for each row.
+
+| Samples in each function | Held the truth | Mean width |
+|-|-|-|
+| 30 | 97.6% | 81 points |
+| 100 | 96.1% | 68 points |
+| 1,000 | 96.8% | 37 points |
+| 20,000 | 96.7% | 11 points |
+
+On four cores, twenty such functions take 1 to 2 seconds, or 9 with a skid of up to 16. One function with 100 branches takes 5 seconds, one with 300 takes 50 seconds and 120 MB, and a switch with 250 cases takes 17 seconds. That grows at least with the square of the branches, so thousands would take hours. For a whole service, add `--top`: the hottest 20 of 10,000 functions take 3.5 seconds with ranges, and 0.4 without.
+
+**Limits**
+- A distant fit can be missed. Late samples can suit several sets of counts that are far apart, and the search only climbs from a number of starts. Missing one can leave a range too narrow, or too wide if it was the likeliest. That can't happen with no skid, and is likeliest with a long one across many short blocks. A separate search was run once on 8,200 random functions, with up to about a dozen branches and 5 to 100 samples. It agreed on every end, to a tenth of a point before rounding, in all but two functions.
+- A function whose branches have more than 64 ways between them gets fewer starts, so a miss is likelier there.
+- With more than about 10^12 samples in a function, rounding in the arithmetic can move an end.
+- Unfinished runs are as free to change as any others. If an endless loop starts its function, samples can't tell going around from stopping and entering again, so a branch back to its top has a range from 0%.
 
 ## The input
 In both files, `#` starts a comment.
@@ -81,8 +115,10 @@ On four cores, 10,000 functions with 1.1 million instructions and 2 million samp
 - **Balance.** What flows into each block and what flows out both equal its count, and runs end only at exits. That's proved of the solver and the scaling themselves, and doesn't rest on a check.
 - **Labels.** A block is `unreachable` exactly if no path leads to it from the entry. Any other is `inferred` exactly if no sample landed in it.
 - **Rows.** The rows of a function's table have each block once, with its own landed samples, count and label, and then each of its own ways out with that way's count, and no others. The proof stops at those cells. Lining them up and printing them are only tested, as are the other columns and the entries in a function's title.
+- **Ranges.** With `--ranges`, a block's rows have a range for just the edges of a branch that ran, and each holds its way's exact share of the block's runs. Widening loses none of a range, and moves an end no further than it has to. The way that decides a branch has more runs than any of its other edges. Finding the ends is only tested, as are printing them and rounding the chance to a tenth.
+- **Options.** The counts in a function's table depend only on its code, its samples, the skid and the period, and not on `--ranges` or `--top`. That its routes stay the same is only tested.
 
-**Ruled out by types:** a count can't be negative or fractional.
+**Ruled out by types:** a count can't be negative or fractional, and a range's ends are from 0 to 100%.
 
 **Checked on every run,** so that a failure stops the program before it prints anything
 - A reachable block in which a sample landed has run.
@@ -102,3 +138,7 @@ On four cores, 10,000 functions with 1.1 million instructions and 2 million samp
 - The routes add up to the edge counts. The ones printed are the likeliest, with their own runs, cycles and `?` marks.
 - Samples with no noise give counts that explain them, to within the noise that real ones would have.
 - The counts are near the true ones on a simulated machine. The demo's are within 20,000 runs of those that a separate search finds likeliest for its samples.
+- A range's ends match those for a coin where the ways cost the same, and those of a scan of every chance in functions with two branches. The likelihood behind them matches a plain version.
+- At least nine ranges in ten hold the true chance on a simulated machine, with 30 to 20,000 samples in a function.
+- The `undecided` line and the `~` marks follow from the printed ranges, and `--ranges` changes no other cell or route. That's drawn up to 16 steps.
+- `--top` prints the start of the whole report, and adds up what's left.
