@@ -196,7 +196,6 @@ fn rows_of_block(found: Profile, index: Size, period: Period, trust: Ranges?) ->
   for way, (destination, times) in ways_out(found, index) {
     invariant rows.size == way and row.size == 7 and rows_shown.begins_row(row, found, index, way)
     invariant every done, each in rows { rows_shown.is_row(each, found, index, done) }
-    invariant every done, each in rows { rows_shown.ends_row(each, found, trust, index, done) }
 
     blanks = List<Text>.filled(row.size, "")
     row.push(destination)
