@@ -1,10 +1,10 @@
 # Notes
 
 ## Open questions
-- Should a range allow only a few unfinished runs? The entries and all other ways are to be free, so `(unfinished)` is too. In an endless loop that starts its function, samples can't tell going around from stopping and entering again, so a way back's range can start at 0% however many samples there are. A limit would narrow it, and make ranges depend on the period.
+- Should `--round` keep a table in balance, even when a figure then misses its nearest multiple? Rule 1 says so, and so it does. If 2,800 runs split into 1,400 and 1,400, the nearest thousands would print 3,000 as 1,000 and 1,000. So a count can be printed one multiple away from an estimate that it equals, and two ways with the same chance can differ by one multiple.
 
 ## Rules that must always hold
-1. What flows into a block is what flows out of it, in whole numbers, counting the function's entries and exits.
+1. What flows into a block is what flows out of it, in whole numbers, counting the function's entries and exits. That holds of the figures that `--round` prints too, where `<N` stands for 0.
 2. No count is negative, and none is on a branch that my code doesn't have.
 3. A reachable block in which no sample landed is labeled as inferred, and no other is.
 4. None of my samples is lost or counted twice, and its weight only moves to code that could have run just before it.
@@ -15,6 +15,9 @@
 9. Every printed chance lies within its range, and every range within 0 to 100%.
 10. Neither `--ranges` nor `--top` changes a count, chance or label of a function that's shown, or which routes it has.
 11. On simulated runs with the right skid, at least nine ranges in ten hold the true chance, whether functions have 30 samples or 20,000.
+12. `--round N` moves no figure by N or more. It rounds the counts once they've been found, so rules 5 and 7 are about the counts before that.
+13. `--round` changes no chance, range, label or undecided mark, and the same rows and routes are shown, in the same order.
+14. Without `--round`, rounding changes no report and takes no time.
 
 ## Other rules
 - A sample is late by a number of instructions in a range that the user gives, each as likely as the others. A `call` or a `ret` takes any interrupt that's waiting, so a sample never leaves its function.
@@ -37,7 +40,9 @@
 - A branch that never ran has no probabilities. Only a way that was never or always taken shows 0.0% or 100.0%.
 - Several labels on one instruction name one block, by the first of them. Several ways from a branch to one block are one edge.
 - A label that's any word of a `branch`'s or a `switch`'s first operand is refused, as in `switch r low, high`. Any other mistake in that function's body is reported first.
-- A range runs from the lowest to the highest chance of any balanced counts, whole or not, that make the function's samples at least a seventh as likely as the likeliest counts do. Samples outside the code or in dead code play no part, and any other that no path leads to is time in its own block.
+- A range runs from the lowest to the highest chance of any balanced counts, whole or not, that make the function's samples at least a seventh as likely as the likeliest counts do. Unfinished runs are free too, so that it doesn't depend on the period. Samples outside the code or in dead code play no part, and any other that no path leads to is time in its own block.
 - A range's ends are rounded outward to whole percents, and then widened to hold the report's own chance. That's the exact share, so 1 run in 99 needs 2%, though it's printed as 1.0%.
 - A branch that ran is decided if one way's printed range starts above the end of each other way's. `(unfinished)` has no range, and no say in that. A `branch` or `switch` whose ways all go to one block has no chances, and isn't counted as a branch.
 - `--top N` solves only the functions that it prints. Their shares are still of all the samples. The `not shown` line counts the other functions, even those with no samples, and leaves out samples outside the code.
+- `--round N` rounds the whole number that would be printed without it, and a half goes up. Only a 0 is printed as `0`. Any other figure that comes down to 0 is `<N`, and so is a route's `<1`.
+- If a function's entries, counts and times wouldn't balance at their nearest multiples, some go to the multiple on their other side, chosen so that those figures move least in total. Sending a half down counts as a thousandth of a run more than sending it up. Estimates and routes' runs always go to the nearest.
