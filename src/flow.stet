@@ -16,6 +16,7 @@ import random
 pub type Misfit =
   | sampling  // as above
   | squared   // for rounding, since it tells one unit from the next however large the flow is
+  | single    // one unit at most, which costs the weight, in a network that has no estimates
 
 pub data Arc {
   from: Size,
@@ -43,6 +44,7 @@ pub fn Arc.price(self, low: Int, step: Int) -> Int {
   slope = price_scale * @weight * match @misfit {
     :sampling => 1.0 - @estimate / middle
     :squared => (middle - @estimate) / F64(step)  // Measuring in steps keeps large ones in range.
+    :single => if low == 0 { 1.0 } else { return blocked }
   }
 
   (if slope > 0.0 { slope.ceil() } else { slope.floor() }).to_int_clamped(low: lowest_price)

@@ -32,6 +32,12 @@ test "a required arc is used, however much that costs" {
   expect circulate(2, arcs) == [1, 1]
 }
 
+test "single arcs carry one unit at most, so the cheapest few are chosen" {
+  required = Arc { from: 0, to: 1, is_required: true, misfit: :single }
+  choices = [5.0, 1.0, 9.0, 2.0].map(weight => Arc { from: 1, to: 0, weight, misfit: :single })
+  expect circulate(2, List.filled(2, required) + choices) == [1, 1, 0, 1, 0, 1]
+}
+
 // A ring makes the network connected, and the other arcs go anywhere.
 fn random_network(edit rng: random.Rng, node_count: Size, extra: Size, largest: Int) -> List<Arc> {
   var arcs = List<Arc>()
