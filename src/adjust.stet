@@ -112,8 +112,8 @@ pub fn Network.new(
 }
 
 pub const callers = 0
-fn start_node(block: Size) -> Size { 2 * block + 1 }
-fn end_node(block: Size) -> Size { 2 * block + 2 }
+pub fn start_node(block: Size) -> Size { 2 * block + 1 }
+pub fn end_node(block: Size) -> Size { 2 * block + 2 }
 
 // The callers' node is left out, since it's no part of a block.
 pub spec fn balances_in_blocks(node_count: Int, arcs: [Arc], flows: [Size]) -> Bool {
