@@ -5,6 +5,7 @@ import system
 import ./assembly
 import ./machine { Delay, Function, Skid }
 import ./report { Contents, FunctionCount }
+import ./rounding { Multiple }
 import ./routes { RouteCount }
 import ./samples { Period, Samples }
 
@@ -18,6 +19,7 @@ data Options {
   routes: RouteCount = 3,   // the most routes to print for each function
   ranges: Bool,             // say how far each chance can be trusted
   top: FunctionCount?,      // print only this many functions, those with the most samples
+  round: Multiple?,         // print runs as multiples of this number
 } where min_skid <= max_skid, "--min-skid is above --max-skid"
 
 Options is cli.Cli {
@@ -55,7 +57,13 @@ fn run(options: Options) {
   code_size = functions.sum(function => function.instructions.size)
   counted = read_samples(options.samples, code_size, options.period)
   late_by = Skid { least: options.min_skid, most: options.max_skid }
-  contents = Contents { routes: options.routes, top: options.top, has_ranges: options.ranges }
+  contents = Contents {
+    routes: options.routes,
+    top: options.top,
+    has_ranges: options.ranges,
+    round: options.round,
+  }
+
   pieces = report.write(functions, counted, late_by, contents)
   io.with_stdout(add => for piece in pieces { add(piece) }) catch e {
     fail Failure { exit_code: 101, message: "the report is incomplete: {e}" }

@@ -7,6 +7,7 @@ import ./counts { flow_is_conserved }
 import ./machine { Function, Skid }
 import ./profile { Profile, have_landed }
 import ./ranges { Ranges }
+import ./rounding { Multiple, Rounded }
 import ./rows_shown
 import ./routes { Route, RouteCount }
 import ./samples { Period, Samples }
@@ -14,7 +15,12 @@ import ./samples { Period, Samples }
 pub type FunctionCount = Int where it >= 1, "has to be 1 or more"
 
 // What the user asked to see. With no `top`, that's every function.
-pub data Contents { routes: RouteCount, top: FunctionCount? = none, has_ranges: Bool = false }
+pub data Contents {
+  routes: RouteCount,
+  top: FunctionCount? = none,
+  has_ranges: Bool = false,
+  round: Multiple? = none,
+}
 
 // Returns the report in pieces. The functions with the most samples come first.
 pub fn write(
@@ -36,7 +42,7 @@ pub fn write(
 
   sections.sort_by_int(each => -each.samples)
 
-  var pieces: List<Text> = [summary(counted, late_by)]
+  var pieces: List<Text> = [summary(counted, late_by, contents.round)]
   for each in take sections { pieces.push(take each.text) }
   if not hidden.is_empty() {
     total = hidden.sum(index => totals[index])
@@ -52,7 +58,7 @@ fn samples_of(function: Function, counted: Samples) -> [Size] {
   counted.by_address[function.address..function.address + function.instructions.size]
 }
 
-fn summary(counted: Samples, late_by: Skid) -> Text {
+fn summary(counted: Samples, late_by: Skid, round: Multiple?) -> Text {
   delay = if late_by.least == late_by.most {
     late_by.most.with_noun("instruction")
   } else {
@@ -65,6 +71,10 @@ fn summary(counted: Samples, late_by: Skid) -> Text {
     text.add("left out: {counted.outside_code.with_noun("sample")} outside the code\n")
   }
 
+  if round is some(multiple) {
+    text.add("rounded: runs to multiples of {multiple.with_commas()}\n")
+  }
+
   text
 }
 
@@ -72,7 +82,7 @@ data Section { samples: Size, text: Text }
 
 fn section(function: Function, counted: Samples, late_by: Skid, contents: Contents) -> Text {
   // The table is made from this function's own code and samples, and from counts that balance.
-  claim before block_rows(shown, _, _) {
+  claim before block_rows(shown, _, _, _) {
     shown.graph == Graph(function)
       and have_landed(
         shown.graph,
@@ -83,7 +93,7 @@ fn section(function: Function, counted: Samples, late_by: Skid, contents: Conten
   }
 
   // The contents have no say in the counts.
-  claim before block_rows(shown, _, _) {
+  claim before block_rows(shown, _, _, _) {
     identical(shown, Profile(function, samples_of(function, counted), late_by, counted.period))
   }
 
@@ -92,8 +102,11 @@ fn section(function: Function, counted: Samples, late_by: Skid, contents: Conten
   if total == 0 { return "\nfn {function.name}: no samples\n" }
 
   found = Profile(function, by_offset, late_by, counted.period)
+  multiple = contents.round else 1
+  rounded = Rounded { multiple, counts: rounding.round_counts(found.graph, found.counts, multiple) }
   var text = "\nfn {function.name}: {total.with_noun("sample")} ({percent(total, counted.total)})"
-  text.add(", {found.counts.entries.with_noun("entry", "entries")}\n")
+  entries = runs_cell(found.counts.entries, rounded.counts.entries, multiple)
+  text.add(", {entries} {if entries == "1" { "entry" } else { "entries" }}\n")
   if found.shifted.unexplained > 0 {
     text.add(
       "  not shifted: {found.shifted.unexplained.with_noun("sample")} that no path leads to\n"
@@ -107,11 +120,11 @@ fn section(function: Function, counted: Samples, late_by: Skid, contents: Conten
   }
 
   if trust is some(all) { text.add(undecided_line(all)) }
-  add_table(edit text, block_rows(found, counted.period, trust), block_alignments)
+  add_table(edit text, block_rows(found, rounded, counted.period, trust), block_alignments)
   hot = routes.hottest(found.graph, found.counts, contents.routes)
   if not hot.is_empty() {
     text.add("\n")
-    add_table(edit text, route_rows(found, hot, trust), [:right, :right, :left])
+    add_table(edit text, route_rows(found, hot, trust, multiple), [:right, :right, :left])
   }
 
   text
@@ -154,29 +167,42 @@ const block_alignments: List<Align> = [
 ]
 
 // After the headings, there are just each block's rows, in order.
-fn block_rows(found: Profile, period: Period, trust: Ranges?) -> List<List<Text>> {
+fn block_rows(
+  found: Profile,
+  rounded: Rounded,
+  period: Period,
+  trust: Ranges?,
+) -> List<List<Text>> {
   proved require rows_shown.has_every_count(found)
+  proved require rows_shown.has_one_for_each(found, rounded.counts)
   proved require if trust is some(all) { all.suit(found) }
   claim result.size == rows_shown.first_row(found, found.graph.blocks.size)
   claim every index in 0..found.graph.blocks.size {
-    rows_shown.show_block(result, rows_shown.first_row(found, index), found, index)
+    rows_shown.show_block(result, rows_shown.first_row(found, index), found, rounded, index)
   }
 
   var rows: List<List<Text>> = [block_headings]
   if trust is not none { rows[0].push("range") }
   for index in 0..found.graph.blocks.size {
-    rows.append(rows_of_block(found, index, period, trust))
+    rows.append(rows_of_block(found, rounded, index, period, trust))
   }
 
   rows
 }
 
 // A block has a row for each way out of it.
-fn rows_of_block(found: Profile, index: Size, period: Period, trust: Ranges?) -> List<List<Text>> {
+fn rows_of_block(
+  found: Profile,
+  rounded: Rounded,
+  index: Size,
+  period: Period,
+  trust: Ranges?,
+) -> List<List<Text>> {
   proved require rows_shown.has_every_count(found) and index < found.graph.blocks.size
+  proved require rows_shown.has_one_for_each(found, rounded.counts)
   proved require if trust is some(all) { all.suit(found) }
   claim result.size == rows_shown.way_count(found, index)
-    and rows_shown.show_block(result, 0, found, index)
+    and rows_shown.show_block(result, 0, found, rounded, index)
   claim every way, row in result { rows_shown.ends_row(row, found, trust, index, way) }
 
   block = found.graph.blocks[index]
@@ -187,19 +213,21 @@ fn rows_of_block(found: Profile, index: Size, period: Period, trust: Ranges?) ->
     block.cycles.with_commas(),
     found.landed[index].with_commas(),
     shifted.to_fixed(1),
-    rounded(adjust.estimated_runs(block, shifted, period)),
-    count.with_commas(),
+    nearest_cell(adjust.estimated_runs(block, shifted, period), rounded.multiple),
+    runs_cell(count, rounded.counts.blocks[index], rounded.multiple),
     basis(block, found.landed[index]).name,
   ]
 
   var rows = List<List<Text>>()
-  for way, (destination, times) in ways_out(found, index) {
-    invariant rows.size == way and row.size == 7 and rows_shown.begins_row(row, found, index, way)
-    invariant every done, each in rows { rows_shown.is_row(each, found, index, done) }
+  for way, (destination, times, rounded_times) in ways_out(found, rounded, index) {
+    invariant rows.size == way
+      and row.size == 7
+      and rows_shown.begins_row(row, found, rounded, index, way)
+    invariant every done, each in rows { rows_shown.is_row(each, found, rounded, index, done) }
 
     blanks = List<Text>.filled(row.size, "")
     row.push(destination)
-    row.push(times.with_commas())
+    row.push(runs_cell(times, rounded_times, rounded.multiple))
     if block.is_branch() and count > 0 { row.push(percent(times, count)) }
     if trust is some(all) and all.by_block[index].get(way) is some(range) { row.push(range.cell()) }
     rows.push(replace(edit row, blanks))
@@ -208,23 +236,27 @@ fn rows_of_block(found: Profile, index: Size, period: Period, trust: Ranges?) ->
   rows
 }
 
-fn ways_out(found: Profile, index: Size) -> List<(Str, Size)> {
+// Returns where each way goes, with its exact and its rounded runs.
+fn ways_out(found: Profile, rounded: Rounded, index: Size) -> List<(Str, Size, Size)> {
   proved require rows_shown.has_every_count(found) and index < found.graph.blocks.size
+  proved require rows_shown.has_one_for_each(found, rounded.counts)
   claim result.size == rows_shown.way_count(found, index)
-  claim every way, (destination, times) in result {
+  claim every way, (destination, times, rounded_times) in result {
     destination == rows_shown.destination(found, index, way)
-      and times == rows_shown.times(found, index, way)
+      and times == rows_shown.times(found, found.counts, index, way)
+      and rounded_times == rows_shown.times(found, rounded.counts, index, way)
   }
 
   block = found.graph.blocks[index]
-  var ways = List<(Str, Size)>()
+  var ways = List<(Str, Size, Size)>()
   for edge in block.first_edge..block.end_edge {
-    ways.push((found.graph.blocks[found.graph.edges[edge].to].name, found.counts.edges[edge]))
+    to = found.graph.blocks[found.graph.edges[edge].to]
+    ways.push((to.name, found.counts.edges[edge], rounded.counts.edges[edge]))
   }
 
   exits = found.counts.exits[index]
   if block.exit is some(exit) and (exit == :returns or exits > 0) {
-    ways.push((exit_name(exit), exits))
+    ways.push((exit_name(exit), exits, rounded.counts.exits[index]))
   }
 
   ways
@@ -235,7 +267,12 @@ table exit_name(exit: Exit) -> Str {
   :unfinished => "(unfinished)"
 }
 
-fn route_rows(found: Profile, hot: [Route], trust: Ranges?) -> List<List<Text>> {
+fn route_rows(
+  found: Profile,
+  hot: [Route],
+  trust: Ranges?,
+  multiple: Multiple,
+) -> List<List<Text>> {
   marks = if trust is none { "? is inferred" } else { "? is inferred, ~ is undecided" }
   var rows: List<List<Text>> = [["runs", "cycles", "likely route ({marks})"]]
   for route in hot {
@@ -257,7 +294,7 @@ fn route_rows(found: Profile, hot: [Route], trust: Ranges?) -> List<List<Text>> 
     }
 
     rows.push([
-      if route.runs < 0.5 { "<1" } else { rounded(route.runs) },
+      if route.runs < 0.5 { less_than(multiple) } else { nearest_cell(route.runs, multiple) },
       cycles.with_commas(),
       stops,
     ])
@@ -266,9 +303,18 @@ fn route_rows(found: Profile, hot: [Route], trust: Ranges?) -> List<List<Text>> 
   rows
 }
 
-fn rounded(runs: F64) -> Text {
-  (runs.round().to_int() else panic("the sampled time fits in an Int")).with_commas()
+// This is for runs that needn't balance. It's their whole number that's rounded to a multiple.
+fn nearest_cell(runs: F64, multiple: Multiple) -> Text {
+  whole = runs.round().to_int(low: 0) else panic("the sampled time fits in an Int")
+  runs_cell(whole, rounding.nearest(whole, multiple), multiple)
 }
+
+// Rarely isn't never, so only an exact 0 is shown as 0.
+fn runs_cell(exact: Size, rounded: Size, multiple: Multiple) -> Text {
+  if rounded == 0 and exact > 0 { less_than(multiple) } else { rounded.with_commas() }
+}
+
+fn less_than(multiple: Multiple) -> Text { "<{multiple.with_commas()}" }
 
 // Only none and all are shown as 0.0% and 100.0%.
 fn percent(part: Size, whole: Size) -> Text {

@@ -10,6 +10,9 @@ import ./flow { Arc }
 
 pub type Multiple = Int where 1 <= it <= 1_000_000_000, "has to be from 1 to 1,000,000,000"
 
+// A function's counts as they're printed. With a multiple of 1, they're the exact ones.
+pub data Rounded { multiple: Multiple, counts: Counts }
+
 // A half goes up.
 pub fn nearest(runs: Size, multiple: Multiple) -> Size {
   (runs + multiple / 2) / multiple * multiple

@@ -1,22 +1,33 @@
 // What the rows of a function's table have to show. Only claims use this.
+import ./counts { Counts }
 import ./profile { Profile }
 import ./ranges { Ranges }
+import ./rounding { Rounded }
 
 pub spec fn has_every_count(found: Profile) -> Bool {
-  size = found.graph.blocks.size
-  found.landed.size == size
-    and found.counts.blocks.size == size
-    and found.counts.exits.size == size
-    and found.counts.edges.size == found.graph.edges.size
+  found.landed.size == found.graph.blocks.size and has_one_for_each(found, found.counts)
+}
+
+pub spec fn has_one_for_each(found: Profile, counts: Counts) -> Bool {
+  counts.blocks.size == found.graph.blocks.size
+    and counts.exits.size == found.graph.blocks.size
+    and counts.edges.size == found.graph.edges.size
 }
 
 // From `first` on, there's a row for each way out of the block, and so at least one.
-pub spec fn show_block(rows: [List<Text>], first: Int, found: Profile, index: Int) -> Bool {
-  require has_every_count(found), 0 <= index < found.graph.blocks.size
+pub spec fn show_block(
+  rows: [List<Text>],
+  first: Int,
+  found: Profile,
+  rounded: Rounded,
+  index: Int,
+) -> Bool {
+  require has_every_count(found), has_one_for_each(found, rounded.counts)
+  require 0 <= index < found.graph.blocks.size
 
   0 <= first < first + way_count(found, index) <= rows.size
     and every at in first..first + way_count(found, index) {
-      is_row(rows[at], found, index, at - first)
+      is_row(rows[at], found, rounded, index, at - first)
     }
 }
 
@@ -36,18 +47,40 @@ pub spec fn way_count(found: Profile, index: Int) -> Int {
   block.end_edge - block.first_edge + if has_exit { 1 } else { 0 }
 }
 
-pub spec fn is_row(row: [Text], found: Profile, index: Int, way: Int) -> Bool {
-  require has_every_count(found), 0 <= index < found.graph.blocks.size, way >= 0
+pub spec fn is_row(row: [Text], found: Profile, rounded: Rounded, index: Int, way: Int) -> Bool {
+  require has_every_count(found), has_one_for_each(found, rounded.counts)
+  require 0 <= index < found.graph.blocks.size, way >= 0
 
   row.size >= 9
-    and begins_row(row, found, index, way)
+    and begins_row(row, found, rounded, index, way)
     and row[7] == destination(found, index, way)
-    and row[8] == decimal_with_commas(times(found, index, way))
+    and shows_runs(
+      row[8],
+      times(found, found.counts, index, way),
+      times(found, rounded.counts, index, way),
+      rounded.multiple,
+    )
+}
+
+// Runs that were rounded down to 0 are shown as less than the multiple.
+pub spec fn shows_runs(cell: Str, exact: Int, rounded: Int, multiple: Int) -> Bool {
+  if rounded == 0 and exact > 0 {
+    cell == "<".bytes + decimal_with_commas(multiple)
+  } else {
+    cell == decimal_with_commas(rounded)
+  }
 }
 
 // Only a block's first row has its name, samples, count and label.
-pub spec fn begins_row(row: [Text], found: Profile, index: Int, way: Int) -> Bool {
-  require has_every_count(found), 0 <= index < found.graph.blocks.size
+pub spec fn begins_row(
+  row: [Text],
+  found: Profile,
+  rounded: Rounded,
+  index: Int,
+  way: Int,
+) -> Bool {
+  require has_every_count(found), has_one_for_each(found, rounded.counts)
+  require 0 <= index < found.graph.blocks.size
 
   if row.size < 7 { return false }
   if way > 0 {
@@ -57,7 +90,12 @@ pub spec fn begins_row(row: [Text], found: Profile, index: Int, way: Int) -> Boo
   block = found.graph.blocks[index]
   row[0] == block.name
     and row[2] == decimal_with_commas(found.landed[index])
-    and row[5] == decimal_with_commas(found.counts.blocks[index])
+    and shows_runs(
+      row[5],
+      found.counts.blocks[index],
+      rounded.counts.blocks[index],
+      rounded.multiple,
+    )
     and if not block.is_reachable {
       row[6] == "unreachable"
     } else if found.landed[index] == 0 {
@@ -78,7 +116,9 @@ pub spec fn ends_row(row: [Text], found: Profile, trust: Ranges?, index: Int, wa
   if edges < 2 or count == 0 or way >= edges { return row.size <= 10 }
 
   range = all.by_block.get(index)?.get(way) else return false
-  row.size == 11 and row[10] == range.cell() and range.holds(times(found, index, way), count)
+  row.size == 11
+    and row[10] == range.cell()
+    and range.holds(times(found, found.counts, index, way), count)
 }
 
 pub spec fn destination(found: Profile, index: Int, way: Int) -> [u8] {
@@ -93,10 +133,10 @@ pub spec fn destination(found: Profile, index: Int, way: Int) -> [u8] {
   if block.exit == :returns { "(return)".bytes } else { "(unfinished)".bytes }
 }
 
-pub spec fn times(found: Profile, index: Int, way: Int) -> Int {
-  require has_every_count(found), 0 <= index < found.graph.blocks.size, way >= 0
+pub spec fn times(found: Profile, counts: Counts, index: Int, way: Int) -> Int {
+  require has_one_for_each(found, counts), 0 <= index < found.graph.blocks.size, way >= 0
 
   block = found.graph.blocks[index]
   edge = block.first_edge + way
-  if edge < block.end_edge { found.counts.edges[edge] } else { found.counts.exits[index] }
+  if edge < block.end_edge { counts.edges[edge] } else { counts.exits[index] }
 }
