@@ -4,6 +4,7 @@ import ./assembly
 import ./blocks { Graph }
 import ./counts { Counts }
 import ./machine { Function, Skid }
+import ./rounding { Multiple }
 import ./samples { Period }
 
 pub fn function_of(body: Str) -> Function {
@@ -76,6 +77,8 @@ pub fn with_drawn_samples(take function: Function, seed: u32) -> Input {
   most = rng.below(17)
   Input { function, by_offset, late_by: Skid { least: rng.below(most + 1), most }, period }
 }
+
+pub fn drawn_multiple(edit rng: random.Rng) -> Multiple { 1 + rng.below(10.pow(1 + rng.below(9))) }
 
 // Returns counts that agree, by walking through the function. A walk that doesn't return is
 // dropped. They're multiples of the period, so that they stand for a whole number of samples.

@@ -2,7 +2,8 @@ import random
 import ./assembly
 import ./blocks { Graph }
 import ./helpers {
-  FewSteps, Input, Step, drawn_input, generated_function, next_offsets, walked_counts,
+  FewSteps, Input, Step, drawn_input, drawn_multiple, function_of, generated_function, next_offsets,
+  walked_counts,
 }
 import ./printed { number }
 
@@ -330,4 +331,100 @@ test "ranges hold the printed chances, decide the marks, and change nothing else
   }
 
   expect shown == printed_section(input)
+}
+
+// Compares a figure with the one that's printed without --round, and returns what it stands for.
+fn expect_rounded(plain: Str, shown: Str, multiple: Int, is_nearest: Bool) -> Int {
+  exact = if plain == "<1" { 0 } else { number(plain) }
+  value = if shown == "<{multiple.with_commas()}" { 0 } else { number(shown) }
+  expect (shown == "0") == (plain == "0") and (value == 0 or shown == value.with_commas())
+  expect value % multiple == 0 and (value - exact).abs() < multiple
+  if is_nearest { expect -multiple < 2 * (value - exact) <= multiple }
+  value
+}
+
+// Reads one function's report with and without --round, a word at a time.
+fn expect_only_rounded(input: Input, has_ranges: Bool, multiple: Multiple) {
+  lines = sample_lines(input.by_offset.map(count => Int(count)))
+  contents = Contents { routes: 100, has_ranges }
+  plain = report_for([input.function], lines, input.late_by, input.period, contents)
+  text = report_for([input.function], lines, input.late_by, input.period, Contents {
+    ..contents,
+    round: multiple,
+  })
+
+  var shown = text.lines().map(line => line.words().map(word => copy word))
+  expect shown.remove(1).join(" ") == "rounded: runs to multiples of {multiple.with_commas()}"
+  expect shown.size == plain.lines().size
+
+  var counts = Map<Text, Int>(), inflows = Map<Text, Int>(), outflows = Map<Text, Int>()
+  var entries = 0, block = "", table = ""
+  for at, line in plain.lines() {
+    words = line.words().list()
+    var cells = copy shown[at]
+    expect cells.size == words.size
+    if words.first() is "block" | "runs" | none {
+      table = words.first() else ""
+    } else if words[0] == "fn" and words.size == 7 {
+      entries = expect_rounded(words[5], replace(edit cells[5], words[5]), multiple, false)
+      expect (replace(edit cells[6], words[6]) == "entry") == (entries == 1)
+    } else if table == "runs" {
+      _ = expect_rounded(words[0], replace(edit cells[0], words[0]), multiple, true)
+    } else if table == "block" {
+      way = if words.size > 4 { 7 } else { 0 }
+      if way > 0 {
+        block = words[0]
+        inflows.get_or_insert(block, 0) += if counts.is_empty() { entries } else { 0 }
+        _ = expect_rounded(words[4], replace(edit cells[4], words[4]), multiple, true)
+        counts[block] = expect_rounded(words[5], replace(edit cells[5], words[5]), multiple, false)
+      }
+
+      times = expect_rounded(
+        words[way + 1],
+        replace(edit cells[way + 1], words[way + 1]),
+        multiple,
+        false,
+      )
+      outflows.get_or_insert(block, 0) += times
+      if not words[way].starts_with("(") { inflows.get_or_insert(words[way], 0) += times }
+    }
+
+    expect cells.join(" ") == words.join(" ")
+  }
+
+  expect inflows == counts and outflows == counts
+}
+
+test "rounded runs are near the plain ones and balance, and nothing else changes" (
+  steps: List<Step>,
+  seed: u32,
+) {
+  set_time_limit(120s)
+  var rng = random.new(seed)
+  expect_only_rounded(drawn_input(steps, seed), false, drawn_multiple(edit rng))
+}
+
+test "rounding changes no range or undecided mark" (steps: FewSteps, seed: u32) {
+  set_time_limit(120s)
+  var rng = random.new(seed)
+  expect_only_rounded(drawn_input(steps, seed), true, drawn_multiple(edit rng))
+}
+
+test "it's the printed whole number that's rounded" {
+  expect [0.4, 0.5, 499.4, 499.5, 1499.5].map(runs => nearest_cell(runs, 1000))
+    == ["0", "<1,000", "<1,000", "1,000", "2,000"]
+}
+
+test "a route with less than one run has less than the multiple" {
+  // Two entries are spread over eight routes.
+  function = function_of("branch r, a\nadd\na:\nbranch r, b\nadd\nb:\nbranch r, c\nadd\nc:\nret")
+  input = Input {
+    function,
+    by_offset: [2, 1, 2, 1, 2, 1, 4],
+    late_by: Skid { least: 0, most: 0 },
+    period: 1,
+  }
+
+  expect printed_section(input).routes.map(route => copy route.runs) == ["<1", "<1", "<1"]
+  expect_only_rounded(input, false, each(1, 2, 1000))
 }

@@ -1,5 +1,7 @@
 import random
-import ./helpers { Step, drawn_input, function_of, generated_function, walked_counts }
+import ./helpers {
+  Step, drawn_input, drawn_multiple, function_of, generated_function, walked_counts,
+}
 import ./profile { Profile }
 
 test "a half goes up" {
@@ -85,8 +87,6 @@ fn distance(exact: Counts, rounded: Counts, multiple: Multiple) -> (Int, Int) {
   all = moves(exact, rounded)
   (all.sum(by => by.abs()), all.count(by => 2 * by == -multiple))
 }
-
-fn drawn_multiple(edit rng: random.Rng) -> Multiple { 1 + rng.below(10.pow(1 + rng.below(9))) }
 
 // Generated code seldom has many ways that ran, so this has a switch at each step but the last.
 fn tangle(size: Size, edit rng: random.Rng) -> Graph {
