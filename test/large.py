@@ -7,6 +7,7 @@ import subprocess
 import time
 
 PERIOD = 10_000
+MULTIPLE = 5_000
 CYCLES = {"add": 1, "mov": 1, "store": 2, "call": 2, "mul": 3, "load": 4, "div": 20}
 OPCODES = ["add", "add", "mov", "mov", "load", "load", "store", "mul", "div", "call"]
 
@@ -97,6 +98,36 @@ def check_counts(report):
         assert -missing <= one_run_of_each * (1 + forced), (title, counted)
 
 
+def check_rounded(plain, report, multiple):
+    """Checks that just the runs changed, by less than the multiple, and that they balance."""
+
+    def runs(word):
+        return 0 if word.startswith("<") else int(word)
+
+    for before, after in zip(plain.split("\nfn ")[1:], report.split("\nfn ")[1:], strict=True):
+        before, after = before.replace(",", ""), after.replace(",", "")
+        for old, new in zip(before.split(), after.split(), strict=True):
+            if old != new and old != "entry":
+                assert new != "0" and runs(new) % multiple == 0, (old, new)
+                assert old != "0" and abs(runs(new) - runs(old)) < multiple, (old, new)
+
+        title, *rows = after.split("\n\n")[0].splitlines()
+        counts, inflow, outflow = {}, collections.Counter(), collections.Counter()
+        for words in map(str.split, rows):
+            if words[0] in ("block", "not"):
+                continue
+            if len(words) > 3:
+                block = words[0]
+                inflow[block] += 0 if counts else runs(title.split()[-2])
+                counts[block] = runs(words[5])
+                words = words[7:]
+            inflow[words[0]] += runs(words[1])
+            outflow[block] += runs(words[1])
+        for block, count in counts.items():
+            assert inflow[block] == count == outflow[block], (title, block)
+            assert count % multiple == 0, (title, block)
+
+
 def run(name, program, sample_count):
     with open(f"{name}.asm", "w") as file:
         file.write("\n".join(program.lines))
@@ -111,6 +142,12 @@ def run(name, program, sample_count):
     print(f"{name}: {last + 1:,} instructions in {time.monotonic() - start:.1f} s", flush=True)
     assert report.startswith(f"{sample_count:,} samples")
     check_counts(report)
+
+    start = time.monotonic()
+    command += ["--round", str(MULTIPLE)]
+    rounded = subprocess.run(command, check=True, stdout=subprocess.PIPE, text=True).stdout
+    print(f"{name}: rounded in {time.monotonic() - start:.1f} s", flush=True)
+    check_rounded(report, rounded, MULTIPLE)
 
 
 service = Program()
