@@ -97,6 +97,15 @@ fn section(function: Function, counted: Samples, late_by: Skid, contents: Conten
     identical(shown, Profile(function, samples_of(function, counted), late_by, counted.period))
   }
 
+  // The counts that it prints balance too. They're exact, unless the user asked for a multiple.
+  claim before block_rows(shown, printed, _, _) {
+    printed.multiple == (contents.round else 1)
+      and rounding.is_rounding_of(shown.counts, printed.counts, printed.multiple)
+      and flow_is_conserved(shown.graph, printed.counts)
+      and (contents.round is not none or printed.counts == shown.counts)
+      and printed.counts == rounding.round_counts(shown.graph, shown.counts, printed.multiple)
+  }
+
   by_offset = samples_of(function, counted)
   total = by_offset.sum()
   if total == 0 { return "\nfn {function.name}: no samples\n" }

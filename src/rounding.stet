@@ -5,7 +5,7 @@
 // fractional flow between whole bounds has a whole one too. A minimum-cost flow finds the nearest.
 import ./adjust { callers, end_node, start_node }
 import ./blocks { Graph }
-import ./counts { Counts }
+import ./counts { Counts, flow_is_conserved }
 import ./flow { Arc }
 
 pub type Multiple = Int where 1 <= it <= 1_000_000_000, "has to be from 1 to 1,000,000,000"
@@ -13,13 +13,35 @@ pub type Multiple = Int where 1 <= it <= 1_000_000_000, "has to be from 1 to 1,0
 // A function's counts as they're printed. With a multiple of 1, they're the exact ones.
 pub data Rounded { multiple: Multiple, counts: Counts }
 
+// So a count that's a multiple already, such as 0, stays as it is.
+pub spec fn is_near(exact: Int, rounded: Int, multiple: Multiple) -> Bool {
+  rounded % multiple == 0 and exact - multiple < rounded < exact + multiple
+}
+
+spec fn are_near(exact: [Size], rounded: [Size], multiple: Multiple) -> Bool {
+  rounded.size == exact.size and every at, runs in exact { is_near(runs, rounded[at], multiple) }
+}
+
+pub spec fn is_rounding_of(exact: Counts, rounded: Counts, multiple: Multiple) -> Bool {
+  is_near(exact.entries, rounded.entries, multiple)
+    and are_near(exact.blocks, rounded.blocks, multiple)
+    and are_near(exact.edges, rounded.edges, multiple)
+    and are_near(exact.exits, rounded.exits, multiple)
+}
+
 // A half goes up.
 pub fn nearest(runs: Size, multiple: Multiple) -> Size {
+  claim result % multiple == 0 and -multiple < 2 * (result - runs) <= multiple
+
   (runs + multiple / 2) / multiple * multiple
 }
 
-// The counts have to balance.
 pub fn round_counts(graph: Graph, exact: Counts, multiple: Multiple) -> Counts {
+  proved require flow_is_conserved(graph, exact)
+  claim is_rounding_of(exact, result, multiple)
+  claim if multiple == 1 { result == exact }
+  claim flow_is_conserved(graph, result)  // This holds because it's checked on every call.
+
   if multiple == 1 { return exact }
   closest = Counts {
     entries: nearest(exact.entries, multiple),
@@ -36,31 +58,35 @@ pub fn round_counts(graph: Graph, exact: Counts, multiple: Multiple) -> Counts {
 }
 
 fn rebalanced(graph: Graph, exact: Counts, multiple: Multiple) -> Counts {
-  var figures = List<Figure>()
-  for block, runs in exact.blocks {
-    figures.push(Figure { from: start_node(block), to: end_node(block), runs })
-  }
+  proved require exact.edges.size == graph.edges.size
+  claim is_rounding_of(exact, result, multiple)
 
-  for index, edge in graph.edges {
-    figures.push(Figure {
-      from: end_node(edge.from),
-      to: start_node(edge.to),
-      runs: exact.edges[index],
-    })
-  }
+  through = List.filled_by(exact.blocks.size, block => Figure {
+    from: start_node(block),
+    to: end_node(block),
+    runs: exact.blocks[block],
+  })
 
-  entry = figures.size
-  figures.push(Figure { from: callers, to: start_node(0), runs: exact.entries })
-  for block, runs in exact.exits {
-    figures.push(Figure { from: end_node(block), to: callers, runs })
-  }
+  between = List.filled_by(exact.edges.size, index => Figure {
+    from: end_node(graph.edges[index].from),
+    to: start_node(graph.edges[index].to),
+    runs: exact.edges[index],
+  })
 
-  rounded = round_figures(2 * graph.blocks.size + 1, figures, multiple)
+  entry = Figure { from: callers, to: start_node(0), runs: exact.entries }
+  exits = List.filled_by(exact.exits.size, block => Figure {
+    from: end_node(block),
+    to: callers,
+    runs: exact.exits[block],
+  })
+
+  rounded = round_figures(2 * graph.blocks.size + 1, through + between + [entry] + exits, multiple)
+  entry_at = exact.blocks.size + exact.edges.size
   Counts {
-    entries: rounded[entry],
+    entries: rounded[entry_at],
     blocks: rounded[..exact.blocks.size],
-    edges: rounded[exact.blocks.size..entry],
-    exits: rounded[entry + 1..],
+    edges: rounded[exact.blocks.size..entry_at],
+    exits: rounded[entry_at + 1..],
   }
 }
 
@@ -76,6 +102,9 @@ const half_down_runs = 1.0 / 1024.0
 
 // Each figure starts at its nearest multiple, and has an arc that takes it to the other one.
 fn round_figures(node_count: Size, figures: [Figure], multiple: Multiple) -> List<Size> {
+  claim result.size == figures.size
+  claim every at, figure in figures { is_near(figure.runs, result[at], multiple) }
+
   var rounded: List<Size> = figures.map(figure => nearest(figure.runs, multiple))
   var surplus = List.filled(node_count, 0), arcs = List<Arc>(), movable = List<Size>()
   for index, Figure { from, to, runs } in figures {
@@ -98,8 +127,16 @@ fn round_figures(node_count: Size, figures: [Figure], multiple: Multiple) -> Lis
 
   moves = flow.circulate(node_count + 1, arcs)
   for arc, index in movable {
-    rounded[index] += moves[arc] * multiple * (figures[index].runs - rounded[index]).sign()
+    if moves[arc] > 0 {
+      rounded[index] = other_side(figures[index].runs, rounded[index], multiple)
+    }
   }
 
   rounded
+}
+
+fn other_side(exact: Size, rounded: Size, multiple: Multiple) -> Size {
+  claim if is_near(exact, rounded, multiple) { is_near(exact, result, multiple) }
+
+  rounded + multiple * (exact - rounded).sign()
 }
