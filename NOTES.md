@@ -17,7 +17,7 @@
 11. On simulated runs with the right skid, at least nine ranges in ten hold the true chance, whether functions have 30 samples or 20,000.
 12. `--round N` moves no figure by N or more. It rounds the counts once they've been found, so rules 5 and 7 are about the counts before that.
 13. `--round` changes no chance, range, label or undecided mark, and the same rows and routes are shown, in the same order.
-14. Without `--round`, rounding changes no report and takes no time.
+14. Without `--round`, every report is what it would be if there were no such option, and is as fast.
 
 ## Other rules
 - A sample is late by a number of instructions in a range that the user gives, each as likely as the others. A `call` or a `ret` takes any interrupt that's waiting, so a sample never leaves its function.
@@ -44,5 +44,5 @@
 - A range's ends are rounded outward to whole percents, and then widened to hold the report's own chance. That's the exact share, so 1 run in 99 needs 2%, though it's printed as 1.0%.
 - A branch that ran is decided if one way's printed range starts above the end of each other way's. `(unfinished)` has no range, and no say in that. A `branch` or `switch` whose ways all go to one block has no chances, and isn't counted as a branch.
 - `--top N` solves only the functions that it prints. Their shares are still of all the samples. The `not shown` line counts the other functions, even those with no samples, and leaves out samples outside the code.
-- `--round N` rounds the whole number that would be printed without it, and a half goes up. Only a 0 is printed as `0`. Any other figure that comes down to 0 is `<N`, and so is a route's `<1`.
-- If a function's entries, counts and times wouldn't balance at their nearest multiples, some go to the multiple on their other side, chosen so that those figures move least in total. Sending a half down counts as a thousandth of a run more than sending it up. Estimates and routes' runs always go to the nearest.
+- `--round N` rounds the whole number that would be printed without it, so an estimate of 499.5 counts as 500, and one of 0.4 stays `0`. A route's `<1` becomes `<N`.
+- Where balance takes figures away from their nearest multiples, sending a half down counts as a thousandth of a run more than sending it up. Any other tie goes to either, and the same input always gives the same report.

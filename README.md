@@ -41,8 +41,14 @@ fn send_chunk: 5,543 samples (86.4%), 514,014 entries
 | `--routes N` | 3 | The most routes for each function, up to 100 |
 | `--ranges` | off | Gives each chance a [range](#ranges), and marks the undecided branches |
 | `--top N` | all | Solves and prints just the N functions with the most samples, from 1 up. A last line counts the rest |
+| `--round N` | off | Prints runs in [round numbers](#round-numbers), as multiples of N, from 1 to 10^9 |
 
 It exits with 1 for a mistake in either file, with 2 for a wrong option or a file that it can't read, and with 101 if it can't write the report.
+
+## Round numbers
+With `--round 1000`, the 514,014 entries above are printed as 514,000. That rounds a function's entries, the `estimate`, `count` and `times` columns, and a route's `runs`. Everything else comes from the exact counts, so the chances, ranges, labels, rows and routes stay the same. A 0 stays `0`, and any other figure that comes down to 0 is written `<1,000`.
+
+Each figure goes to its nearest multiple, and a half goes up, **unless the table would then no longer add up.** If 2,800 runs split into 1,400 and 1,400, they're printed as 3,000, 1,000 and 2,000, and both ways still say 50.0%. The entries, counts and times move as little as they can in total, so that what flows into each block still flows out, with `<1,000` taken as 0. No figure moves by N or more. Estimates and routes' runs always go to the nearest, so a count can be printed one multiple away from an estimate that it equals.
 
 ## Ranges
 A range is the chances that your samples can't rule out. A narrow one is a finding, and a wide one is a guess. With `--ranges`, these two branches have the same chances, from 720 samples and from 9:
@@ -74,7 +80,7 @@ On four cores, twenty such functions take 1 to 2 seconds, or 9 with a skid of up
 - A distant fit can be missed. Late samples can suit several sets of counts that are far apart, and the search only climbs from a number of starts. Missing one can leave a range too narrow, or too wide if it was the likeliest. That can't happen with no skid, and is likeliest with a long one across many short blocks. A separate search was run once on 8,200 random functions, with up to about a dozen branches and 5 to 100 samples. It agreed on every end, to a tenth of a point before rounding, in all but two functions.
 - A function whose branches have more than 64 ways between them gets fewer starts, so a miss is likelier there.
 - With more than about 10^12 samples in a function, rounding in the arithmetic can move an end.
-- Unfinished runs are as free to change as any others. If an endless loop starts its function, samples can't tell going around from stopping and entering again, so a branch back to its top has a range from 0%.
+- Unfinished runs are as free to change as any others. If an endless loop starts its function, samples can't tell going around from stopping and entering again, so a branch back to its top has a range from 0%. That's too wide on purpose, since a limit on those runs would make ranges depend on the period.
 
 ## The input
 In both files, `#` starts a comment.
@@ -114,9 +120,10 @@ On four cores, 10,000 functions with 1.1 million instructions and 2 million samp
 - **Blocks and edges.** A function's blocks have each of its instructions once, and their cycles add up. The edges are exactly the ways that the blocks' last instructions can go, and just those that end with `ret` return. Each jump that's read goes to a label in its function. That the opcode and the label are the ones in the text is only tested, as are the blocks' names and where the `(unfinished)` exits go.
 - **Balance.** What flows into each block and what flows out both equal its count, and runs end only at exits. That's proved of the solver and the scaling themselves, and doesn't rest on a check.
 - **Labels.** A block is `unreachable` exactly if no path leads to it from the entry. Any other is `inferred` exactly if no sample landed in it.
-- **Rows.** The rows of a function's table have each block once, with its own landed samples, count and label, and then each of its own ways out with that way's count, and no others. The proof stops at those cells. Lining them up and printing them are only tested, as are the other columns and the entries in a function's title.
+- **Rows.** The rows of a function's table have each block once, with its own landed samples, count and label, and then each of its own ways out with that way's count, and no others. With `--round`, those are the rounded counts, and one that came down to 0 is `<N`. The proof stops at those cells. Lining them up and printing them are only tested, as are the other columns and the entries in a function's title.
 - **Ranges.** With `--ranges`, a block's rows have a range for just the edges of a branch that ran, and each holds its way's exact share of the block's runs. Widening loses none of a range, and moves an end no further than it has to. The way that decides a branch has more runs than any of its other edges. Finding the ends is only tested, as are printing them and rounding the chance to a tenth.
-- **Options.** The counts in a function's table depend only on its code, its samples, the skid and the period, and not on `--ranges` or `--top`. That its routes stay the same is only tested.
+- **Options.** The counts in a function's table depend only on its code, its samples, the skid, the period and `--round`, and not on `--ranges` or `--top`. That its routes stay the same is only tested.
+- **Rounding.** With `--round N`, each figure in the `count` and `times` columns stands for a multiple of N that's less than N from the exact count. Without it, they're the exact counts. That they're as near as they can be is only tested, as are the printed entries, estimates and routes' runs.
 
 **Ruled out by types:** a count can't be negative or fractional, and a range's ends are from 0 to 100%.
 
@@ -124,6 +131,7 @@ On four cores, 10,000 functions with 1.1 million instructions and 2 million samp
 - A reachable block in which a sample landed has run.
 - Each block that ran is reached from the entry by edges that ran. A function is solved again until that's so, and the check is proved to mean that.
 - The counts stand for the sampled time, give or take one run of each block, and less a sample at most for each unfinished run. There are no more of those than samples and blocks together. This check is generous to forced runs: each count of 1, up to one for each sampled block, allows for two more runs of every block. So in a large function with many sampled blocks and many such counts, it could miss an excess.
+- The counts still balance once `--round` has rounded them.
 - Each flow that's solved has the lowest cost for its estimates and required runs, with prices rounded to about a millionth of a cycle. If that flow misses the sampled time, the counts are a multiple of it, rounded to whole runs.
 
 **Only tested**
@@ -142,3 +150,5 @@ On four cores, 10,000 functions with 1.1 million instructions and 2 million samp
 - At least nine ranges in ten hold the true chance on a simulated machine, with 30 to 20,000 samples in a function.
 - The `undecided` line and the `~` marks follow from the printed ranges, and `--ranges` changes no other cell or route. That's drawn up to 16 steps.
 - `--top` prints the start of the whole report, and adds up what's left.
+- `--round` changes no word of a report but the runs, and adds its line. The printed runs balance, and estimates and routes' runs are at their nearest multiples. With `--ranges`, that's drawn up to 16 steps.
+- No rounding that balances is nearer, by a search of all of them in functions with up to four switches.
