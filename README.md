@@ -118,7 +118,7 @@ On four cores, 10,000 functions with 1.1 million instructions and 2 million samp
 **Proved**
 - **Samples.** Adding a sample counts it once, at its own address or as outside the code. No address is in two functions, and a block's `landed` is the sum of the samples at its addresses. Parsing the lines, and adding each one's samples just once, are only tested.
 - **Blocks and edges.** A function's blocks have each of its instructions once, and their cycles add up. The edges are exactly the ways that the blocks' last instructions can go, and just those that end with `ret` return. Each jump that's read goes to a label in its function. That the opcode and the label are the ones in the text is only tested, as are the blocks' names and where the `(unfinished)` exits go.
-- **Balance.** What flows into each block and what flows out both equal its count, and runs end only at exits. That's proved of the solver and the scaling themselves, and doesn't rest on a check.
+- **Balance.** What flows into each block and what flows out both equal its count, and runs end only at exits. That's proved of the solver and the scaling themselves, and doesn't rest on a check, except after `--round`.
 - **Labels.** A block is `unreachable` exactly if no path leads to it from the entry. Any other is `inferred` exactly if no sample landed in it.
 - **Rows.** The rows of a function's table have each block once, with its own landed samples, count and label, and then each of its own ways out with that way's count, and no others. With `--round`, those are the rounded counts, and one that came down to 0 is `<N`. The proof stops at those cells. Lining them up and printing them are only tested, as are the other columns and the entries in a function's title.
 - **Ranges.** With `--ranges`, a block's rows have a range for just the edges of a branch that ran, and each holds its way's exact share of the block's runs. Widening loses none of a range, and moves an end no further than it has to. The way that decides a branch has more runs than any of its other edges. Finding the ends is only tested, as are printing them and rounding the chance to a tenth.
