@@ -113,17 +113,20 @@ This is how far the block counts were from the truth, on 20 simulated functions 
 On four cores, 10,000 functions with 1.1 million instructions and 2 million samples take about a second and 150 MB, and ten times that takes 12 seconds. One huge function is slower: a switch with 1,000 cases takes a second, but one with 8,000 takes a minute, and one with 20,000 takes six. Once a loop with several ways in needs a forced run, sharing the runs adds a few seconds to a function with 8,000 sampled loops, and that grows with the square of their number.
 
 ## What's proved, checked and tested
-`stet prove --list-claims` lists the claims. They're about runs that print a report: it isn't proved that the program ends, or that it never panics.
+`stet prove --list-claims` lists the claims. They have three gaps in common:
+- They say that the counts agree with each other, and not that they're near the truth. Accuracy is only tested.
+- They start once the files have been parsed, and stop at the cells of a function's table. Reading the text, choosing which functions get a table, and lining up and printing the cells are only tested.
+- They're about runs that print a report. It isn't proved that the program ends, or that it never panics.
 
 **Proved**
-- **Samples.** Adding a sample counts it once, at its own address or as outside the code. No address is in two functions, and a block's `landed` is the sum of the samples at its addresses. Parsing the lines, and adding each one's samples just once, are only tested.
-- **Blocks and edges.** A function's blocks have each of its instructions once, and their cycles add up. The edges are exactly the ways that the blocks' last instructions can go, and just those that end with `ret` return. Each jump that's read goes to a label in its function. That the opcode and the label are the ones in the text is only tested, as are the blocks' names and where the `(unfinished)` exits go.
-- **Balance.** What flows into each block and what flows out both equal its count, and runs end only at exits. That's proved of the solver and the scaling themselves, and doesn't rest on a check, except after `--round`.
+- **Samples.** Adding a sample counts it once, at its own address or as outside the code. No address is in two functions, and a block's `landed` is the sum of the samples at its addresses. That each line is added just once is only tested, as is shifting the samples back.
+- **Blocks and edges.** Each instruction is in one block, and a block's cycles are the sum of its instructions'. The edges are exactly the ways that the blocks' last instructions can go, and a block returns just if it ends with `ret`. Each jump goes to a label in its own function. The blocks' names and where the `(unfinished)` exits go are only tested.
+- **Balance.** What flows into each block and what flows out both equal its count, and runs end only at exits. After `--round`, that's checked on every run instead.
 - **Labels.** A block is `unreachable` exactly if no path leads to it from the entry. Any other is `inferred` exactly if no sample landed in it.
-- **Rows.** The rows of a function's table have each block once, with its own landed samples, count and label, and then each of its own ways out with that way's count, and no others. With `--round`, those are the rounded counts, and one that came down to 0 is `<N`. The proof stops at those cells. Lining them up and printing them are only tested, as are the other columns and the entries in a function's title.
-- **Ranges.** With `--ranges`, a block's rows have a range for just the edges of a branch that ran, and each holds its way's exact share of the block's runs. Widening loses none of a range, and moves an end no further than it has to. The way that decides a branch has more runs than any of its other edges. Finding the ends is only tested, as are printing them and rounding the chance to a tenth.
+- **Rows.** A function's table has each block once, with its own `landed`, `count` and `basis`. It lists each of the block's ways out with that way's `times`, and no others. The other columns, the entries in the title and the routes are only tested.
+- **Ranges.** Each range holds the report's own chance for its way, and is widened no further than that takes. In a table with ranges, each edge of a branch that ran has one, and nothing else does. The way that decides a branch has more runs than any of its other edges. That a range has the right ends, and usually holds the true chance, is only tested.
 - **Options.** The counts in a function's table depend only on its code, its samples, the skid, the period and `--round`, and not on `--ranges` or `--top`. That its routes stay the same is only tested.
-- **Rounding.** With `--round N`, each figure in the `count` and `times` columns stands for a multiple of N that's less than N from the exact count. Without it, they're the exact counts. That they're as near as they can be is only tested, as are the printed entries, estimates and routes' runs.
+- **Rounding.** With `--round N`, each `count` and `times` is a multiple of N that's less than N from the unrounded count, and one that came down to 0 is `<N`. Without it, they aren't changed. That they're as near as they can be is only tested, as is rounding the entries, estimates and routes' runs.
 
 **Ruled out by types:** a count can't be negative or fractional, and a range's ends are from 0 to 100%.
 
@@ -144,7 +147,7 @@ On four cores, 10,000 functions with 1.1 million instructions and 2 million samp
 - Scaling to the sampled time keeps each branch's probabilities, apart from rounding.
 - The printed text has those rows, with the right chances, and has the functions in order.
 - The routes add up to the edge counts. The ones printed are the likeliest, with their own runs, cycles and `?` marks.
-- Samples with no noise give counts that explain them, to within the noise that real ones would have.
+- In 100 drawn functions, samples with no noise give counts that explain them, to within the noise that real ones would have. That doesn't hold for all code: see bug 1 in REVIEWS.md.
 - The counts are near the true ones on a simulated machine. The demo's are within 20,000 runs of those that a separate search finds likeliest for its samples.
 - A range's ends match those for a coin where the ways cost the same, and those of a scan of every chance in functions with two branches. The likelihood behind them matches a plain version.
 - At least nine ranges in ten hold the true chance on a simulated machine, with 30 to 20,000 samples in a function.
