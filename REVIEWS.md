@@ -58,3 +58,66 @@ open("vm.samples", "w").write("".join(f"{address} 100\n" for address in range(3 
 - **Should a function that hasn't settled after 1,000 rounds say so?** It's printed like any other. That happened in 6 of 3,186 functions, none with the default skid. In one, with a skid of 4 to 8 and a million noiseless samples, a 23% way was printed as 77.9%. Its range was `0-100%`.
 - **Should a way that no sample favors be printed as certain?** Take `load r`, `branch r, b`, `a:`, `ret`, `b:`, `ret`, with 5 samples at address 1. It prints 0.0% and 100.0%, which README.md's reader would take for never and always. Without `--ranges`, the only hint is that both blocks are `inferred`.
 - **Should the table add up after `--round`, at the cost of the nearest multiples?** That's still NOTES.md's open question. I saw no figure move by N or more.
+
+## 2027-01-08, second review, of a6382d1
+The code is the same as above, so bugs 1 and 2 are still open, and the numbers go on from there.
+
+### What I tried
+- How often ranges hold the truth, and how long they take, for one shape of code at a time: checks that share an exit, else-if chains, cleanup ladders, retries, trees, state machines, and ifs or loops in a row. See bugs 3 and 4.
+- 2,000 endless event loops with noisy samples. At least 96% of their ranges held.
+- 4,000 files of several functions, with one of them there twice. Each function's section was the same as when it's alone, `--top` printed the start of the whole report, and the routes matched a list of every path.
+- 3,000 functions with another period, or with a label on every instruction. No chance of a well sampled branch moved by more than 4 points.
+- 12,000 small functions with noisy samples. They showed more of bug 1, and nothing else.
+- Links, pipes, closed input and output, files cut short or doubled, other encodings, labels that look like code, a 300 MB line and 200 million lines. They showed only the last gap below.
+
+### Bug 3: with short loops in a row, a third of the ranges can miss, and branches are decided the wrong way
+Each of these loops really goes around again 20% of the time. The 30 samples are from the first run that I drew, with the default options:
+
+```python
+n = 20
+loops = "".join(f"l{i}:\nload r\nadd r\nbranch r, l{i}\n" for i in range(n))
+open("loops.asm", "w").write(f"fn f\n{loops}ret\n")
+```
+
+    echo 7 16 16 18 19 20 25 26 27 29 30 31 32 36 38 38 42 45 47 47 48 50 52 55 56 56 56 56 59 60 |
+      tr ' ' '\n' | tmp/main loops.asm - --ranges
+
+**The right answer** has ranges that nearly all hold 20%. Rule 11 in NOTES.md says that at least nine in ten hold the true chance, "whether functions have 30 samples or 20,000". README.md says to expect one miss in twenty, and that a narrow range is a finding.
+
+**The program** gives `l18` a 97.1% chance of going around, with a range of `82-100%`, from five samples. Nine of the 20 branches have ranges that miss, and five are decided, all the wrong way. It prints 239 entries, where the truth is about 1,970.
+
+It isn't bad luck. Each row is 100 drawn runs, or 20 for the last:
+
+| Loops | Samples | Ranges that held | Decided branches | Of those, the wrong way |
+|-|-|-|-|-|
+| 12 | 30 | 86% | 53 | 53 |
+| 20 | 30 | 75% | 357 | 357 |
+| 40 | 100 | 67% | 773 | 773 |
+| 40 | 300 | 83% | 124 | 91 |
+| 100 | 1,000 | 77% | 48 | 35 |
+
+- The entries were too low in every one of those runs, which shows without `--ranges` too. With 40 loops and 100 samples, they were typically 39% of the truth.
+- It isn't README.md's limit about a distant fit, which can't happen with no skid. With no skid, 20 loops and 30 samples, 67% held.
+- A separate machine that steps through the instructions gave the same. With 40 loops of mixed bodies and chances, and 100 samples, 67% held. With up to two instructions between the loops, 91% held, but 47 of the 48 decided branches were still the wrong way.
+- With 20 loops and 1,000 samples, 97% held. So did 96% or more in test/ranges.py's mixed code, even with 100 branches.
+
+### Bug 4: `--ranges` takes minutes on 100 checks that share an error exit
+This may have the same cause as bug 2, but it has no switch and no loop:
+
+```python
+n = 100
+open("checks.asm", "w").write("fn f\n" + "load r\ncmp r\nbranch r, bad\n" * n + "ret\nbad:\nret\n")
+open("checks.samples", "w").write("".join(f"{address} 100\n" for address in range(3 * n + 2)))
+```
+
+    tmp/main checks.asm checks.samples --ranges
+
+**It should take seconds.** README.md says that one function with 100 branches takes 5.
+
+**The program** took 1 second for 25 checks, 6 for 50 and 220 for 100, on four cores. Without `--ranges`, it takes 0.02.
+
+With 20,000 simulated samples and 100 branches, I stopped it after a minute on these checks, on an else-if chain, on a loop with 100 ways back to its top, and on a state machine. 100 separate ifs took a second.
+
+### Known gaps, for the owner to decide
+- **Should the report say when the samples don't fit the skid?** README.md warns that a wrong skid gives wrong ranges, but the report doesn't. With `--min-skid 0 --max-skid 0`, the demo's 13% way to `miss` is printed as 38.9%, with a range of `28-52%`. The only hint is that `hit` and `done` always run together, yet their estimates are 41,500 and 1,205,000.
+- **Should a label that's joined to the register by a typo be refused?** `switch r;a, b` is accepted, since only whole words are checked. The way to `a` is dropped, so `a` is printed as `unreachable`, even with samples in it.
