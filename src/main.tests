@@ -317,6 +317,41 @@ test "a branch whose register was forgotten is refused" with scenarios {
 
 const never_late = "--period 100 --min-skid 0 --max-skid 0 --routes 0"
 
+test "a label that's joined to the register by a typo is refused" with scenarios {
+  (code, message) = each(
+    ("fn pick\nload\nswitch r;a, b\na:\nret\nb:\nret\n", "line 3: 'a'"),
+    ("fn pick\nload\nswitch r.low, high\nlow:\nret\nhigh:\nret\n", "line 3: 'low'"),
+    ("fn scan\ntop.1:\nload\nbranch [top.1], done\ntop:\nadd\ndone:\nret\n", "line 4: 'top.1'"),
+  )
+  expect_refusal(
+    code,
+    "2 5\n3 5\n",
+    "{message} is a label, but the first operand has to be a register",
+  )
+}
+
+test "a register's name can have a label's inside it" with scenarios {
+  expect_report(
+    "fn pick\nload\nswitch [ra+b_1], a, b\na:\nret\nb:\nret\n",
+    "--period 100 --min-skid 0 --max-skid 0",
+    "0 14\n2 1\n3 3\n",
+    """
+      18 samples, one every 100 cycles, landing 0 instructions late
+
+      fn pick: 18 samples (100.0%), 200 entries
+        block  cycles  landed  shifted  estimate  count  basis    goes to   times  chance
+        @0          7      14     14.0       200    200  sampled  a            50   25.0%
+                                                                  b           150   75.0%
+        a           2       1      1.0        50     50  sampled  (return)     50
+        b           2       3      3.0       150    150  sampled  (return)    150
+
+        runs  cycles  likely route (? is inferred)
+         150       9  @0 > b > (return)
+          50       9  @0 > a > (return)
+      """,
+  )
+}
+
 test "a register can share its name with another function's label" with scenarios {
   expect_report(
     """
