@@ -111,3 +111,36 @@ test "each label that's given to a branch or a switch is a target, or the code i
   given: List<Size> = words.filter_map(word => [Word.above, Word.here, Word.below].find(word))
   expect functions[0].instructions[1].target_offsets == given
 }
+
+// Each piece is one character.
+const joining: List<Text> = ["a", "b", "r", "1", "_", "é"]
+const parting: List<Text> = [".", ".", " ", ";", "[", "+", "-", "→", "\u{a0}"]
+const label_names: List<Text> = ["a", "b", "ab", "a.b", "a.1", "a.", ".b", ".", "1", "_a", "a..a"]
+
+type Pieces = List<u8> where 1 <= it.size <= 8
+
+// This tries every stretch of the operand, from the left and then from the longest.
+fn first_standing_apart(pieces: [Text], labels: [Text]) -> Text? {
+  for start in 0..pieces.size {
+    for end in reverse start + 1..=pieces.size {
+      touching = [start - 1, end].filter_map(at => pieces.get(at).map(piece => copy piece))
+      name = pieces[start..end].join("")
+      if labels.has(name) and touching.all(piece => parting.has(piece)) { return name }
+    }
+  }
+
+  none
+}
+
+test "a first operand is refused just if a label stands apart in it" (drawn: Pieces, kept: u16) {
+  labels = label_names.filter(name => (Int(kept) >> (label_names.find(name) else 0)) & 1 == 0)
+  choices = joining + parting + ["a", "a", "b"]
+  pieces = drawn.map(piece => copy choices[piece % choices.size])
+  line = "{each("branch", "switch")} {pieces.join("")}, end"
+  expect complaint("fn f\n{line}\n{labels.map(name => "{name}:\n").join("")}end:\nret")
+    == if first_standing_apart(pieces, labels) is some(name) {
+      "line 2: '{name}' is a label, but the first operand has to be a register"
+    } else {
+      "accepted"
+    }
+}
