@@ -11,7 +11,7 @@
 5. The counts are adjusted no more than they have to be. If a function's estimates agree, and the samples that crossed its branches don't favor other ways, its counts are those estimates.
 6. The counts describe runs that could have happened: a block that was sampled ran, and a block that ran was reached from its function's entry.
 7. A function's counts stand for the time that was sampled in it, no more and no less: counts times cycles add up to its samples times the period. The only exceptions are rounding to whole runs, the fewest runs that a sampled block forces, unfinished runs, and samples in dead code. A loop gets no forced run of its own if the run that's forced for another loop goes through it anyway. Beyond that, loops with several ways in may get more than the fewest runs.
-8. No label that I give to a `branch` or a `switch` is silently dropped. It's one of that block's ways, or my code is refused.
+8. No label that I give to a `branch` or a `switch` is silently dropped. It's one of that block's ways, or my code is refused. That includes one that stands apart in the first operand.
 9. Every printed chance lies within its range, and every range within 0 to 100%.
 10. Neither `--ranges` nor `--top` changes a count, chance or label of a function that's shown, or which routes it has.
 11. On simulated runs with the right skid, at least nine ranges in ten hold the true chance, whether functions have 30 samples or 20,000.
@@ -39,7 +39,7 @@
 - Where no samples tell two ways of a branch apart, the one that adds fewer cycles gets all of the runs, and a tie goes to either. The same input always gives the same report.
 - A branch that never ran has no probabilities. Only a way that was never or always taken shows 0.0% or 100.0%.
 - Several labels on one instruction name one block, by the first of them. Several ways from a branch to one block are one edge.
-- A label that's any word of a `branch`'s or a `switch`'s first operand is refused, as in `switch r low, high`. Any other mistake in that function's body is reported first.
+- A label that stands apart in a `branch`'s or a `switch`'s first operand is refused, as README.md says. The letters and digits that can touch it are those of any script, so `éa` is a register. Any other mistake in that function's body is reported first.
 - A range runs from the lowest to the highest chance of any balanced counts, whole or not, that make the function's samples at least a seventh as likely as the likeliest counts do. Unfinished runs are free too, so that it doesn't depend on the period. Samples outside the code or in dead code play no part, and any other that no path leads to is time in its own block.
 - A range's ends are rounded outward to whole percents, and then widened to hold the report's own chance. That's the exact share, so 1 run in 99 needs 2%, though it's printed as 1.0%.
 - A branch that ran is decided if one way's printed range starts above the end of each other way's. `(unfinished)` has no range, and no say in that. A `branch` or `switch` whose ways all go to one block has no chances, and isn't counted as a branch.

@@ -85,7 +85,7 @@ On four cores, twenty such functions take 1 to 2 seconds, or 9 with a skid of up
 ## The input
 In both files, `#` starts a comment.
 
-**Code** has `fn NAME`, `LABEL:` or one instruction on each line, as in demo/stream.asm. Instructions have the addresses 0, 1, 2 and so on through the file. A label belongs to its function, which has to end with `ret`, `jump` or `switch`. The register of a `branch` or a `switch` can't share its name with a label of its function, so code that leaves out the register, or the comma after it, is refused. Otherwise, operands other than labels aren't read.
+**Code** has `fn NAME`, `LABEL:` or one instruction on each line, as in demo/stream.asm. Instructions have the addresses 0, 1, 2 and so on through the file. A label belongs to its function, which has to end with `ret`, `jump` or `switch`. The first operand of a `branch` or a `switch` is refused if a label of its function appears in it with no letter, digit or `_` touching it, as `a` does in `switch r;a, b`. The message names the leftmost such label, and of those the longest. `ra` stays a register, so `switch ra, b` has no way to `a`. Otherwise, operands other than labels aren't read.
 
 | Cycles | Instructions |
 |-|-|
@@ -139,7 +139,7 @@ On four cores, 10,000 functions with 1.1 million instructions and 2 million samp
 
 **Only tested**
 - Valid input passes those checks.
-- Each label that's given to a `branch` or a `switch` is one of its targets, or the code is refused.
+- Each label that's given to a `branch` or a `switch` is one of its targets, or the code is refused. A first operand is refused just if a label stands apart in it.
 - Shifting loses no weight, and matches a plain version that lists every path.
 - The flow matches a search of all small flows.
 - Estimates that agree are the counts, however many samples crossed each branch in the same proportions. From samples to report, that's drawn with samples that only one block could have fired.

@@ -1,5 +1,6 @@
 // Reads the machine's code from its text form, which README.md describes. Only the labels among an
 // instruction's operands are read, since registers and constants don't change where it can go.
+import unicode
 import ./machine {
   Function, Instruction, Label, Opcode, are_in_order, has_valid_targets, is_labeled,
 }
@@ -127,7 +128,8 @@ fn parse_function(header: Line, body: [Line], address: Size) -> Function {
   }
 
   // This comes last, since any other mistake in a line is reported before it.
-  for line in body { check_register(line, offsets) }
+  label_sizes = Set.of(labels.map(label => label.name.size)).keys().sorted()
+  for line in body { check_register(line, offsets, label_sizes) }
 
   Function(name, address, instructions, labels)
 }
@@ -167,13 +169,28 @@ fn parse_instruction(line: Line, offsets: Map<Text, Size>) -> Instruction {
 }
 
 // A label in the register's place would be dropped from the ways. It gets there if the register is
-// left out, or the comma after it.
-fn check_register(line: Line, offsets: Map<Text, Size>) {
+// left out, or the comma after it is missing or mistyped. `label_sizes` has the sizes of the
+// labels' names, in order, so that a long operand needn't be tried at every size.
+fn check_register(line: Line, offsets: Map<Text, Size>, label_sizes: [Int]) {
   (word, operands) = first_word(line.text)
   if word is not "branch" | "switch" { return }
-  for name in operands.cut(',').0.words() {
-    if offsets.has(name) { fail line.invalid(:label_as_register(name)) }
+
+  operand = operands.cut(',').0
+  var is_touched = false
+  for (start, character) in unicode.char_indices(operand) {
+    if replace(edit is_touched, joins_a_name(character)) { continue }
+    for size in reverse label_sizes {
+      name = operand.slice(start, start + size) else continue
+      stands_apart =
+        not (operand.decode_char(start + size) is some((next, _)) and joins_a_name(next))
+      if stands_apart and offsets.has(name) { fail line.invalid(:label_as_register(name)) }
+    }
   }
+}
+
+// A label's name that one of these touches is just a part of a longer name, as a is in ra.
+fn joins_a_name(character: Char) -> Bool {
+  unicode.is_letter(character) or unicode.is_digit(character) or character == '_'
 }
 
 // Returns the first word, and the rest of the text.
