@@ -1,0 +1,60 @@
+#!/usr/bin/env python3
+"""Runs the built program, $PROGRAM, on small functions whose ranges are hard to find quickly."""
+import os
+import re
+import resource
+import subprocess
+
+CORES = 4
+
+
+def run(name, body, seconds, samples=None, options=()):
+    """Returns the printed ranges. There are 100 samples at every address, unless they're given."""
+    size = sum(not line.endswith(":") for line in body.splitlines())
+    with open("speed.asm", "w") as code:
+        code.write(f"fn {name}\n{body}")
+    lines = "".join(f"{at} {count}\n" for at, count in samples or [(at, 100) for at in range(size)])
+
+    # Other scripts run beside this one, so the limit is on the time that the cores spend on it.
+    def limit_time():
+        resource.setrlimit(resource.RLIMIT_CPU, (CORES * seconds, CORES * seconds))
+
+    before = resource.getrusage(resource.RUSAGE_CHILDREN).ru_utime
+    command = [os.environ["PROGRAM"], "speed.asm", "-", "--ranges", *options]
+    done = subprocess.run(command, input=lines, capture_output=True, text=True, preexec_fn=limit_time)
+    spent = resource.getrusage(resource.RUSAGE_CHILDREN).ru_utime - before
+    print(f"{name}: {spent / CORES:.1f} s on each of {CORES} cores", flush=True)
+    assert done.returncode == 0, f"{name} failed, or took over {seconds} s: {done.stderr}"
+    return [(int(low), int(high)) for low, high in re.findall(r"(\d+)-(\d+)%", done.stdout)]
+
+
+def both_ways(to_bad):
+    return [ends for low, high in to_bad for ends in [(100 - high, 100 - low), (low, high)]]
+
+
+def from_zero(*runs):
+    return [(0, high) for high, times in runs for _ in range(times)]
+
+
+# The ranges here are those of a search that took minutes, and climbed from a start for every way.
+checks = "load r\ncmp r\nbranch r, bad\n" * 100 + "ret\nbad:\nret\n"
+assert run("checks", checks, 10) == both_ways(
+    [(7, 27)]
+    + from_zero((11, 1), (8, 1), (7, 1), (6, 2), (5, 3), (4, 8), (3, 66), (4, 8), (5, 3), (6, 2))
+    + from_zero((7, 1), (8, 1), (12, 1))
+    + [(23, 48)]
+)
+
+labels = ", ".join(f"op{index}" for index in range(20))
+handlers = "".join(f"op{index}:\nload r\nadd r\nswitch r, {labels}, halt\n" for index in range(20))
+assert run("handlers", handlers + "halt:\nret\n", 30) == (
+    from_zero((76, 1), (94, 19), (36, 1)) + from_zero((100, 20), (47, 1)) * 19
+)
+
+# Each check sends 100 of the 13,100 entries to bad.
+falling = [(3 * index, 786 - 6 * index) for index in range(100)] + [(300, 62), (301, 200)]
+never_late = ["--period", "100", "--min-skid", "0", "--max-skid", "0"]
+assert run("never_late", checks, 10, falling, never_late) == both_ways(
+    from_zero((9, 1), (8, 13), (9, 20), (10, 15), (11, 11), (12, 9), (13, 8), (14, 6), (15, 5))
+    + from_zero((16, 4), (17, 4), (18, 2), (19, 1), (27, 1))
+)
