@@ -1,6 +1,7 @@
 #!/usr/bin/env python3
 """Runs the built program, $PROGRAM, on small functions whose ranges are hard to find quickly."""
 import os
+import random
 import re
 import resource
 import subprocess
@@ -54,7 +55,31 @@ assert run("handlers", handlers + "halt:\nret\n", 30) == (
 # Each check sends 100 of the 13,100 entries to bad.
 falling = [(3 * index, 786 - 6 * index) for index in range(100)] + [(300, 62), (301, 200)]
 never_late = ["--period", "100", "--min-skid", "0", "--max-skid", "0"]
-assert run("never_late", checks, 10, falling, never_late) == both_ways(
+assert run("never_late", checks, 15, falling, never_late) == both_ways(
     from_zero((9, 1), (8, 13), (9, 20), (10, 15), (11, 11), (12, 9), (13, 8), (14, 6), (15, 5))
     + from_zero((16, 4), (17, 4), (18, 2), (19, 1), (27, 1))
 )
+
+
+def hundred_checks(targets, after=""):
+    """Each has a label, and branches to its target."""
+    steps = (f"c{index}:\nload r\ncmp r\nbranch r, {to}\n" for index, to in enumerate(targets))
+    return "".join(steps) + "ret\n" + after
+
+
+# However 100 branches are joined, they have the same time.
+rng = random.Random(1)
+cases = "".join(f"case{index}:\nload r\nadd r\njump end\n" for index in range(100))
+ladder = "".join(f"undo{index}:\nload r\nstore r\n" for index in reversed(range(100)))
+shapes = {
+    "else_if": hundred_checks([f"case{index}" for index in range(100)], cases + "end:\nret\n"),
+    "cleanup_ladder": hundred_checks([f"undo{index}" for index in range(100)], ladder + "ret\n"),
+    "retries": hundred_checks(["c0"] * 100),
+    "state_machine": hundred_checks([f"c{rng.randrange(100)}" for _ in range(100)]),
+    "jumps_ahead": hundred_checks(
+        [f"c{rng.randrange(index + 2, 100)}" for index in range(98)] + ["bad"] * 2, "bad:\nret\n"
+    ),
+}
+
+for name, body in shapes.items():
+    assert len(run(name, body, 15)) == 200
