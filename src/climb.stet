@@ -4,7 +4,7 @@
 // away in stages. So every step ends at counts that balance, and whose score is real.
 import ./circuit { Cycles, Way }
 import ./likelihood { Likelihood }
-import ./sparse { Factor, Symmetric, Vector }
+import ./sparse { Factor, Sum, Symmetric, Term, Vector }
 
 // The part of a sample that each arc has at first, and how much it shrinks at each stage.
 const first_barrier = 0.003
@@ -98,19 +98,19 @@ data Hill { rises: Vector, bends: Symmetric, scales: List<F64> }
 
 fn Climber.hill(self, flows: [F64], cycles: Cycles, barrier: F64) -> Hill {
   var slopes = @model.slopes(flows), rises = Vector.zero(), bends = Symmetric.zero(cycles.count)
+  var others = Sum(cycles.count)
   for arc, shares in cycles.shares {
     for share in shares.terms {
       rises.add_at(share.index, share.value * (slopes.rises[arc] + barrier))
     }
 
+    // A product costs the square of the cycles through an arc, so there's just one for each arc.
     slopes.bends[arc].add_at(arc, barrier)
-    for bend in slopes.bends[arc].terms {
-      bends.add_products(
-        shares,
-        cycles.shares[bend.index],
-        if bend.index == arc { bend.value / 2.0 } else { bend.value },
-      )
+    for Term { index, value } in slopes.bends[arc].terms {
+      others.add(cycles.shares[index], if index == arc { value / 2.0 } else { value })
     }
+
+    bends.add_products(shares, others.finish(), 1.0)
   }
 
   Hill { rises, scales: bends.diagonal().map(bend => bend.abs() + barrier), bends }

@@ -194,10 +194,13 @@ fn Likelihood.growth_of_landings(
 
       var of_rest = copy growth[hop.from]
       of_rest.add_at(choice.onward, -waiting[hop.from])
+      of_rest.drop_zeros()
       slopes.bend(of_chance, of_rest, -later_worth[delay + 1][hop.to])
       slopes.bend(of_rest, of_chance, -later_worth[delay + 1][hop.to])
     }
 
+    // A block's runs cancel out of the samples that cross its own branch.
+    for edit each in next { each.drop_zeros() }
     swap(edit growth, edit next)
   }
 
