@@ -74,7 +74,9 @@ This is how often ranges held the true chance, in 60 simulated functions of abou
 | 1,000 | 96.8% | 37 points |
 | 20,000 | 96.7% | 11 points |
 
-On four cores, twenty such functions take 1 to 2 seconds, or 9 with a skid of up to 16. One function with 100 branches takes 5 seconds, one with 300 takes 50 seconds and 120 MB, and a switch with 250 cases takes 17 seconds. That grows at least with the square of the branches, so thousands would take hours. For a whole service, add `--top`: the hottest 20 of 10,000 functions take 3.5 seconds with ranges, and 0.4 without.
+On four cores, twenty such functions take 1 to 2 seconds, or 9 with a skid of up to 16. One function with 100 branches takes about 5 seconds, whether they're nested, share an exit or form a state machine. One with 300 takes 50 seconds and 120 MB, and a switch with 250 cases takes under a second. That grows at least with the square of the branches, so thousands would take hours.
+
+**The slowest shapes** have many ways into the same blocks, as when each handler of an interpreter can go to every other. Twenty handlers of three instructions take 11 seconds, and that grows with about the seventh power of their number. It's worst if the blocks are so short that a late sample can enter one and then cross its branch: with the default skid, twenty handlers of two instructions take 3 minutes, and 100 such checks that go back to one top take 30 seconds. For a whole service, add `--top`: the hottest 20 of 10,000 functions take 3.5 seconds with ranges, and 0.4 without.
 
 **Limits**
 - A distant fit can be missed. Late samples can suit several sets of counts that are far apart, and the search only climbs from a number of starts. Missing one can leave a range too narrow, or too wide if it was the likeliest. That can't happen with no skid, and is likeliest with a long one across many short blocks. A separate search was run once on 8,200 random functions, with up to about a dozen branches and 5 to 100 samples. It agreed on every end, to a tenth of a point before rounding, in all but two functions.
@@ -150,6 +152,7 @@ On four cores, 10,000 functions with 1.1 million instructions and 2 million samp
 - In 100 drawn functions, samples with no noise give counts that explain them, to within the noise that real ones would have. That doesn't hold for all code: see bug 1 in REVIEWS.md.
 - The counts are near the true ones on a simulated machine. The demo's are within 20,000 runs of those that a separate search finds likeliest for its samples.
 - A range's ends match those for a coin where the ways cost the same, and those of a scan of every chance in functions with two branches. The likelihood behind them matches a plain version.
+- The ranges of 100 branches take seconds in six shapes, and so do those of twenty handlers. A function is only searched from a single start if its samples have a single peak.
 - At least nine ranges in ten hold the true chance on a simulated machine, with 30 to 20,000 samples in a function.
 - The `undecided` line and the `~` marks follow from the printed ranges, and `--ranges` changes no other cell or route. That's drawn up to 16 steps.
 - `--top` prints the start of the whole report, and adds up what's left.

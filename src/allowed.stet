@@ -29,8 +29,13 @@ pub type Search { climber: Climber, needed: F64, peaks: List<Fit>, restarts: Lis
 
 // There have to be some samples.
 pub fn Search.new(take model: Likelihood) -> Search {
-  ways = model.circuit.branch_ways()
   climber = Climber(model)
+  if climber.model.has_one_peak {
+    only = climber.peak(climber.floor)
+    return Search { climber, needed: least_allowed(only.score), peaks: [only], restarts: [] }
+  }
+
+  ways = climber.model.circuit.branch_ways()
   var rng = random.new(1)
   drawn = List.filled_by(
     if ways.size <= small_function_ways { drawn_starts } else { 0 },
@@ -51,7 +56,7 @@ pub fn Search.new(take model: Likelihood) -> Search {
     if both.score > best.score { best = both }
   }
 
-  needed = best.score - odds.ln() - climb.rounding(best.score)
+  needed = least_allowed(best.score)
   peaks.append(pushed)
   peaks.push(best)
   peaks.retain(peak => peak.score >= needed)
@@ -59,6 +64,8 @@ pub fn Search.new(take model: Likelihood) -> Search {
   restarts.extend(drawn.first_items(restarts_per_end))
   Search { climber, needed, peaks, restarts }
 }
+
+fn least_allowed(best: F64) -> F64 { best - odds.ln() - climb.rounding(best) }
 
 // The peak that's furthest out may be a low one, whose slopes end sooner than a higher one's.
 fn highest_distinct(peaks: [Fit]) -> List<List<F64>> {
@@ -88,10 +95,12 @@ pub fn Search.end(self, way: Way, side: Side) -> Percent {
   // A climb from far away could miss, so the last word goes to one from the percent before.
   while next < 100 {
     furthest = @reach(furthest.flows, heading, next) else @reach_anew(heading, next) else break
-    var reached = next
+    var reached = next, stride = 1
     next = 100
     while reached + 1 < next {
-      middle = (reached + next) / 2
+      // Most ends are either near or all the way out, and a climb that fails costs the most.
+      middle = if next == 100 { 99 } else { min(reached + stride, (reached + next) / 2) }
+      stride *= 2
       if @reach(furthest.flows, heading, middle) is some(fit) {
         (furthest, reached) = (fit, middle)
       } else {

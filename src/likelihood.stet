@@ -21,6 +21,7 @@ data Stray { block: Source, samples: F64 }
 // `landed` has the samples at each offset that a path leads to.
 pub type Likelihood {
   pub readonly circuit: Circuit,
+  pub readonly has_one_peak: Bool,
   late_by: Skid,
   sources: List<Source?>,
   choices: List<Choice?>,
@@ -37,12 +38,14 @@ pub fn Likelihood.new(
 ) -> Likelihood {
   require by_offset.size == function.instructions.size
 
+  hops = skid.list_hops(function, graph, List.filled(graph.edges.size, 0))
   var model = Likelihood {
     circuit: Circuit(graph),
+    has_one_peak: not can_mix(graph, hops, by_offset.size, late_by),
     late_by,
     sources: List<Source?>.filled(by_offset.size, none),
     choices: List<Choice?>.filled(graph.edges.size, none),
-    hops: skid.list_hops(function, graph, List.filled(graph.edges.size, 0)),
+    hops,
     landed: List.filled(by_offset.size, 0.0),
   }
 
@@ -77,6 +80,32 @@ pub fn Likelihood.new(
   }
 
   model
+}
+
+// Returns whether a late sample can pass a join or an unfinished exit, and then cross a branch.
+// Only then does it depend on a product of flows. Without any such, the score is concave.
+fn can_mix(graph: Graph, hops: [Hop], size: Size, late_by: Skid) -> Bool {
+  var ways_in = List.filled(size, 0), has_passed = List.filled(size, false)
+  ways_in[0] = 1  // This is the function's entry.
+  for block in graph.blocks {
+    if not block.is_reachable { continue }
+    has_passed[block.end - 1] = block.exit == :unfinished
+    for edge in graph.edges[block.first_edge..block.end_edge] {
+      ways_in[graph.blocks[edge.to].start] += 1
+    }
+  }
+
+  for _ in 0..late_by.most {
+    var later = copy has_passed
+    for hop in hops {
+      if has_passed[hop.from] and hop.edge is not none { return true }
+      if has_passed[hop.from] or ways_in[hop.to] > 1 { later[hop.to] = true }
+    }
+
+    has_passed = later
+  }
+
+  false
 }
 
 // The samples that play a part.

@@ -1,5 +1,5 @@
 import random
-import ./helpers { Input, Step, generated_function }
+import ./helpers { Input, Step, function_of, generated_function }
 import ./likeliest
 
 fn small_input(steps: [Step], edit rng: random.Rng) -> Input {
@@ -69,4 +69,29 @@ test "the slopes match small changes in the score" (steps: List<Step>, seed: u32
   )
   expect ((scores[2] - scores[0]) / (2.0 * step)).is_near(rise, 1.0e-6 * size)
   expect ((2.0 * scores[1] - scores[0] - scores[2]) / (step * step)).is_near(bend, 1.0e-4 * size)
+}
+
+test "a score that's said to have one peak is concave" (steps: List<Step>, seed: u32) {
+  var rng = random.new(seed)
+  for _ in 0..8 {
+    input = small_input(steps.first_items(1 + rng.below(steps.size + 1)), edit rng)
+    model = Likelihood(input.function, Graph(input.function), input.by_offset, input.late_by)
+    if not model.has_one_peak { continue }
+
+    // It is if the samples of two sets of counts together are the sum of each one's.
+    one = model.circuit.draw(edit rng)
+    other = model.circuit.draw(edit rng)
+    (first, second) = (model.forecast(one).expected, model.forecast(other).expected)
+    both = model.forecast(List.filled_by(one.size, arc => one[arc] + other[arc])).expected
+    for at, samples in both {
+      expect samples.is_near(first[at] + second[at], 1.0e-9 * samples)
+    }
+  }
+}
+
+test "there's one peak until a late sample can get from a join across a branch" {
+  function = function_of("top:\nload\nadd\nbranch r, top\nret")
+  most = each(0..=16)
+  model = Likelihood(function, Graph(function), [1, 1, 1, 1], Skid { least: 0, most })
+  expect model.has_one_peak == (most <= 3)
 }

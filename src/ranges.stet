@@ -78,10 +78,18 @@ fn has_chances(found: Profile, index: Size) -> Bool {
 fn allowed_ranges(search: Search, block: Block, ways: [Way]) -> List<Range> {
   highs = parallel.map(ways[..block.end_edge - block.first_edge], way => search.end(way, :high))
 
-  // Of just two ways, one is lowest where the other is highest.
-  parallel.filled_by(highs.size, way => Range {
-    low: if ways.size == 2 { 100 - highs[1 - way] } else { search.end(ways[way], :low) },
-    high: highs[way],
+  parallel.filled_by(highs.size, way => {
+    // Of just two ways, one is lowest where the other is highest. Of more, that's so if the other
+    // can have all of the runs.
+    low = if ways.size == 2 {
+      100 - highs[1 - way]
+    } else if any other, high in highs { other != way and high == 100 } {
+      0
+    } else {
+      search.end(ways[way], :low)
+    }
+
+    Range { low, high: highs[way] }
   })
 }
 
