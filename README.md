@@ -76,7 +76,7 @@ This is how often ranges held the true chance, in 60 simulated functions of abou
 
 On four cores, twenty such functions take 1 to 2 seconds, or 9 with a skid of up to 16. One function with 100 branches takes about 5 seconds, whether they're nested, share an exit or form a state machine. One with 300 takes 50 seconds and 120 MB, and a switch with 250 cases takes under a second. That grows at least with the square of the branches, so thousands would take hours.
 
-**The slowest shapes** have many ways into the same blocks, as when each handler of an interpreter can go to every other. Twenty handlers of three instructions take 11 seconds, and that grows with about the seventh power of their number. It's worst if the blocks are so short that a late sample can enter one and then cross its branch: with the default skid, twenty handlers of two instructions take 3 minutes, and 100 such checks that go back to one top take 30 seconds. For a whole service, add `--top`: the hottest 20 of 10,000 functions take 3.5 seconds with ranges, and 0.4 without.
+**The slowest shapes** have many ways into the same blocks, as when each handler of an interpreter can go to every other. Twenty handlers of three instructions take 11 seconds, and that grows with about the sixth power of their number. It's worst if the blocks are so short that a late sample can enter one and then cross its branch: with the default skid, twenty handlers of two instructions take 3 minutes, and 100 such checks that go back to one top take 30 seconds. For a whole service, add `--top`: the hottest 20 of 10,000 functions take 3.5 seconds with ranges, and 0.4 without.
 
 **Limits**
 - A distant fit can be missed. Late samples can suit several sets of counts that are far apart, and the search only climbs from a number of starts. Missing one can leave a range too narrow, or too wide if it was the likeliest. That can't happen with no skid, and is likeliest with a long one across many short blocks. A separate search was run once on 8,200 random functions, with up to about a dozen branches and 5 to 100 samples. It agreed on every end, to a tenth of a point before rounding, in all but two functions.
