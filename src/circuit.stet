@@ -56,19 +56,41 @@ pub fn Circuit.arcs_of(self, block: Size) -> read BlockArcs {
   @blocks[block] else panic("a dead block has no arcs")
 }
 
-// Sends each arc's amount around the shortest cycle through it.
-pub fn Circuit.circulate(self, amounts: [F64], lengths: [u32]) -> List<F64> {
-  var flows = List.filled(@arcs.size, 0.0)
-  for arc, amount in amounts { @add_cycle(edit flows, arc, amount, lengths) }
+// Sends one run through each arc, by the shortest paths from the entry and on to an exit.
+pub fn Circuit.everywhere(self) -> List<F64> {
+  var flows = List.filled(@arcs.size, 1.0)
+  add_paths(edit flows, @links, @arcs.map(((from, _)) => from))
+  add_paths(edit flows, @links.reversed(), @arcs.map(((_, to)) => to))
   flows
+}
+
+// Adds a run from the callers to each of the ends. The paths form a tree, so they're added up from
+// its leaves.
+fn add_paths(edit flows: [F64], links: graphs.Network, ends: [Int]) {
+  // allow(slow-guard): there's only one start to check
+  paths = links.shortest_paths([callers], List.filled(flows.size, u32(1)))
+  var runs = List.filled(links.graph.node_count, 0.0)
+  var order = List.filled_by(runs.size, node => node)
+  for node in ends { runs[node] += 1.0 }
+  order.retain(node => node != callers and paths.cost(node) is not none)
+  order.sort_by_int(node => -(paths.cost(node) else panic("it was reached")))
+  for node in order {
+    (before, arc) = paths.last_step(node) else panic("only the callers have no way in")
+    flows[arc] += runs[node]
+    runs[before] += runs[node]
+  }
 }
 
 // Returns flows in which some ways are far hotter than others.
 pub fn Circuit.draw(self, edit rng: random.Rng) -> List<F64> {
   amounts = @arcs.map(_ => (3.0 * rng.normal()).exp())
-  @circulate(amounts, @arcs.map(_ => u32(1) << rng.below(16)))
+  lengths = @arcs.map(_ => u32(1) << rng.below(16))
+  var flows = List.filled(@arcs.size, 0.0)
+  for arc, amount in amounts { @add_cycle(edit flows, arc, amount, lengths) }
+  flows
 }
 
+// Sends an amount around the shortest cycle through an arc.
 fn Circuit.add_cycle(self, edit flows: [F64], arc: Size, amount: F64, lengths: [u32]) {
   (from, to) = @arcs[arc]
   back = @links.shortest_path(to, from, lengths) else panic("a live block can reach an exit")

@@ -24,6 +24,12 @@ fn expect_balance(graph: Graph, circuit: Circuit, flows: [F64]) {
   expect flows.all(flow => flow > 0.0)
 }
 
+test "there are flows that balance and use every arc" (steps: List<Step>) {
+  graph = Graph(generated_function(steps))
+  circuit = Circuit(graph)
+  expect_balance(graph, circuit, circuit.everywhere())
+}
+
 test "any way can be given any chance, by flows that balance" (steps: List<Step>, seed: u32) {
   var rng = random.new(seed)
   graph = Graph(generated_function(steps))

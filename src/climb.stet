@@ -31,9 +31,7 @@ pub data Pin { way: Way, chance: F64 }
 pub type Climber { pub readonly model: Likelihood, pub readonly floor: List<F64> }
 
 pub fn Climber.new(take model: Likelihood) -> Climber {
-  size = model.circuit.arcs.size
-  everywhere = model.circuit.circulate(List.filled(size, 1.0), List.filled(size, u32(1)))
-  floor = model.scaled(everywhere, first_barrier * F64(size))
+  floor = model.scaled(model.circuit.everywhere(), first_barrier * F64(model.circuit.arcs.size))
   Climber { model, floor }
 }
 
