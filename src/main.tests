@@ -1,5 +1,6 @@
 // These tests run the real main on a simulated machine.
 import server/scenarios { CommandResult, run_command }
+import ./printed
 
 fn with_tool(scene: fn()) {
   files = [("code", "fn f\n  ret\n"), ("samples", "0 2\n7\n"), ("bad", "fn f\n  fly\n")]
@@ -1126,4 +1127,25 @@ test "--round takes only a whole number from 1 to a billion" with scenarios {
     refused = run_command("code samples --round {wrong}".trim())
     expect refused.exit_code == 2 and refused.stdout == "" and refused.stderr.contains("--round")
   })
+}
+
+// Compares the chance of each branch's first way with its bounds, in a function that has settled.
+fn expect_chances(code: Str, options: Str, lines: Str, bounds: [(F64, F64)]) {
+  scenarios.run(main, autostart: false, files: [("code", code.bytes)], () => {
+    report = run_command("code - {options}".trim(), input: lines).stdout
+    expect not report.contains("not settled")
+    for index, (low, high) in bounds {
+      row = printed.sections(report)[0].rows[index]
+      expect low <= 100.0 * F64(row.ways[0].times) / F64(row.count) <= high
+    }
+  })
+}
+
+test "a loop that's seldom entered has chances that its samples allow" with scenarios {
+  expect_chances(
+    "fn f\nload r\nbranch r, done\nspin:\nsub r\nbranch r, spin\ndone:\nload r\nret\n",
+    "",
+    "1 133333\n2 53333\n3 55000\n4 163333\n5 795000\n",
+    [(3.7, 6.3), (87.2, 92.7)],
+  )
 }
