@@ -1149,3 +1149,12 @@ test "a loop that's seldom entered has chances that its samples allow" with scen
     [(3.7, 6.3), (87.2, 92.7)],
   )
 }
+
+test "counts that the rounds leave unsettled still get chances that are allowed" with scenarios {
+  expect_chances(
+    "fn f\nbranch r, b\na:\nadd r\nbranch r, a\nb:\nret\n",
+    "--min-skid 4 --max-skid 8",
+    "1 491\n2 2711\n3 3219020\n",
+    [(8.4, 11.9)],
+  )
+}
