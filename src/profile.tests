@@ -1,5 +1,5 @@
 import random
-import ./helpers { Input, Step, drawn_input, function_of, walked_counts }
+import ./helpers { Input, Step, drawn_input, function_of, generated_function, walked_counts }
 import ./likeliest { Hop }
 import ./simulator { Workload }
 
@@ -134,4 +134,48 @@ test "samples with no noise give counts that explain them, to within the usual n
   // Real samples miss even the true counts by 1 for each address, on average. This is three
   // standard deviations above that.
   expect chi_squared < F64(landed.size) + 3.0 * F64(2 * landed.size).sqrt()
+}
+
+// Short blocks and many branches, in any shape.
+fn tangle(edit rng: random.Rng) -> Function {
+  generated_function(List.filled_by(3 + rng.below(10), _ => match rng.below(16) {
+    0..=5 => Step.add
+    6 => Step.div
+    7 => Step.call
+    8 => Step.ret
+    9 => Step.jump(rng.below(16))
+    10 => Step.switch(rng.below(16), rng.below(16), rng.below(16))
+    else => Step.branch(rng.below(16))
+  }))
+}
+
+// The log of how likely some counts make the samples, less a constant.
+fn plain_score(input: Input, graph: Graph, counts: Counts) -> F64 {
+  var score = 0.0
+  for offset, share in expected_samples(input, graph, counts, 1) {
+    if input.by_offset[offset] > 0 { score += F64(input.by_offset[offset]) * share.ln() }
+  }
+
+  score
+}
+
+// The likeliest counts are at least as likely as the true ones, with noise or without.
+test "in any code, the counts make the samples at least a seventh as likely as the true ones do" {
+  set_time_limit(120s)
+  var rng = random.new(each(0..300))
+  function = tangle(edit rng)
+  graph = Graph(function)
+  truth = walked_counts(graph, 1, edit rng)
+  if truth.entries == 0 { return }
+
+  (least, most) = [(1, 3), (1, 3), (4, 8), (2, 2), (0, 16)][rng.below(5)]
+  var input = Input { function, by_offset: [], late_by: Skid { least, most }, period: 1_000_000 }
+  noise = F64(rng.below(2))
+  input.by_offset = expected_samples(input, graph, truth, 10.pow(4 + rng.below(5))).map(count => {
+    max(count + noise * rng.normal() * count.sqrt(), 0.0).round().to_int(low: 0)
+      else panic("not a count")
+  })
+
+  found = Profile(function, input.by_offset, input.late_by, input.period)
+  expect plain_score(input, graph, truth) - plain_score(input, graph, found.counts) <= 7.0.ln()
 }
