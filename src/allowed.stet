@@ -9,7 +9,7 @@ import ./climb { Climber, Fit, Pin }
 import ./likelihood { Likelihood }
 
 // Allowed counts make the samples at least a seventh as likely as the likeliest do.
-const odds = 7.0
+pub const odds = 7.0
 
 // Late samples can fit several sets of counts that are far apart, so there's more than one climb.
 // Drawn starts seldom suit every part of a large function at once, so only a small one gets them.

@@ -9,7 +9,7 @@ import ./machine { Function, Skid }
 import ./skid { Hop, chance_of, spread_forward }
 import ./sparse { Vector }
 
-// The arc that an instruction runs with.
+// The arc that an instruction runs with, or that of an unfinished exit.
 data Source { arc: Size, cycles: F64 }
 
 // A late sample takes an edge with the first arc's share of the second.
@@ -28,13 +28,16 @@ pub type Likelihood {
   hops: List<Hop>,
   landed: List<F64>,
   strays: List<Stray> = [],
+  unfinished: List<Source> = [],
 }
 
+// `unfinished_cost` is the samples that each unit of flow through an unfinished exit accounts for.
 pub fn Likelihood.new(
   function: Function,
   graph: Graph,
   by_offset: [Size],
   late_by: Skid,
+  unfinished_cost: F64 = 0.0,
 ) -> Likelihood {
   require by_offset.size == function.instructions.size
 
@@ -56,6 +59,10 @@ pub fn Likelihood.new(
         arc: own.runs,
         cycles: F64(function.instructions[at].opcode.cycles),
       }
+    }
+
+    if block.exit == :unfinished {
+      model.unfinished.push(Source { arc: own.ways[own.ways.size - 1], cycles: unfinished_cost })
     }
 
     for edge in block.first_edge..block.end_edge {
@@ -155,6 +162,7 @@ pub fn Likelihood.score(self, flows: [F64]) -> F64 {
     }
   }
 
+  for exit in @unfinished { score -= flows[exit.arc] * exit.cycles }
   for Stray { block, samples } in @strays {
     score += samples * (flows[block.arc] * block.cycles / samples).ln()
   }
@@ -185,6 +193,7 @@ pub fn Likelihood.slopes(self, flows: [F64]) -> Slopes {
     }
   }
 
+  for exit in @unfinished { slopes.rises[exit.arc] -= flows[exit.arc] * exit.cycles }
   for Stray { block, samples } in @strays {
     slopes.rises[block.arc] += samples
     slopes.bends[block.arc].add_at(block.arc, samples)

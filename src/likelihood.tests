@@ -47,7 +47,8 @@ test "two sets of counts compare as they do in a plain version" (steps: List<Ste
 test "the slopes match small changes in the score" (steps: List<Step>, seed: u32) {
   var rng = random.new(seed)
   input = small_input(steps, edit rng)
-  model = Likelihood(input.function, Graph(input.function), input.by_offset, input.late_by)
+  graph = Graph(input.function)
+  model = Likelihood(input.function, graph, input.by_offset, input.late_by, each(0.0, 3.0))
   size = 1.0 + model.samples()
   flows = model.scaled(model.circuit.draw(edit rng), size)
   direction = flows.map(_ => rng.float() - 0.5)

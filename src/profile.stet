@@ -3,6 +3,7 @@ import ./adjust { Network }
 import ./blocks { Graph }
 import ./counts { Counts, are_connected, flow_is_conserved }
 import ./machine { Function, Skid }
+import ./refit { Judge }
 import ./samples { Period }
 import ./shape
 import ./skid { Shifted }
@@ -43,8 +44,24 @@ pub fn Profile.new(
     if has_settled(graph, previous, guess, period) { break }
   }
 
-  shifted = skid.shift_back(function, graph, by_offset, late_by, guess.blocks, guess.edges)
-  counts = adjust.final_counts(graph, landed, shifted, period, guess.blocks)
+  var shifted = skid.shift_back(function, graph, by_offset, late_by, guess.blocks, guess.edges)
+  var counts = adjust.final_counts(graph, landed, shifted, period, guess.blocks)
+
+  // Without a late sample or a branch, there's nothing for a guess to get wrong.
+  if late_by.most > 0 and counts.entries > 0 and graph.blocks.any(block => block.is_branch()) {
+    judge = Judge(function, graph, by_offset, late_by, period)
+    if judge.likelier(counts) is some(better) {
+      new_shifted =
+        skid.shift_back(function, graph, by_offset, late_by, better.blocks, better.edges)
+      new_counts = adjust.final_counts(graph, landed, new_shifted, period, better.blocks)
+
+      // Whole and forced runs can lose all that was gained.
+      if judge.score(new_counts) > judge.score(counts) {
+        (shifted, counts) = (new_shifted, new_counts)
+      }
+    }
+  }
+
   if not counts.is_balanced(graph) { panic("the counts of {function.name} don't balance") }
   if not counts.ran_where_sampled(graph, landed) {
     panic("a sampled block of {function.name} has no runs")

@@ -179,3 +179,13 @@ test "in any code, the counts make the samples at least a seventh as likely as t
   found = Profile(function, input.by_offset, input.late_by, input.period)
   expect plain_score(input, graph, truth) - plain_score(input, graph, found.counts) <= 7.0.ln()
 }
+
+test "a seldom entered loop has the right chances inside an endless one" {
+  // These are just the samples to expect, if 1 lap in 20 enters the loop and 9 in 10 go around.
+  body = "top:\nload\nbranch r, done\nspin:\nsub\nbranch r, spin\ndone:\ncall g\njump top"
+  landed: List<Size> = [1_000_000, 5_000_000, 1_650_000, 1_650_000, 17_700_000, 0]
+  counts = Profile(function_of(body), landed, Skid { least: 1, most: 3 }, 10_000).counts
+  expect (F64(counts.edges[0]) / F64(counts.blocks[0])).is_near(0.05, 0.005)
+  expect (F64(counts.edges[2]) / F64(counts.blocks[1])).is_near(0.9, 0.01)
+  expect counts.entries == 1
+}

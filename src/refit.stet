@@ -1,0 +1,94 @@
+// Checks that a function's samples allow its counts, and finds likelier ones if they don't.
+//
+// Shifting and adjusting move toward likelier counts, but on a shallow slope they can all but stop
+// a long way from the top. A climb doesn't, since it goes by how the slope bends.
+import ./allowed { odds }
+import ./blocks { Graph }
+import ./climb { Climber }
+import ./counts { Counts }
+import ./likelihood { Likelihood }
+import ./machine { Function, Skid }
+import ./samples { Period }
+
+// A step of a climb takes about a tenth of a second with this much work.
+const most_work = 300_000_000
+
+// A score needs every flow to be above 0.
+const least_runs = 1.0e-6
+
+pub type Judge { graph: read Graph, climber: Climber, period: Period }
+
+// Some samples have to be in live code.
+pub fn Judge.new(
+  function: Function,
+  graph: Graph,
+  by_offset: [Size],
+  late_by: Skid,
+  period: Period,
+) -> Judge {
+  // Each unfinished run accounts for a sample, as it does when the counts are adjusted.
+  model = Likelihood(function, graph, by_offset, late_by, unfinished_cost: F64(period))
+  Judge { graph, climber: Climber(model), period }
+}
+
+pub fn Judge.score(self, counts: Counts) -> F64 { @climber.model.score(@flows(counts, least_runs)) }
+
+// The runs of each block and edge. They're rounded, so they needn't balance.
+pub data Guess { blocks: List<Size>, edges: List<Size> }
+
+// Returns runs that are so much likelier than the counts that they rule those out, if it finds any.
+pub fn Judge.likelier(self, counts: Counts) -> Guess? {
+  if work_of(@graph) > most_work { return none }
+  needed = @score(counts) + odds.ln()
+  @guess((try @climber.climb(@flows(counts, 0.0), needed)).flows)
+}
+
+// A climb's matrix has a row for each way, about as long as there are ways that pass over it in the
+// code. An exit passes over all that follows it.
+fn work_of(graph: Graph) -> Int {
+  var changes = List.filled(graph.blocks.size, 0)
+  for edge in graph.edges {
+    changes[min(edge.from, edge.to)] += 1
+    changes[max(edge.from, edge.to)] -= 1
+  }
+
+  var passing = 0, work = 0
+  for index, block in graph.blocks {
+    passing += changes[index] + Int(block.exit is not none)
+    work += passing * passing * (block.end_edge - block.first_edge)
+  }
+
+  work
+}
+
+fn Judge.flows(self, counts: Counts, extra_runs: F64) -> List<F64> {
+  circuit = @climber.model.circuit
+  var runs = List.filled(circuit.arcs.size, 0)
+  runs[0] = counts.entries
+  for index, block in @graph.blocks {
+    own = circuit.blocks[index] else continue
+    edges = counts.edges[block.first_edge..block.end_edge]
+    runs[own.onward] = edges.sum()
+    runs[own.runs] = counts.blocks[index]
+    for way, arc in own.ways { runs[arc] = edges.get(way) else counts.exits[index] }
+  }
+
+  runs.map(count => (F64(count) + extra_runs) / F64(@period))
+}
+
+fn Judge.guess(self, flows: [F64]) -> Guess {
+  runs: List<Size> = flows.map(flow => {
+    (flow * F64(@period)).round().to_int(low: 0) else panic("the sampled time fits in an Int")
+  })
+
+  var guess = Guess { blocks: @graph.blocks.map(_ => 0), edges: @graph.edges.map(_ => 0) }
+  for index, block in @graph.blocks {
+    own = @climber.model.circuit.blocks[index] else continue
+    guess.blocks[index] = runs[own.runs]
+    for edge in block.first_edge..block.end_edge {
+      guess.edges[edge] = runs[own.ways[edge - block.first_edge]]
+    }
+  }
+
+  guess
+}
