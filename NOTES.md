@@ -22,7 +22,7 @@
 ## Other rules
 - A sample is late by a number of instructions in a range that the user gives, each as likely as the others. A `call` or a `ret` takes any interrupt that's waiting, so a sample never leaves its function.
 - The smallest adjustments are those that are smallest next to the sampling noise. Adding up plain differences would give a thinly sampled function no runs at all.
-- Shifting and adjusting take turns until a round moves no block by more than a twentieth of its sampling noise, or for 1,000 rounds. Their counts stand unless a search finds some that make the samples more than seven times as likely. Then the samples are shifted and adjusted once more, by those. In that search each unfinished run accounts for a sample, as rule 7 has it.
+- Shifting and adjusting take turns until a round moves no block by more than a twentieth of its sampling noise, or for 1,000 rounds. Their counts stand unless a search finds some that make the samples more than seven times as likely. Then the samples are shifted and adjusted once more, by those. The search only goes far afield if the nearest fit misses the samples by more than two standard deviations of noise in all, or at one address by what noise gives one function in a thousand. In that search each unfinished run accounts for a sample, as rule 7 has it.
 - A block in which no sample landed is inferred, even if some weight was shifted back to it. Dead code is labeled unreachable instead.
 - Each function is solved by itself, so its entries needn't match its callers' calls.
 - Samples that crossed a branch while late weigh on which way it went. They don't add or remove running time.

@@ -80,11 +80,8 @@ fn highest_distinct(peaks: [Fit]) -> List<List<F64>> {
   found
 }
 
-// Climbs from counts that nearly always take this way.
 fn peak_toward(climber: Climber, from: Fit, way: Way) -> Fit {
-  var start = copy from.flows
-  climber.model.circuit.set_chance(edit start, way, 0.99)
-  climber.peak(start)
+  climber.peak(climber.model.circuit.pushed(from.flows, way))
 }
 
 pub fn Search.end(self, way: Way, side: Side) -> Percent {

@@ -113,6 +113,11 @@ pub fn Circuit.branch_ways(self) -> List<Way> {
   ways
 }
 
+// How many flows can be chosen freely. Those are the entries, and all but one way of each block.
+pub fn Circuit.free_flows(self) -> Int {
+  1 + @blocks.filter_map(own => own?.ways.size).sum(ways => ways - 1)
+}
+
 pub fn Circuit.chance(self, flows: [F64], way: Way) -> F64 {
   flows[way.arc] / flows[@arcs_of(way.block).runs]
 }
@@ -131,6 +136,13 @@ pub fn Circuit.set_chance(self, edit flows: [F64], way: Way, chance: F64) {
     growth = flows[way.arc] / wanted - 1.0
     for arc in others { @add_cycle(edit flows, arc, flows[arc] * growth, lengths) }
   }
+}
+
+// Returns flows that nearly always take this way.
+pub fn Circuit.pushed(self, flows: [F64], way: Way) -> List<F64> {
+  var more = copy flows
+  @set_chance(edit more, way, 0.99)
+  more
 }
 
 // Some flows, split among independent cycles, so that scaling those gives any other flows.

@@ -58,6 +58,7 @@ test "flows split into a cycle for each choice, and each can be scaled" (
   flows = circuit.draw(edit rng)
   cycles = circuit.split(flows)
   expect cycles.count == 1 + circuit.blocks.filter_map(own => own?.ways.size).sum(ways => ways - 1)
+  expect cycles.count == circuit.free_flows()
   for shares in cycles.shares {
     expect shares.dot(List.filled(cycles.count, 1.0)).is_near(1.0, 1.0e-9)
     expect shares.terms.all(share => share.value.abs() <= 1.0)

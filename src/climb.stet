@@ -38,6 +38,12 @@ pub fn Climber.new(take model: Likelihood) -> Climber {
 // Returns the peak above `start`, unless its score is below `needed`. With a pin, it returns the
 // first counts that have that chance and that score. There have to be some samples.
 pub fn Climber.climb(self, start: [F64], needed: F64, pin: Pin? = none) -> Fit? {
+  fit = @ascend(start, needed, pin)
+  if fit.score >= needed { fit } else { none }
+}
+
+// Does the same, but if `needed` is out of reach, returns where that became clear.
+pub fn Climber.ascend(self, start: [F64], needed: F64, pin: Pin? = none) -> Fit {
   var fit = @set_out(start, pin), barrier = first_barrier
   loop {
     for _ in 0..max_steps {
@@ -49,18 +55,12 @@ pub fn Climber.climb(self, start: [F64], needed: F64, pin: Pin? = none) -> Fit? 
 
     // The barrier costs a peak no more than the samples that it adds.
     cost = barrier * F64(fit.flows.size)
-    if fit.score + 2.0 * cost < needed { return none }
-    if cost < precision {
-      return if fit.score >= needed { fit } else { none }
-    }
-
+    if fit.score + 2.0 * cost < needed or cost < precision { return fit }
     barrier /= barrier_cut
   }
 }
 
-pub fn Climber.peak(self, start: [F64]) -> Fit {
-  @climb(start, -F64.infinity()) else panic("any score will do")
-}
+pub fn Climber.peak(self, start: [F64]) -> Fit { @ascend(start, -F64.infinity()) }
 
 fn Climber.set_out(self, start: [F64], pin: Pin?) -> Fit {
   var flows = @model.scaled(start, @model.samples())

@@ -149,19 +149,20 @@ fn Likelihood.forecast(self, flows: [F64]) -> Forecast {
   Forecast { hops, waiting, expected }
 }
 
-// The log of the likelihood, less a constant. An address that's fitted exactly adds 0, so that
+// Returns how much each offset takes from the score. One that's fitted exactly takes 0, so that
 // small differences aren't lost beside a vast number of samples.
-pub fn Likelihood.score(self, flows: [F64]) -> F64 {
-  var score = 0.0
-  for at, expected in @forecast(flows).expected {
-    if @landed[at] == 0.0 {
-      score -= expected
-    } else {
-      ratio = expected / @landed[at]
-      score += @landed[at] * (ratio.ln() - (ratio - 1.0))
-    }
-  }
+pub fn Likelihood.misfits(self, flows: [F64]) -> List<F64> {
+  expected = @forecast(flows).expected
+  List.filled_by(expected.size, at => {
+    if @landed[at] == 0.0 { return expected[at] }
+    ratio = expected[at] / @landed[at]
+    @landed[at] * ((ratio - 1.0) - ratio.ln())
+  })
+}
 
+// The log of the likelihood, less a constant.
+pub fn Likelihood.score(self, flows: [F64]) -> F64 {
+  var score = -@misfits(flows).sum()
   for exit in @unfinished { score -= flows[exit.arc] * exit.cycles }
   for Stray { block, samples } in @strays {
     score += samples * (flows[block.arc] * block.cycles / samples).ln()

@@ -189,3 +189,45 @@ test "a seldom entered loop has the right chances inside an endless one" {
   expect (F64(counts.edges[2]) / F64(counts.blocks[1])).is_near(0.9, 0.01)
   expect counts.entries == 1
 }
+
+// From the counts that the rounds settle on, a climb ends at a lower peak in each of these.
+test "a distant fit is found if the near one misses by more than noise" {
+  (body, landed, least, most) = each<(Text, List<Size>, Int, Int)>(
+    (
+      "branch r, b\na:\nbranch r, c\nb:\nload\nbranch r, b\nload\nadd\nc:\nbranch r, a\nret",
+      [0, 120_412, 257_992, 252_722, 255_372, 254_785, 486_137, 3_119_314],
+      4,
+      8,
+    ),
+    (
+      "branch r, b\nadd\nadd\ndiv\na:\nbranch r, c\nb:\nbranch r, a\nc:\nnop\nret",
+      [0, 0, 0, 0, 39_400, 7456, 67_352, 8_640_930],
+      4,
+      8,
+    ),
+    (
+      "switch r, e, c, b\na:\nbranch r, d\nb:\nload\nc:\nbranch r, a\nd:\nadd\nadd\ne:\nret",
+      [0, 0, 2, 44, 77, 4385, 1_146_581],
+      4,
+      8,
+    ),
+    (
+      "add\na:\nbranch r, a\nb:\nload\nswitch r, a, b, c\nc:\nret",
+      [0, 4624, 1150, 1507, 906],
+      1,
+      3,
+    ),
+  )
+
+  function = function_of(body)
+  input = Input { function, by_offset: landed, late_by: Skid { least, most }, period: 10_000 }
+  found = Profile(function, landed, input.late_by, input.period)
+  var exact_fit = 0.0
+  for count in landed {
+    if count > 0 {
+      exact_fit += F64(count) * (F64(count) / F64(landed.sum())).ln()
+    }
+  }
+
+  expect exact_fit - plain_score(input, found.graph, found.counts) <= 7.0.ln()
+}

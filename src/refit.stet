@@ -2,9 +2,10 @@
 //
 // Shifting and adjusting move toward likelier counts, but on a shallow slope they can all but stop
 // a long way from the top. A climb doesn't, since it goes by how the slope bends.
+import random
 import ./allowed { odds }
 import ./blocks { Graph }
-import ./climb { Climber }
+import ./climb { Climber, Fit }
 import ./counts { Counts }
 import ./likelihood { Likelihood }
 import ./machine { Function, Skid }
@@ -12,6 +13,18 @@ import ./samples { Period }
 
 // A step of a climb takes about a tenth of a second with this much work.
 const most_work = 300_000_000
+
+// A distant peak is looked for in a function with up to this many ways, until this many starts in a
+// row have gained little.
+const most_searched_ways = 256
+const most_fruitless_starts = 12
+
+// A tiny function's climbs cost little, so it gets drawn starts too.
+const tiny_function_ways = 16
+const drawn_starts = 8
+
+// A climb that can't gain this much is dropped early.
+const least_gain = 0.1
 
 // A score needs every flow to be above 0.
 const least_runs = 1.0e-6
@@ -40,7 +53,50 @@ pub data Guess { blocks: List<Size>, edges: List<Size> }
 pub fn Judge.likelier(self, counts: Counts) -> Guess? {
   if work_of(@graph) > most_work { return none }
   needed = @score(counts) + odds.ln()
-  @guess((try @climber.climb(@flows(counts, 0.0), needed)).flows)
+  var best = @climber.ascend(@flows(counts, 0.0), needed)
+  standing = if best.score >= needed { copy best.flows } else { @flows(counts, least_runs) }
+  if not @climber.model.has_one_peak and not @could_be_noise(standing) { best = @search_afar(best) }
+  if best.score >= needed { @guess(best.flows) } else { none }
+}
+
+// Noise takes about a half from the score for each offset, less one for each free flow, and up to
+// 0.6 where samples are few. This allows two standard deviations more, and allows any one offset
+// what noise gives less than one function in a thousand.
+fn Judge.could_be_noise(self, flows: [F64]) -> Bool {
+  misfits = @climber.model.misfits(flows)
+  spare = F64(max(misfits.count(misfit => misfit > 0.0) - @climber.model.circuit.free_flows(), 0))
+  misfits.sum() <= odds.ln() + 0.6 * spare + 2.0 * (spare / 2.0).sqrt()
+    and misfits.all(misfit => misfit <= (1000.0 * F64(misfits.size)).ln())
+}
+
+// Climbs from fresh starts, and then from toward each way, beginning where the samples fit worst.
+fn Judge.search_afar(self, near: Fit) -> Fit {
+  circuit = @climber.model.circuit
+  ways = circuit.branch_ways()
+  if ways.size > most_searched_ways { return near }
+
+  var best = @higher(near, @climber.floor), rng = random.new(1), fruitless = 0
+  if ways.size <= tiny_function_ways {
+    for _ in 0..drawn_starts { best = @higher(best, circuit.draw(edit rng)) }
+  }
+
+  misfits = @climber.model.misfits(best.flows)
+  own = @graph.blocks.map(block => misfits[block.start..block.end].sum())
+  var with_next = copy own
+  for edge in @graph.edges { with_next[edge.from] += own[edge.to] }
+
+  for way in ways.sorted_by(each => -with_next[each.block]) {
+    before = best.score
+    best = @higher(best, circuit.pushed(best.flows, way))
+    fruitless = if best.score > before + odds.ln() { 0 } else { fruitless + 1 }
+    if fruitless == most_fruitless_starts { break }
+  }
+
+  best
+}
+
+fn Judge.higher(self, best: Fit, start: [F64]) -> Fit {
+  @climber.climb(start, best.score + least_gain) else best
 }
 
 // A climb's matrix has a row for each way, about as long as there are ways that pass over it in the

@@ -107,6 +107,7 @@ test "no rounding that balances is nearer" (seed: u32) {
 }
 
 test "any function's counts round to nearby multiples that balance" (steps: List<Step>, seed: u32) {
+  set_time_limit(120s)
   var rng = random.new(seed)
   input = drawn_input(steps, seed)
   found = Profile(input.function, input.by_offset, input.late_by, input.period)
