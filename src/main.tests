@@ -1158,3 +1158,18 @@ test "counts that the rounds leave unsettled still get chances that are allowed"
     [(8.4, 11.9)],
   )
 }
+
+// The samples are those of a seldom entered loop, and the switch after it is too large to climb.
+test "a function that the program gives up on says so" with scenarios {
+  cases = List.filled_by(700, index => "c{index}")
+  code = "fn f\nload\nbranch r, done\nspin:\nsub\nbranch r, spin\ndone:\nload\ncall g\n"
+    + "switch r, {cases.join(", ")}\n{cases.map(name => "{name}:\nret\n").join("")}"
+  lines = "1 133333\n2 53333\n3 55000\n4 163333\n5 795000\n6 1\n7 500000\n"
+  scenarios.run(main, autostart: false, files: [("code", code.bytes)], () => {
+    result = run_command("code -", input: lines)
+    [_, _, title, first, second, heading, ..] = result.stdout.lines() else panic("it's too short")
+    expect result.exit_code == 0 and title.starts_with("fn f:") and heading.starts_with("  block ")
+    expect first == "  not shifted: 1 sample that no path leads to"
+    expect second == "  not settled: these counts may be far off"
+  })
+}
