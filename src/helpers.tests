@@ -23,6 +23,11 @@ pub type FewSteps = List<Step> where it.size <= 16
 // Any shape can come out, such as dead code, endless loops and loops with several ways in.
 // `padding` is the number of nops before each step.
 pub fn generated_function(steps: [Step], padding: Size = 0) -> Function {
+  function_of(generated_body(steps, padding))
+}
+
+// It ends with a ret.
+pub fn generated_body(steps: [Step], padding: Size = 0) -> Text {
   size = steps.size + 1
   places: List<Place> = steps.flat_map(step => places_of(step))
   var body = ""
@@ -41,7 +46,7 @@ pub fn generated_function(steps: [Step], padding: Size = 0) -> Function {
     })
   }
 
-  function_of(body)
+  body
 }
 
 fn places_of(step: Step) -> List<Place> {

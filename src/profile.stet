@@ -14,8 +14,14 @@ import ./skid { Shifted }
 const settled_share = 0.05
 const max_rounds = 1000
 
-// `landed` has the samples that landed in each block.
-pub data Profile { graph: Graph, landed: List<Size>, shifted: Shifted, counts: Counts }
+// `landed` has the samples that landed in each block. Counts that aren't settled were given up on.
+pub data Profile {
+  graph: Graph,
+  landed: List<Size>,
+  shifted: Shifted,
+  counts: Counts,
+  is_settled: Bool,
+}
 
 // `by_offset` has the samples that landed on each of the function's instructions.
 pub fn Profile.new(
@@ -71,7 +77,7 @@ pub fn Profile.new(
     panic("the counts of {function.name} miss its sampled time")
   }
 
-  Profile { graph, landed, shifted, counts }
+  Profile { graph, landed, shifted, counts, is_settled: true }
 }
 
 // Each block has the samples at its own offsets, and together they have every sample once.

@@ -1,5 +1,5 @@
 import random
-import ./helpers { Input, Step, drawn_input, function_of, generated_function, walked_counts }
+import ./helpers { Input, Step, drawn_input, function_of, generated_body, walked_counts }
 import ./likeliest { Hop }
 import ./simulator { Workload }
 
@@ -137,8 +137,8 @@ test "samples with no noise give counts that explain them, to within the usual n
 }
 
 // Short blocks and many branches, in any shape.
-fn tangle(edit rng: random.Rng) -> Function {
-  generated_function(List.filled_by(3 + rng.below(10), _ => match rng.below(16) {
+fn tangle(edit rng: random.Rng) -> Text {
+  generated_body(List.filled_by(3 + rng.below(10), _ => match rng.below(16) {
     0..=5 => Step.add
     6 => Step.div
     7 => Step.call
@@ -163,7 +163,7 @@ fn plain_score(input: Input, graph: Graph, counts: Counts) -> F64 {
 test "in any code, the counts make the samples at least a seventh as likely as the true ones do" {
   set_time_limit(120s)
   var rng = random.new(each(0..300))
-  function = tangle(edit rng)
+  function = function_of(tangle(edit rng))
   graph = Graph(function)
   truth = walked_counts(graph, 1, edit rng)
   if truth.entries == 0 { return }
@@ -177,7 +177,42 @@ test "in any code, the counts make the samples at least a seventh as likely as t
   })
 
   found = Profile(function, input.by_offset, input.late_by, input.period)
+  expect found.is_settled
   expect plain_score(input, graph, truth) - plain_score(input, graph, found.counts) <= 7.0.ln()
+}
+
+// Returns this body, with a switch in place of its last ret.
+fn with_switch(body: Str, cases: Size) -> Function {
+  names = List.filled_by(cases, index => "c{index}")
+  returns = names.map(name => "{name}:\nret\n").join("")
+  function_of("{body.trim_suffix("ret\n")}switch r, {names.join(", ")}\n{returns}")
+}
+
+test "in a function that's too large to climb, noiseless samples are fitted or it's not settled" {
+  set_time_limit(120s)
+  var rng = random.new(each(0..40))
+  body = tangle(edit rng)
+  var input = Input {
+    function: with_switch(body, 1),
+    by_offset: [],
+    late_by: Skid { least: 1, most: 3 },
+    period: 10_000,
+  }
+
+  graph = Graph(input.function)
+  truth = walked_counts(graph, 1, edit rng)
+  if truth.entries == 0 { return }
+
+  input.by_offset = expected_samples(input, graph, truth, 10.pow(5 + rng.below(3)))
+    .map(count => count.round().to_int(low: 0) else panic("not a count"))
+  true_score = plain_score(input, graph, truth)
+
+  // The other cases never run.
+  input.function = with_switch(body, 700)
+  input.by_offset.grow_to(input.function.instructions.size, 0)
+  found = Profile(input.function, input.by_offset, input.late_by, input.period)
+  expect not found.is_settled
+    or true_score - plain_score(input, found.graph, found.counts) <= 7.0.ln()
 }
 
 test "a seldom entered loop has the right chances inside an endless one" {
