@@ -1,6 +1,7 @@
 # Notes
 
 ## Open questions
+- What should a function that's too large to search say? Rule 15 would have it print `not settled` unless its samples fit exactly, and then every huge switch with real samples would. So it's only printed if the rounds ran out, or if the counts miss the samples by more than noise. That leaves two gaps, in such functions alone. A miss that noise could explain gets no warning, even if the samples have no noise. And a wrong skid gets the warning, unless the samples inside the blocks show that it's the skid.
 - Should `--round` keep a table in balance, even when a figure then misses its nearest multiple? Rule 1 says so, and so it does. If 2,800 runs split into 1,400 and 1,400, the nearest thousands would print 3,000 as 1,000 and 1,000. So a count can be printed one multiple away from an estimate that it equals, and two ways with the same chance can differ by one multiple.
 
 ## Rules that must always hold
@@ -18,11 +19,13 @@
 12. `--round N` moves no figure by N or more. It rounds the counts once they've been found, so rules 5 and 7 are about the counts before that.
 13. `--round` changes no chance, range, label or undecided mark, and the same rows and routes are shown, in the same order.
 14. Without `--round`, every report is what it would be if there were no such option, and is as fast.
+15. Samples with no noise give chances that they allow, or the report says `not settled`. The exceptions are whole, forced and unfinished runs, and README.md's limits on a distant fit.
 
 ## Other rules
 - A sample is late by a number of instructions in a range that the user gives, each as likely as the others. A `call` or a `ret` takes any interrupt that's waiting, so a sample never leaves its function.
 - The smallest adjustments are those that are smallest next to the sampling noise. Adding up plain differences would give a thinly sampled function no runs at all.
 - Shifting and adjusting take turns until a round moves no block by more than a twentieth of its sampling noise, or for 1,000 rounds. Their counts stand unless a search finds some that make the samples more than seven times as likely. Then the samples are shifted and adjusted once more, by those. The search only goes far afield if the nearest fit misses the samples by more than two standard deviations of noise in all, or at one address by what noise gives one function in a thousand. In that search each unfinished run accounts for a sample, as rule 7 has it.
+- A function is `not settled` if the climb to its best fit ran out of steps, or as the first open question says. One whose rounds ran out is settled if the climb finished.
 - A block in which no sample landed is inferred, even if some weight was shifted back to it. Dead code is labeled unreachable instead.
 - Each function is solved by itself, so its entries needn't match its callers' calls.
 - Samples that crossed a branch while late weigh on which way it went. They don't add or remove running time.

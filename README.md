@@ -45,6 +45,28 @@ fn send_chunk: 5,543 samples (86.4%), 514,014 entries
 
 It exits with 1 for a mistake in either file, with 2 for a wrong option or a file that it can't read, and with 101 if it can't write the report.
 
+## How the counts are checked
+Shifting and adjusting take turns, and can stall a long way from the counts that fit best. So the program then climbs from their counts to the likeliest nearby, and if those still miss the samples by more than noise would, it looks further afield. If it finds counts that make the samples over seven times as likely, it shifts and adjusts by those instead. So each chance is one that the samples allow, apart from whole, forced and unfinished runs and the limits below.
+
+If it gives up on a function, it says so under the title, and still exits with 0:
+
+```text
+  not settled: these counts may be far off
+```
+
+That happens if a climb runs out of steps. It also happens in a function that's too large to climb, if its turns ran out or its counts miss the samples by more than noise. Too large means 400 to 700 cases in a switch, about 750 checks that share an exit, or 36 handlers that can each go to every other. Length alone doesn't count.
+
+**A way that no sample favors may still get 100.0%.** If the samples can't tell two ways apart, the cheaper one gets all of the runs, and a tie goes to either. Only `--ranges` shows that it's a guess.
+
+**A wrong skid gets no warning.** The one exception is a function that's too large to climb, and whose blocks are too short to show that the skid is to blame.
+
+**A distant fit can still be missed,** with no warning:
+- if the nearby fit misses the samples by no more than noise would, even when they have none
+- in a function whose branches have more than 128 ways between them, which only gets the nearby climb. One that's too large for that can have any miss that noise could explain
+- if none of the starts leads to it. The search stops once 12 ways in a row have gained little
+
+A distant fit needs a late sample to pass a join and then cross a branch, so it's likeliest with short blocks and a long skid. Of 25,000 drawn functions with noiseless samples, one missed a fit that was over seven times as likely, with a skid of 8.
+
 ## Round numbers
 With `--round 1000`, the 514,014 entries above are printed as 514,000. That rounds a function's entries, the `estimate`, `count` and `times` columns, and a route's `runs`. Everything else comes from the exact counts, so the chances, ranges, labels, rows and routes stay the same. A 0 stays `0`, and any other figure that comes down to 0 is written `<1,000`.
 
@@ -76,7 +98,7 @@ This is how often ranges held the true chance, in 60 simulated functions of abou
 
 On four cores, twenty such functions take 1 to 2 seconds, or 9 with a skid of up to 16. One function with 100 branches takes about 5 seconds, whether they're nested, share an exit or form a state machine. One with 300 takes 50 seconds and 120 MB, and a switch with 250 cases takes under a second. That grows at least with the square of the branches, so thousands would take hours.
 
-**The slowest shapes** have many ways into the same blocks, as when each handler of an interpreter can go to every other. Twenty handlers of three instructions take 11 seconds, and that grows with about the sixth power of their number. It's worst if the blocks are so short that a late sample can enter one and then cross its branch: with the default skid, twenty handlers of two instructions take 3 minutes, and 100 such checks that go back to one top take 30 seconds. For a whole service, add `--top`: the hottest 20 of 10,000 functions take 3.5 seconds with ranges, and 0.4 without.
+**The slowest shapes** have many ways into the same blocks, as when each handler of an interpreter can go to every other. Twenty handlers of three instructions take 11 seconds, and that grows with about the sixth power of their number. It's worst if the blocks are so short that a late sample can enter one and then cross its branch: with the default skid, twenty handlers of two instructions take 3 minutes, and 100 such checks that go back to one top take 30 seconds. For a whole service, add `--top`: the hottest 20 of 10,000 functions take 3 seconds with ranges, and 0.4 without.
 
 **Limits**
 - A distant fit can be missed. Late samples can suit several sets of counts that are far apart, and the search only climbs from a number of starts. Missing one can leave a range too narrow, or too wide if it was the likeliest. That can't happen with no skid, and is likeliest with a long one across many short blocks. A separate search was run once on 8,200 random functions, with up to about a dozen branches and 5 to 100 samples. It agreed on every end, to a tenth of a point before rounding, in all but two functions.
@@ -112,7 +134,7 @@ This is how far the block counts were from the truth, on 20 simulated functions 
 | 500 cycles | 58% | 8% |
 | 10,000 cycles, or about 80 for a function | 87% | 26% |
 
-On four cores, 10,000 functions with 1.1 million instructions and 2 million samples take about a second and 150 MB, and ten times that takes 12 seconds. One huge function is slower: a switch with 1,000 cases takes a second, but one with 8,000 takes a minute, and one with 20,000 takes six. Once a loop with several ways in needs a forced run, sharing the runs adds a few seconds to a function with 8,000 sampled loops, and that grows with the square of their number.
+On four cores, 10,000 functions with 1.1 million instructions and 2 million samples take about 4 seconds and 150 MB, a third of it to check the counts, and ten times that takes 40 seconds. With the wrong skid, more functions are searched, and it takes nearly twice as long. One huge function is slower: a switch with 1,000 cases takes a second or two, but one with 8,000 takes a minute, and one with 20,000 takes six. Once a loop with several ways in needs a forced run, sharing the runs adds a few seconds to a function with 8,000 sampled loops, and that grows with the square of their number.
 
 ## What's proved, checked and tested
 `stet prove --list-claims` lists the claims. They have three gaps in common:
@@ -149,7 +171,8 @@ On four cores, 10,000 functions with 1.1 million instructions and 2 million samp
 - Scaling to the sampled time keeps each branch's probabilities, apart from rounding.
 - The printed text has those rows, with the right chances, and has the functions in order.
 - The routes add up to the edge counts. The ones printed are the likeliest, with their own runs, cycles and `?` marks.
-- In 100 drawn functions, samples with no noise give counts that explain them, to within the noise that real ones would have. That doesn't hold for all code: see bug 1 in REVIEWS.md.
+- In 100 drawn functions, samples with no noise give counts that explain them, to within the noise that real ones would have.
+- In 300 drawn tangles of short blocks, with noise or without and skids up to 16, the counts make the samples at least a seventh as likely as the true counts do. Before a switch that's too large to climb, they're within noise of that, or `not settled`.
 - The counts are near the true ones on a simulated machine. The demo's are within 20,000 runs of those that a separate search finds likeliest for its samples.
 - A range's ends match those for a coin where the ways cost the same, and those of a scan of every chance in functions with two branches. The likelihood behind them matches a plain version.
 - The ranges of 100 branches take seconds in six shapes, and so do those of twenty handlers. A function is only searched from a single start if its samples have a single peak.

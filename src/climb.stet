@@ -19,7 +19,8 @@ const max_steps = 200
 // A step leaves each arc at least this share of its flow.
 const least_kept = 0.02
 
-pub data Fit { flows: List<F64>, score: F64 }
+// A climb is cut short if its last stage runs out of steps, or meets slopes too large for floats.
+pub data Fit { flows: List<F64>, score: F64, is_cut_short: Bool = false }
 
 // Scores that differ by less than this can't be told apart.
 pub fn rounding(score: F64) -> F64 { 16.0 * F64.epsilon() * score.abs() }
@@ -46,16 +47,23 @@ pub fn Climber.climb(self, start: [F64], needed: F64, pin: Pin? = none) -> Fit? 
 pub fn Climber.ascend(self, start: [F64], needed: F64, pin: Pin? = none) -> Fit {
   var fit = @set_out(start, pin), barrier = first_barrier
   loop {
+    var is_at_top = false
     for _ in 0..max_steps {
       if pin is not none and fit.score >= needed { return fit }
       step = @newton_step(fit.flows, barrier, pin) else break
-      fit = @follow(fit, step, barrier) else break
-      if step.gain < 0.25 * barrier + rounding(fit.score) { break }
+      next = @follow(fit, step, barrier)
+      is_at_top = next is none
+      fit = next else break
+      is_at_top = step.gain < 0.25 * barrier + rounding(fit.score)
+      if is_at_top { break }
     }
 
     // The barrier costs a peak no more than the samples that it adds.
     cost = barrier * F64(fit.flows.size)
-    if fit.score + 2.0 * cost < needed or cost < precision { return fit }
+    if fit.score + 2.0 * cost < needed or cost < precision {
+      return Fit { ..fit, is_cut_short: not is_at_top }
+    }
+
     barrier /= barrier_cut
   }
 }

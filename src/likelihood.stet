@@ -149,15 +149,20 @@ fn Likelihood.forecast(self, flows: [F64]) -> Forecast {
   Forecast { hops, waiting, expected }
 }
 
-// Returns how much each offset takes from the score. One that's fitted exactly takes 0, so that
-// small differences aren't lost beside a vast number of samples.
+// The samples that should land on each offset.
+pub fn Likelihood.expected(self, flows: [F64]) -> List<F64> { @forecast(flows).expected }
+
+// Returns how much an offset takes from the score. One that's fitted exactly takes 0, so that small
+// differences aren't lost beside a vast number of samples.
+pub fn misfit_of(landed: F64, expected: F64) -> F64 {
+  if landed == 0.0 { return expected }
+  ratio = expected / landed
+  landed * ((ratio - 1.0) - ratio.ln())
+}
+
 pub fn Likelihood.misfits(self, flows: [F64]) -> List<F64> {
-  expected = @forecast(flows).expected
-  List.filled_by(expected.size, at => {
-    if @landed[at] == 0.0 { return expected[at] }
-    ratio = expected[at] / @landed[at]
-    @landed[at] * ((ratio - 1.0) - ratio.ln())
-  })
+  expected = @expected(flows)
+  List.filled_by(expected.size, at => misfit_of(@landed[at], expected[at]))
 }
 
 // The log of the likelihood, less a constant.

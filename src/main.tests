@@ -1161,6 +1161,7 @@ test "counts that the rounds leave unsettled still get chances that are allowed"
 
 // The samples are those of a seldom entered loop, and the switch after it is too large to climb.
 test "a function that the program gives up on says so" with scenarios {
+  set_time_limit(120s)
   cases = List.filled_by(700, index => "c{index}")
   code = "fn f\nload\nbranch r, done\nspin:\nsub\nbranch r, spin\ndone:\nload\ncall g\n"
     + "switch r, {cases.join(", ")}\n{cases.map(name => "{name}:\nret\n").join("")}"

@@ -42,12 +42,13 @@ pub fn Profile.new(
 
   graph = Graph(function)
   landed = by_block(graph, by_offset)
-  var guess = Counts.zero(graph)
+  var guess = Counts.zero(graph), is_settled = false
   for _ in 1..max_rounds {
     shifted = skid.shift_back(function, graph, by_offset, late_by, guess.blocks, guess.edges)
     network = Network(graph, landed, shifted, period, guess.blocks)
     previous = replace(edit guess, network.solve(graph))
-    if has_settled(graph, previous, guess, period) { break }
+    is_settled = has_settled(graph, previous, guess, period)
+    if is_settled { break }
   }
 
   var shifted = skid.shift_back(function, graph, by_offset, late_by, guess.blocks, guess.edges)
@@ -56,7 +57,9 @@ pub fn Profile.new(
   // Without a late sample or a branch, there's nothing for a guess to get wrong.
   if late_by.most > 0 and counts.entries > 0 and graph.blocks.any(block => block.is_branch()) {
     judge = Judge(function, graph, by_offset, late_by, period)
-    if judge.likelier(counts) is some(better) {
+    verdict = judge.verdict(counts, is_settled)
+    is_settled = verdict.is_settled
+    if verdict.likelier is some(better) {
       new_shifted =
         skid.shift_back(function, graph, by_offset, late_by, better.blocks, better.edges)
       new_counts = adjust.final_counts(graph, landed, new_shifted, period, better.blocks)
@@ -77,7 +80,7 @@ pub fn Profile.new(
     panic("the counts of {function.name} miss its sampled time")
   }
 
-  Profile { graph, landed, shifted, counts, is_settled: true }
+  Profile { graph, landed, shifted, counts, is_settled }
 }
 
 // Each block has the samples at its own offsets, and together they have every sample once.

@@ -188,7 +188,7 @@ fn with_switch(body: Str, cases: Size) -> Function {
   function_of("{body.trim_suffix("ret\n")}switch r, {names.join(", ")}\n{returns}")
 }
 
-test "in a function that's too large to climb, noiseless samples are fitted or it's not settled" {
+test "in a function that's too large to climb, a miss by more than noise isn't settled" {
   set_time_limit(120s)
   var rng = random.new(each(0..40))
   body = tangle(edit rng)
@@ -211,8 +211,12 @@ test "in a function that's too large to climb, noiseless samples are fitted or i
   input.function = with_switch(body, 700)
   input.by_offset.grow_to(input.function.instructions.size, 0)
   found = Profile(input.function, input.by_offset, input.late_by, input.period)
-  expect not found.is_settled
-    or true_score - plain_score(input, found.graph, found.counts) <= 7.0.ln()
+
+  // This is a half for each address that's sampled, and three standard deviations more.
+  sampled = F64(input.by_offset.count(count => count > 0))
+  noise = sampled / 2.0 + 3.0 * (sampled / 2.0).sqrt()
+  missed = true_score - plain_score(input, found.graph, found.counts)
+  expect not found.is_settled or missed <= 7.0.ln() + noise
 }
 
 test "a seldom entered loop has the right chances inside an endless one" {
@@ -265,4 +269,38 @@ test "a distant fit is found if the near one misses by more than noise" {
   }
 
   expect exact_fit - plain_score(input, found.graph, found.counts) <= 7.0.ln()
+}
+
+test "a function that's too large to climb is settled if its counts explain real samples" {
+  set_time_limit(120s)
+  var rng = random.new(each(0..4))
+  sketch = simulator.sketch(edit rng, 2)
+  function = with_switch(sketch.body, 700)
+  late_by = Skid { least: 1, most: 3 }
+  workload = Workload { calls: 2000, odds: sketch.odds, period: each(20, 1000), skid: late_by }
+  recording = simulator.record(function, workload, edit rng)
+  expect Profile(function, recording.landed, late_by, workload.period).is_settled
+}
+
+test "samples that don't fit the skid leave a function settled" {
+  set_time_limit(120s)
+  (seed, cases) = (each(0..8), each(1, 700))
+  var rng = random.new(seed)
+  sketch = simulator.sketch(edit rng, 2)
+  function = with_switch("load\nadd\nmul\nadd\nload\nadd\nadd\n{sketch.body}", cases)
+  workload = Workload {
+    calls: 2000,
+    odds: sketch.odds,
+    period: 20,
+    skid: Skid { least: 5, most: 8 },
+  }
+
+  recording = simulator.record(function, workload, edit rng)
+  expect Profile(function, recording.landed, Skid { least: 1, most: each(1, 3) }, 20).is_settled
+}
+
+test "a climb that runs out of steps leaves its function not settled" {
+  body = "a:\ndiv\nbranch r, a\nbranch r, c\nload\nb:\nload\nload\nmul\nbranch r, b\nc:\nret"
+  landed: List<Size> = [0, 0, 0, 0, 219, 11, 44, 46, 4_213_222]
+  expect not Profile(function_of(body), landed, Skid { least: 8, most: 8 }, 10_000).is_settled
 }

@@ -7,7 +7,7 @@ import ./allowed { odds }
 import ./blocks { Graph }
 import ./climb { Climber, Fit }
 import ./counts { Counts }
-import ./likelihood { Likelihood }
+import ./likelihood { Likelihood, misfit_of }
 import ./machine { Function, Skid }
 import ./samples { Period }
 
@@ -16,7 +16,7 @@ const most_work = 300_000_000
 
 // A distant peak is looked for in a function with up to this many ways, until this many starts in a
 // row have gained little.
-const most_searched_ways = 256
+const most_searched_ways = 128
 const most_fruitless_starts = 12
 
 // A tiny function's climbs cost little, so it gets drawn starts too.
@@ -29,7 +29,13 @@ const least_gain = 0.1
 // A score needs every flow to be above 0.
 const least_runs = 1.0e-6
 
-pub type Judge { graph: read Graph, climber: Climber, period: Period }
+pub type Judge {
+  graph: read Graph,
+  by_offset: [Size],
+  late_by: Skid,
+  climber: Climber,
+  period: Period,
+}
 
 // Some samples have to be in live code.
 pub fn Judge.new(
@@ -41,7 +47,7 @@ pub fn Judge.new(
 ) -> Judge {
   // Each unfinished run accounts for a sample, as it does when the counts are adjusted.
   model = Likelihood(function, graph, by_offset, late_by, unfinished_cost: F64(period))
-  Judge { graph, climber: Climber(model), period }
+  Judge { graph, by_offset, late_by, climber: Climber(model), period }
 }
 
 pub fn Judge.score(self, counts: Counts) -> F64 { @climber.model.score(@flows(counts, least_runs)) }
@@ -49,24 +55,69 @@ pub fn Judge.score(self, counts: Counts) -> F64 { @climber.model.score(@flows(co
 // The runs of each block and edge. They're rounded, so they needn't balance.
 pub data Guess { blocks: List<Size>, edges: List<Size> }
 
-// Returns runs that are so much likelier than the counts that they rule those out, if it finds any.
-pub fn Judge.likelier(self, counts: Counts) -> Guess? {
-  if work_of(@graph) > most_work { return none }
-  needed = @score(counts) + odds.ln()
+// `likelier` has runs that are so much likelier than the counts that they rule those out.
+pub data Verdict { likelier: Guess?, is_settled: Bool }
+
+// `has_settled` says whether the rounds that found the counts had stopped moving them.
+pub fn Judge.verdict(self, counts: Counts, has_settled: Bool) -> Verdict {
+  own = @flows(counts, least_runs)
+  if work_of(@graph) > most_work {
+    // Some flows change no sample, so to be sure of a misfit, none is taken to have been fitted.
+    is_explained = @could_be_noise(own, 0) or @rules_out_the_skid()
+    return Verdict { likelier: none, is_settled: has_settled and is_explained }
+  }
+
+  model = @climber.model
+  needed = model.score(own) + odds.ln()
   var best = @climber.ascend(@flows(counts, 0.0), needed)
-  standing = if best.score >= needed { copy best.flows } else { @flows(counts, least_runs) }
-  if not @climber.model.has_one_peak and not @could_be_noise(standing) { best = @search_afar(best) }
-  if best.score >= needed { @guess(best.flows) } else { none }
+  standing = if best.score >= needed { copy best.flows } else { own }
+  if not model.has_one_peak and not @could_be_noise(standing, model.circuit.free_flows()) {
+    best = @search_afar(best)
+  }
+
+  Verdict {
+    likelier: if best.score >= needed { @guess(best.flows) } else { none },
+    is_settled: not best.is_cut_short,
+  }
 }
 
-// Noise takes about a half from the score for each offset, less one for each free flow, and up to
-// 0.6 where samples are few. This allows two standard deviations more, and allows any one offset
-// what noise gives less than one function in a thousand.
-fn Judge.could_be_noise(self, flows: [F64]) -> Bool {
+// Noise takes about a half from the score for each offset, and up to 0.6 where samples are few.
+// This allows two standard deviations more.
+fn most_noise(offsets: F64) -> F64 { odds.ln() + 0.6 * offsets + 2.0 * (offsets / 2.0).sqrt() }
+
+// Each flow that was fitted takes away the noise of one offset. No one offset may miss by more than
+// noise makes it in one function of a thousand.
+fn Judge.could_be_noise(self, flows: [F64], fitted: Int) -> Bool {
   misfits = @climber.model.misfits(flows)
-  spare = F64(max(misfits.count(misfit => misfit > 0.0) - @climber.model.circuit.free_flows(), 0))
-  misfits.sum() <= odds.ln() + 0.6 * spare + 2.0 * (spare / 2.0).sqrt()
+
+  // With no samples, the misfit is those that were expected. Cold code has next to no noise.
+  var offsets = 0.0
+  for at, misfit in misfits {
+    offsets += if @by_offset[at] > 0 { 1.0 } else { min(2.0 * misfit.sqrt(), 1.0) }
+  }
+
+  misfits.sum() <= most_noise(max(offsets - F64(fitted), 0.0))
     and misfits.all(misfit => misfit <= (1000.0 * F64(misfits.size)).ln())
+}
+
+// Far enough into a block, all samples are its own, so no counts can change how they're spread.
+fn Judge.rules_out_the_skid(self) -> Bool {
+  expected = @climber.model.expected(@climber.floor)
+  var misfit = 0.0, offsets = 0
+  for block in @graph.blocks {
+    var inner = List<Int>()
+    for at in block.start + @late_by.most..block.end {
+      if expected[at] > 0.0 { inner.push(at) }
+    }
+
+    landed = inner.sum(at => @by_offset[at])
+    if landed == 0 { continue }
+    scale = F64(landed) / inner.map(at => expected[at]).sum()
+    misfit += inner.map(at => misfit_of(F64(@by_offset[at]), scale * expected[at])).sum()
+    offsets += inner.size - 1
+  }
+
+  misfit > most_noise(F64(offsets))
 }
 
 // Climbs from fresh starts, and then from toward each way, beginning where the samples fit worst.
@@ -104,13 +155,16 @@ fn Judge.higher(self, best: Fit, start: [F64]) -> Fit {
 fn work_of(graph: Graph) -> Int {
   var changes = List.filled(graph.blocks.size, 0)
   for edge in graph.edges {
+    if not graph.blocks[edge.from].is_reachable { continue }
     changes[min(edge.from, edge.to)] += 1
     changes[max(edge.from, edge.to)] -= 1
   }
 
   var passing = 0, work = 0
   for index, block in graph.blocks {
-    passing += changes[index] + Int(block.exit is not none)
+    passing += changes[index]
+    if not block.is_reachable { continue }
+    passing += Int(block.exit is not none)
     work += passing * passing * (block.end_edge - block.first_edge)
   }
 

@@ -116,19 +116,13 @@ fn section(function: Function, counted: Samples, late_by: Skid, contents: Conten
   var text = "\nfn {function.name}: {total.with_noun("sample")} ({percent(total, counted.total)})"
   entries = runs_cell(found.counts.entries, rounded.counts.entries, multiple)
   text.add(", {entries} {if entries == "1" { "entry" } else { "entries" }}\n")
-  if found.shifted.unexplained > 0 {
-    text.add(
-      "  not shifted: {found.shifted.unexplained.with_noun("sample")} that no path leads to\n"
-    )
-  }
-
   trust: Ranges? = if contents.has_ranges {
     ranges.find(function, by_offset, late_by, found)
   } else {
     none
   }
 
-  if trust is some(all) { text.add(undecided_line(all)) }
+  text.add(warnings(found, trust))
   add_table(edit text, block_rows(found, rounded, counted.period, trust), block_alignments)
   hot = routes.hottest(found.graph, found.counts, contents.routes)
   if not hot.is_empty() {
@@ -136,6 +130,20 @@ fn section(function: Function, counted: Samples, late_by: Skid, contents: Conten
     add_table(edit text, route_rows(found, hot, trust, multiple), [:right, :right, :left])
   }
 
+  text
+}
+
+// These lines go under the title.
+fn warnings(found: Profile, trust: Ranges?) -> Text {
+  var text = ""
+  if found.shifted.unexplained > 0 {
+    text.add(
+      "  not shifted: {found.shifted.unexplained.with_noun("sample")} that no path leads to\n"
+    )
+  }
+
+  if not found.is_settled { text.add("  not settled: these counts may be far off\n") }
+  if trust is some(all) { text.add(undecided_line(all)) }
   text
 }
 

@@ -428,3 +428,15 @@ test "a route with less than one run has less than the multiple" {
   expect printed_section(input).routes.map(route => copy route.runs) == ["<1", "<1", "<1"]
   expect_only_rounded(input, false, each(1, 2, 1000))
 }
+
+test "the line for counts that aren't settled goes between the other warnings" {
+  function = function_of("branch r, other\nret\nother:\nret")
+  by_offset: List<Size> = [1, 2, 2]
+  late_by = Skid { least: 1, most: 3 }
+  found = Profile(function, by_offset, late_by, 10_000)
+  trust = ranges.find(function, by_offset, late_by, found)
+  expect warnings(Profile { ..found, is_settled: false }, trust)
+    == "  not shifted: 1 sample that no path leads to\n"
+      + "  not settled: these counts may be far off\n"
+      + "  undecided: 1 of 1 branch\n"
+}

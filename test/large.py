@@ -141,6 +141,7 @@ def run(name, program, sample_count):
     report = subprocess.run(command, check=True, stdout=subprocess.PIPE, text=True).stdout
     print(f"{name}: {last + 1:,} instructions in {time.monotonic() - start:.1f} s", flush=True)
     assert report.startswith(f"{sample_count:,} samples")
+    assert "not settled" not in report  # These samples ignore the branches, so they fit no skid.
     check_counts(report)
 
     start = time.monotonic()
