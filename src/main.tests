@@ -1174,3 +1174,38 @@ test "a function that the program gives up on says so" with scenarios {
     expect second == "  not settled: these counts may be far off"
   })
 }
+
+test "the ranges of twenty short loops in a row hold their true chance" with scenarios {
+  set_time_limit(120s)
+  loops = List.filled_by(20, index => "l{index}:\nload r\nadd r\nbranch r, l{index}\n").join("")
+  lines = "7 16 16 18 19 20 25 26 27 29 30 31 32 36 38 38 42 45 47 47 48 50 52 55 56 56 56 56 59 60"
+  scenarios.run(main, autostart: false, files: [("code", "fn f\n{loops}ret\n".bytes)], () => {
+    report = run_command("code - --ranges", input: lines.replace(" ", "\n")).stdout
+    expect report.contains("\n  undecided: 20 of 20 branches\n")
+    for row in printed.sections(report)[0].rows[..20] {
+      expect row.ways[0].range is some((low, high)) and low <= 20 <= high
+    }
+  })
+}
+
+test "a function with one loop keeps the usual ranges" with scenarios {
+  expect_report(
+    "fn scan\ntop:\nload\nadd\nbranch r, top\ndone:\nload\nret\n",
+    "--period 100 --min-skid 0 --max-skid 0 --ranges",
+    "0 12\n3 3\n",
+    """
+      15 samples, one every 100 cycles, landing 0 instructions late
+
+      fn scan: 15 samples (100.0%), 50 entries
+        undecided: 1 of 1 branch
+        block  cycles  landed  shifted  estimate  count  basis    goes to   times  chance   range
+        top         6      12     12.0       200    200  sampled  top         150   75.0%  20-95%
+                                                                  done         50   25.0%   5-80%
+        done        6       3      3.0        50     50  sampled  (return)     50
+
+        runs  cycles  likely route (? is inferred, ~ is undecided)
+         150       6  top ~ (back to top)
+          50      12  top ~ done > (return)
+      """,
+  )
+}
