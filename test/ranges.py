@@ -58,12 +58,15 @@ class Function:
                     each.append(len(self.code))
             self.straight()
 
+    def odds(self, ways):
+        return self.rng.choices([0.3, 1, 1, 3, 9], k=ways)
+
     def walk(self):
         ways = [
             targets + ([] if opcode in ("jump", "switch", "ret") else [at + 1])
             for at, (opcode, targets) in enumerate(self.code)
         ]
-        odds = [self.rng.choices([0.3, 1, 1, 3, 9], k=len(each)) for each in ways]
+        odds = [self.odds(len(each)) for each in ways]
         trace = [0]
         while ways[trace[-1]] or len(trace) < TRACE_SIZE:
             onward = ways[trace[-1]] or [0]
@@ -86,6 +89,25 @@ class Function:
             for _ in range(self.rng.randint(1, 3)):
                 step += self.code[self.trace[step]][0] not in ("call", "ret")
             yield self.trace[step]
+
+
+class Row(Function):
+    """Short loops in a row. Each has one of the bodies, and goes around with one of the chances."""
+
+    def __init__(self, loops, bodies, chances):
+        self.bodies, self.chances = bodies, chances
+        super().__init__(random.Random(loops), loops)
+
+    def statements(self, branches):
+        for _ in range(branches):
+            top = len(self.code)
+            for opcode in self.rng.choice(self.bodies).split():
+                self.emit(opcode)
+            self.emit("branch").append(top)
+
+    def odds(self, ways):
+        chance = self.rng.choice(self.chances)
+        return [chance, 1 - chance][:ways]
 
 
 def judge(section, function, address):
@@ -142,3 +164,16 @@ if __name__ == "__main__":
         share, mean_width = run(service, count)
         assert share >= 0.9 and mean_width <= widest
     assert run([Function(random.Random(0), branches=100)], 20_000)[0] >= 0.9
+
+    for loops, widest in [(12, 45), (20, 55), (40, 65), (100, 80)]:
+        alike = Row(loops, ["load add"], [0.2])
+        for count in [30, 100, 300, 1_000]:
+            share, mean_width = run([alike] * (600 // loops), count)
+            assert share >= 0.9
+        assert mean_width <= widest
+
+        # Loops that hardly ever go around are the worst case, however many samples they have.
+        rare = Row(loops, ["load add"], [0.02])
+        mixed = Row(loops, ["add", "load add", "mul store cmp", "load load"], [0.02, 0.2, 0.5, 0.8])
+        for row, count in [(rare, 100), (rare, 20_000), (mixed, 100), (mixed, 1_000)]:
+            assert run([row] * (200 // loops), count)[0] >= 0.9
