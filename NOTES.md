@@ -15,7 +15,7 @@
 8. No label that I give to a `branch` or a `switch` is silently dropped. It's one of that block's ways, or my code is refused. That includes one that stands apart in the first operand.
 9. Every printed chance lies within its range, and every range within 0 to 100%.
 10. Neither `--ranges` nor `--top` changes a count, chance or label of a function that's shown, or which routes it has.
-11. On simulated runs with the right skid, at least nine ranges in ten hold the true chance, whether functions have 30 samples or 20,000.
+11. On simulated runs with the right skid, at least nine ranges in ten hold the true chance, whether functions have 30 samples or 20,000, and for loops in a row too.
 12. `--round N` moves no figure by N or more. It rounds the counts once they've been found, so rules 5 and 7 are about the counts before that.
 13. `--round` changes no chance, range, label or undecided mark, and the same rows and routes are shown, in the same order.
 14. Without `--round`, every report is what it would be if there were no such option, and is as fast.
@@ -43,7 +43,7 @@
 - A branch that never ran has no probabilities. Only a way that was never or always taken shows 0.0% or 100.0%.
 - Several labels on one instruction name one block, by the first of them. Several ways from a branch to one block are one edge.
 - A label that stands apart in a `branch`'s or a `switch`'s first operand is refused, as README.md says. The letters and digits that can touch it are those of any script, so `éa` is a register. Any other mistake in that function's body is reported first.
-- A range runs from the lowest to the highest chance of any balanced counts, whole or not, that make the function's samples at least a seventh as likely as the likeliest counts do. Unfinished runs are free too, so that it doesn't depend on the period. Samples outside the code or in dead code play no part, and any other that no path leads to is time in its own block.
+- A range runs from the lowest to the highest chance of any balanced counts, whole or not, that make the function's samples at least a seventh as likely as the likeliest counts do, or less for loops in a row, as README.md says. There a way out of the loop gets a higher high end, and its branch's other ways get lower low ends. A way that leaves several loops goes by the longest of their rows. Unfinished runs are free too, so that it doesn't depend on the period. Samples outside the code or in dead code play no part, and any other that no path leads to is time in its own block.
 - A range's ends are rounded outward to whole percents, and then widened to hold the report's own chance. That's the exact share, so 1 run in 99 needs 2%, though it's printed as 1.0%.
 - A branch that ran is decided if one way's printed range starts above the end of each other way's. `(unfinished)` has no range, and no say in that. A `branch` or `switch` whose ways all go to one block has no chances, and isn't counted as a branch.
 - `--top N` solves only the functions that it prints. Their shares are still of all the samples. The `not shown` line counts the other functions, even those with no samples, and leaves out samples outside the code.

@@ -83,6 +83,8 @@ hit       4,800   75.0%  68-81%        hit          60   75.0%   0-99%
 
 A range runs from the lowest to the highest chance of any balanced counts that make the function's samples at least a seventh as likely as the likeliest counts do. That's the usual 95% likelihood interval, so expect about one range in twenty to miss the truth. Its ends are rounded outward, and widened if the report's own chance is outside them. `(unfinished)` has no range.
 
+**Loops in a row get wider ranges.** They share their entries, and the likeliest counts enter them too seldom, and go around too often to make up for it. So toward leaving a loop more often, the seventh is divided by 1.5 for each other loop in its row. Two loops are in a row if neither is inside the other, and every way to one goes through the other. A function with at most one loop has no row. With 12 to 100 short loops and 30 to 1,000 samples, 97% or more of the ranges held.
+
 **A range relies on the skid being right,** and on the instructions' costs. It only allows for the luck of sampling. With the wrong skid, more samples just give a narrower range around the wrong chance.
 
 A branch or switch is **decided** if one way's range starts above the end of each other way's. The second one above is undecided, so its function says `undecided: 1 of 1 branch`, and its routes step out of it with `~`, as in `@0 ~ hit > (return)`.
@@ -91,10 +93,10 @@ This is how often ranges held the true chance, in 60 simulated functions of abou
 
 | Samples in each function | Held the truth | Mean width |
 |-|-|-|
-| 30 | 97.6% | 81 points |
-| 100 | 96.1% | 68 points |
-| 1,000 | 96.8% | 37 points |
-| 20,000 | 96.7% | 11 points |
+| 30 | 97.6% | 82 points |
+| 100 | 96.8% | 68 points |
+| 1,000 | 96.9% | 37 points |
+| 20,000 | 96.9% | 12 points |
 
 On four cores, twenty such functions take 1 to 2 seconds, or 9 with a skid of up to 16. One function with 100 branches takes about 5 seconds, whether they're nested, share an exit or form a state machine. One with 300 takes 50 seconds and 120 MB, and a switch with 250 cases takes under a second. That grows at least with the square of the branches, so thousands would take hours.
 
@@ -103,6 +105,7 @@ On four cores, twenty such functions take 1 to 2 seconds, or 9 with a skid of up
 **Limits**
 - A distant fit can be missed. Late samples can suit several sets of counts that are far apart, and the search only climbs from a number of starts. Missing one can leave a range too narrow, or too wide if it was the likeliest. That can't happen with no skid, and is likeliest with a long one across many short blocks. A separate search was run once on 8,200 random functions, with up to about a dozen branches and 5 to 100 samples. It agreed on every end, to a tenth of a point before rounding, in all but two functions.
 - A function whose branches have more than 64 ways between them gets fewer starts, so a miss is likelier there.
+- The rule for loops in a row only widens ranges. Their entries are still too low when samples are few, and so their chances of going around are too high. It doesn't widen a branch that leads into the row, or a loop around it, and those can miss far more often than one time in ten. A loop with several ways in isn't counted. It also goes by the code alone, so loops that the samples do settle get wider ranges than they need.
 - With more than about 10^12 samples in a function, rounding in the arithmetic can move an end.
 - Unfinished runs are as free to change as any others. If an endless loop starts its function, samples can't tell going around from stopping and entering again, so a branch back to its top has a range from 0%. That's too wide on purpose, since a limit on those runs would make ranges depend on the period.
 
@@ -176,7 +179,7 @@ On four cores, 10,000 functions with 1.1 million instructions and 2 million samp
 - The counts are near the true ones on a simulated machine. The demo's are within 20,000 runs of those that a separate search finds likeliest for its samples.
 - A range's ends match those for a coin where the ways cost the same, and those of a scan of every chance in functions with two branches. The likelihood behind them matches a plain version.
 - The ranges of 100 branches take seconds in six shapes, and so do those of twenty handlers. A function is only searched from a single start if its samples have a single peak.
-- At least nine ranges in ten hold the true chance on a simulated machine, with 30 to 20,000 samples in a function.
+- At least nine ranges in ten hold the true chance on a simulated machine, with 30 to 20,000 samples in a function, and for 12 to 100 loops in a row.
 - The `undecided` line and the `~` marks follow from the printed ranges, and `--ranges` changes no other cell or route. That's drawn up to 16 steps.
 - `--top` prints the start of the whole report, and adds up what's left.
 - `--round` changes no word of a report but the runs, and adds its line. The printed runs balance, and estimates and routes' runs are at their nearest multiples. With `--ranges`, that's drawn up to 16 steps.

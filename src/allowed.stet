@@ -11,6 +11,10 @@ import ./likelihood { Likelihood }
 // Allowed counts make the samples at least a seventh as likely as the likeliest do.
 pub const odds = 7.0
 
+// Loops in a row share their entries, so the likeliest counts enter them only as often as the
+// unluckiest loops allow. That gains up to 0.37 for each loop over the truth, which this covers.
+const odds_for_each_other_loop = 1.5
+
 // Late samples can fit several sets of counts that are far apart, so there's more than one climb.
 // Drawn starts seldom suit every part of a large function at once, so only a small one gets them.
 const small_function_ways = 64
@@ -84,8 +88,10 @@ fn peak_toward(climber: Climber, from: Fit, way: Way) -> Fit {
   climber.peak(climber.model.circuit.pushed(from.flows, way))
 }
 
-pub fn Search.end(self, way: Way, side: Side) -> Percent {
-  heading = Heading { way, side }
+// `other_loops` are those that this end has to allow for, by the odds above.
+pub fn Search.end(self, way: Way, side: Side, other_loops: Size = 0) -> Percent {
+  needed = @needed - F64(other_loops) * odds_for_each_other_loop.ln()
+  heading = Heading { way, side, needed }
   var furthest = @peaks.max_by(peak => @progress(peak, heading)) else panic("the best is allowed")
   var next = (100.0 * @progress(furthest, heading)).floor().to_int_clamped(0, 99) + 1
 
@@ -110,7 +116,7 @@ pub fn Search.end(self, way: Way, side: Side) -> Percent {
 }
 
 // Progress is a way's chance when heading for its high end, and that of the others for its low end.
-data Heading { way: Way, side: Side }
+data Heading { way: Way, side: Side, needed: F64 }
 
 fn Heading.percent(self, progress: Percent) -> Percent {
   if @side == :high { progress } else { 100 - progress }
@@ -122,7 +128,7 @@ fn Search.progress(self, fit: Fit, heading: Heading) -> F64 {
 }
 
 fn Search.reach(self, start: [F64], heading: Heading, progress: Percent) -> Fit? {
-  @climber.climb(start, @needed, Pin {
+  @climber.climb(start, heading.needed, Pin {
     way: heading.way,
     chance: F64(heading.percent(progress)) / 100.0,
   })

@@ -1,9 +1,9 @@
 // Says how far each of a function's chances can be trusted.
 import parallel
 import ./allowed { Percent, Search }
-import ./blocks { Block }
 import ./circuit { Way }
 import ./likelihood { Likelihood }
+import ./loops
 import ./machine { Function, Skid }
 import ./profile { Profile }
 import ./rows_shown
@@ -48,11 +48,13 @@ pub fn find(function: Function, by_offset: [Size], late_by: Skid, found: Profile
 
   model = Likelihood(function, found.graph, by_offset, late_by)
   search = Search(model)
+  in_row = loops.others_in_row(found.graph)
   ends = parallel.filled_by(size, index => {
     if not has_chances(found, index) { return List<Range>() }
+    block = found.graph.blocks[index]
     allowed_ranges(
       search,
-      found.graph.blocks[index],
+      in_row[block.first_edge..block.end_edge],
       model.circuit.arcs_of(index).ways.map(arc => Way { block: index, arc }),
     )
   })
@@ -74,9 +76,10 @@ fn has_chances(found: Profile, index: Size) -> Bool {
   found.graph.blocks[index].is_branch() and found.counts.blocks[index] > 0
 }
 
-// `ways` has the block's edges, and then any exit.
-fn allowed_ranges(search: Search, block: Block, ways: [Way]) -> List<Range> {
-  highs = parallel.map(ways[..block.end_edge - block.first_edge], way => search.end(way, :high))
+// `ways` has the block's edges, and then any exit. `in_row` has, for each edge that leaves a loop,
+// the other loops in its row. Those widen the ends at which the loop is left more often.
+fn allowed_ranges(search: Search, in_row: [Size], ways: [Way]) -> List<Range> {
+  highs = parallel.filled_by(in_row.size, way => search.end(ways[way], :high, in_row[way]))
 
   parallel.filled_by(highs.size, way => {
     // Of just two ways, one is lowest where the other is highest. Of more, that's so if the other
@@ -86,7 +89,8 @@ fn allowed_ranges(search: Search, block: Block, ways: [Way]) -> List<Range> {
     } else if any other, high in highs { other != way and high == 100 } {
       0
     } else {
-      search.end(ways[way], :low)
+      other_loops = max(in_row[..way].max() else 0, in_row[way + 1..].max() else 0)
+      search.end(ways[way], :low, other_loops)
     }
 
     Range { low, high: highs[way] }

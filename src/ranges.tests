@@ -103,3 +103,24 @@ test "unfinished runs are as free as any others" {
   expect cells(ranges_of(endless, [1000, 250], never_late)) == "0-79% 21-29%"
   expect cells(ranges_of("div\n{endless}", [0, 1000, 250], never_late)) == "71-79% 21-29%"
 }
+
+test "each other loop in a row makes a loop's low end half again as unlikely" {
+  // The other loops go around for sure, so only the first one's samples and the ret's bear on its
+  // chance. That's likeliest at 60%.
+  others = each(0, 1, 5, 20)
+  body = List.filled_by(others + 1, at => "l{at}:\nbranch r, l{at}\n").join("")
+  var by_offset: List<Size> = List.filled(others + 1, 1000)
+  by_offset[0] = 100
+  by_offset.push(80)
+  range = ranges_of("{body}ret", by_offset, never_late)[0]
+
+  // A chance p gives the first loop 1 / (1 - p) cycles for the ret's 2.
+  var allowed = List<Int>()
+  for percent in 1..100 {
+    share = 1.0 / (1.0 + 2.0 * (1.0 - F64(percent) / 100.0))
+    odds = (100.0 * (100.0 / 180.0 / share).ln() + 80.0 * (80.0 / 180.0 / (1.0 - share)).ln()).exp()
+    if odds <= (if percent < 60 { 7.0 * 1.5.powi(others) } else { 7.0 }) { allowed.push(percent) }
+  }
+
+  expect range.low + 1 == allowed.first() and range.high - 1 == allowed.last()
+}
