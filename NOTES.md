@@ -2,7 +2,6 @@
 
 ## Open questions
 - What should a function that's too large to search say? Rule 15 would have it print `not settled` unless its samples fit exactly, and then every huge switch with real samples would. So it's only printed if the rounds ran out, or if the counts miss the samples by more than noise. That leaves two gaps, in such functions alone. A miss that noise could explain gets no warning, even if the samples have no noise. And a wrong skid gets the warning, unless the samples inside the blocks show that it's the skid.
-- Should `--round` keep a table in balance, even when a figure then misses its nearest multiple? Rule 1 says so, and so it does. If 2,800 runs split into 1,400 and 1,400, the nearest thousands would print 3,000 as 1,000 and 1,000. So a count can be printed one multiple away from an estimate that it equals, and two ways with the same chance can differ by one multiple.
 
 ## Rules that must always hold
 1. What flows into a block is what flows out of it, in whole numbers, counting the function's entries and exits. That holds of the figures that `--round` prints too, where `<N` stands for 0.

@@ -178,7 +178,8 @@ On four cores, 10,000 functions with 1.1 million instructions and 2 million samp
 - In 300 drawn tangles of short blocks, with noise or without and skids up to 16, the counts make the samples at least a seventh as likely as the true counts do. Before a switch that's too large to climb, they're within noise of that, or `not settled`.
 - The counts are near the true ones on a simulated machine. The demo's are within 20,000 runs of those that a separate search finds likeliest for its samples.
 - A range's ends match those for a coin where the ways cost the same, and those of a scan of every chance in functions with two branches. The likelihood behind them matches a plain version.
-- The ranges of 100 branches take seconds in six shapes, and so do those of twenty handlers. A function is only searched from a single start if its samples have a single peak.
+- The ranges of 100 branches take seconds in six shapes, and so do those of twenty handlers.
+- A function is only searched from a single start if its samples have a single peak.
 - At least nine ranges in ten hold the true chance on a simulated machine, with 30 to 20,000 samples in a function, and for 12 to 100 loops in a row.
 - The `undecided` line and the `~` marks follow from the printed ranges, and `--ranges` changes no other cell or route. That's drawn up to 16 steps.
 - `--top` prints the start of the whole report, and adds up what's left.

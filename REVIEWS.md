@@ -1,4 +1,5 @@
 # Reviews
+Bugs 1 to 4 below have been fixed, and the owner has decided each of the known gaps. README.md and NOTES.md say what holds now.
 
 ## 2027-01-08, of 64431f7
 
