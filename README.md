@@ -137,7 +137,7 @@ This is how far the block counts were from the truth, on 20 simulated functions 
 | 500 cycles | 58% | 8% |
 | 10,000 cycles, or about 80 for a function | 87% | 26% |
 
-On four cores, 10,000 functions with 1.1 million instructions and 2 million samples take about 4 seconds and 150 MB, a third of it to check the counts, and ten times that takes 40 seconds. With the wrong skid, more functions are searched, and it takes nearly twice as long. One huge function is slower: a switch with 1,000 cases takes a second or two, but one with 8,000 takes a minute, and one with 20,000 takes six. Once a loop with several ways in needs a forced run, sharing the runs adds a few seconds to a function with 8,000 sampled loops, and that grows with the square of their number.
+On four cores, 10,000 functions with 1.1 million instructions and 2 million samples take about 4 seconds and 150 MB, a third of it to check the counts, and ten times that takes 40 seconds. With the wrong skid, more functions are searched, and it takes nearly twice as long. One huge function is slower: a switch with 1,000 cases takes a second or two, but one with 8,000 takes a minute, and one with 20,000 takes six. Checking the counts can add a few seconds to a function with hundreds of cases or shared exits. Once a loop with several ways in needs a forced run, sharing the runs adds a few seconds to a function with 8,000 sampled loops, and that grows with the square of their number.
 
 ## What's proved, checked and tested
 `stet prove --list-claims` lists the claims. They have three gaps in common:
