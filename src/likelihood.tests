@@ -44,7 +44,7 @@ test "two sets of counts compare as they do in a plain version" (steps: List<Ste
   expect (model.score(one) - model.score(other)).is_near(plain, 1.0e-7)
 }
 
-test "the slopes match small changes in the score" (steps: List<Step>, seed: u32) {
+fn expect_slopes(steps: [Step], seed: u32) {
   var rng = random.new(seed)
   input = small_input(steps, edit rng)
   graph = Graph(input.function)
@@ -62,14 +62,26 @@ test "the slopes match small changes in the score" (steps: List<Step>, seed: u32
     }
   }
 
+  // With a long skid the score curves so much that three points would miss its slope.
   step = 1.0e-4
-  scores = [-step, 0.0, step].map(
+  scores = [-step, 0.0, step, -2.0 * step, 2.0 * step].map(
     length => model.score(
       List.filled_by(flows.size, arc => flows[arc] * (1.0 + length * direction[arc]))
     )
   )
-  expect ((scores[2] - scores[0]) / (2.0 * step)).is_near(rise, 1.0e-6 * size)
+  climbed = 8.0 * (scores[2] - scores[0]) - (scores[4] - scores[3])
+  expect (climbed / (12.0 * step)).is_near(rise, 1.0e-6 * size)
   expect ((2.0 * scores[1] - scores[0] - scores[2]) / (step * step)).is_near(bend, 1.0e-4 * size)
+}
+
+test "the slopes match small changes in the score" (steps: List<Step>, seed: u32) {
+  expect_slopes(steps, seed)
+}
+
+test "they match where samples cross many switches" {
+  switches: List<Step> = [:call, :switch(0, 1, 3), :switch(2, 2, 3)]
+  later: List<Step> = [:add, :add, :add, :call, :switch(0, 0, 2)]
+  expect_slopes(switches + later + List.filled(40, Step.add), 0)
 }
 
 test "a score that's said to have one peak is concave" (steps: List<Step>, seed: u32) {
