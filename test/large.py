@@ -1,6 +1,7 @@
 #!/usr/bin/env python3
 """Runs the built program, $PROGRAM, on large inputs, and checks its counts' balance and time."""
 import collections
+import concurrent.futures
 import os
 import random
 import subprocess
@@ -136,18 +137,20 @@ def run(name, program, sample_count):
     with open(f"{name}.samples", "w") as file:
         file.writelines(f"{min(at + 1 + i % 3, last)}\n" for i, at in enumerate(fired))
 
-    start = time.monotonic()
-    command = [os.environ["PROGRAM"], f"{name}.asm", f"{name}.samples"]
-    report = subprocess.run(command, check=True, stdout=subprocess.PIPE, text=True).stdout
-    print(f"{name}: {last + 1:,} instructions in {time.monotonic() - start:.1f} s", flush=True)
+    def report_with(options):
+        start = time.monotonic()
+        command = [os.environ["PROGRAM"], f"{name}.asm", f"{name}.samples", *options]
+        text = subprocess.run(command, check=True, stdout=subprocess.PIPE, text=True).stdout
+        seconds = time.monotonic() - start
+        print(f"{name}: {last + 1:,} instructions in {seconds:.1f} s", *options, flush=True)
+        return text
+
+    # One function only uses one core, so the two run side by side.
+    with concurrent.futures.ThreadPoolExecutor() as pool:
+        report, rounded = pool.map(report_with, [[], ["--round", str(MULTIPLE)]])
     assert report.startswith(f"{sample_count:,} samples")
     assert "not settled" not in report  # These samples ignore the branches, so they fit no skid.
     check_counts(report)
-
-    start = time.monotonic()
-    command += ["--round", str(MULTIPLE)]
-    rounded = subprocess.run(command, check=True, stdout=subprocess.PIPE, text=True).stdout
-    print(f"{name}: rounded in {time.monotonic() - start:.1f} s", flush=True)
     check_rounded(report, rounded, MULTIPLE)
 
 
