@@ -24,6 +24,12 @@ test "invalid input exits with 1, and says where" with scenarios {
       == refusal(1, "bad: line 2: there's no instruction named 'fly'")
     expect run_command("code -", input: "0\n0 100000000000\n")
       == refusal(1, "-: line 2: the samples stand for more than 10^15 cycles")
+    expect run_command("code -", input: "0 5\n0x1f 2\n") == refusal(
+      1,
+      "-: line 2: expected an address and an optional count, as whole decimal numbers",
+    )
+    expect run_command("code -", input: "0 100000000000\n0\n")
+      == refusal(1, "-: line 2: the samples stand for more than 10^15 cycles")
   })
 }
 
@@ -33,7 +39,9 @@ test "a missing file or a wrong option exits with 2" with scenarios {
     expect run_command("code x") == refusal(2, "\"x\": no such file or folder")
     expect run_command("code samples --period 0").exit_code == 2
     expect run_command("code samples --max-skid 17").exit_code == 2
-    expect run_command("code samples --min-skid 4").stderr.contains("is above --max-skid")
+    refused = run_command("code samples --min-skid 4")
+    expect refused.exit_code == 2 and refused.stdout == ""
+    expect refused.stderr.contains("--min-skid is above --max-skid")
   })
 }
 
@@ -1206,6 +1214,167 @@ test "a function with one loop keeps the usual ranges" with scenarios {
         runs  cycles  likely route (? is inferred, ~ is undecided)
          150       6  top ~ (back to top)
           50      12  top ~ done > (return)
+      """,
+  )
+}
+
+test "a run that can never return is unfinished" with scenarios {
+  expect_report(
+    """
+      fn serve
+        mov
+      top:
+        load
+        jump top
+      """,
+    "--period 100 --min-skid 0 --max-skid 0 --routes 1",
+    "1 40\n2 10\n",
+    """
+      50 samples, one every 100 cycles, landing 0 instructions late
+
+      fn serve: 50 samples (100.0%), 1 entry
+        block  cycles  landed  shifted  estimate  count  basis     goes to       times  chance
+        @0          1       0      0.0         0      1  inferred  top               1
+        top         5      50     50.0     1,000  1,000  sampled   top             999
+                                                                   (unfinished)      1
+
+        runs  cycles  likely route (? is inferred)
+         998       5  top > (back to top)
+      """,
+  )
+}
+
+test "a way that's nearly never or nearly always taken isn't shown as certain" with scenarios {
+  expect_report(
+    """
+      fn guard
+        load
+        branch r, rare
+      usual:
+        ret
+      rare:
+        ret
+      """,
+    "--period 10 --min-skid 0 --max-skid 0",
+    "0 50000\n2 19998\n3 2\n",
+    """
+      70,000 samples, one every 10 cycles, landing 0 instructions late
+
+      fn guard: 70,000 samples (100.0%), 100,000 entries
+        block  cycles  landed  shifted  estimate    count  basis    goes to    times  chance
+        @0          5  50,000  50000.0   100,000  100,000  sampled  usual     99,990  >99.9%
+                                                                    rare          10   <0.1%
+        usual       2  19,998  19998.0    99,990   99,990  sampled  (return)  99,990
+        rare        2       2      2.0        10       10  sampled  (return)      10
+
+          runs  cycles  likely route (? is inferred)
+        99,990       7  @0 > usual > (return)
+            10       7  @0 > rare > (return)
+      """,
+  )
+}
+
+test "several labels name one block, and several ways to it are one" with scenarios {
+  expect_report(
+    """
+      fn pick  # one of two
+        load
+        switch r, small, tiny, large, small
+      tiny:
+      small:
+        ret
+      large:
+        mul
+        ret
+      """,
+    "--period 100 --min-skid 0 --max-skid 0",
+    "# address count\n0 16\n1 12  # the switch\n\n2 5\n3 5\n2\n",
+    """
+      39 samples, one every 100 cycles, landing 0 instructions late
+
+      fn pick: 39 samples (100.0%), 400 entries
+        block  cycles  landed  shifted  estimate  count  basis    goes to   times  chance
+        @0          7      28     28.0       400    400  sampled  tiny        300   75.0%
+                                                                  large       100   25.0%
+        tiny        2       6      6.0       300    300  sampled  (return)    300
+        large       5       5      5.0       100    100  sampled  (return)    100
+
+        runs  cycles  likely route (? is inferred)
+         300       9  @0 > tiny > (return)
+         100      12  @0 > large > (return)
+      """,
+  )
+}
+
+test "loops in a row get wider ranges toward leaving them" with scenarios {
+  expect_report(
+    """
+      fn scan
+      a:
+        load
+        add
+        branch r, a
+      b:
+        load
+        add
+        branch r, b
+      c:
+        load
+        add
+        branch r, c
+      done:
+        load
+        ret
+      """,
+    "--period 300 --min-skid 0 --max-skid 0 --routes 0 --ranges",
+    "0 40\n3 100\n6 25\n9 20\n",
+    """
+      185 samples, one every 300 cycles, landing 0 instructions late
+
+      fn scan: 185 samples (100.0%), 1,000 entries
+        undecided: 2 of 3 branches
+        block  cycles  landed  shifted  estimate  count  basis    goes to   times  chance    range
+        a           6      40     40.0     2,000  2,000  sampled  a         1,000   50.0%    8-72%
+                                                                  b         1,000   50.0%   28-92%
+        b           6     100    100.0     5,000  5,000  sampled  b         4,000   80.0%   66-89%
+                                                                  c         1,000   20.0%   11-34%
+        c           6      25     25.0     1,250  1,250  sampled  c           250   20.0%    0-57%
+                                                                  done      1,000   80.0%  43-100%
+        done        6      20     20.0     1,000  1,000  sampled  (return)  1,000
+      """,
+  )
+}
+
+test "--round rounds the counts that the search found" with scenarios {
+  expect_report(
+    """
+      fn f
+        load r
+        branch r, done
+      spin:
+        sub r
+        branch r, spin
+      done:
+        load r
+        ret
+      """,
+    "--period 100 --routes 2 --round 10000",
+    "1 400000\n2 160000\n3 165000\n4 490000\n5 2385000\n",
+    """
+      3,600,000 samples, one every 100 cycles, landing 1 to 3 instructions late
+      rounded: runs to multiples of 10,000
+
+      fn f: 3,600,000 samples (100.0%), 30,000,000 entries
+        block  cycles     landed    shifted    estimate       count  basis    goes to        times  chance
+        @0          5    400,000  1500000.0  30,000,000  30,000,000  sampled  spin       1,500,000    5.0%
+                                                                              done      28,500,000   95.0%
+        spin        2    325,000   300000.0  15,000,000  15,000,000  sampled  spin      13,500,000   90.0%
+                                                                              done       1,500,000   10.0%
+        done        6  2,875,000  1800000.0  30,000,000  30,000,000  sampled  (return)  30,000,000
+
+              runs  cycles  likely route (? is inferred)
+        28,500,000      11  @0 > done > (return)
+        12,150,000       2  spin > (back to spin)
       """,
   )
 }
