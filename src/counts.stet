@@ -12,6 +12,16 @@ pub fn Counts.zero(graph: Graph) -> Counts {
   Counts { entries: 0, blocks: zeros, edges: List.filled(graph.edges.size, 0), exits: zeros }
 }
 
+// A guess at the runs of each block and edge. It needn't balance.
+pub data Guess { blocks: List<Size>, edges: List<Size> }
+
+// With this guess, each way is as likely as the others.
+pub fn Guess.zero(graph: Graph) -> Guess {
+  Guess { blocks: List.filled(graph.blocks.size, 0), edges: List.filled(graph.edges.size, 0) }
+}
+
+pub fn Counts.into_guess(take self) -> Guess { Guess { blocks: take @blocks, edges: take @edges } }
+
 // Each block's count is both what flows into it and what flows out, and runs only end at exits.
 pub spec fn flow_is_conserved(graph: Graph, counts: Counts) -> Bool {
   counts.blocks.size == graph.blocks.size

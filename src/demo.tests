@@ -24,12 +24,13 @@ test "the demo's samples are the simulator's, and its counts are near the true o
   for function in assembly.parse(code).first_items(2) {
     recording =
       simulator.record(function, Workload { calls, odds, period: 10_000, skid: late_by }, edit rng)
-    for offset, count in recording.landed {
+    for offset, count in recording.by_offset {
       if count > 0 { lines.add("{function.address + offset} {count}\n") }
     }
 
-    found = Profile(function, recording.landed, late_by, 10_000)
-    best = likeliest.runs(Input { function, by_offset: recording.landed, late_by, period: 10_000 })
+    found = Profile(function, recording.by_offset, late_by, 10_000)
+    best =
+      likeliest.runs(Input { function, by_offset: recording.by_offset, late_by, period: 10_000 })
     for index, block in found.graph.blocks {
       // The loop's 3,600 samples leave it uncertain by their square root, which is 1 part in 60.
       truth = recording.runs[block.start]

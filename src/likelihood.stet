@@ -5,6 +5,7 @@
 // that ranks chances just as a fixed total of samples would.
 import ./blocks { Graph }
 import ./circuit { Circuit }
+import ./counts { Guess }
 import ./machine { Function, Skid }
 import ./skid { Hop, chance_of, spread_forward }
 import ./sparse { Vector }
@@ -18,7 +19,7 @@ data Choice { way: Size, onward: Size }
 // Samples that no path leads to, which are time in their own block.
 data Stray { block: Source, samples: F64 }
 
-// `landed` has the samples at each offset that a path leads to.
+// `by_offset` has just the samples that a path leads to.
 pub type Likelihood {
   pub readonly circuit: Circuit,
   pub readonly has_one_peak: Bool,
@@ -26,7 +27,7 @@ pub type Likelihood {
   sources: List<Source?>,
   choices: List<Choice?>,
   hops: List<Hop>,
-  landed: List<F64>,
+  by_offset: List<F64>,
   strays: List<Stray> = [],
   unfinished: List<Source> = [],
 }
@@ -41,7 +42,7 @@ pub fn Likelihood.new(
 ) -> Likelihood {
   require by_offset.size == function.instructions.size
 
-  hops = skid.list_hops(function, graph, List.filled(graph.edges.size, 0))
+  hops = skid.list_hops(function, graph, Guess.zero(graph))
   var model = Likelihood {
     circuit: Circuit(graph),
     has_one_peak: not can_mix(graph, hops, by_offset.size, late_by),
@@ -49,7 +50,7 @@ pub fn Likelihood.new(
     sources: List<Source?>.filled(by_offset.size, none),
     choices: List<Choice?>.filled(graph.edges.size, none),
     hops,
-    landed: List.filled(by_offset.size, 0.0),
+    by_offset: List.filled(by_offset.size, 0.0),
   }
 
   for index, block in graph.blocks {
@@ -76,7 +77,7 @@ pub fn Likelihood.new(
     for at in block.start..block.end {
       samples = F64(by_offset[at])
       if possible[at] > 0.0 {
-        model.landed[at] = samples
+        model.by_offset[at] = samples
       } else if samples > 0.0 {
         model.strays.push(Stray {
           block: Source { arc: own.runs, cycles: F64(block.cycles) },
@@ -116,7 +117,9 @@ fn can_mix(graph: Graph, hops: [Hop], size: Size, late_by: Skid) -> Bool {
 }
 
 // The samples that play a part.
-pub fn Likelihood.samples(self) -> F64 { @landed.sum() + @strays.map(stray => stray.samples).sum() }
+pub fn Likelihood.samples(self) -> F64 {
+  @by_offset.sum() + @strays.map(stray => stray.samples).sum()
+}
 
 // Returns the multiple of some flows that should give this many samples.
 pub fn Likelihood.scaled(self, flows: [F64], samples: F64) -> List<F64> {
@@ -140,7 +143,7 @@ fn Likelihood.forecast(self, flows: [F64]) -> Forecast {
   }
 
   waiting = spread_forward(@fired(flows), hops, @late_by)
-  var expected = List.filled(@landed.size, 0.0)
+  var expected = List.filled(@by_offset.size, 0.0)
   for delay in @late_by.least..=@late_by.most {
     chance = chance_of(@late_by, delay)
     for at, samples in waiting[delay] { expected[at] += samples * chance }
@@ -154,15 +157,15 @@ pub fn Likelihood.expected(self, flows: [F64]) -> List<F64> { @forecast(flows).e
 
 // Returns how much an offset takes from the score. One that's fitted exactly takes 0, so that small
 // differences aren't lost beside a vast number of samples.
-pub fn misfit_of(landed: F64, expected: F64) -> F64 {
-  if landed == 0.0 { return expected }
-  ratio = expected / landed
-  landed * ((ratio - 1.0) - ratio.ln())
+pub fn misfit_of(samples: F64, expected: F64) -> F64 {
+  if samples == 0.0 { return expected }
+  ratio = expected / samples
+  samples * ((ratio - 1.0) - ratio.ln())
 }
 
 pub fn Likelihood.misfits(self, flows: [F64]) -> List<F64> {
   expected = @expected(flows)
-  List.filled_by(expected.size, at => misfit_of(@landed[at], expected[at]))
+  List.filled_by(expected.size, at => misfit_of(@by_offset[at], expected[at]))
 }
 
 // The log of the likelihood, less a constant.
@@ -188,14 +191,14 @@ pub fn Likelihood.slopes(self, flows: [F64]) -> Slopes {
   }
 
   // What one more expected sample at each offset adds to the score.
-  worth = List.filled_by(@landed.size, at => {
-    if @landed[at] == 0.0 { -1.0 } else { @landed[at] / forecast.expected[at] - 1.0 }
+  worth = List.filled_by(@by_offset.size, at => {
+    if @by_offset[at] == 0.0 { -1.0 } else { @by_offset[at] / forecast.expected[at] - 1.0 }
   })
 
   for at, growth in @growth_of_landings(forecast, worth, edit slopes) {
     for term in growth.terms { slopes.rises[term.index] += worth[at] * term.value }
-    if @landed[at] > 0.0 {
-      slopes.bend(growth, growth, @landed[at] / forecast.expected[at] / forecast.expected[at])
+    if @by_offset[at] > 0.0 {
+      slopes.bend(growth, growth, @by_offset[at] / forecast.expected[at] / forecast.expected[at])
     }
   }
 

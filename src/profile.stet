@@ -1,7 +1,7 @@
 // Works out one function's counts from its samples.
 import ./adjust { Network }
 import ./blocks { Graph }
-import ./counts { Counts, are_connected, flow_is_conserved }
+import ./counts { Counts, Guess, are_connected, flow_is_conserved }
 import ./machine { Function, Skid }
 import ./refit { Judge }
 import ./samples { Period }
@@ -42,16 +42,16 @@ pub fn Profile.new(
 
   graph = Graph(function)
   landed = by_block(graph, by_offset)
-  var guess = Counts.zero(graph), is_settled = false
+  var guess = Guess.zero(graph), is_settled = false
   for _ in 1..max_rounds {
-    shifted = skid.shift_back(function, graph, by_offset, late_by, guess.blocks, guess.edges)
+    shifted = skid.shift_back(function, graph, by_offset, late_by, guess)
     network = Network(graph, landed, shifted, period, guess.blocks)
-    previous = replace(edit guess, network.solve(graph))
+    previous = replace(edit guess, network.solve(graph).into_guess())
     is_settled = has_settled(graph, previous, guess, period)
     if is_settled { break }
   }
 
-  var shifted = skid.shift_back(function, graph, by_offset, late_by, guess.blocks, guess.edges)
+  var shifted = skid.shift_back(function, graph, by_offset, late_by, guess)
   var counts = adjust.final_counts(graph, landed, shifted, period, guess.blocks)
 
   // Without a late sample or a branch, there's nothing for a guess to get wrong.
@@ -60,8 +60,7 @@ pub fn Profile.new(
     verdict = judge.verdict(counts, is_settled)
     is_settled = verdict.is_settled
     if verdict.likelier is some(better) {
-      new_shifted =
-        skid.shift_back(function, graph, by_offset, late_by, better.blocks, better.edges)
+      new_shifted = skid.shift_back(function, graph, by_offset, late_by, better)
       new_counts = adjust.final_counts(graph, landed, new_shifted, period, better.blocks)
 
       // Whole and forced runs can lose all that was gained.
@@ -107,7 +106,7 @@ fn by_block(graph: Graph, by_offset: [Size]) -> List<Size> {
 
 // The noise in a number of samples is about its square root, and at least one sample. Rounding can
 // move a run too.
-fn has_settled(graph: Graph, before: Counts, after: Counts, period: Period) -> Bool {
+fn has_settled(graph: Graph, before: Guess, after: Guess, period: Period) -> Bool {
   every index, block in graph.blocks {
     runs_per_sample = F64(period) / F64(block.cycles)
     noise = max(F64(after.blocks[index]) / runs_per_sample, 1.0).sqrt() * runs_per_sample

@@ -13,7 +13,7 @@ fn errors(period: Period, late_by: Skid) -> (F64, F64) {
     function = function_of(sketch.body)
     workload = Workload { calls: 2000, odds: sketch.odds, period, skid: late_by }
     recording = simulator.record(function, workload, edit rng)
-    profile = Profile(function, recording.landed, late_by, period)
+    profile = Profile(function, recording.by_offset, late_by, period)
     all_runs = F64(profile.graph.blocks.sum(block => recording.runs[block.start]))
     for index, block in profile.graph.blocks {
       truth = recording.runs[block.start]
@@ -53,7 +53,7 @@ test "a hot loop is counted well, even if more samples cross its branch than the
   }
 
   recording = simulator.record(function, workload, edit rng)
-  counts = Profile(function, recording.landed, Skid { least: 1, most: 3 }, 50).counts
+  counts = Profile(function, recording.by_offset, Skid { least: 1, most: 3 }, 50).counts
   expect (counts.blocks[1] - recording.runs[1]).abs() < recording.runs[1] / 100
 }
 
@@ -88,14 +88,14 @@ test "any samples in any code give counts that follow the rules" (steps: List<St
 test "a branch's chance isn't thrown off by the blocks that follow it" {
   // These are just the samples to expect, if 1 run in 20 skips the add.
   var body = "div\nbranch r, skip\nadd\nskip:\nload\nadd\nadd\ncall g\n"
-  var landed: List<Size> = [0, 400_000, 399_000, 439_000, 139_000, 120_000, 300_000]
+  var by_offset: List<Size> = [0, 400_000, 399_000, 439_000, 139_000, 120_000, 300_000]
   for index in 0..each(0, 100) {
     body.add("b{index}:\ndiv\ncall g\n")
-    landed.extend([0, 1_320_000])
+    by_offset.extend([0, 1_320_000])
   }
 
-  landed.push(120_000)
-  counts = Profile(function_of("{body}ret"), landed, Skid { least: 1, most: 3 }, 10_000).counts
+  by_offset.push(120_000)
+  counts = Profile(function_of("{body}ret"), by_offset, Skid { least: 1, most: 3 }, 10_000).counts
   expect (F64(counts.edges[1]) / F64(counts.entries) - 0.05).abs() < 0.01
 }
 
@@ -122,18 +122,18 @@ test "samples with no noise give counts that explain them, to within the usual n
   graph = Graph(function)
   total = 10.pow(4 + rng.below(4))
   input = Input { function, by_offset: [], late_by: Skid { least: 1, most: 3 }, period: 10_000 }
-  landed: List<Size> = expected_samples(input, graph, walked_counts(graph, 1, edit rng), total)
+  by_offset: List<Size> = expected_samples(input, graph, walked_counts(graph, 1, edit rng), total)
     .map(count => count.round().to_int(low: 0) else panic("not a count"))
 
-  counts = Profile(function, landed, input.late_by, input.period).counts
+  counts = Profile(function, by_offset, input.late_by, input.period).counts
   var chi_squared = 0.0
   for offset, expected in expected_samples(input, graph, counts, total) {
-    chi_squared += (F64(landed[offset]) - expected).powi(2) / max(expected, 1.0)
+    chi_squared += (F64(by_offset[offset]) - expected).powi(2) / max(expected, 1.0)
   }
 
   // Real samples miss even the true counts by 1 for each address, on average. This is three
   // standard deviations above that.
-  expect chi_squared < F64(landed.size) + 3.0 * F64(2 * landed.size).sqrt()
+  expect chi_squared < F64(by_offset.size) + 3.0 * F64(2 * by_offset.size).sqrt()
 }
 
 // Short blocks and many branches, in any shape.
@@ -222,8 +222,8 @@ test "in a function that's too large to climb, a miss by more than noise isn't s
 test "a seldom entered loop has the right chances inside an endless one" {
   // These are just the samples to expect, if 1 lap in 20 enters the loop and 9 in 10 go around.
   body = "top:\nload\nbranch r, done\nspin:\nsub\nbranch r, spin\ndone:\ncall g\njump top"
-  landed: List<Size> = [1_000_000, 5_000_000, 1_650_000, 1_650_000, 17_700_000, 0]
-  counts = Profile(function_of(body), landed, Skid { least: 1, most: 3 }, 10_000).counts
+  by_offset: List<Size> = [1_000_000, 5_000_000, 1_650_000, 1_650_000, 17_700_000, 0]
+  counts = Profile(function_of(body), by_offset, Skid { least: 1, most: 3 }, 10_000).counts
   expect (F64(counts.edges[0]) / F64(counts.blocks[0])).is_near(0.05, 0.005)
   expect (F64(counts.edges[2]) / F64(counts.blocks[1])).is_near(0.9, 0.01)
   expect counts.entries == 1
@@ -231,7 +231,7 @@ test "a seldom entered loop has the right chances inside an endless one" {
 
 // From the counts that the rounds settle on, a climb ends at a lower peak in each of these.
 test "a distant fit is found if the near one misses by more than noise" {
-  (body, landed, least, most) = each<(Text, List<Size>, Int, Int)>(
+  (body, by_offset, least, most) = each<(Text, List<Size>, Int, Int)>(
     (
       "branch r, b\na:\nbranch r, c\nb:\nload\nbranch r, b\nload\nadd\nc:\nbranch r, a\nret",
       [0, 120_412, 257_992, 252_722, 255_372, 254_785, 486_137, 3_119_314],
@@ -259,12 +259,12 @@ test "a distant fit is found if the near one misses by more than noise" {
   )
 
   function = function_of(body)
-  input = Input { function, by_offset: landed, late_by: Skid { least, most }, period: 10_000 }
-  found = Profile(function, landed, input.late_by, input.period)
+  input = Input { function, by_offset: by_offset, late_by: Skid { least, most }, period: 10_000 }
+  found = Profile(function, by_offset, input.late_by, input.period)
   var exact_fit = 0.0
-  for count in landed {
+  for count in by_offset {
     if count > 0 {
-      exact_fit += F64(count) * (F64(count) / F64(landed.sum())).ln()
+      exact_fit += F64(count) * (F64(count) / F64(by_offset.sum())).ln()
     }
   }
 
@@ -279,7 +279,7 @@ test "a function that's too large to climb is settled if its counts explain real
   late_by = Skid { least: 1, most: 3 }
   workload = Workload { calls: 2000, odds: sketch.odds, period: each(20, 1000), skid: late_by }
   recording = simulator.record(function, workload, edit rng)
-  expect Profile(function, recording.landed, late_by, workload.period).is_settled
+  expect Profile(function, recording.by_offset, late_by, workload.period).is_settled
 }
 
 test "samples that don't fit the skid leave a function settled" {
@@ -296,11 +296,11 @@ test "samples that don't fit the skid leave a function settled" {
   }
 
   recording = simulator.record(function, workload, edit rng)
-  expect Profile(function, recording.landed, Skid { least: 1, most: each(1, 3) }, 20).is_settled
+  expect Profile(function, recording.by_offset, Skid { least: 1, most: each(1, 3) }, 20).is_settled
 }
 
 test "a climb that runs out of steps leaves its function not settled" {
   body = "a:\ndiv\nbranch r, a\nbranch r, c\nload\nb:\nload\nload\nmul\nbranch r, b\nc:\nret"
-  landed: List<Size> = [0, 0, 0, 0, 219, 11, 44, 46, 4_213_222]
-  expect not Profile(function_of(body), landed, Skid { least: 8, most: 8 }, 10_000).is_settled
+  by_offset: List<Size> = [0, 0, 0, 0, 219, 11, 44, 46, 4_213_222]
+  expect not Profile(function_of(body), by_offset, Skid { least: 8, most: 8 }, 10_000).is_settled
 }

@@ -6,7 +6,7 @@ import random
 import ./allowed { odds }
 import ./blocks { Graph }
 import ./climb { Climber, Fit }
-import ./counts { Counts }
+import ./counts { Counts, Guess }
 import ./likelihood { Likelihood, misfit_of }
 import ./machine { Function, Skid }
 import ./samples { Period }
@@ -51,9 +51,6 @@ pub fn Judge.new(
 }
 
 pub fn Judge.score(self, counts: Counts) -> F64 { @climber.model.score(@flows(counts, least_runs)) }
-
-// The runs of each block and edge. They're rounded, so they needn't balance.
-pub data Guess { blocks: List<Size>, edges: List<Size> }
 
 // `likelier` has runs that are so much likelier than the counts that they rule those out.
 pub data Verdict { likelier: Guess?, is_settled: Bool }
@@ -191,7 +188,7 @@ fn Judge.guess(self, flows: [F64]) -> Guess {
     (flow * F64(@period)).round().to_int(low: 0) else panic("the sampled time fits in an Int")
   })
 
-  var guess = Guess { blocks: @graph.blocks.map(_ => 0), edges: @graph.edges.map(_ => 0) }
+  var guess = Guess.zero(@graph)
   for index, block in @graph.blocks {
     own = @climber.model.circuit.blocks[index] else continue
     guess.blocks[index] = runs[own.runs]

@@ -72,8 +72,8 @@ test "the printed counts balance, follow real branches and are labeled" (
   var rng = random.new(seed)
   function = generated_function(steps)
   size = function.instructions.size
-  landed = List.filled_by(size, offset => Int(offset == size - 1) + rng.below(2) * rng.below(50))
-  lines = sample_lines(landed)
+  by_offset = List.filled_by(size, offset => Int(offset == size - 1) + rng.below(2) * rng.below(50))
+  lines = sample_lines(by_offset)
   text = report_for([function], lines, Skid { least: rng.below(2), most: 1 + rng.below(4) })
 
   rows = text.lines().map(line => line.words().list())
@@ -95,7 +95,7 @@ test "the printed counts balance, follow real branches and are labeled" (
       start = number(row[0][1..])
       end = starts.first_where(other => other > start) else size
       counts[start] = number(row[5])
-      expect number(row[2]) == landed[start..end].sum()
+      expect number(row[2]) == by_offset[start..end].sum()
       label = if number(row[2]) == 0 { "inferred" } else { "sampled" }
       expect row[6] == if can_run.has(start) { label } else { "unreachable" }
       expect can_run.has(start) or counts[start] == 0

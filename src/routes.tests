@@ -27,8 +27,8 @@ test "all the routes add up to the counts, and fewer are the best of them" (
 ) {
   var rng = random.new(seed)
   function = generated_function(steps.first_items(8))
-  landed: List<Size> = function.instructions.map(_ => rng.below(2) * rng.below(50))
-  Profile { graph, counts, .. } = Profile(function, landed, Skid { least: 0, most: 2 }, 100)
+  by_offset: List<Size> = function.instructions.map(_ => rng.below(2) * rng.below(50))
+  Profile { graph, counts, .. } = Profile(function, by_offset, Skid { least: 0, most: 2 }, 100)
   all = hottest(graph, counts, 100)
 
   // A full list may have been cut short.

@@ -4,7 +4,7 @@ import ./helpers { next_offsets }
 import ./machine { Function, Skid }
 
 // How often each instruction ran, and how many samples landed on it.
-pub data Recording { runs: List<Size>, landed: List<Size> }
+pub data Recording { runs: List<Size>, by_offset: List<Size> }
 
 // `odds` says how likely a branch is to go to each label, against 1 for any other way.
 pub data Workload { calls: Int, odds: Map<Text, F64>, period: Int, skid: Skid }
@@ -19,7 +19,7 @@ pub fn record(function: Function, workload: Workload, edit rng: random.Rng) -> R
   ways = List.filled_by(size, offset => next_offsets(function, offset))
   odds = ways.map(offsets => offsets.map(offset => odds_at[offset]))
 
-  var recording = Recording { runs: List.filled(size, 0), landed: List.filled(size, 0) }
+  var recording = Recording { runs: List.filled(size, 0), by_offset: List.filled(size, 0) }
   var timer = 1 + rng.below(workload.period), delays = List<Int>()
   for _ in 0..workload.calls {
     var offset = 0
@@ -37,7 +37,7 @@ pub fn record(function: Function, workload: Workload, edit rng: random.Rng) -> R
       if not delays.is_empty() {
         waiting = delays.size
         delays.retain(delay => delay > 0 and opcode is not :call | :ret)
-        recording.landed[offset] += waiting - delays.size
+        recording.by_offset[offset] += waiting - delays.size
         for edit delay in delays { delay -= 1 }
       }
 

@@ -5,6 +5,7 @@
 // is shared among its paths in that proportion. The paths are never listed: one pass forward finds
 // how much should land on each instruction, and one pass back shares out what did.
 import ./blocks { Graph }
+import ./counts { Guess }
 import ./machine { Function, Skid }
 
 // Each sample's weight is in the blocks once. An edge has the samples that crossed it while they
@@ -21,27 +22,26 @@ const least_runs = 0.001
 // One instruction's worth of delay. The edge is given if the hop is one of a branch's ways.
 pub data Hop { from: Size, to: Size, chance: F64 = 1.0, edge: Size? = none }
 
-// `landed` has the samples at each offset. A guess of all zeros makes each way equally likely.
+// `by_offset` has the samples that landed on each of the function's instructions.
 pub fn shift_back(
   function: Function,
   graph: Graph,
-  landed: [Size],
+  by_offset: [Size],
   skid: Skid,
-  block_runs: [Size],
-  edge_runs: [Size],
+  guess: Guess,
 ) -> Shifted {
-  require landed.size == function.instructions.size
-  require block_runs.size == graph.blocks.size, edge_runs.size == graph.edges.size
+  require by_offset.size == function.instructions.size
+  require guess.blocks.size == graph.blocks.size, guess.edges.size == graph.edges.size
 
-  hops = list_hops(function, graph, edge_runs)
-  runs = runs_by_offset(graph, block_runs)
+  hops = list_hops(function, graph, guess)
+  runs = runs_by_offset(graph, guess)
   fired = List.filled_by(runs.size, at => runs[at] * F64(function.instructions[at].opcode.cycles))
   waiting = spread_forward(fired, hops, skid)
 
   // How many samples landed on each instruction, for each cycle that was expected to.
-  var rates = List.filled(landed.size, 0.0), weights = List.filled(landed.size, 0.0)
+  var rates = List.filled(by_offset.size, 0.0), weights = List.filled(by_offset.size, 0.0)
   var unexplained: Size = 0
-  for at, count in landed {
+  for at, count in by_offset {
     if count == 0 { continue }
     var expected = 0.0
     for delay in skid.least..=skid.most { expected += waiting[delay][at] * chance_of(skid, delay) }
@@ -54,7 +54,7 @@ pub fn shift_back(
   }
 
   // A yield is the samples that a cycle goes on to give, if it's at that instruction by this delay.
-  var edges = List.filled(graph.edges.size, 0.0), yields = List.filled(landed.size, 0.0)
+  var edges = List.filled(graph.edges.size, 0.0), yields = List.filled(by_offset.size, 0.0)
   for delay in reverse 0..=skid.most {
     var earlier = rates.map(rate => rate * chance_of(skid, delay))
     for hop in hops {
@@ -75,7 +75,7 @@ pub fn chance_of(skid: Skid, delay: Int) -> F64 {
   if skid.least <= delay <= skid.most { 1.0 / F64(skid.most - skid.least + 1) } else { 0.0 }
 }
 
-pub fn list_hops(function: Function, graph: Graph, edge_runs: [Size]) -> List<Hop> {
+pub fn list_hops(function: Function, graph: Graph, guess: Guess) -> List<Hop> {
   var hops = List<Hop>()
   for block in graph.blocks {
     if not block.is_reachable { continue }
@@ -85,13 +85,13 @@ pub fn list_hops(function: Function, graph: Graph, edge_runs: [Size]) -> List<Ho
       } else if from + 1 < block.end {
         hops.push(Hop { from, to: from + 1 })
       } else {
-        ways = edge_runs[block.first_edge..block.end_edge]
+        ways = guess.edges[block.first_edge..block.end_edge]
         all_ways = F64(ways.sum()) + least_runs * F64(ways.size)
         for edge in block.first_edge..block.end_edge {
           hops.push(Hop {
             from,
             to: graph.blocks[graph.edges[edge].to].start,
-            chance: (F64(edge_runs[edge]) + least_runs) / all_ways,
+            chance: (F64(guess.edges[edge]) + least_runs) / all_ways,
             edge: if block.is_branch() { edge } else { none },
           })
         }
@@ -102,12 +102,12 @@ pub fn list_hops(function: Function, graph: Graph, edge_runs: [Size]) -> List<Ho
   hops
 }
 
-fn runs_by_offset(graph: Graph, block_runs: [Size]) -> List<F64> {
+fn runs_by_offset(graph: Graph, guess: Guess) -> List<F64> {
   var runs = List<F64>()
   for index, block in graph.blocks {
     runs.grow_to(
       block.end,
-      if block.is_reachable { F64(block_runs[index]) + least_runs } else { 0.0 },
+      if block.is_reachable { F64(guess.blocks[index]) + least_runs } else { 0.0 },
     )
   }
 

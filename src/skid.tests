@@ -1,10 +1,10 @@
 import random
 import ./helpers { Step, function_of, generated_function, next_offsets }
 
-fn shift_unguessed(body: Str, landed: [Size], skid: Skid) -> Shifted {
+fn shift_unguessed(body: Str, by_offset: [Size], skid: Skid) -> Shifted {
   function = function_of(body)
   graph = Graph(function)
-  shift_back(function, graph, landed, skid, graph.blocks.map(_ => 0), graph.edges.map(_ => 0))
+  shift_back(function, graph, by_offset, skid, Guess.zero(graph))
 }
 
 fn rounded(weights: [F64]) -> Text { weights.map(weight => weight.to_fixed(1)).join(" ") }
@@ -80,24 +80,26 @@ test "each sample is shared among exactly its possible paths" (steps: List<Step>
   graph = Graph(function)
   most = rng.below(5)
   skid = Skid { least: rng.below(most + 1), most }
-  landed: List<Size> = function.instructions.map(_ => rng.below(3) * rng.below(100))
-  block_runs: List<Size> = graph.blocks.map(_ => rng.below(3) * rng.below(1000))
-  edge_runs: List<Size> = graph.edges.map(_ => rng.below(3) * rng.below(1000))
+  by_offset: List<Size> = function.instructions.map(_ => rng.below(3) * rng.below(100))
+  guess = Guess {
+    blocks: graph.blocks.map(_ => rng.below(3) * rng.below(1000)),
+    edges: graph.edges.map(_ => rng.below(3) * rng.below(1000)),
+  }
 
   var trails = List<Trail>(), ended = List<Trail>()
   for offset, instruction in function.instructions {
     block = block_at(graph, offset)
-    likelihood = (F64(block_runs[block]) + least_runs) * F64(instruction.opcode.cycles)
+    likelihood = (F64(guess.blocks[block]) + least_runs) * F64(instruction.opcode.cycles)
     if graph.blocks[block].is_reachable { trails.push(Trail { offsets: [offset], likelihood }) }
   }
 
   for delay in 0..=skid.most {
     if delay >= skid.least { ended.extend(trails) }
-    trails = extend_trails(function, graph, edge_runs, trails)
+    trails = extend_trails(function, graph, guess.edges, trails)
   }
 
   var blocks = graph.blocks.map(_ => 0.0), edges = graph.edges.map(_ => 0.0), unexplained = 0
-  for offset, count in landed {
+  for offset, count in by_offset {
     possible = ended.filter(trail => trail.offsets.last() == offset)
     if possible.is_empty() {
       blocks[block_at(graph, offset)] += F64(count)
@@ -116,9 +118,9 @@ test "each sample is shared among exactly its possible paths" (steps: List<Step>
     }
   }
 
-  shifted = shift_back(function, graph, landed, skid, block_runs, edge_runs)
+  shifted = shift_back(function, graph, by_offset, skid, guess)
   expect shifted.unexplained == unexplained
   for index, weight in blocks { expect is_close(weight, shifted.blocks[index]) }
   for index, weight in edges { expect is_close(weight, shifted.edges[index]) }
-  expect is_close(F64(landed.sum()), total(shifted.blocks))
+  expect is_close(F64(by_offset.sum()), total(shifted.blocks))
 }
