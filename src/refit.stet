@@ -55,13 +55,12 @@ pub fn Judge.score(self, counts: Counts) -> F64 { @climber.model.score(@flows(co
 // `likelier` has runs that are so much likelier than the counts that they rule those out.
 pub data Verdict { likelier: Guess?, is_settled: Bool }
 
-// `has_settled` says whether the rounds that found the counts had stopped moving them.
-pub fn Judge.verdict(self, counts: Counts, has_settled: Bool) -> Verdict {
+pub fn Judge.verdict(self, counts: Counts, have_rounds_run_out: Bool) -> Verdict {
   own = @flows(counts, least_runs)
   if work_of(@graph) > most_work {
     // Some flows change no sample, so to be sure of a misfit, none is taken to have been fitted.
     is_explained = @could_be_noise(own, 0) or @rules_out_the_skid()
-    return Verdict { likelier: none, is_settled: has_settled and is_explained }
+    return Verdict { likelier: none, is_settled: is_explained and not have_rounds_run_out }
   }
 
   model = @climber.model
