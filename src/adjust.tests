@@ -162,13 +162,14 @@ test "scaling to the sampled time keeps each branch's probabilities" (
     })
 
     shifted = Shifted { blocks: landed.map(count => F64(count)), edges: crossed }
-    network = Network(graph, landed, shifted, 1000, Counts.zero(graph).blocks)
-    before = network.solve(graph)
+    unknown = Counts.zero(graph).blocks
+    arcs = weighted_arcs(graph, landed, shifted, 1000, unknown)
+    before = closest_counts(graph, landed, shifted, 1000, unknown)
 
     // With a quarter to four times the samples that its estimates stand for, it has to be scaled,
     // unless unfinished runs account for the difference.
     quarters = [1, 2, 3, 5, 7, 16][rng.below(6)]
-    after = Network { ..network, samples: network.samples * quarters / 4 }.solve_in_time(graph)
+    after = timing.solve(graph, arcs, live_samples(graph, landed) * quarters / 4, 1000)
     expect after.is_balanced(graph)
     if graph.blocks.all(block => block.exit != :unfinished) {
       expect (F64(after.blocks.sum()) / F64(before.blocks.sum()) - F64(quarters) / 4.0).abs()
@@ -198,12 +199,10 @@ test "scaling keeps the probabilities that the blocks' counts don't settle" {
     edges: [0.0, 0.0, 10.0, 30.0, 30.0, 30.0],
   }
 
-  network = Network(graph, landed, shifted, 10, Counts.zero(graph).blocks)
-  expect network.solve_in_time(graph).edges == [400, 600, 100, 300, 300, 300]
-  expect Network { ..network, samples: 1800 }.solve_in_time(graph).edges
-    == [1200, 1800, 300, 900, 900, 900]
-  expect Network { ..network, samples: 300 }.solve_in_time(graph).edges
-    == [200, 300, 50, 150, 150, 150]
+  arcs = weighted_arcs(graph, landed, shifted, 10, Counts.zero(graph).blocks)
+  expect timing.solve(graph, arcs, 600, 10).edges == [400, 600, 100, 300, 300, 300]
+  expect timing.solve(graph, arcs, 1800, 10).edges == [1200, 1800, 300, 900, 900, 900]
+  expect timing.solve(graph, arcs, 300, 10).edges == [200, 300, 50, 150, 150, 150]
 }
 
 test "a run isn't left unfinished in setup code that jumps back to its loop" {

@@ -12,6 +12,12 @@ pub fn Counts.zero(graph: Graph) -> Counts {
   Counts { entries: 0, blocks: zeros, edges: List.filled(graph.edges.size, 0), exits: zeros }
 }
 
+pub fn Counts.cycles(self, graph: Graph) -> Int {
+  var cycles = 0
+  for index, block in graph.blocks { cycles += @blocks[index] * block.cycles }
+  cycles
+}
+
 // A guess at the runs of each block and edge. It needn't balance.
 pub data Guess { blocks: List<Size>, edges: List<Size> }
 

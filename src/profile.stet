@@ -1,5 +1,5 @@
 // Works out one function's counts from its samples.
-import ./adjust { Network }
+import ./adjust
 import ./blocks { Graph }
 import ./counts { Counts, Guess, are_connected, flow_is_conserved }
 import ./machine { Function, Skid }
@@ -92,8 +92,8 @@ data Rounds { guess: Guess, have_run_out: Bool }
 fn Sampled.take_turns(self) -> Rounds {
   var guess = Guess.zero(@graph)
   for _ in 1..max_rounds {
-    network = Network(@graph, @landed, @shift_back(guess), @period, guess.blocks)
-    previous = replace(edit guess, network.solve(@graph).into_guess())
+    counts = adjust.closest_counts(@graph, @landed, @shift_back(guess), @period, guess.blocks)
+    previous = replace(edit guess, counts.into_guess())
     if @barely_moved(previous, guess) { return Rounds { guess, have_run_out: false } }
   }
 

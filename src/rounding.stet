@@ -3,10 +3,10 @@
 // At their nearest multiples they may not balance: 1,400 and 1,400 would make 3,000. Then some go
 // to the multiple on their other side. Some such choice always balances, since a network that has a
 // fractional flow between whole bounds has a whole one too. A minimum-cost flow finds the nearest.
-import ./adjust { callers, end_node, start_node }
 import ./blocks { Graph }
 import ./counts { Counts, flow_is_conserved }
 import ./flow { Arc }
+import ./network
 
 pub type Multiple = Int where 1 <= it <= 1_000_000_000, "has to be from 1 to 1,000,000,000"
 
@@ -58,40 +58,11 @@ pub fn round_counts(graph: Graph, exact: Counts, multiple: Multiple) -> Counts {
 }
 
 fn rebalanced(graph: Graph, exact: Counts, multiple: Multiple) -> Counts {
-  proved require exact.edges.size == graph.edges.size
+  proved require flow_is_conserved(graph, exact)
   claim is_rounding_of(exact, result, multiple)
 
-  through = List.filled_by(exact.blocks.size, block => Figure {
-    from: start_node(block),
-    to: end_node(block),
-    runs: exact.blocks[block],
-  })
-
-  between = List.filled_by(exact.edges.size, index => Figure {
-    from: end_node(graph.edges[index].from),
-    to: start_node(graph.edges[index].to),
-    runs: exact.edges[index],
-  })
-
-  entry = Figure { from: callers, to: start_node(0), runs: exact.entries }
-  exits = List.filled_by(exact.exits.size, block => Figure {
-    from: end_node(block),
-    to: callers,
-    runs: exact.exits[block],
-  })
-
-  rounded = round_figures(2 * graph.blocks.size + 1, through + between + [entry] + exits, multiple)
-  entry_at = exact.blocks.size + exact.edges.size
-  Counts {
-    entries: rounded[entry_at],
-    blocks: rounded[..exact.blocks.size],
-    edges: rounded[exact.blocks.size..entry_at],
-    exits: rounded[entry_at + 1..],
-  }
+  network.counts_of(graph, round_flows(graph, network.flows_of(graph, exact), multiple))
 }
-
-// A count, as the runs that flow from one of a Network's nodes to another.
-data Figure { from: Size, to: Size, runs: Size }
 
 // The weight of moving a figure one run further. It's small so that prices stay in range along a
 // path of millions of arcs, whatever the multiple.
@@ -101,14 +72,14 @@ const run_weight = 1.0 / 1024.0
 const half_down_runs = 1.0 / 1024.0
 
 // Each figure starts at its nearest multiple, and has an arc that takes it to the other one.
-fn round_figures(node_count: Size, figures: [Figure], multiple: Multiple) -> List<Size> {
-  claim result.size == figures.size
-  claim every at, figure in figures { is_near(figure.runs, result[at], multiple) }
+fn round_flows(graph: Graph, exact: [Size], multiple: Multiple) -> List<Size> {
+  claim are_near(exact, result, multiple)
 
-  var rounded: List<Size> = figures.map(figure => nearest(figure.runs, multiple))
+  node_count = network.node_count(graph)
+  var rounded: List<Size> = exact.map(runs => nearest(runs, multiple))
   var surplus = List.filled(node_count, 0), arcs = List<Arc>(), movable = List<Size>()
-  for index, Figure { from, to, runs } in figures {
-    error = rounded[index] - runs
+  for index, Arc { from, to, .. } in network.bare_arcs(graph) {
+    error = rounded[index] - exact[index]
     if error == 0 { continue }
     surplus[from] -= error
     surplus[to] += error
@@ -128,7 +99,7 @@ fn round_figures(node_count: Size, figures: [Figure], multiple: Multiple) -> Lis
   moves = flow.circulate(node_count + 1, arcs)
   for arc, index in movable {
     if moves[arc] > 0 {
-      rounded[index] = other_side(figures[index].runs, rounded[index], multiple)
+      rounded[index] = other_side(exact[index], rounded[index], multiple)
     }
   }
 

@@ -6,6 +6,7 @@
 import ./blocks { Graph }
 import ./counts { Counts }
 import ./flow { Arc }
+import ./network { block_arc, edge_arc }
 
 // Each list has a flag for each edge.
 pub type Sharing {
@@ -29,7 +30,6 @@ pub fn Sharing.note_laps(edit self, graph: Graph, counts: Counts, stranded: [Siz
 
 // Stops requiring the edges without which the other runs still reach every sampled block, and
 // returns whether there were any. With detours, a run through a loop can reach all of that loop.
-// The arcs are in a Network's order.
 pub fn Sharing.drop_spare(
   edit self,
   edit arcs: [Arc],
@@ -50,12 +50,12 @@ pub fn Sharing.drop_spare(
   // their ways in.
   var has_dropped = false
   for edge in 0..graph.edges.size {
-    at = graph.blocks.size + edge
+    at = edge_arc(graph, edge)
     if not arcs[at].is_required or @was_dropped[edge] or is_detour[edge] { continue }
 
     @is_open[edge] = false
     is_needed = any block, is_reached in graph.reached(@is_open) {
-      not is_reached and arcs[block].is_required
+      not is_reached and arcs[block_arc(block)].is_required
     }
 
     if is_needed {

@@ -5,40 +5,50 @@
 // leaves each branch's probabilities as they were.
 part proofs/timing
 
-import ./adjust { balances_in_blocks, callers, exits_go_to_callers }
 import ./blocks { Graph }
+import ./counts { Counts, flow_is_conserved }
 import ./flow { Arc, net_flow }
+import ./network { balances_in_blocks, block_arc, callers, is_network_of, unfinished_arcs }
 import ./samples { Period }
 
 // Only blocks take time, so their rounding comes before that of the edges.
 const edge_weight = 0.01
 
-// Returns a flow that stands for the samples' time, apart from rounding, forced runs and a sample
-// at most for each unfinished run. If this one already does, it's left alone. The arcs are in a
-// Network's order.
-pub fn fit(
+// Returns the closest counts that stand for the samples' time, apart from rounding, forced runs and
+// a sample at most for each unfinished run.
+pub fn solve(graph: Graph, arcs: [Arc], samples: Size, period: Period) -> Counts {
+  proved require is_network_of(graph, arcs)
+  claim flow_is_conserved(graph, result)
+
+  flows = fit(graph, arcs, flow.circulate(network.node_count(graph), arcs), samples, period)
+  proof network.balance_carries_over(graph, arcs, flows)
+  network.counts_of(graph, flows)
+}
+
+// A flow that already stands for the time is left alone.
+fn fit(
   graph: Graph,
-  node_count: Size,
   arcs: [Arc],
   take flows: List<Size>,
   samples: Size,
   period: Period,
 ) -> List<Size> {
-  proved require exits_go_to_callers(graph, arcs) and balances_in_blocks(node_count, arcs, flows)
-  claim balances_in_blocks(node_count, arcs, result)
+  proved require is_network_of(graph, arcs) and balances_in_blocks(graph, arcs, flows)
+  claim balances_in_blocks(graph, arcs, result)
 
   var rounding = 0, running_blocks = 0
   for index, block in graph.blocks {
-    if flows[index] > 0 or arcs[index].estimate > 0.0 { rounding += block.cycles }
-    if flows[index] > 0 { running_blocks += 1 }
+    at = block_arc(index)
+    if flows[at] > 0 or arcs[at].estimate > 0.0 { rounding += block.cycles }
+    if flows[at] > 0 { running_blocks += 1 }
   }
 
-  cycles = cycles_of(graph, flows)
+  cycles = network.counts_of(graph, flows).cycles(graph)
   unfinished = unfinished_arcs(graph).sum(arc => flows[arc])
   excess = cycles - samples * period
   missing = max(samples - unfinished, 0) * period - cycles
   is_too_high = unfinished > samples + running_blocks
-    or (excess > rounding and excess > rounding + forced_cycles(graph, node_count, arcs, flows))
+    or (excess > rounding and excess > rounding + forced_cycles(graph, arcs, flows))
 
   factor = if is_too_high {
     min(ratio(samples * period, cycles), ratio(samples, unfinished))
@@ -52,7 +62,7 @@ pub fn fit(
     return flows
   }
 
-  scaled(graph, node_count, arcs, flows, factor)
+  scaled(graph, arcs, flows, factor)
 }
 
 // No multiple of nothing reaches what's wanted.
@@ -60,48 +70,25 @@ fn ratio(wanted: Int, found: Int) -> F64 {
   if found == 0 { F64.infinity() } else { F64(wanted) / F64(found) }
 }
 
-fn unfinished_arcs(graph: Graph) -> List<Size> {
-  claim every arc in result { arc > graph.blocks.size + graph.edges.size }
-
-  var found = List<Size>(), exit_arc = graph.blocks.size + graph.edges.size + 1
-  for block in graph.blocks {
-    if block.exit == :unfinished { found.push(exit_arc) }
-    if block.exit is not none { exit_arc += 1 }
+// Returns the least time that gets through each required block or edge that has only its one run.
+fn forced_cycles(graph: Graph, arcs: [Arc], flows: [Size]) -> Int {
+  var bare = network.bare_arcs(graph)
+  for index, block in graph.blocks {
+    bare[block_arc(index)].weight = F64(block.cycles)
+    for at in network.arcs_of(graph, index) {
+      bare[at].is_required = arcs[at].is_required and flows[at] == 1
+    }
   }
 
-  found
-}
-
-pub fn cycles_of(graph: Graph, flows: [Size]) -> Int {
-  var cycles = 0
-  for index, block in graph.blocks { cycles += flows[index] * block.cycles }
-  cycles
-}
-
-// Returns the least time that gets through each required block or edge that has only its one run.
-fn forced_cycles(graph: Graph, node_count: Size, arcs: [Arc], flows: [Size]) -> Int {
-  entry_arc = graph.blocks.size + graph.edges.size
-  bare = List.filled_by(arcs.size, index => Arc {
-    from: arcs[index].from,
-    to: arcs[index].to,
-    weight: if index < graph.blocks.size { F64(graph.blocks[index].cycles) } else { 0.0 },
-    is_required: index < entry_arc and arcs[index].is_required and flows[index] == 1,
-  })
-
-  cycles_of(graph, flow.circulate(node_count, bare))
+  network.counts_of(graph, flow.circulate(network.node_count(graph), bare)).cycles(graph)
 }
 
 // Returns the whole-number flow that's nearest to this multiple of one, and uses no other arcs.
-fn scaled(
-  graph: Graph,
-  node_count: Size,
-  arcs: [Arc],
-  take flows: List<Size>,
-  factor: F64,
-) -> List<Size> {
-  proved require exits_go_to_callers(graph, arcs) and flows.size == arcs.size
-  claim balances_in_blocks(node_count, arcs, result)
+fn scaled(graph: Graph, arcs: [Arc], take flows: List<Size>, factor: F64) -> List<Size> {
+  proved require is_network_of(graph, arcs) and flows.size == arcs.size
+  claim balances_in_blocks(graph, arcs, result)
 
+  node_count = network.node_count(graph)
   var used = List<Size>(), targets = List<Arc>(), all_weights = 0.0
   for index, arc in arcs {
     invariant lists_used_arcs(flows, used, index)
@@ -109,7 +96,7 @@ fn scaled(
 
     if flows[index] == 0 { continue }
     used.push(index)
-    weight = if index < graph.blocks.size { F64(graph.blocks[index].cycles) } else { edge_weight }
+    weight = network.block_of(graph, index).map(at => F64(graph.blocks[at].cycles)) else edge_weight
     targets.push(Arc { ..arc, weight, estimate: factor * F64(flows[index]), misfit: :squared })
     all_weights += weight
   }

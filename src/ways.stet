@@ -6,6 +6,7 @@
 // crossing samples do. That leaves the cost of any flow in those proportions as it was.
 import ./blocks { Graph }
 import ./flow { Arc }
+import ./network { block_arc, edge_arc }
 
 // Less time than this is only a trace of a path that the guess had all but ruled out.
 const least_time = 1.0e-9
@@ -14,19 +15,18 @@ const least_time = 1.0e-9
 // More than that in each run means that the guess was too low.
 const most_crossing_cycles = 320.0
 
-// `arcs` has those of the blocks and then of the edges. `crossed` has the time of the samples that
-// crossed each edge, and `guess` has each block's runs.
-pub fn weigh(edit arcs: [Arc], graph: Graph, crossed: [F64], guess: [Size]) {
+// `crossed` has the time of the samples that crossed each edge, and `guessed_runs` is by block.
+pub fn weigh(edit arcs: [Arc], graph: Graph, crossed: [F64], guessed_runs: [Size]) {
   claim every at, arc in arcs {
     arc.from == (old arcs)[at].from and arc.to == (old arcs)[at].to
   }
 
-  arc_before = arcs_before(graph)
+  arc_before = arcs_before(graph, arcs.size)
   for index, block in graph.blocks {
     wanted = crossed[block.first_edge..block.end_edge].sum()
     if wanted < least_time { continue }
 
-    var weight = 0.0, time = 0.0, giver: Size? = index
+    var weight = 0.0, time = 0.0, giver: Size? = block_arc(index)
     while giver is some(at) {
       edit arc = arcs[at]
       held = arc.weight * arc.estimate
@@ -40,14 +40,14 @@ pub fn weigh(edit arcs: [Arc], graph: Graph, crossed: [F64], guess: [Size]) {
 
     // Where paths join, the rest of the time is on arcs with other flows. The ways get it anyway,
     // with a weight that offsets it if the branch runs as often as was guessed.
-    if time < wanted and guess[index] > 0 {
-      extra_weight = min((wanted - time) / F64(guess[index]), most_crossing_cycles)
+    if time < wanted and guessed_runs[index] > 0 {
+      extra_weight = min((wanted - time) / F64(guessed_runs[index]), most_crossing_cycles)
       weight += extra_weight
-      time += extra_weight * F64(guess[index])
+      time += extra_weight * F64(guessed_runs[index])
     }
 
     for edge in block.first_edge..block.end_edge {
-      edit way = arcs[graph.blocks.size + edge]
+      edit way = arcs[edge_arc(graph, edge)]
       way.weight = weight
       way.estimate = time / weight * (crossed[edge] / wanted)
     }
@@ -55,17 +55,17 @@ pub fn weigh(edit arcs: [Arc], graph: Graph, crossed: [F64], guess: [Size]) {
 }
 
 // For each arc, returns the one just before it, if the two always have the same flow.
-fn arcs_before(graph: Graph) -> List<Size?> {
+fn arcs_before(graph: Graph, arc_count: Size) -> List<Size?> {
   var ways_in = List.filled(graph.blocks.size, 0)
   ways_in[0] = 1  // This is the function's entry.
   for edge in graph.edges { ways_in[edge.to] += 1 }
 
-  var before = List<Size?>.filled(graph.blocks.size + graph.edges.size, none)
+  var before = List<Size?>.filled(arc_count, none)
   for index, edge in graph.edges {
     source = graph.blocks[edge.from]
-    arc = graph.blocks.size + index
-    if ways_in[edge.to] == 1 { before[edge.to] = arc }
-    if not source.is_branch() and source.exit is none { before[arc] = edge.from }
+    arc = edge_arc(graph, index)
+    if ways_in[edge.to] == 1 { before[block_arc(edge.to)] = arc }
+    if not source.is_branch() and source.exit is none { before[arc] = block_arc(edge.from) }
   }
 
   before
