@@ -1,5 +1,6 @@
 import random
 import ./helpers { Step, function_of, generated_function, walked_counts }
+import ./timing
 
 // Adjusts samples that weren't late, given for each block.
 fn adjusted(body: Str, landed: [Size], period: Period = 100) -> Counts {
