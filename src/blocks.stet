@@ -248,6 +248,17 @@ fn Graph.mark_endless_loops(edit self) {
   }
 }
 
+// Returns how many ways lead into each block. The function's entry is one of them.
+pub fn Graph.ways_in(self, with_dead_code: Bool) -> List<Int> {
+  var ways = List.filled(@blocks.size, 0)
+  ways[0] = 1
+  for edge in @edges {
+    if with_dead_code or @blocks[edge.from].is_reachable { ways[edge.to] += 1 }
+  }
+
+  ways
+}
+
 // Returns just the edges, for the library's searches.
 pub fn Graph.links(self) -> graphs.Graph {
   graphs.Graph.of(@blocks, (links, block) => {

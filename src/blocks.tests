@@ -20,6 +20,12 @@ test "dead code is unreachable, and only an endless loop is left unfinished" {
   expect graph.blocks.map(block => block.exit) == [none, none, :unfinished, none, :returns]
 }
 
+test "the entry is a way in, and so is an edge from dead code if that's asked for" {
+  graph = graph_of("top:\nbranch r, top\nout:\nret\njump out")
+  expect graph.ways_in(with_dead_code: false) == [2, 1, 0]
+  expect graph.ways_in(with_dead_code: true) == [2, 2, 0]
+}
+
 test "the blocks cover the code, and the edges are exactly its ways on" (steps: List<Step>) {
   function = generated_function(steps)
   graph = Graph(function)

@@ -93,21 +93,18 @@ pub fn Likelihood.new(
 // Returns whether a late sample can pass a join or an unfinished exit, and then cross a branch.
 // Only then does it depend on a product of flows. Without any such, the score is concave.
 fn can_mix(graph: Graph, hops: [Hop], size: Size, late_by: Skid) -> Bool {
-  var ways_in = List.filled(size, 0), has_passed = List.filled(size, false)
-  ways_in[0] = 1  // This is the function's entry.
-  for block in graph.blocks {
-    if not block.is_reachable { continue }
-    has_passed[block.end - 1] = block.exit == :unfinished
-    for edge in graph.edges[block.first_edge..block.end_edge] {
-      ways_in[graph.blocks[edge.to].start] += 1
-    }
+  ways_in = graph.ways_in(with_dead_code: false)
+  var is_join = List.filled(size, false), has_passed = List.filled(size, false)
+  for index, block in graph.blocks {
+    is_join[block.start] = ways_in[index] > 1
+    has_passed[block.end - 1] = block.is_reachable and block.exit == :unfinished
   }
 
   for _ in 0..late_by.most {
     var later = copy has_passed
     for hop in hops {
       if has_passed[hop.from] and hop.edge is not none { return true }
-      if has_passed[hop.from] or ways_in[hop.to] > 1 { later[hop.to] = true }
+      if has_passed[hop.from] or is_join[hop.to] { later[hop.to] = true }
     }
 
     has_passed = later

@@ -56,10 +56,7 @@ pub fn weigh(edit arcs: [Arc], graph: Graph, crossed: [F64], guessed_runs: [Size
 
 // For each arc, returns the one just before it, if the two always have the same flow.
 fn arcs_before(graph: Graph, arc_count: Size) -> List<Size?> {
-  var ways_in = List.filled(graph.blocks.size, 0)
-  ways_in[0] = 1  // This is the function's entry.
-  for edge in graph.edges { ways_in[edge.to] += 1 }
-
+  ways_in = graph.ways_in(with_dead_code: true)
   var before = List<Size?>.filled(arc_count, none)
   for index, edge in graph.edges {
     source = graph.blocks[edge.from]
