@@ -6,10 +6,7 @@ import parallel
 import random
 import ./circuit { Way }
 import ./climb { Climber, Fit, Pin }
-import ./likelihood { Likelihood }
-
-// Allowed counts make the samples at least a seventh as likely as the likeliest do.
-pub const odds = 7.0
+import ./likelihood { Likelihood, odds }
 
 // Loops in a row share their entries, so the likeliest counts enter them only as often as the
 // unluckiest loops allow. That gains up to 0.37 for each loop over the truth, which this covers.

@@ -6,6 +6,8 @@
 import graph as graphs
 import random
 import ./blocks { Graph }
+import ./counts { Counts, Guess }
+import ./samples { Period }
 import ./sparse { Vector }
 
 // `onward` has the runs that don't end in the block. The ways are its edges, and then any exit.
@@ -54,6 +56,45 @@ pub fn Circuit.new(graph: Graph) -> Circuit {
 
 pub fn Circuit.arcs_of(self, block: Size) -> read BlockArcs {
   @blocks[block] else panic("a dead block has no arcs")
+}
+
+// Returns some counts over the period, with some more runs on every arc.
+pub fn Circuit.flows_of(
+  self,
+  graph: Graph,
+  counts: Counts,
+  period: Period,
+  extra_runs: F64,
+) -> List<F64> {
+  var runs = List.filled(@arcs.size, 0)
+  runs[0] = counts.entries
+  for index, block in graph.blocks {
+    own = @blocks[index] else continue
+    edges = counts.edges[block.first_edge..block.end_edge]
+    runs[own.onward] = edges.sum()
+    runs[own.runs] = counts.blocks[index]
+    for way, arc in own.ways { runs[arc] = edges.get(way) else counts.exits[index] }
+  }
+
+  runs.map(count => (F64(count) + extra_runs) / F64(period))
+}
+
+// Turns flows back into whole runs.
+pub fn Circuit.guess_from(self, graph: Graph, flows: [F64], period: Period) -> Guess {
+  runs: List<Size> = flows.map(flow => {
+    (flow * F64(period)).round().to_int(low: 0) else panic("the sampled time fits in an Int")
+  })
+
+  var guess = Guess.zero(graph)
+  for index, block in graph.blocks {
+    own = @blocks[index] else continue
+    guess.blocks[index] = runs[own.runs]
+    for edge in block.first_edge..block.end_edge {
+      guess.edges[edge] = runs[own.ways[edge - block.first_edge]]
+    }
+  }
+
+  guess
 }
 
 // Sends one run through each arc, by the shortest paths from the entry and on to an exit.

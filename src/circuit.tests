@@ -1,5 +1,5 @@
 import random
-import ./helpers { Step, generated_function }
+import ./helpers { Step, generated_function, walked_counts }
 
 // This goes by the graph's own edges, and not by the circuit's nodes.
 fn expect_balance(graph: Graph, circuit: Circuit, flows: [F64]) {
@@ -28,6 +28,16 @@ test "there are flows that balance and use every arc" (steps: List<Step>) {
   graph = Graph(generated_function(steps))
   circuit = Circuit(graph)
   expect_balance(graph, circuit, circuit.everywhere())
+}
+
+test "counts that are turned into flows come back as the same runs" (steps: List<Step>, seed: u32) {
+  var rng = random.new(seed)
+  graph = Graph(generated_function(steps))
+  circuit = Circuit(graph)
+  period = 10.pow(rng.below(10))
+  counts = walked_counts(graph, period, edit rng)
+  flows = circuit.flows_of(graph, counts, period, 0.0)
+  expect circuit.guess_from(graph, flows, period) == counts.into_guess()
 }
 
 test "any way can be given any chance, by flows that balance" (steps: List<Step>, seed: u32) {

@@ -2,6 +2,7 @@
 //
 // A barrier keeps the flows above 0: each arc is given a small part of a sample, which is taken
 // away in stages. So every step ends at counts that balance, and whose score is real.
+import ./blocks { Graph }
 import ./circuit { Cycles, Way }
 import ./likelihood { Likelihood }
 import ./sparse { Factor, Sum, Symmetric, Term, Vector }
@@ -18,6 +19,32 @@ const max_steps = 200
 
 // A step leaves each arc at least this share of its flow.
 const least_kept = 0.02
+
+// A step of a climb takes about a tenth of a second with this much work.
+const most_work = 300_000_000
+
+pub fn is_too_large(graph: Graph) -> Bool { work_of(graph) > most_work }
+
+// A climb's matrix has a row for each way, about as long as there are ways that pass over it in the
+// code. An exit passes over all that follows it.
+fn work_of(graph: Graph) -> Int {
+  var changes = List.filled(graph.blocks.size, 0)
+  for edge in graph.edges {
+    if not graph.blocks[edge.from].is_reachable { continue }
+    changes[min(edge.from, edge.to)] += 1
+    changes[max(edge.from, edge.to)] -= 1
+  }
+
+  var passing = 0, work = 0
+  for index, block in graph.blocks {
+    passing += changes[index]
+    if not block.is_reachable { continue }
+    passing += Int(block.exit is not none)
+    work += passing * passing * (block.end_edge - block.first_edge)
+  }
+
+  work
+}
 
 // A climb is cut short if its last stage runs out of steps, or meets slopes too large for floats.
 pub data Fit { flows: List<F64>, score: F64, is_cut_short: Bool = false }

@@ -10,6 +10,9 @@ import ./machine { Function, Skid }
 import ./skid { Hop, chance_of, spread_forward }
 import ./sparse { Vector }
 
+// Allowed counts make the samples at least a seventh as likely as the likeliest do.
+pub const odds = 7.0
+
 // The arc that an instruction runs with, or that of an unfinished exit.
 data Source { arc: Size, cycles: F64 }
 

@@ -3,16 +3,13 @@
 // Shifting and adjusting move toward likelier counts, but on a shallow slope they can all but stop
 // a long way from the top. A climb doesn't, since it goes by how the slope bends.
 import random
-import ./allowed { odds }
 import ./blocks { Graph }
 import ./climb { Climber, Fit }
 import ./counts { Counts, Guess }
-import ./likelihood { Likelihood, misfit_of }
+import ./likelihood { Likelihood, odds }
 import ./machine { Function, Skid }
+import ./noise
 import ./samples { Period }
-
-// A step of a climb takes about a tenth of a second with this much work.
-const most_work = 300_000_000
 
 // A distant peak is looked for in a function with up to this many ways, until this many starts in a
 // row have gained little.
@@ -50,70 +47,42 @@ pub fn Judge.new(
   Judge { graph, by_offset, late_by, climber: Climber(model), period }
 }
 
-pub fn Judge.score(self, counts: Counts) -> F64 { @climber.model.score(@flows(counts, least_runs)) }
+pub fn Judge.score(self, counts: Counts) -> F64 {
+  @climber.model.score(@flows_of(counts, least_runs))
+}
 
 // `likelier` has runs that are so much likelier than the counts that they rule those out.
 pub data Verdict { likelier: Guess?, is_settled: Bool }
 
 pub fn Judge.verdict(self, counts: Counts, have_rounds_run_out: Bool) -> Verdict {
-  own = @flows(counts, least_runs)
-  if work_of(@graph) > most_work {
+  model = @climber.model
+  own = @flows_of(counts, least_runs)
+  if climb.is_too_large(@graph) {
     // Some flows change no sample, so to be sure of a misfit, none is taken to have been fitted.
-    is_explained = @could_be_noise(own, 0) or @rules_out_the_skid()
+    is_explained = noise.explains(model.misfits(own), @by_offset, fitted_flows: 0)
+      or noise.rules_out_the_skid(@graph, @by_offset, @late_by, model.expected(@climber.floor))
     return Verdict { likelier: none, is_settled: is_explained and not have_rounds_run_out }
   }
 
-  model = @climber.model
   needed = model.score(own) + odds.ln()
-  var best = @climber.ascend(@flows(counts, 0.0), needed)
+  var best = @climber.ascend(@flows_of(counts, 0.0), needed)
   standing = if best.score >= needed { copy best.flows } else { own }
-  if not model.has_one_peak and not @could_be_noise(standing, model.circuit.free_flows()) {
+  if not model.has_one_peak
+      and not noise.explains(model.misfits(standing), @by_offset, model.circuit.free_flows()) {
     best = @search_afar(best)
   }
 
-  Verdict {
-    likelier: if best.score >= needed { @guess(best.flows) } else { none },
-    is_settled: not best.is_cut_short,
+  likelier: Guess? = if best.score >= needed {
+    model.circuit.guess_from(@graph, best.flows, @period)
+  } else {
+    none
   }
+
+  Verdict { likelier, is_settled: not best.is_cut_short }
 }
 
-// Noise takes about a half from the score for each offset, and up to 0.6 where samples are few.
-// This allows two standard deviations more.
-fn most_noise(offsets: F64) -> F64 { odds.ln() + 0.6 * offsets + 2.0 * (offsets / 2.0).sqrt() }
-
-// Each flow that was fitted takes away the noise of one offset. No one offset may miss by more than
-// noise makes it in one function of a thousand.
-fn Judge.could_be_noise(self, flows: [F64], fitted: Int) -> Bool {
-  misfits = @climber.model.misfits(flows)
-
-  // With no samples, the misfit is those that were expected. Cold code has next to no noise.
-  var offsets = 0.0
-  for at, misfit in misfits {
-    offsets += if @by_offset[at] > 0 { 1.0 } else { min(2.0 * misfit.sqrt(), 1.0) }
-  }
-
-  misfits.sum() <= most_noise(max(offsets - F64(fitted), 0.0))
-    and misfits.all(misfit => misfit <= (1000.0 * F64(misfits.size)).ln())
-}
-
-// Far enough into a block, all samples are its own, so no counts can change how they're spread.
-fn Judge.rules_out_the_skid(self) -> Bool {
-  expected = @climber.model.expected(@climber.floor)
-  var misfit = 0.0, offsets = 0
-  for block in @graph.blocks {
-    var inner = List<Int>()
-    for at in block.start + @late_by.most..block.end {
-      if expected[at] > 0.0 { inner.push(at) }
-    }
-
-    landed = inner.sum(at => @by_offset[at])
-    if landed == 0 { continue }
-    scale = F64(landed) / inner.map(at => expected[at]).sum()
-    misfit += inner.map(at => misfit_of(F64(@by_offset[at]), scale * expected[at])).sum()
-    offsets += inner.size - 1
-  }
-
-  misfit > most_noise(F64(offsets))
+fn Judge.flows_of(self, counts: Counts, extra_runs: F64) -> List<F64> {
+  @climber.model.circuit.flows_of(@graph, counts, @period, extra_runs)
 }
 
 // Climbs from fresh starts, and then from toward each way, beginning where the samples fit worst.
@@ -144,57 +113,4 @@ fn Judge.search_afar(self, near: Fit) -> Fit {
 
 fn Judge.higher(self, best: Fit, start: [F64]) -> Fit {
   @climber.climb(start, best.score + least_gain) else best
-}
-
-// A climb's matrix has a row for each way, about as long as there are ways that pass over it in the
-// code. An exit passes over all that follows it.
-fn work_of(graph: Graph) -> Int {
-  var changes = List.filled(graph.blocks.size, 0)
-  for edge in graph.edges {
-    if not graph.blocks[edge.from].is_reachable { continue }
-    changes[min(edge.from, edge.to)] += 1
-    changes[max(edge.from, edge.to)] -= 1
-  }
-
-  var passing = 0, work = 0
-  for index, block in graph.blocks {
-    passing += changes[index]
-    if not block.is_reachable { continue }
-    passing += Int(block.exit is not none)
-    work += passing * passing * (block.end_edge - block.first_edge)
-  }
-
-  work
-}
-
-fn Judge.flows(self, counts: Counts, extra_runs: F64) -> List<F64> {
-  circuit = @climber.model.circuit
-  var runs = List.filled(circuit.arcs.size, 0)
-  runs[0] = counts.entries
-  for index, block in @graph.blocks {
-    own = circuit.blocks[index] else continue
-    edges = counts.edges[block.first_edge..block.end_edge]
-    runs[own.onward] = edges.sum()
-    runs[own.runs] = counts.blocks[index]
-    for way, arc in own.ways { runs[arc] = edges.get(way) else counts.exits[index] }
-  }
-
-  runs.map(count => (F64(count) + extra_runs) / F64(@period))
-}
-
-fn Judge.guess(self, flows: [F64]) -> Guess {
-  runs: List<Size> = flows.map(flow => {
-    (flow * F64(@period)).round().to_int(low: 0) else panic("the sampled time fits in an Int")
-  })
-
-  var guess = Guess.zero(@graph)
-  for index, block in @graph.blocks {
-    own = @climber.model.circuit.blocks[index] else continue
-    guess.blocks[index] = runs[own.runs]
-    for edge in block.first_edge..block.end_edge {
-      guess.edges[edge] = runs[own.ways[edge - block.first_edge]]
-    }
-  }
-
-  guess
 }
