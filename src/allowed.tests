@@ -1,4 +1,5 @@
 // Compares the search with a scan of every chance, in functions that have just two branches.
+import random
 import ./blocks { Graph }
 import ./helpers { Input, Step, generated_function, next_offsets }
 import ./likeliest { Hop }

@@ -2,26 +2,14 @@
 //
 // Shifting and adjusting move toward likelier counts, but on a shallow slope they can all but stop
 // a long way from the top. A climb doesn't, since it goes by how the slope bends.
-import random
 import ./blocks { Graph }
-import ./climb { Climber, Fit }
+import ./climb { Climber }
 import ./counts { Counts, Guess }
 import ./likelihood { Likelihood, odds }
 import ./machine { Function, Skid }
 import ./noise
+import ./peaks
 import ./samples { Period }
-
-// A distant peak is looked for in a function with up to this many ways, until this many starts in a
-// row have gained little.
-const most_searched_ways = 128
-const most_fruitless_starts = 12
-
-// A tiny function's climbs cost little, so it gets drawn starts too.
-const tiny_function_ways = 16
-const drawn_starts = 8
-
-// A climb that can't gain this much is dropped early.
-const least_gain = 0.1
 
 // A score needs every flow to be above 0.
 const least_runs = 1.0e-6
@@ -69,7 +57,7 @@ pub fn Judge.verdict(self, counts: Counts, have_rounds_run_out: Bool) -> Verdict
   standing = if best.score >= needed { copy best.flows } else { own }
   if not model.has_one_peak
       and not noise.explains(model.misfits(standing), @by_offset, model.circuit.free_flows()) {
-    best = @search_afar(best)
+    best = peaks.highest(@climber, @graph, best)
   }
 
   likelier: Guess? = if best.score >= needed {
@@ -83,34 +71,4 @@ pub fn Judge.verdict(self, counts: Counts, have_rounds_run_out: Bool) -> Verdict
 
 fn Judge.flows_of(self, counts: Counts, extra_runs: F64) -> List<F64> {
   @climber.model.circuit.flows_of(@graph, counts, @period, extra_runs)
-}
-
-// Climbs from fresh starts, and then from toward each way, beginning where the samples fit worst.
-fn Judge.search_afar(self, near: Fit) -> Fit {
-  circuit = @climber.model.circuit
-  ways = circuit.branch_ways()
-  if ways.size > most_searched_ways { return near }
-
-  var best = @higher(near, @climber.floor), rng = random.new(1), fruitless = 0
-  if ways.size <= tiny_function_ways {
-    for _ in 0..drawn_starts { best = @higher(best, circuit.draw(edit rng)) }
-  }
-
-  misfits = @climber.model.misfits(best.flows)
-  own = @graph.blocks.map(block => misfits[block.start..block.end].sum())
-  var with_next = copy own
-  for edge in @graph.edges { with_next[edge.from] += own[edge.to] }
-
-  for way in ways.sorted_by(each => -with_next[each.block]) {
-    before = best.score
-    best = @higher(best, circuit.pushed(best.flows, way))
-    fruitless = if best.score > before + odds.ln() { 0 } else { fruitless + 1 }
-    if fruitless == most_fruitless_starts { break }
-  }
-
-  best
-}
-
-fn Judge.higher(self, best: Fit, start: [F64]) -> Fit {
-  @climber.climb(start, best.score + least_gain) else best
 }
