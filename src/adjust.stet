@@ -1,6 +1,6 @@
 // Adjusts a function's estimates until they agree, by putting them on the arcs of its network.
 import ./blocks { Block, Graph }
-import ./counts { Counts, are_connected, flow_is_conserved }
+import ./counts { Counts, are_connected, flow_is_conserved, whole_runs }
 import ./flow { Arc }
 import ./forced
 import ./network { block_arc, is_network_of }
@@ -44,8 +44,7 @@ pub fn final_counts(
   // The guess is only near the counts, so it would pull on estimates that need no adjusting.
   estimates: List<Size> = List.filled_by(graph.blocks.size, index => {
     if not graph.blocks[index].is_reachable { return 0 }
-    runs = estimated_runs(graph.blocks[index], shifted.blocks[index], period)
-    runs.round().to_int(low: 0) else panic("the sampled time fits in an Int")
+    whole_runs(estimated_runs(graph.blocks[index], shifted.blocks[index], period))
   })
 
   do_agree = could_agree(graph, estimates)

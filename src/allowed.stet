@@ -14,17 +14,17 @@ const odds_for_each_other_loop = 1.5
 pub type Percent = Int where 0 <= it <= 100
 pub type Side = low | high
 
-pub type Search { climber: Climber, survey: Survey }
+pub type EndSearch { climber: Climber, survey: Survey }
 
 // There have to be some samples.
-pub fn Search.new(take model: Likelihood) -> Search {
+pub fn EndSearch.new(take model: Likelihood) -> EndSearch {
   climber = Climber(model)
   survey = peaks.survey(climber)
-  Search { climber, survey }
+  EndSearch { climber, survey }
 }
 
 // `other_loops` are those that this end has to allow for, by the odds above.
-pub fn Search.end(self, way: Way, side: Side, other_loops: Size = 0) -> Percent {
+pub fn EndSearch.end(self, way: Way, side: Side, other_loops: Size = 0) -> Percent {
   needed = @survey.needed - F64(other_loops) * odds_for_each_other_loop.ln()
   heading = Heading { way, side, needed }
   var furthest =
@@ -33,14 +33,14 @@ pub fn Search.end(self, way: Way, side: Side, other_loops: Size = 0) -> Percent 
 
   // A climb from far away could miss, so the last word goes to one from the percent before.
   while next < 100 {
-    furthest = @reach(furthest.flows, heading, next) else @reach_anew(heading, next) else break
+    furthest = @fit_at(furthest.flows, heading, next) else @fit_anew(heading, next) else break
     var reached = next, stride = 1
     next = 100
     while reached + 1 < next {
       // Most ends are either near or all the way out, and a climb that fails costs the most.
       middle = if next == 100 { 99 } else { min(reached + stride, (reached + next) / 2) }
       stride *= 2
-      if @reach(furthest.flows, heading, middle) is some(fit) {
+      if @fit_at(furthest.flows, heading, middle) is some(fit) {
         (furthest, reached) = (fit, middle)
       } else {
         next = middle
@@ -58,21 +58,21 @@ fn Heading.percent(self, progress: Percent) -> Percent {
   if @side == :high { progress } else { 100 - progress }
 }
 
-fn Search.progress(self, fit: Fit, heading: Heading) -> F64 {
+fn EndSearch.progress(self, fit: Fit, heading: Heading) -> F64 {
   chance = @climber.model.circuit.chance(fit.flows, heading.way)
   if heading.side == :high { chance } else { 1.0 - chance }
 }
 
-fn Search.reach(self, start: [F64], heading: Heading, progress: Percent) -> Fit? {
-  @climber.climb(start, heading.needed, Pin {
+fn EndSearch.fit_at(self, start: [F64], heading: Heading, progress: Percent) -> Fit? {
+  @climber.reach_score(start, heading.needed, Pin {
     way: heading.way,
     chance: F64(heading.percent(progress)) / 100.0,
   })
 }
 
-fn Search.reach_anew(self, heading: Heading, progress: Percent) -> Fit? {
+fn EndSearch.fit_anew(self, heading: Heading, progress: Percent) -> Fit? {
   for start in @survey.restarts {
-    if @reach(start, heading, progress) is some(fit) { return fit }
+    if @fit_at(start, heading, progress) is some(fit) { return fit }
   }
 
   none

@@ -109,6 +109,6 @@ test "the ends are those of a scan, rounded outward" {
     }
   }
 
-  search = Search(model)
+  search = EndSearch(model)
   expect (F64(search.end(way, :low)), F64(search.end(way, :high))) == (low, high)
 }

@@ -6,7 +6,7 @@
 import graph as graphs
 import random
 import ./blocks { Graph }
-import ./counts { Counts, Guess }
+import ./counts { Counts, Guess, whole_runs }
 import ./samples { Period }
 import ./sparse { Vector }
 
@@ -81,10 +81,7 @@ pub fn Circuit.flows_of(
 
 // Turns flows back into whole runs.
 pub fn Circuit.guess_from(self, graph: Graph, flows: [F64], period: Period) -> Guess {
-  runs: List<Size> = flows.map(flow => {
-    (flow * F64(period)).round().to_int(low: 0) else panic("the sampled time fits in an Int")
-  })
-
+  runs: List<Size> = flows.map(flow => whole_runs(flow * F64(period)))
   var guess = Guess.zero(graph)
   for index, block in graph.blocks {
     own = @blocks[index] else continue

@@ -50,7 +50,7 @@ fn work_of(graph: Graph) -> Int {
 pub data Fit { flows: List<F64>, score: F64, is_cut_short: Bool = false }
 
 // Scores that differ by less than this can't be told apart.
-pub fn rounding(score: F64) -> F64 { 16.0 * F64.epsilon() * score.abs() }
+pub fn score_error(score: F64) -> F64 { 16.0 * F64.epsilon() * score.abs() }
 
 // Holds a way to one chance.
 pub data Pin { way: Way, chance: F64 }
@@ -63,15 +63,10 @@ pub fn Climber.new(take model: Likelihood) -> Climber {
   Climber { model, floor }
 }
 
-// Returns the peak above `start`, unless its score is below `needed`. With a pin, it returns the
-// first counts that have that chance and that score. There have to be some samples.
-pub fn Climber.climb(self, start: [F64], needed: F64, pin: Pin? = none) -> Fit? {
-  fit = @ascend(start, needed, pin)
-  if fit.score >= needed { fit } else { none }
-}
-
-// Does the same, but if `needed` is out of reach, returns where that became clear.
-pub fn Climber.ascend(self, start: [F64], needed: F64, pin: Pin? = none) -> Fit {
+// Climbs from `start` to the peak above it, and returns where it stopped. That's sooner if it's
+// clear that the `needed` score is out of reach. With a pin, it stops at the first counts that have
+// that chance and that score. There have to be some samples.
+pub fn Climber.climb(self, start: [F64], needed: F64, pin: Pin? = none) -> Fit {
   var fit = @set_out(start, pin), barrier = first_barrier
   loop {
     var is_at_top = false
@@ -81,7 +76,7 @@ pub fn Climber.ascend(self, start: [F64], needed: F64, pin: Pin? = none) -> Fit 
       next = @follow(fit, step, barrier)
       is_at_top = next is none
       fit = next else break
-      is_at_top = step.gain < 0.25 * barrier + rounding(fit.score)
+      is_at_top = step.gain < 0.25 * barrier + score_error(fit.score)
       if is_at_top { break }
     }
 
@@ -95,7 +90,13 @@ pub fn Climber.ascend(self, start: [F64], needed: F64, pin: Pin? = none) -> Fit 
   }
 }
 
-pub fn Climber.peak(self, start: [F64]) -> Fit { @ascend(start, -F64.infinity()) }
+// Returns none if the climb falls short of the score.
+pub fn Climber.reach_score(self, start: [F64], needed: F64, pin: Pin? = none) -> Fit? {
+  fit = @climb(start, needed, pin)
+  if fit.score >= needed { fit } else { none }
+}
+
+pub fn Climber.peak(self, start: [F64]) -> Fit { @climb(start, -F64.infinity()) }
 
 fn Climber.set_out(self, start: [F64], pin: Pin?) -> Fit {
   var flows = @model.scaled(start, @model.samples())
@@ -197,7 +198,7 @@ fn Climber.follow(self, from: Fit, step: Step, barrier: F64) -> Fit? {
     }
 
     score = @model.score(flows)
-    if score - from.score + lift >= 0.01 * length * step.gain - rounding(from.score) {
+    if score - from.score + lift >= 0.01 * length * step.gain - score_error(from.score) {
       return Fit { flows, score }
     }
 

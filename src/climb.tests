@@ -16,9 +16,10 @@ test "two ways of equal cost are a coin toss" {
 
   chance = each(0.01, 0.2, 0.5, 0.99)
   score = best.score + 10.0 * (chance / 0.25).ln() + 30.0 * ((1.0 - chance) / 0.75).ln()
-  pinned = climber.climb(best.flows, score - 1.0e-4, Pin { way, chance }) else panic("not reached")
+  pinned =
+    climber.reach_score(best.flows, score - 1.0e-4, Pin { way, chance }) else panic("not reached")
   expect circuit.chance(pinned.flows, way).is_near(chance, 1.0e-9)
-  expect climber.climb(best.flows, score + 1.0e-4, Pin { way, chance }) is none
+  expect climber.reach_score(best.flows, score + 1.0e-4, Pin { way, chance }) is none
 }
 
 // With no skid, the score is concave.

@@ -18,6 +18,10 @@ pub fn Counts.cycles(self, graph: Graph) -> Int {
   cycles
 }
 
+pub fn whole_runs(runs: F64) -> Size {
+  runs.round().to_int(low: 0) else panic("the sampled time fits in an Int")
+}
+
 // A guess at the runs of each block and edge. It needn't balance.
 pub data Guess { blocks: List<Size>, edges: List<Size> }
 
@@ -112,8 +116,8 @@ pub fn Counts.ran_where_sampled(self, graph: Graph, landed: [Size]) -> Bool {
   }
 }
 
-// Returns whether counts times cycles come to the samples' time, with rule 7's exceptions. It's
-// generous to forced runs, since finding the fewest would take a search.
+// Returns whether counts times cycles come to the samples' time, with the exceptions in NOTES.md's
+// rule 7. It's generous to forced runs, since finding the fewest would take a search.
 pub fn Counts.stand_for_time(self, graph: Graph, landed: [Size], period: Period) -> Bool {
   var live_blocks = 0, sampled_blocks = 0, one_run_of_each = 0
   var sampled = 0, counted = 0, unfinished = 0

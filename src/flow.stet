@@ -63,7 +63,7 @@ pub fn circulate(node_count: Size, arcs: [Arc]) -> List<Size> {
   claim result.size == arcs.size
   claim every node in 0..node_count { net_flow(arcs, result, arcs.size, node) == 0 }
 
-  var circulation = Circulation(node_count, arcs), search = Search(node_count, arcs)
+  var circulation = Circulation(node_count, arcs), search = PathSearch(node_count, arcs)
 
   // Going through a long function in order would use up the shortages just ahead, and so make each
   // search longer than the last. The seed is fixed, so the result is always the same.
@@ -111,7 +111,13 @@ fn first_step(arcs: [Arc]) -> Int {
 }
 
 // Prices an arc for a new size of step, and takes any step along it that has become worthwhile.
-fn settle(edit circulation: Circulation, edit search: Search, arcs: [Arc], index: Size, step: Int) {
+fn settle(
+  edit circulation: Circulation,
+  edit search: PathSearch,
+  arcs: [Arc],
+  index: Size,
+  step: Int,
+) {
   proved require is_tallied(arcs, circulation) and follows_arcs(arcs, search)
   claim is_tallied(arcs, circulation) and follows_arcs(arcs, search)
   claim circulation.surplus.size == old circulation.surplus.size
@@ -130,7 +136,7 @@ fn settle(edit circulation: Circulation, edit search: Search, arcs: [Arc], index
 // Sends away one step of a node's surplus, or fetches one that it lacks, along the cheapest path.
 fn even_out(
   edit circulation: Circulation,
-  edit search: Search,
+  edit search: PathSearch,
   arcs: [Arc],
   start: Size,
   step: Int,
@@ -215,7 +221,7 @@ data Node {
 fn Node.is_hub(self) -> Bool { @end_move - @first_move > 16 }
 
 // The state of Dijkstra's search, which is kept so that a short search touches little memory.
-data Search {
+data PathSearch {
   nodes: List<Node>,
   moves: List<Move>,
   moves_of_arc: List<(u32, u32)>,
@@ -224,7 +230,7 @@ data Search {
   farther: Heap<(Int, u32)> = Heap(),
 }
 
-fn Search.new(node_count: Size, arcs: [Arc]) -> Search {
+fn PathSearch.new(node_count: Size, arcs: [Arc]) -> PathSearch {
   claim follows_arcs(arcs, result)
 
   var degrees = List.filled(node_count, u32(0))
@@ -239,7 +245,7 @@ fn Search.new(node_count: Size, arcs: [Arc]) -> Search {
     move_count += degree
   }
 
-  var search = Search { nodes, moves: List.filled(move_count, Move {}), moves_of_arc: [] }
+  var search = PathSearch { nodes, moves: List.filled(move_count, Move {}), moves_of_arc: [] }
   for index, arc in arcs {
     forward = search.add_move(arc.from, arc.to, index)
     backward = search.add_move(arc.to, arc.from, index)
@@ -249,7 +255,7 @@ fn Search.new(node_count: Size, arcs: [Arc]) -> Search {
   search
 }
 
-fn Search.add_move(edit self, from: Size, to: Size, arc: Size) -> u32 {
+fn PathSearch.add_move(edit self, from: Size, to: Size, arc: Size) -> u32 {
   at = @nodes[from].end_move
   @moves[at] = Move { to: u32(to), arc: u32(arc) }
   @nodes[from].end_move += 1
@@ -257,7 +263,7 @@ fn Search.add_move(edit self, from: Size, to: Size, arc: Size) -> u32 {
   at
 }
 
-fn Search.set_prices(edit self, arc: Arc, index: Size, flow: Size, step: Int) {
+fn PathSearch.set_prices(edit self, arc: Arc, index: Size, flow: Size, step: Int) {
   claim every arcs: List<Arc> {
     if follows_arcs(arcs, old self) { follows_arcs(arcs, self) }
   }
@@ -272,7 +278,12 @@ fn Search.set_prices(edit self, arc: Arc, index: Size, flow: Size, step: Int) {
 // Returns the nearest goal, and leaves the path to it in `arrived_by`. The potentials then rise
 // along that path by exactly its prices. The direction is 1 for a path from the start, and -1 for
 // a path to it.
-fn Search.nearest(edit self, start: Size, direction: Int, is_goal: fn(Size, Node) -> Bool) -> Size {
+fn PathSearch.nearest(
+  edit self,
+  start: Size,
+  direction: Int,
+  is_goal: fn(Size, Node) -> Bool,
+) -> Size {
   claim any found: Node { is_goal(result, found) }
   claim every arcs: List<Arc> {
     if follows_arcs(arcs, old self) { follows_arcs(arcs, self) }
@@ -301,7 +312,7 @@ fn Search.nearest(edit self, start: Size, direction: Int, is_goal: fn(Size, Node
   node
 }
 
-fn Search.reach_neighbors(edit self, from: Size, distance: Int, direction: Int) {
+fn PathSearch.reach_neighbors(edit self, from: Size, distance: Int, direction: Int) {
   claim every arcs: List<Arc> {
     if follows_arcs(arcs, old self) { follows_arcs(arcs, self) }
   }
@@ -326,7 +337,7 @@ fn Search.reach_neighbors(edit self, from: Size, distance: Int, direction: Int) 
   }
 }
 
-fn Search.next_nearest(edit self, distance: Int) -> (Int, Size) {
+fn PathSearch.next_nearest(edit self, distance: Int) -> (Int, Size) {
   if @level.pop() is some(node) { return (distance, node) }
   loop {
     (queued, node) =

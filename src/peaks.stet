@@ -56,7 +56,7 @@ pub fn highest(climber: Climber, graph: Graph, near: Fit) -> Fit {
 }
 
 fn higher(climber: Climber, best: Fit, start: [F64]) -> Fit {
-  climber.climb(start, best.score + Effort.quick.least_gain) else best
+  climber.reach_score(start, best.score + Effort.quick.least_gain) else best
 }
 
 // `needed` is the least score that's allowed, and `peaks` all have it. `restarts` are where else to
@@ -98,7 +98,7 @@ pub fn survey(climber: Climber) -> Survey {
   Survey { needed, peaks, restarts }
 }
 
-fn least_allowed(best: F64) -> F64 { best - odds.ln() - climb.rounding(best) }
+fn least_allowed(best: F64) -> F64 { best - odds.ln() - climb.score_error(best) }
 
 // The peak that's furthest out may be a low one, whose slopes end sooner than a higher one's.
 fn highest_distinct(peaks: [Fit]) -> List<List<F64>> {

@@ -1,6 +1,6 @@
 // Says how far each of a function's chances can be trusted.
 import parallel
-import ./allowed { Percent, Search }
+import ./allowed { Percent, EndSearch }
 import ./circuit { Way }
 import ./likelihood { Likelihood }
 import ./loops
@@ -47,7 +47,7 @@ pub fn find(function: Function, by_offset: [Size], late_by: Skid, found: Profile
   if not any index in 0..size { has_chances(found, index) } { return Ranges { by_block } }
 
   model = Likelihood(function, found.graph, by_offset, late_by)
-  search = Search(model)
+  search = EndSearch(model)
   in_row = loops.others_in_row(found.graph)
   ends = parallel.filled_by(size, index => {
     if not has_chances(found, index) { return List<Range>() }
@@ -78,7 +78,7 @@ fn has_chances(found: Profile, index: Size) -> Bool {
 
 // `ways` has the block's edges, and then any exit. `in_row` has, for each edge that leaves a loop,
 // the other loops in its row. Those widen the ends at which the loop is left more often.
-fn allowed_ranges(search: Search, in_row: [Size], ways: [Way]) -> List<Range> {
+fn allowed_ranges(search: EndSearch, in_row: [Size], ways: [Way]) -> List<Range> {
   highs = parallel.filled_by(in_row.size, way => search.end(ways[way], :high, in_row[way]))
 
   parallel.filled_by(highs.size, way => {

@@ -53,7 +53,7 @@ pub fn Judge.verdict(self, counts: Counts, have_rounds_run_out: Bool) -> Verdict
   }
 
   needed = model.score(own) + odds.ln()
-  var best = @climber.ascend(@flows_of(counts, 0.0), needed)
+  var best = @climber.climb(@flows_of(counts, 0.0), needed)
   standing = if best.score >= needed { copy best.flows } else { own }
   if not model.has_one_peak
       and not noise.explains(model.misfits(standing), @by_offset, model.circuit.free_flows()) {

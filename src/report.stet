@@ -3,7 +3,7 @@ import parallel
 import unicode { Align }
 import ./adjust
 import ./blocks { Block, Exit, Graph }
-import ./counts { flow_is_conserved }
+import ./counts { flow_is_conserved, whole_runs }
 import ./machine { Function, Skid }
 import ./profile { Profile, have_landed }
 import ./ranges { Ranges }
@@ -116,25 +116,25 @@ fn section(function: Function, counted: Samples, late_by: Skid, contents: Conten
   var text = "\nfn {function.name}: {total.with_noun("sample")} ({percent(total, counted.total)})"
   entries = runs_cell(found.counts.entries, rounded.counts.entries, multiple)
   text.add(", {entries} {if entries == "1" { "entry" } else { "entries" }}\n")
-  trust: Ranges? = if contents.has_ranges {
+  chance_ranges: Ranges? = if contents.has_ranges {
     ranges.find(function, by_offset, late_by, found)
   } else {
     none
   }
 
-  text.add(warnings(found, trust))
-  add_table(edit text, block_rows(found, rounded, counted.period, trust), block_alignments)
+  text.add(warnings(found, chance_ranges))
+  add_table(edit text, block_rows(found, rounded, counted.period, chance_ranges), block_alignments)
   hot = routes.hottest(found.graph, found.counts, contents.routes)
   if not hot.is_empty() {
     text.add("\n")
-    add_table(edit text, route_rows(found, hot, trust, multiple), [:right, :right, :left])
+    add_table(edit text, route_rows(found, hot, chance_ranges, multiple), [:right, :right, :left])
   }
 
   text
 }
 
 // These lines go under the title.
-fn warnings(found: Profile, trust: Ranges?) -> Text {
+fn warnings(found: Profile, chance_ranges: Ranges?) -> Text {
   var text = ""
   if found.shifted.unexplained > 0 {
     text.add(
@@ -143,14 +143,14 @@ fn warnings(found: Profile, trust: Ranges?) -> Text {
   }
 
   if not found.is_settled { text.add("  not settled: these counts may be far off\n") }
-  if trust is some(all) { text.add(undecided_line(all)) }
+  if chance_ranges is some(all) { text.add(undecided_line(all)) }
   text
 }
 
-fn undecided_line(trust: Ranges) -> Text {
-  undecided = trust.by_block.count(ways => ranges.is_undecided(ways))
+fn undecided_line(chance_ranges: Ranges) -> Text {
+  undecided = chance_ranges.by_block.count(ways => ranges.is_undecided(ways))
   if undecided == 0 { return "" }
-  branches = trust.by_block.count(ways => not ways.is_empty())
+  branches = chance_ranges.by_block.count(ways => not ways.is_empty())
   "  undecided: {undecided.with_commas()} of {branches.with_noun("branch", "branches")}\n"
 }
 
@@ -188,20 +188,20 @@ fn block_rows(
   found: Profile,
   rounded: Rounded,
   period: Period,
-  trust: Ranges?,
+  chance_ranges: Ranges?,
 ) -> List<List<Text>> {
   proved require rows_shown.has_every_count(found)
   proved require rows_shown.has_one_for_each(found, rounded.counts)
-  proved require if trust is some(all) { all.suit(found) }
+  proved require if chance_ranges is some(all) { all.suit(found) }
   claim result.size == rows_shown.first_row(found, found.graph.blocks.size)
   claim every index in 0..found.graph.blocks.size {
     rows_shown.show_block(result, rows_shown.first_row(found, index), found, rounded, index)
   }
 
   var rows: List<List<Text>> = [block_headings]
-  if trust is not none { rows[0].push("range") }
+  if chance_ranges is not none { rows[0].push("range") }
   for index in 0..found.graph.blocks.size {
-    rows.append(rows_of_block(found, rounded, index, period, trust))
+    rows.append(rows_of_block(found, rounded, index, period, chance_ranges))
   }
 
   rows
@@ -213,14 +213,14 @@ fn rows_of_block(
   rounded: Rounded,
   index: Size,
   period: Period,
-  trust: Ranges?,
+  chance_ranges: Ranges?,
 ) -> List<List<Text>> {
   proved require rows_shown.has_every_count(found) and index < found.graph.blocks.size
   proved require rows_shown.has_one_for_each(found, rounded.counts)
-  proved require if trust is some(all) { all.suit(found) }
+  proved require if chance_ranges is some(all) { all.suit(found) }
   claim result.size == rows_shown.way_count(found, index)
     and rows_shown.show_block(result, 0, found, rounded, index)
-  claim every way, row in result { rows_shown.ends_row(row, found, trust, index, way) }
+  claim every way, row in result { rows_shown.ends_row(row, found, chance_ranges, index, way) }
 
   block = found.graph.blocks[index]
   shifted = found.shifted.blocks[index]
@@ -246,7 +246,10 @@ fn rows_of_block(
     row.push(destination)
     row.push(runs_cell(times, rounded_times, rounded.multiple))
     if block.is_branch() and count > 0 { row.push(percent(times, count)) }
-    if trust is some(all) and all.by_block[index].get(way) is some(range) { row.push(range.cell()) }
+    if chance_ranges is some(all) and all.by_block[index].get(way) is some(range) {
+      row.push(range.cell())
+    }
+
     rows.push(replace(edit row, blanks))
   }
 
@@ -287,16 +290,16 @@ table exit_name(exit: Exit) -> Str {
 fn route_rows(
   found: Profile,
   hot: [Route],
-  trust: Ranges?,
+  chance_ranges: Ranges?,
   multiple: Multiple,
 ) -> List<List<Text>> {
-  marks = if trust is none { "? is inferred" } else { "? is inferred, ~ is undecided" }
+  marks = if chance_ranges is none { "? is inferred" } else { "? is inferred, ~ is undecided" }
   var rows: List<List<Text>> = [["runs", "cycles", "likely route ({marks})"]]
   for route in hot {
     var stops = "", cycles = 0
     for index in route.blocks {
       block = found.graph.blocks[index]
-      is_undecided = trust is some(all) and ranges.is_undecided(all.by_block[index])
+      is_undecided = chance_ranges is some(all) and ranges.is_undecided(all.by_block[index])
       stops.add(block.name)
       if basis(block, found.landed[index]) == :inferred { stops.add("?") }
       stops.add(if is_undecided { " ~ " } else { " > " })
@@ -322,7 +325,7 @@ fn route_rows(
 
 // This is for runs that needn't balance. It's their whole number that's rounded to a multiple.
 fn nearest_cell(runs: F64, multiple: Multiple) -> Text {
-  whole = runs.round().to_int(low: 0) else panic("the sampled time fits in an Int")
+  whole = whole_runs(runs)
   runs_cell(whole, rounding.nearest(whole, multiple), multiple)
 }
 

@@ -434,8 +434,8 @@ test "the line for counts that aren't settled goes between the other warnings" {
   by_offset: List<Size> = [1, 2, 2]
   late_by = Skid { least: 1, most: 3 }
   found = Profile(function, by_offset, late_by, 10_000)
-  trust = ranges.find(function, by_offset, late_by, found)
-  expect warnings(Profile { ..found, is_settled: false }, trust)
+  chance_ranges = ranges.find(function, by_offset, late_by, found)
+  expect warnings(Profile { ..found, is_settled: false }, chance_ranges)
     == "  not shifted: 1 sample that no path leads to\n"
       + "  not settled: these counts may be far off\n"
       + "  undecided: 1 of 1 branch\n"

@@ -106,13 +106,19 @@ pub spec fn begins_row(
 }
 
 // If there are ranges, just the edges of a branch that ran have one, and it holds their share.
-pub spec fn ends_row(row: [Text], found: Profile, trust: Ranges?, index: Int, way: Int) -> Bool {
+pub spec fn ends_row(
+  row: [Text],
+  found: Profile,
+  chance_ranges: Ranges?,
+  index: Int,
+  way: Int,
+) -> Bool {
   require has_every_count(found), 0 <= index < found.graph.blocks.size, way >= 0
 
   block = found.graph.blocks[index]
   count = found.counts.blocks[index]
   edges = block.end_edge - block.first_edge
-  all = trust else return row.size <= 10
+  all = chance_ranges else return row.size <= 10
   if edges < 2 or count == 0 or way >= edges { return row.size <= 10 }
 
   range = all.by_block.get(index)?.get(way) else return false

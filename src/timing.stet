@@ -36,10 +36,10 @@ fn fit(
   proved require is_network_of(graph, arcs) and balances_in_blocks(graph, arcs, flows)
   claim balances_in_blocks(graph, arcs, result)
 
-  var rounding = 0, running_blocks = 0
+  var one_run_of_each = 0, running_blocks = 0
   for index, block in graph.blocks {
     at = block_arc(index)
-    if flows[at] > 0 or arcs[at].estimate > 0.0 { rounding += block.cycles }
+    if flows[at] > 0 or arcs[at].estimate > 0.0 { one_run_of_each += block.cycles }
     if flows[at] > 0 { running_blocks += 1 }
   }
 
@@ -48,11 +48,11 @@ fn fit(
   excess = cycles - samples * period
   missing = max(samples - unfinished, 0) * period - cycles
   is_too_high = unfinished > samples + running_blocks
-    or (excess > rounding and excess > rounding + forced_cycles(graph, arcs, flows))
+    or (excess > one_run_of_each and excess > one_run_of_each + forced_cycles(graph, arcs, flows))
 
   factor = if is_too_high {
     min(ratio(samples * period, cycles), ratio(samples, unfinished))
-  } else if missing > rounding {
+  } else if missing > one_run_of_each {
     // Scaling adds unfinished runs too, and each accounts for a sample. So a few more of those may
     // make up the time long before the blocks' cycles do.
     more = missing.mul_div(unfinished, cycles + unfinished * period, :ceiling)

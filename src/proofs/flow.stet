@@ -7,12 +7,12 @@ spec fn is_tallied(arcs: [Arc], circulation: Circulation) -> Bool {
   }
 }
 
-spec fn follows_arcs(arcs: [Arc], search: Search) -> Bool {
+spec fn follows_arcs(arcs: [Arc], search: PathSearch) -> Bool {
   moves_follow_arcs(arcs, search) and arrivals_follow_arcs(arcs, search.nodes, arcs.size)
 }
 
 // A move that has a price, or can be given one, goes to an end of its arc.
-spec fn moves_follow_arcs(arcs: [Arc], search: Search) -> Bool {
+spec fn moves_follow_arcs(arcs: [Arc], search: PathSearch) -> Bool {
   (every move in search.moves {
     is_end_of(arcs, move.arc, move.to)
       or (move.price_there == blocked and move.price_back == blocked)
