@@ -26,8 +26,9 @@ pub fn closest_counts(
 
   arcs = weighted_arcs(graph, landed, shifted, period, guessed_runs)
   flows = flow.circulate(network.node_count(graph), arcs)
-  proof network.balance_carries_over(graph, arcs, flows)
-  network.counts_of(graph, flows)
+  counts = network.counts_of(graph, flows)
+  proof network.balance_carries_over(graph, arcs, flows, counts)
+  counts
 }
 
 // Returns the counts to report, which also enter each loop that ran and stand for the sampled time.

@@ -95,6 +95,11 @@ spec fn is_entered(graph: Graph, counts: Counts, block: Int) -> Bool {
   counts.entries > 0 and shape.has_path(graph.edges, counts.edges.map(runs => runs > 0), block)
 }
 
+// Runs of the function could have given these counts.
+pub spec fn are_possible(graph: Graph, counts: Counts) -> Bool {
+  flow_is_conserved(graph, counts) and are_connected(graph, counts)
+}
+
 // Returns the blocks that ran, but that no run from the entry leads to. A loop can balance that
 // way.
 pub fn Counts.stranded_blocks(self, graph: Graph) -> List<Size> {

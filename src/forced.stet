@@ -5,7 +5,7 @@
 // clears an estimate or drops a required edge that hasn't been dropped before. So this isn't a
 // search, and there are at most a few passes for each arc.
 import ./blocks { Edge, Graph }
-import ./counts { Counts, are_connected, flow_is_conserved }
+import ./counts { Counts, are_connected, are_possible, flow_is_conserved }
 import ./flow { Arc }
 import ./network { arcs_of, block_arc, edge_arc, is_network_of, start_node }
 import ./samples { Period }
@@ -62,10 +62,6 @@ data Pass { counts: Counts, stranded: List<Size> }
 
 spec fn Pass.is_of(self, graph: Graph) -> Bool {
   flow_is_conserved(graph, @counts) and @stranded.is_empty() == are_connected(graph, @counts)
-}
-
-spec fn are_possible(graph: Graph, counts: Counts) -> Bool {
-  flow_is_conserved(graph, counts) and are_connected(graph, counts)
 }
 
 fn Forcing.solve(edit self) -> Pass {

@@ -1,7 +1,7 @@
 // Works out one function's counts from its samples.
 import ./adjust
 import ./blocks { Graph }
-import ./counts { Counts, Guess, are_connected, flow_is_conserved }
+import ./counts { Counts, Guess, are_connected, are_possible, flow_is_conserved }
 import ./machine { Function, Skid }
 import ./refit { Judge }
 import ./samples { Period }
@@ -114,7 +114,7 @@ fn Sampled.barely_moved(self, before: Guess, after: Guess) -> Bool {
 data Attempt { shifted: Shifted, counts: Counts }
 
 fn Sampled.attempt(self, guess: Guess) -> Attempt {
-  claim are_connected(@graph, result.counts)
+  claim are_possible(@graph, result.counts)
 
   shifted = @shift_back(guess)
   counts = adjust.final_counts(@graph, @landed, shifted, @period, guess.blocks)
@@ -124,7 +124,7 @@ fn Sampled.attempt(self, guess: Guess) -> Attempt {
 // Makes a second attempt if the samples rule out the first. Returns the likelier one, and whether
 // the function is settled.
 fn Sampled.judge(self, take first: Attempt, have_rounds_run_out: Bool) -> (Attempt, Bool) {
-  claim if are_connected(@graph, first.counts) { are_connected(@graph, result.0.counts) }
+  claim if are_possible(@graph, first.counts) { are_possible(@graph, result.0.counts) }
 
   // Without a late sample or a branch, there's nothing for a guess to get wrong.
   has_branch = @graph.blocks.any(block => block.is_branch())
@@ -144,7 +144,6 @@ fn Sampled.judge(self, take first: Attempt, have_rounds_run_out: Bool) -> (Attem
 
 // Stops the program, so that counts which break a rule are never printed.
 fn Sampled.check(self, counts: Counts) {
-  claim flow_is_conserved(@graph, counts)
   claim counts.ran_where_sampled(@graph, @landed)
   claim counts.stand_for_time(@graph, @landed, @period)
 

@@ -21,8 +21,9 @@ pub fn solve(graph: Graph, arcs: [Arc], samples: Size, period: Period) -> Counts
   claim flow_is_conserved(graph, result)
 
   flows = fit(graph, arcs, flow.circulate(network.node_count(graph), arcs), samples, period)
-  proof network.balance_carries_over(graph, arcs, flows)
-  network.counts_of(graph, flows)
+  counts = network.counts_of(graph, flows)
+  proof network.balance_carries_over(graph, arcs, flows, counts)
+  counts
 }
 
 // A flow that already stands for the time is left alone.
@@ -85,7 +86,7 @@ fn forced_cycles(graph: Graph, arcs: [Arc], flows: [Size]) -> Int {
 
 // Returns the whole-number flow that's nearest to this multiple of one, and uses no other arcs.
 fn scaled(graph: Graph, arcs: [Arc], take flows: List<Size>, factor: F64) -> List<Size> {
-  proved require is_network_of(graph, arcs) and flows.size == arcs.size
+  proved require network.exits_go_to_callers(graph, arcs) and flows.size == arcs.size
   claim balances_in_blocks(graph, arcs, result)
 
   node_count = network.node_count(graph)

@@ -15,6 +15,10 @@ pub spec fn balances_in_blocks(graph: Graph, arcs: [Arc], flows: [Size]) -> Bool
     and every node in 1..node_count(graph) { net_flow(arcs, flows, arcs.size, node) == 0 }
 }
 
+pub spec fn exits_go_to_callers(graph: Graph, arcs: [Arc]) -> Bool {
+  every at in entry_arc(graph) + 1..arcs.size { arcs[at].to == callers }
+}
+
 pub spec fn are_counts_of(graph: Graph, flows: [Size], counts: Counts) -> Bool {
   entry_arc(graph) < flows.size
     and counts.entries == flows[entry_arc(graph)]
@@ -24,11 +28,11 @@ pub spec fn are_counts_of(graph: Graph, flows: [Size], counts: Counts) -> Bool {
     and every block, runs in counts.exits { runs == exit_flow(graph, flows, block) }
 }
 
-pub proof fn balance_carries_over(graph: Graph, arcs: [Arc], flows: [Size]) {
+pub proof fn balance_carries_over(graph: Graph, arcs: [Arc], flows: [Size], counts: Counts) {
   require is_network_of(graph, arcs), balances_in_blocks(graph, arcs, flows)
-  claim flow_is_conserved(graph, counts_of(graph, flows))
+  require are_counts_of(graph, flows, counts)
+  claim flow_is_conserved(graph, counts)
 
-  spec counts = counts_of(graph, flows)
   spec edges = flows[graph.blocks.size..entry_arc(graph)]
   prove every block in 0..graph.blocks.size {
     flows[block]
@@ -60,7 +64,7 @@ spec fn has_caller_arcs(graph: Graph, arcs: [Arc], size: Int) -> Bool {
     and arcs.size == exit_arc_of(graph, size)
     and arcs[entry_arc(graph)].from == callers
     and arcs[entry_arc(graph)].to == 1
-    and (every at in entry_arc(graph) + 1..arcs.size { arcs[at].to == callers })
+    and exits_go_to_callers(graph, arcs)
     and every block in 0..size {
       graph.blocks[block].exit is none
         or (exit_arc_of(graph, block) < arcs.size
