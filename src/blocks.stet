@@ -71,7 +71,6 @@ fn split(function: Function) -> List<Block> {
     while function.labels.get(next_label) is some(label) and label.offset == offset {
       invariant first_label <= next_label <= function.labels.size
         and (name is none) == (next_label == first_label)
-      invariant every at in first_label..next_label { function.labels[at].offset == offset }
 
       if name is none { name = label.name }
       next_label += 1
@@ -104,7 +103,6 @@ fn join(function: Function, unjoined: [Block]) -> Graph {
 
   var blocks = copy unjoined, edges = List<Edge>()
   for from in 0..blocks.size {
-    invariant have_same_code(blocks, unjoined)
     invariant shape.has_every_edge(function, unjoined, edges, from)
 
     blocks[from].first_edge = edges.size

@@ -56,7 +56,6 @@ pub fn bare_arcs(graph: Graph) -> List<Arc> {
   }
 
   for index, edge in graph.edges {
-    invariant arcs.size == graph.blocks.size + index
     invariant has_block_arcs(arcs, graph.blocks.size) and has_edge_arcs(graph, arcs, index)
 
     arcs.push(Arc { from: end_node(edge.from), to: start_node(edge.to) })
@@ -79,10 +78,12 @@ pub fn counts_of(graph: Graph, flows: [Size]) -> Counts {
 
   var exits: List<Size> = List.filled(graph.blocks.size, 0), exit_arc = entry_arc(graph) + 1
   for index, block in graph.blocks {
-    invariant exit_arc == exit_arc_of(graph, index)
+    // Each block so far has the flow on its own exit's arc.
     invariant every at, count in exits {
       count == if at < index { exit_flow(graph, flows, at) } else { 0 }
     }
+
+    invariant exit_arc == exit_arc_of(graph, index)
 
     if block.exit is not none {
       exits[index] = flows[exit_arc]
