@@ -8,7 +8,7 @@ import ./profile { Profile }
 import ./simulator { Workload }
 
 const calls = 500_000
-const code: [u8] = embed "../demo/stream.asm"
+pub const code: Str = embed "../demo/stream.asm"
 const recorded: [u8] = embed "../demo/stream.samples"
 
 test "the demo's samples are the simulator's, and its counts are near the true ones" {

@@ -1,5 +1,6 @@
 // These tests run the real main on a simulated machine.
 import server/scenarios { CommandResult, run_command }
+import ./demo
 import ./printed
 
 fn with_tool(scene: fn()) {
@@ -61,13 +62,26 @@ test "having no samples isn't an error" with scenarios {
   })
 }
 
-// Runs the command on this code, with the samples on standard input, and compares its whole report.
-fn expect_report(code: Str, options: Str, lines: Str, expected: Str) {
+// Runs the command on this code, with the samples on standard input.
+pub fn run_on(code: Str, options: Str, lines: Str) -> CommandResult {
+  var result = CommandResult {}
   scenarios.run(main, autostart: false, files: [("code", code.bytes)], () => {
-    expect run_command("code - {options}".trim(), input: lines)
-      == CommandResult { stdout: "{expected}\n" }
+    result = run_command("code - {options}".trim(), input: lines)
   })
+
+  result
 }
+
+pub fn expect_report(code: Str, options: Str, lines: Str, expected: Str) {
+  expect run_on(code, options, lines) == CommandResult { stdout: "{expected}\n" }
+}
+
+// Returns a function with this name, which does more work after a miss.
+pub fn cached(name: Str) -> Text {
+  "fn {name}\nload\nbranch r, hit\nmiss:\nload\nadd\nhit:\nmul\nret\n"
+}
+
+pub const four_functions = "fn a\nret\nfn b\nret\nfn c\nret\nfn d\nret\n"
 
 const copy_loop = """
   fn copy
@@ -302,10 +316,8 @@ test "either file can start with a byte-order mark" with scenarios {
   })
 }
 
-fn expect_refusal(code: Str, lines: Str, message: Str) {
-  scenarios.run(main, autostart: false, files: [("code", code.bytes)], () => {
-    expect run_command("code -", input: lines) == refusal(1, "code: {message}")
-  })
+pub fn expect_refusal(code: Str, lines: Str, message: Str) {
+  expect run_on(code, "", lines) == refusal(1, "code: {message}")
 }
 
 test "a switch whose register was forgotten is refused" with scenarios {
@@ -324,7 +336,7 @@ test "a branch whose register was forgotten is refused" with scenarios {
   expect_refusal("fn scan\ntop:\nload\nbranch {operands}\nadd\ndone:\nret\n", "1 5\n", message)
 }
 
-const never_late = "--period 100 --min-skid 0 --max-skid 0 --routes 0"
+pub const never_late = "--min-skid 0 --max-skid 0"
 
 test "a label that's joined to the register by a typo is refused" with scenarios {
   (code, message) = each(
@@ -342,7 +354,7 @@ test "a label that's joined to the register by a typo is refused" with scenarios
 test "a register's name can have a label's inside it" with scenarios {
   expect_report(
     "fn pick\nload\nswitch [ra+b_1], a, b\na:\nret\nb:\nret\n",
-    "--period 100 --min-skid 0 --max-skid 0",
+    "--period 100 {never_late}",
     "0 14\n2 1\n3 3\n",
     """
       18 samples, one every 100 cycles, landing 0 instructions late
@@ -375,7 +387,7 @@ test "a register can share its name with another function's label" with scenario
       kind:
         ret
       """,
-    never_late,
+    "--period 100 {never_late} --routes 0",
     "0 4\n1 3\n2 1\n3 1\n",
     """
       9 samples, one every 100 cycles, landing 0 instructions late
@@ -411,7 +423,7 @@ test "loops with several ways in share a run that goes through both" with scenar
       done:
         ret
       """,
-    never_late,
+    "--period 100 {never_late} --routes 0",
     "2 1\n3 2\n5 1\n6 2\n",
     """
       6 samples, one every 100 cycles, landing 0 instructions late
@@ -460,7 +472,7 @@ test "they share it in whatever order they stand in the code" with scenarios {
       on:
         jump c
       """,
-    never_late,
+    "--period 100 {never_late} --routes 0",
     "2 1\n3 2\n6 1\n7 2\n9 2\n10 4\n",
     """
       12 samples, one every 100 cycles, landing 0 instructions late
@@ -509,7 +521,7 @@ test "loops that no one run can go through get a run each" with scenarios {
       done:
         ret
       """,
-    never_late,
+    "--period 100 {never_late} --routes 0",
     "2 1\n3 2\n6 2\n7 4\n",
     """
       9 samples, one every 100 cycles, landing 0 instructions late
@@ -534,17 +546,8 @@ test "loops that no one run can go through get a run each" with scenarios {
 
 test "--top prints the hottest functions, and says what's left" with scenarios {
   expect_report(
-    """
-      fn a
-        ret
-      fn b
-        ret
-      fn c
-        ret
-      fn d
-        ret
-      """,
-    "--period 100 --min-skid 0 --max-skid 0 --routes 0 --top 2",
+    four_functions,
+    "--period 100 {never_late} --routes 0 --top 2",
     "0 1\n2 6\n3 1\n9 2\n",
     """
       10 samples, one every 100 cycles, landing 0 instructions late
@@ -574,27 +577,8 @@ test "--top takes any whole number from 1 up" with scenarios {
 
 test "the same chance is a finding with many samples, and a guess with few" with scenarios {
   expect_report(
-    """
-      fn thin
-        load
-        branch r, hit
-      miss:
-        load
-        add
-      hit:
-        mul
-        ret
-      fn thick
-        load
-        branch r, hit
-      miss:
-        load
-        add
-      hit:
-        mul
-        ret
-      """,
-    "--period 100 --min-skid 0 --max-skid 0 --ranges",
+    cached("thin") + cached("thick"),
+    "--period 100 {never_late} --ranges",
     "0 4\n2 1\n4 4\n6 320\n8 80\n10 320\n",
     """
       729 samples, one every 100 cycles, landing 0 instructions late
@@ -640,7 +624,7 @@ test "a way that was never taken has a range, and a branch that never ran has no
         mul
         ret
       """,
-    "--period 100 --min-skid 0 --max-skid 0 --ranges",
+    "--period 100 {never_late} --ranges",
     "0 8\n5 8\n",
     """
       16 samples, one every 100 cycles, landing 0 instructions late
@@ -662,34 +646,23 @@ test "a way that was never taken has a range, and a branch that never ran has no
 }
 
 test "a switch whose two likeliest ways' ranges touch is undecided" with scenarios {
-  expect_report(
+  body = """
+      load
+      switch r, low, medium, high
+    low:
+      mul
+      ret
+    medium:
+      mul
+      ret
+    high:
+      mul
+      ret
     """
-      fn close
-        load
-        switch r, low, medium, high
-      low:
-        mul
-        ret
-      medium:
-        mul
-        ret
-      high:
-        mul
-        ret
-      fn clear
-        load
-        switch r, low, medium, high
-      low:
-        mul
-        ret
-      medium:
-        mul
-        ret
-      high:
-        mul
-        ret
-      """,
-    "--period 100 --min-skid 0 --max-skid 0 --routes 1 --ranges",
+
+  expect_report(
+    "fn close\n{body}\nfn clear\n{body}",
+    "--period 100 {never_late} --routes 1 --ranges",
     "0 420\n2 42\n4 111\n6 147\n8 840\n10 66\n12 237\n14 297\n",
     """
       2,160 samples, one every 100 cycles, landing 0 instructions late
@@ -724,55 +697,7 @@ test "a switch whose two likeliest ways' ranges touch is undecided" with scenari
 
 test "ranges allow for the skid" with scenarios {
   expect_report(
-    """
-      fn send_chunk
-        load r1, [r0]          # the viewer's session
-        cmp r1, 0
-        branch r1, expired
-      lookup:
-        load r2, [r1]
-        mask r3, r2, 255
-        load r4, [r3]
-        branch r4, hit
-      miss:
-        mov r0, r2
-        call fetch_chunk
-        store r0, [r3]
-      hit:
-        div r5, r4, r6         # the packets in this chunk
-      packet:
-        load r7, [r4]
-        xor r7, r7, r8
-        store r7, [r9]
-        sub r5, r5, 1
-        branch r5, packet
-      done:
-        ret
-      expired:
-        call close_session
-        ret
-
-      fn pick_bitrate
-        load r1, [r0]
-        mul r2, r1, 7
-        shift r2, r2, 3
-        switch r2, low, medium, high
-      low:
-        div r3, r2, r4
-        jump chosen
-      medium:
-        mov r3, 3000
-        jump chosen
-      high:
-        mov r3, 8000
-      chosen:
-        store r3, [r0]
-        ret
-
-      fn close_session
-        store r1, [r0]
-        ret
-      """,
+    demo.code,
     "--ranges",
     "1 4\n2 4\n3 2\n4 7\n5 6\n6 13\n10 2\n11 45\n12 47\n13 51\n14 40\n15 23\n16 6\n20 7\n21 15\n22 21\n23 1\n24 1\n25 3\n27 13\n28 10\n29 44\n",
     """
@@ -826,7 +751,7 @@ test "a range is widened to hold a forced run's chance" with scenarios {
         div
         ret
       """,
-    "--period 1 --min-skid 0 --max-skid 0 --routes 0 --ranges",
+    "--period 1 {never_late} --routes 0 --ranges",
     "0 10\n1 20\n2 1\n",
     """
       31 samples, one every 1 cycle, landing 0 instructions late
@@ -885,18 +810,8 @@ test "ranges leave out samples in dead code and outside the code" with scenarios
 
 test "--round prints runs as their nearest multiples" with scenarios {
   expect_report(
-    """
-      fn lookup
-        load
-        branch r, hit
-      miss:
-        load
-        add
-      hit:
-        mul
-        ret
-      """,
-    "--period 1237 --min-skid 0 --max-skid 0 --round 1000",
+    cached("lookup"),
+    "--period 1237 {never_late} --round 1000",
     "0 50\n2 10\n4 50\n",
     """
       110 samples, one every 1,237 cycles, landing 0 instructions late
@@ -918,17 +833,8 @@ test "--round prints runs as their nearest multiples" with scenarios {
 
 test "a half goes up, and runs that come down to 0 are less than the multiple" with scenarios {
   expect_report(
-    """
-      fn a
-        ret
-      fn b
-        ret
-      fn c
-        ret
-      fn d
-        ret
-      """,
-    "--period 100 --min-skid 0 --max-skid 0 --round 1000",
+    four_functions,
+    "--period 100 {never_late} --round 1000",
     "0 50\n1 10\n2 9\n40 31\n",
     """
       100 samples, one every 100 cycles, landing 0 instructions late
@@ -963,20 +869,8 @@ test "a half goes up, and runs that come down to 0 are less than the multiple" w
 
 test "a 0 stays 0 when it's rounded" with scenarios {
   expect_report(
-    """
-      fn check
-        load
-        branch r, hit
-      miss:
-        load
-        add
-      hit:
-        mul
-        ret
-      dead:
-        ret
-      """,
-    "--min-skid 0 --max-skid 0 --round 5000",
+    "{cached("check")}dead:\nret\n",
+    "{never_late} --round 5000",
     "0 7\n4 7\n",
     """
       14 samples, one every 10,000 cycles, landing 0 instructions late
@@ -998,27 +892,8 @@ test "a 0 stays 0 when it's rounded" with scenarios {
 
 test "--round works with --ranges and --top" with scenarios {
   expect_report(
-    """
-      fn thin
-        load
-        branch r, hit
-      miss:
-        load
-        add
-      hit:
-        mul
-        ret
-      fn thick
-        load
-        branch r, hit
-      miss:
-        load
-        add
-      hit:
-        mul
-        ret
-      """,
-    "--period 100 --min-skid 0 --max-skid 0 --ranges --top 1 --round 500",
+    cached("thin") + cached("thick"),
+    "--period 100 {never_late} --ranges --top 1 --round 500",
     "0 4\n2 1\n4 4\n6 320\n8 80\n10 320\n",
     """
       729 samples, one every 100 cycles, landing 0 instructions late
@@ -1042,18 +917,8 @@ test "--round works with --ranges and --top" with scenarios {
 
 test "the largest multiple leaves the chances, ranges and marks" with scenarios {
   expect_report(
-    """
-      fn thin
-        load
-        branch r, hit
-      miss:
-        load
-        add
-      hit:
-        mul
-        ret
-      """,
-    "--period 100 --min-skid 0 --max-skid 0 --ranges --round 1000000000",
+    cached("thin"),
+    "--period 100 {never_late} --ranges --round 1000000000",
     "0 4\n2 1\n4 4\n",
     """
       9 samples, one every 100 cycles, landing 0 instructions late
@@ -1080,7 +945,7 @@ test "a multiple of 1 only adds its line" with scenarios {
       fn once
         ret
       """,
-    "--period 1 --min-skid 0 --max-skid 0 --round 1",
+    "--period 1 {never_late} --round 1",
     "0 2\n",
     """
       2 samples, one every 1 cycle, landing 0 instructions late
@@ -1098,18 +963,8 @@ test "a multiple of 1 only adds its line" with scenarios {
 
 test "rounded counts balance where their nearest multiples wouldn't" with scenarios {
   expect_report(
-    """
-      fn lookup
-        load
-        branch r, hit
-      miss:
-        load
-        add
-      hit:
-        mul
-        ret
-      """,
-    "--period 100 --min-skid 0 --max-skid 0 --round 1000",
+    cached("lookup"),
+    "--period 100 {never_late} --round 1000",
     "0 140\n2 70\n4 140\n",
     """
       350 samples, one every 100 cycles, landing 0 instructions late
@@ -1139,14 +994,12 @@ test "--round takes only a whole number from 1 to a billion" with scenarios {
 
 // Compares the chance of each branch's first way with its bounds, in a function that has settled.
 fn expect_chances(code: Str, options: Str, lines: Str, bounds: [(F64, F64)]) {
-  scenarios.run(main, autostart: false, files: [("code", code.bytes)], () => {
-    report = run_command("code - {options}".trim(), input: lines).stdout
-    expect not report.contains("not settled")
-    for index, (low, high) in bounds {
-      row = printed.sections(report)[0].rows[index]
-      expect low <= 100.0 * F64(row.ways[0].times) / F64(row.count) <= high
-    }
-  })
+  report = run_on(code, options, lines).stdout
+  expect not report.contains("not settled")
+  for index, (low, high) in bounds {
+    row = printed.sections(report)[0].rows[index]
+    expect low <= 100.0 * F64(row.ways[0].times) / F64(row.count) <= high
+  }
 }
 
 test "a loop that's seldom entered has chances that its samples allow" with scenarios {
@@ -1174,32 +1027,28 @@ test "a function that the program gives up on says so" with scenarios {
   code = "fn f\nload\nbranch r, done\nspin:\nsub\nbranch r, spin\ndone:\nload\ncall g\n"
     + "switch r, {cases.join(", ")}\n{cases.map(name => "{name}:\nret\n").join("")}"
   lines = "1 133333\n2 53333\n3 55000\n4 163333\n5 795000\n6 1\n7 500000\n"
-  scenarios.run(main, autostart: false, files: [("code", code.bytes)], () => {
-    result = run_command("code -", input: lines)
-    [_, _, title, first, second, heading, ..] = result.stdout.lines() else panic("it's too short")
-    expect result.exit_code == 0 and title.starts_with("fn f:") and heading.starts_with("  block ")
-    expect first == "  not shifted: 1 sample that no path leads to"
-    expect second == "  not settled: these counts may be far off"
-  })
+  result = run_on(code, "", lines)
+  [_, _, title, first, second, heading, ..] = result.stdout.lines() else panic("it's too short")
+  expect result.exit_code == 0 and title.starts_with("fn f:") and heading.starts_with("  block ")
+  expect first == "  not shifted: 1 sample that no path leads to"
+  expect second == "  not settled: these counts may be far off"
 }
 
 test "the ranges of twenty short loops in a row hold their true chance" with scenarios {
   set_time_limit(120s)
   loops = List.filled_by(20, index => "l{index}:\nload r\nadd r\nbranch r, l{index}\n").join("")
   lines = "7 16 16 18 19 20 25 26 27 29 30 31 32 36 38 38 42 45 47 47 48 50 52 55 56 56 56 56 59 60"
-  scenarios.run(main, autostart: false, files: [("code", "fn f\n{loops}ret\n".bytes)], () => {
-    report = run_command("code - --ranges", input: lines.replace(" ", "\n")).stdout
-    expect report.contains("\n  undecided: 20 of 20 branches\n")
-    for row in printed.sections(report)[0].rows[..20] {
-      expect row.ways[0].range is some((low, high)) and low <= 20 <= high
-    }
-  })
+  report = run_on("fn f\n{loops}ret\n", "--ranges", lines.replace(" ", "\n")).stdout
+  expect report.contains("\n  undecided: 20 of 20 branches\n")
+  for row in printed.sections(report)[0].rows[..20] {
+    expect row.ways[0].range is some((low, high)) and low <= 20 <= high
+  }
 }
 
 test "a function with one loop keeps the usual ranges" with scenarios {
   expect_report(
     "fn scan\ntop:\nload\nadd\nbranch r, top\ndone:\nload\nret\n",
-    "--period 100 --min-skid 0 --max-skid 0 --ranges",
+    "--period 100 {never_late} --ranges",
     "0 12\n3 3\n",
     """
       15 samples, one every 100 cycles, landing 0 instructions late
@@ -1227,7 +1076,7 @@ test "a run that can never return is unfinished" with scenarios {
         load
         jump top
       """,
-    "--period 100 --min-skid 0 --max-skid 0 --routes 1",
+    "--period 100 {never_late} --routes 1",
     "1 40\n2 10\n",
     """
       50 samples, one every 100 cycles, landing 0 instructions late
@@ -1255,7 +1104,7 @@ test "a way that's nearly never or nearly always taken isn't shown as certain" w
       rare:
         ret
       """,
-    "--period 10 --min-skid 0 --max-skid 0",
+    "--period 10 {never_late}",
     "0 50000\n2 19998\n3 2\n",
     """
       70,000 samples, one every 10 cycles, landing 0 instructions late
@@ -1287,7 +1136,7 @@ test "several labels name one block, and several ways to it are one" with scenar
         mul
         ret
       """,
-    "--period 100 --min-skid 0 --max-skid 0",
+    "--period 100 {never_late}",
     "# address count\n0 16\n1 12  # the switch\n\n2 5\n3 5\n2\n",
     """
       39 samples, one every 100 cycles, landing 0 instructions late
@@ -1326,7 +1175,7 @@ test "loops in a row get wider ranges toward leaving them" with scenarios {
         load
         ret
       """,
-    "--period 300 --min-skid 0 --max-skid 0 --routes 0 --ranges",
+    "--period 300 {never_late} --routes 0 --ranges",
     "0 40\n3 100\n6 25\n9 20\n",
     """
       185 samples, one every 300 cycles, landing 0 instructions late
