@@ -3,7 +3,7 @@ import ./helpers { Step, function_of, generated_function, walked_counts }
 import ./timing
 
 // Adjusts samples that weren't late, given for each block.
-fn adjusted(body: Str, landed: [Size], period: Period = 100) -> Counts {
+pub fn adjusted(body: Str, landed: [Size], period: Period = 100) -> Counts {
   graph = Graph(function_of(body))
   shifted = Shifted { blocks: landed.map(count => F64(count)), edges: graph.edges.map(_ => 0.0) }
   counts = final_counts(graph, landed, shifted, period, Counts.zero(graph).blocks)
@@ -31,11 +31,6 @@ test "a block without samples gets the runs that its neighbors need" {
 test "one sample is spread over the whole way through, and isn't dropped" {
   expect adjusted("add\na:\nadd\nb:\nadd\nc:\nret", [0, 1, 0, 0]).blocks == [20, 20, 20, 20]
   expect adjusted("div\na:\nadd\nb:\nret", [0, 1, 0], 1).blocks == [1, 1, 1]
-}
-
-test "a sampled loop is entered once, by the cheaper way" {
-  body = "branch r, cheap\ndiv\njump top\ncheap:\nadd\ntop:\nbranch r, top\nret"
-  expect adjusted(body, [0, 0, 0, 50, 0]).blocks == [1, 0, 1, 5000, 1]
 }
 
 test "an endless loop is entered once, and left unfinished" {
@@ -142,12 +137,6 @@ test "large counts stand for the sampled time, to the run" {
   expect counts.blocks == [1_000_000_000_000, 1_000_000_000_000, 1_000_000_000_000]
 }
 
-test "forced runs aren't paid for by the loops that force them" {
-  loops = ["a", "b", "c"].map(name => "{name}:\nbranch r, {name}\nret\n").join("")
-  expect adjusted("div\nswitch r, a, b, c\n{loops}", [0, 1, 0, 2, 0, 3, 0]).blocks
-    == [3, 100, 1, 200, 1, 300, 1]
-}
-
 test "scaling to the sampled time keeps each branch's probabilities" (
   steps: List<Step>,
   seed: u32,
@@ -209,48 +198,4 @@ test "scaling keeps the probabilities that the blocks' counts don't settle" {
 test "a run isn't left unfinished in setup code that jumps back to its loop" {
   counts = adjusted("jump setup\nspin:\nadd\njump spin\nsetup:\ndiv\njump spin", [0, 0, 5], 10_000)
   expect counts.blocks == [5, 5, 5] and counts.exits == [0, 5, 0]
-}
-
-test "sampled loops that one run can go through are entered by one run" {
-  loops = ["a", "b", "c"].map(name => "{name}:\nbranch r, {name}\nadd\n").join("")
-  expect adjusted("div\nswitch r, a, b, c\n{loops}ret", [0, 1, 0, 2, 0, 3, 0]).blocks
-    == [1, 100, 1, 200, 1, 300, 1]
-}
-
-test "twenty loops in a row, each with two ways in, are entered by one run" {
-  var ways = List<Text>(), loops = "", landed: List<Size> = [0]
-  for index in 0..20 {
-    ways.push("a{index}, b{index}")
-    loops.add("a{index}:\nadd\nb{index}:\nadd\nbranch r, a{index}\n")
-    landed.extend([1, 2])
-  }
-
-  landed.push(0)
-  counts = adjusted("div\nswitch r, {ways.join(", ")}, done\n{loops}done:\nret", landed)
-  expect counts.entries == 1 and counts.blocks[1..41].all(runs => runs == 100)
-}
-
-// The loop of a and a2 goes on to the tail of the other, which only gets to b by way of `again`.
-fn entered_at_tail(entry: Str, again: Str) -> Counts {
-  adjusted(
-    "{entry}switch r, a, a2, b, b2\na:\nadd\na2:\nadd\nbranch r, a\njump tail\n"
-      + "again:\n{again}b:\nadd\nb2:\nadd\nbranch r, b\ntail:\nbranch r, again\nret",
-    [0, 1, 2, 0, 0, 1, 2, 0, 0],
-  )
-}
-
-test "a run through a loop's unsampled part goes around to the sampled part" {
-  expect entered_at_tail("div\n", "add\n").blocks == [1, 100, 100, 1, 1, 100, 100, 2, 1]
-}
-
-test "a run doesn't go around a loop if that adds more cycles than another run would" {
-  expect entered_at_tail("add\n", "div\n").blocks == [2, 100, 100, 1, 0, 100, 100, 2, 2]
-}
-
-test "a loop whose samples stand for one lap is shared, inside a loop with two ways in" {
-  // While b has a way in of its own, nothing goes back to it from b2.
-  body = "branch r, done\ntop:\ndiv\nswitch r, a, a2, b\na:\nadd\na2:\nadd\nbranch r, a\n"
-    + "{"div\n".repeat(6)}jump b2\nb:\n{"div\n".repeat(5)}b2:\nbranch r, b\n"
-    + "done:\nbranch r, top\nret"
-  expect adjusted(body, [0, 0, 1, 2, 0, 1, 0, 0, 0]).blocks == [1, 1, 100, 100, 1, 1, 2, 1, 1]
 }

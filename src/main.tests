@@ -404,146 +404,6 @@ test "a register can share its name with another function's label" with scenario
   )
 }
 
-test "loops with several ways in share a run that goes through both" with scenarios {
-  expect_report(
-    """
-      fn resume
-        div
-        switch r, a, a2, b, b2, done
-      a:
-        add
-      a2:
-        add
-        branch r, a
-      b:
-        add
-      b2:
-        add
-        branch r, b
-      done:
-        ret
-      """,
-    "--period 100 {never_late} --routes 0",
-    "2 1\n3 2\n5 1\n6 2\n",
-    """
-      6 samples, one every 100 cycles, landing 0 instructions late
-
-      fn resume: 6 samples (100.0%), 1 entry
-        block  cycles  landed  shifted  estimate  count  basis     goes to   times  chance
-        @0         23       0      0.0         0      1  inferred  a             1  100.0%
-                                                                   a2            0    0.0%
-                                                                   b             0    0.0%
-                                                                   b2            0    0.0%
-                                                                   done          0    0.0%
-        a           1       1      1.0       100    100  sampled   a2          100
-        a2          2       2      2.0       100    100  sampled   a            99   99.0%
-                                                                   b             1    1.0%
-        b           1       1      1.0       100    100  sampled   b2          100
-        b2          2       2      2.0       100    100  sampled   b            99   99.0%
-                                                                   done          1    1.0%
-        done        2       0      0.0         0      1  inferred  (return)      1
-      """,
-  )
-}
-
-test "they share it in whatever order they stand in the code" with scenarios {
-  expect_report(
-    """
-      fn resume
-        div
-        switch r, c, c2, a, a2, b, b2
-      c:
-        add
-      c2:
-        add
-        branch r, c
-      done:
-        ret
-      a:
-        add
-      a2:
-        add
-        branch r, a
-      b:
-        add
-      b2:
-        add
-        branch r, b
-      on:
-        jump c
-      """,
-    "--period 100 {never_late} --routes 0",
-    "2 1\n3 2\n6 1\n7 2\n9 2\n10 4\n",
-    """
-      12 samples, one every 100 cycles, landing 0 instructions late
-
-      fn resume: 12 samples (100.0%), 1 entry
-        block  cycles  landed  shifted  estimate  count  basis     goes to   times  chance
-        @0         23       0      0.0         0      1  inferred  c             0    0.0%
-                                                                   c2            0    0.0%
-                                                                   a             1  100.0%
-                                                                   a2            0    0.0%
-                                                                   b             0    0.0%
-                                                                   b2            0    0.0%
-        c           1       1      1.0       100    100  sampled   c2          100
-        c2          2       2      2.0       100    100  sampled   c            99   99.0%
-                                                                   done          1    1.0%
-        done        2       0      0.0         0      1  inferred  (return)      1
-        a           1       1      1.0       100    100  sampled   a2          100
-        a2          2       2      2.0       100    100  sampled   a            99   99.0%
-                                                                   b             1    1.0%
-        b           1       2      2.0       200    200  sampled   b2          200
-        b2          2       4      4.0       200    200  sampled   b           199   99.5%
-                                                                   on            1    0.5%
-        on          1       0      0.0         0      1  inferred  c             1
-      """,
-  )
-}
-
-test "loops that no one run can go through get a run each" with scenarios {
-  expect_report(
-    """
-      fn resume
-        div
-        switch r, a, a2, b, b2
-      a:
-        add
-      a2:
-        add
-        branch r, a
-      out:
-        ret
-      b:
-        add
-      b2:
-        add
-        branch r, b
-      done:
-        ret
-      """,
-    "--period 100 {never_late} --routes 0",
-    "2 1\n3 2\n6 2\n7 4\n",
-    """
-      9 samples, one every 100 cycles, landing 0 instructions late
-
-      fn resume: 9 samples (100.0%), 2 entries
-        block  cycles  landed  shifted  estimate  count  basis     goes to   times  chance
-        @0         23       0      0.0         0      2  inferred  a             1   50.0%
-                                                                   a2            0    0.0%
-                                                                   b             1   50.0%
-                                                                   b2            0    0.0%
-        a           1       1      1.0       100    100  sampled   a2          100
-        a2          2       2      2.0       100    100  sampled   a            99   99.0%
-                                                                   out           1    1.0%
-        out         2       0      0.0         0      1  inferred  (return)      1
-        b           1       2      2.0       200    200  sampled   b2          200
-        b2          2       4      4.0       200    200  sampled   b           199   99.5%
-                                                                   done          1    0.5%
-        done        2       0      0.0         0      1  inferred  (return)      1
-      """,
-  )
-}
-
 test "--top prints the hottest functions, and says what's left" with scenarios {
   expect_report(
     four_functions,

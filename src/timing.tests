@@ -1,11 +1,10 @@
 import random
-import ./counts { Counts }
 import ./helpers { Input, Step, drawn_input, function_of, next_offsets, with_drawn_samples }
 import ./machine { Function, Skid }
 import ./profile { Profile }
 
 // Returns the fewest cycles from the end of each block to the end of another, or to its own again.
-fn cheapest_paths(graph: Graph) -> List<List<Int?>> {
+pub fn cheapest_paths(graph: Graph) -> List<List<Int?>> {
   size = graph.blocks.size
   var paths = List.filled(size, List<Int?>.filled(size, none))
   for edge in graph.edges {
@@ -80,7 +79,7 @@ fn one_way_samples(input: Input, graph: Graph, paths: [List<Int?>]) -> Int {
 
 // Returns the input's counts, and expects them to stand for its time. No allowance depends on the
 // counts, or a wrong answer could excuse itself.
-fn counts_in_time(input: Input) -> Counts {
+pub fn counts_in_time(input: Input) -> Counts {
   Input { function, by_offset, late_by, period } = input
   graph = Graph(function)
   paths = cheapest_paths(graph)
@@ -193,198 +192,4 @@ test "a guess that's off gives no more unfinished runs than there are samples" {
   by_offset: List<Size> = List.filled_by(15, offset => if offset == 3 { 87 } else { 0 })
   input = Input { function, by_offset, late_by: Skid { least: 1, most: 3 }, period: 10_000 }
   expect counts_in_time(input).exits.sum() == 87
-}
-
-test "a sample that could be from any of many loops doesn't force a run through each" {
-  names = List.filled_by(20, index => "l{index}")
-  loops = names.map(name => "{name}:\nbranch r, out\ndiv\njump {name}\n").join("")
-  function = function_of(
-    "{"div\n".repeat(100)}switch r, plain, {names.join(", ")}\n{loops}plain:\ncall g\nout:\nadd\nret"
-  )
-
-  // They land on the call and on the add, and stand for less time than one run takes.
-  by_offset: List<Size> = List.filled_by(164, offset => Int(offset is 161 | 162))
-  input = Input { function, by_offset, late_by: Skid { least: 1, most: 3 }, period: 1000 }
-  expect counts_in_time(input).entries == 1
-}
-
-// Returns loops that lead to one another in any way, each with one top. The code before them costs
-// far more than any samples that they're given stand for, so every run is a forced one.
-fn costly_loops(edit rng: random.Rng) -> Function {
-  size = 1 + rng.below(6)
-  var body = "div\n".repeat(200)
-  for index in 0..=size {
-    var ways: List<Text> = ["l{index + 1 + rng.below(size + 1 - index)}"]
-    for later in index + 1..=size + 1 {
-      if rng.chance(if index == 0 { 0.6 } else { 0.3 }) { ways.push("l{later}") }
-    }
-
-    onward = ways.join(", ")
-    (top, inner) = ("l{index}", "inner{index}")
-    body.add(match if index == 0 { 0 } else { rng.below(6) } {
-      0 => "switch r, {onward}\n"
-      1 => "call g\n"
-      2 => "load\nswitch r, {top}, {onward}\n"
-      3 => "switch r, {inner}, {onward}\n{inner}:\ndiv\njump {top}\n"
-      4 => "branch r, {inner}\nmul\n{inner}:\nswitch r, {top}, {onward}\n"
-      else => "switch r, {inner}, {onward}\n{inner}:\nload\nbranch r, {inner}\njump {top}\n"
-    })
-
-    body.add("l{index + 1}:\n")
-  }
-
-  function_of("{body}add\nret")
-}
-
-// Searches every walk for the fewest runs that, between them, go through all of these blocks.
-fn fewest_runs(graph: Graph, sampled: [Int]) -> Int {
-  var seen = Set<(Int, Int)>(), covered = Set.of([0]), runs = 0  // Each sampled block has a bit.
-  while not covered.has((1 << sampled.size) - 1) {
-    runs += 1
-    var pending = covered.map(bits => (0, bits))
-    while pending.pop() is some((index, before)) {
-      bits = before | (sampled.find(index).map(at => 1 << at) else 0)
-      if seen.has((index, bits)) { continue }
-      seen.add((index, bits))
-      block = graph.blocks[index]
-      if block.exit is not none { covered.add(bits) }
-      for edge in graph.edges[block.first_edge..block.end_edge] { pending.push((edge.to, bits)) }
-    }
-  }
-
-  runs
-}
-
-// Gives a few samples to some of these blocks, and returns those too.
-fn thinly_sampled(function: Function, choices: [Int], edit rng: random.Rng) -> (Input, List<Int>) {
-  graph = Graph(function)
-  var sampled = choices.filter(index => graph.blocks[index].is_reachable)
-  rng.shuffle(edit sampled)
-  sampled.truncate(1 + rng.below(5))
-
-  var by_offset: List<Size> = function.instructions.map(_ => 0)
-  for index in sampled { by_offset[graph.blocks[index].start] = 1 + rng.below(3) }
-  most = rng.below(5)
-  late_by = Skid { least: rng.below(most + 1), most }
-  (Input { function, by_offset, late_by, period: 100 }, sampled)
-}
-
-fn expect_fewest_runs(function: Function, choices: [Int], edit rng: random.Rng) {
-  (input, sampled) = thinly_sampled(function, choices, edit rng)
-  expect counts_in_time(input).entries == fewest_runs(Graph(function), sampled)
-}
-
-fn all_blocks(function: Function) -> List<Int> {
-  List.filled_by(Graph(function).blocks.size, at => at)
-}
-
-test "loops with no samples force no runs, whatever weight is shifted to them" (seed: u32) {
-  set_time_limit(120s)
-  var rng = random.new(seed)
-  for _ in 0..5 {
-    function = costly_loops(edit rng)
-    var outside_loops = List<Int>()
-    for index, paths in cheapest_paths(Graph(function)) {
-      if paths[index] is none { outside_loops.push(index) }
-    }
-
-    expect_fewest_runs(function, outside_loops, edit rng)
-  }
-}
-
-test "sampled blocks force only the fewest runs that go through them all" (seed: u32) {
-  set_time_limit(120s)
-  var rng = random.new(seed)
-  for _ in 0..5 {
-    function = costly_loops(edit rng)
-    expect_fewest_runs(function, all_blocks(function), edit rng)
-  }
-}
-
-// Where a run can go when it leaves one of the loops.
-type Onward = one_later_place | any_places
-
-// Returns loops in any order, which can be entered at any of their blocks and end up at `done`.
-// Every run of `start` is a forced one, as in costly_loops. A block may cost so much that its
-// samples stand for just one run, and a loop may have several ways back.
-fn tangled_loops(onward: Onward, edit rng: random.Rng) -> Text {
-  loops = List.filled_by(2 + rng.below(5), index => {
-    List.filled_by(1 + rng.below(3), at => "l{index}.{at}")
-  })
-
-  places = loops.flat_map(names => copy names) + ["done"]
-  var ways_in: List<Text> = [places[0]], pieces = List<Text>(), later = 0
-  for names in loops {
-    var piece = ""
-    for at, name in names {
-      last: Text = if rng.chance(0.3) { "branch r, {names[rng.below(at + 1)]}" } else { "add" }
-      piece.add("{name}:\n{"div\n".repeat([0, 0, 1, 5][rng.below(4)])}{last}\n")
-      if rng.chance(0.5) {
-        ways_in.push(name)
-      } else if rng.chance(0.5) {
-        ways_in.push("to.{name}")
-        pieces.push("to.{name}:\njump {name}\n")
-      }
-    }
-
-    later += names.size
-    ways_on: List<Text> = match onward {
-      :one_later_place => [places[later + rng.below(places.size - later)]]
-      :any_places => places.filter(place => place == "done" or rng.chance(0.15))
-    }
-
-    pieces.push("{piece}switch r, {names[0]}, {ways_on.join(", ")}\n")
-  }
-
-  rng.shuffle(edit pieces)
-  "start:\n{"div\n".repeat(200)}switch r, {ways_in.join(", ")}\n{pieces.join("")}done:\n"
-}
-
-// With one way on from each loop, a run has no choice of the loops that it goes through. So if none
-// of those gets a run of its own, the runs are the fewest.
-test "no run is forced into a loop that another forced run has to go through" (seed: u32) {
-  set_time_limit(120s)
-  var rng = random.new(seed)
-  for _ in 0..5 {
-    body = tangled_loops(:one_later_place, edit rng)
-    function = function_of("{body}nop\nret")
-    (input, sampled) = thinly_sampled(function, all_blocks(function), edit rng)
-    fewest = fewest_runs(Graph(function), sampled)
-    expect counts_in_time(input).entries == fewest
-
-    // The same goes for the times around an outer loop.
-    repeated = Input { ..input, function: function_of("{body}branch r, start\nret") }
-    expect counts_in_time(repeated).blocks[0] == fewest
-  }
-}
-
-// Tries every way to take the rest of a run off these counts of the edges. Returns whether one of
-// them leaves each sampled block reached.
-fn can_drop_run(graph: Graph, edges: [Size], sampled: [Int], path: [Int]) -> Bool {
-  block = graph.blocks[path[path.size - 1]]
-  if block.exit is not none {
-    is_reached = graph.reached(edges.map(runs => runs > 0))
-    return sampled.all(index => is_reached[index])
-  }
-
-  for edge in block.first_edge..block.end_edge {
-    to = Int(graph.edges[edge].to)
-    if edges[edge] == 0 or path.has(to) { continue }
-    var rest = copy edges
-    rest[edge] -= 1
-    if can_drop_run(graph, rest, sampled, (copy path) + [to]) { return true }
-  }
-
-  false
-}
-
-test "in any tangle of loops, some sampled block needs each forced run" (seed: u32) {
-  set_time_limit(120s)
-  var rng = random.new(seed)
-  for _ in 0..5 {
-    function = function_of("{tangled_loops(:any_places, edit rng)}ret")
-    (input, sampled) = thinly_sampled(function, all_blocks(function), edit rng)
-    counts = counts_in_time(input)
-    expect counts.entries == 1 or not can_drop_run(Graph(function), counts.edges, sampled, [0])
-  }
 }
