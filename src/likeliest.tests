@@ -1,6 +1,7 @@
 // Searches directly for the counts that make a function's samples likeliest. That's the best that
 // the samples allow, so it's a closer mark than the truth. It uses no blocks, shifting or flows.
 import ./blocks { Graph }
+import ./counts { Counts }
 import ./helpers { Input, next_offsets }
 
 // Returns how often each instruction ran. The function's loops have to be short.
@@ -113,4 +114,20 @@ pub fn score(input: Input, graph: Graph, per_call: [F64], hops: [Hop]) -> F64 {
   }
 
   total
+}
+
+// Returns where this many samples should land, if the counts are true.
+pub fn expected_samples(input: Input, graph: Graph, counts: Counts, total: Int) -> List<F64> {
+  var runs = List<F64>(), hops = List<Hop>()
+  for index, block in graph.blocks {
+    runs.grow_to(block.end, F64(counts.blocks[index]))
+    for from in block.start..block.end - 1 { hops.push(Hop { from, to: from + 1, chance: 1.0 }) }
+    for edge in block.first_edge..block.end_edge {
+      if counts.edges[edge] == 0 { continue }
+      chance = F64(counts.edges[edge]) / F64(counts.blocks[index])
+      hops.push(Hop { from: block.end - 1, to: graph.blocks[graph.edges[edge].to].start, chance })
+    }
+  }
+
+  landing_shares(input, runs, hops).map(share => share * F64(total))
 }

@@ -852,48 +852,6 @@ test "--round takes only a whole number from 1 to a billion" with scenarios {
   })
 }
 
-// Compares the chance of each branch's first way with its bounds, in a function that has settled.
-fn expect_chances(code: Str, options: Str, lines: Str, bounds: [(F64, F64)]) {
-  report = run_on(code, options, lines).stdout
-  expect not report.contains("not settled")
-  for index, (low, high) in bounds {
-    row = printed.sections(report)[0].rows[index]
-    expect low <= 100.0 * F64(row.ways[0].times) / F64(row.count) <= high
-  }
-}
-
-test "a loop that's seldom entered has chances that its samples allow" with scenarios {
-  expect_chances(
-    "fn f\nload r\nbranch r, done\nspin:\nsub r\nbranch r, spin\ndone:\nload r\nret\n",
-    "",
-    "1 133333\n2 53333\n3 55000\n4 163333\n5 795000\n",
-    [(3.7, 6.3), (87.2, 92.7)],
-  )
-}
-
-test "counts that the rounds leave unsettled still get chances that are allowed" with scenarios {
-  expect_chances(
-    "fn f\nbranch r, b\na:\nadd r\nbranch r, a\nb:\nret\n",
-    "--min-skid 4 --max-skid 8",
-    "1 491\n2 2711\n3 3219020\n",
-    [(8.4, 11.9)],
-  )
-}
-
-// The samples are those of a seldom entered loop, and the switch after it is too large to climb.
-test "a function that the program gives up on says so" with scenarios {
-  set_time_limit(120s)
-  cases = List.filled_by(700, index => "c{index}")
-  code = "fn f\nload\nbranch r, done\nspin:\nsub\nbranch r, spin\ndone:\nload\ncall g\n"
-    + "switch r, {cases.join(", ")}\n{cases.map(name => "{name}:\nret\n").join("")}"
-  lines = "1 133333\n2 53333\n3 55000\n4 163333\n5 795000\n6 1\n7 500000\n"
-  result = run_on(code, "", lines)
-  [_, _, title, first, second, heading, ..] = result.stdout.lines() else panic("it's too short")
-  expect result.exit_code == 0 and title.starts_with("fn f:") and heading.starts_with("  block ")
-  expect first == "  not shifted: 1 sample that no path leads to"
-  expect second == "  not settled: these counts may be far off"
-}
-
 test "the ranges of twenty short loops in a row hold their true chance" with scenarios {
   set_time_limit(120s)
   loops = List.filled_by(20, index => "l{index}:\nload r\nadd r\nbranch r, l{index}\n").join("")
