@@ -1,5 +1,7 @@
 import random
+import server/scenarios
 import ./helpers { Step, function_of, generated_function, walked_counts }
+import ./main { expect_report, never_late }
 import ./timing
 
 // Adjusts samples that weren't late, given for each block.
@@ -38,6 +40,32 @@ test "an endless loop is entered once, and left unfinished" {
   expect counts == Counts { entries: 1, blocks: [1, 1000], edges: [1, 999], exits: [0, 1] }
 }
 
+test "a run that can never return is unfinished" with scenarios {
+  expect_report(
+    """
+      fn serve
+        mov
+      top:
+        load
+        jump top
+      """,
+    "--period 100 {never_late} --routes 1",
+    "1 40\n2 10\n",
+    """
+      50 samples, one every 100 cycles, landing 0 instructions late
+
+      fn serve: 50 samples (100.0%), 1 entry
+        block  cycles  landed  shifted  estimate  count  basis     goes to       times  chance
+        @0          1       0      0.0         0      1  inferred  top               1
+        top         5      50     50.0     1,000  1,000  sampled   top             999
+                                                                   (unfinished)      1
+
+        runs  cycles  likely route (? is inferred)
+         998       5  top > (back to top)
+      """,
+  )
+}
+
 test "samples before an endless loop give no more unfinished runs than there are samples" {
   // 883 runs of these 10 cycles, with a sample for each, leave 1,170 cycles unaccounted for.
   body = "load\nload\nadd\ntop:\njump top"
@@ -63,6 +91,197 @@ test "several endless loops aren't all rounded down" {
 test "samples in dead code give it no runs" {
   expect adjusted("ret\ndead:\njump dead", [2, 50]).blocks == [100, 0]
   expect adjusted("ret\ndead:\njump dead", [0, 50]).blocks == [0, 0]
+}
+
+const copy_loop = """
+  fn copy
+  top:
+    load
+    add
+    add
+    add
+    add
+    add
+    branch r, top
+  done:
+    add
+    add
+    add
+    add
+    ret
+  """
+
+test "a loop's estimates that agree are its counts" with scenarios {
+  expect_report(
+    copy_loop,
+    "",
+    "5 100\n11 6\n",
+    """
+      106 samples, one every 10,000 cycles, landing 1 to 3 instructions late
+
+      fn copy: 106 samples (100.0%), 10,000 entries
+        block  cycles  landed  shifted  estimate    count  basis    goes to    times  chance
+        top        10     100    100.0   100,000  100,000  sampled  top       90,000   90.0%
+                                                                    done      10,000   10.0%
+        done        6       6      6.0    10,000   10,000  sampled  (return)  10,000
+
+          runs  cycles  likely route (? is inferred)
+        90,000      10  top > (back to top)
+        10,000      16  top > done > (return)
+      """,
+  )
+}
+
+test "samples that crossed a loop's branch as its estimates do change nothing" with scenarios {
+  expect_report(
+    copy_loop,
+    "",
+    "0 36\n5 60\n7 4\n11 6\n",
+    """
+      106 samples, one every 10,000 cycles, landing 1 to 3 instructions late
+
+      fn copy: 106 samples (100.0%), 10,000 entries
+        block  cycles  landed  shifted  estimate    count  basis    goes to    times  chance
+        top        10      96    100.0   100,000  100,000  sampled  top       90,000   90.0%
+                                                                    done      10,000   10.0%
+        done        6      10      6.0    10,000   10,000  sampled  (return)  10,000
+
+          runs  cycles  likely route (? is inferred)
+        90,000      10  top > (back to top)
+        10,000      16  top > done > (return)
+      """,
+  )
+}
+
+const fork = """
+  fn fork
+    load
+    load
+    branch r, b
+  a:
+    load
+    ret
+  b:
+    load
+    ret
+  """
+
+test "a branch's estimates that agree are its counts" with scenarios {
+  expect_report(
+    fork,
+    "--max-skid 1 --period 100",
+    "1 35\n2 35\n3 14\n4 42\n5 6\n6 18\n",
+    """
+      150 samples, one every 100 cycles, landing 1 instruction late
+
+      fn fork: 150 samples (100.0%), 1,000 entries
+        block  cycles  landed  shifted  estimate  count  basis    goes to   times  chance
+        @0          9      70     90.0     1,000  1,000  sampled  a           700   70.0%
+                                                                  b           300   30.0%
+        a           6      56     42.0       700    700  sampled  (return)    700
+        b           6      24     18.0       300    300  sampled  (return)    300
+
+        runs  cycles  likely route (? is inferred)
+         700      15  @0 > a > (return)
+         300      15  @0 > b > (return)
+      """,
+  )
+}
+
+test "fewer samples crossing a branch give the same counts" with scenarios {
+  expect_report(
+    fork,
+    "--max-skid 1 --period 100",
+    "1 40\n2 40\n3 7\n4 42\n5 3\n6 18\n",
+    """
+      150 samples, one every 100 cycles, landing 1 instruction late
+
+      fn fork: 150 samples (100.0%), 1,000 entries
+        block  cycles  landed  shifted  estimate  count  basis    goes to   times  chance
+        @0          9      80     90.0     1,000  1,000  sampled  a           700   70.0%
+                                                                  b           300   30.0%
+        a           6      49     42.0       700    700  sampled  (return)    700
+        b           6      21     18.0       300    300  sampled  (return)    300
+
+        runs  cycles  likely route (? is inferred)
+         700      15  @0 > a > (return)
+         300      15  @0 > b > (return)
+      """,
+  )
+}
+
+test "estimates that disagree share the sampled time" with scenarios {
+  expect_report(
+    fork,
+    "--max-skid 1 --period 100",
+    "1 40\n2 40\n3 28\n4 42\n5 12\n6 18\n",
+    """
+      180 samples, one every 100 cycles, landing 1 instruction late
+
+      fn fork: 180 samples (100.0%), 1,200 entries
+        block  cycles  landed  shifted  estimate  count  basis    goes to   times  chance
+        @0          9      80    120.0     1,333  1,200  sampled  a           840   70.0%
+                                                                  b           360   30.0%
+        a           6      70     42.0       700    840  sampled  (return)    840
+        b           6      30     18.0       300    360  sampled  (return)    360
+
+        runs  cycles  likely route (? is inferred)
+         840      15  @0 > a > (return)
+         360      15  @0 > b > (return)
+      """,
+  )
+}
+
+const pick = """
+  fn pick
+    load
+    load
+    add
+    add
+    switch r, low, mid, high
+  low:
+    load
+    add
+    add
+    add
+    ret
+  mid:
+    load
+    add
+    add
+    add
+    ret
+  high:
+    load
+    add
+    add
+    add
+    ret
+  """
+
+test "a switch's estimates that agree are its counts" with scenarios {
+  expect_report(
+    pick,
+    "--period 1000",
+    "3 120\n5 5\n9 45\n10 3\n14 27\n15 2\n19 18\n",
+    """
+      220 samples, one every 1,000 cycles, landing 1 to 3 instructions late
+
+      fn pick: 220 samples (100.0%), 10,000 entries
+        block  cycles  landed  shifted  estimate   count  basis    goes to   times  chance
+        @0         13     120    130.0    10,000  10,000  sampled  low       5,000   50.0%
+                                                                   mid       3,000   30.0%
+                                                                   high      2,000   20.0%
+        low         9      50     45.0     5,000   5,000  sampled  (return)  5,000
+        mid         9      30     27.0     3,000   3,000  sampled  (return)  3,000
+        high        9      20     18.0     2,000   2,000  sampled  (return)  2,000
+
+         runs  cycles  likely route (? is inferred)
+        5,000      22  @0 > low > (return)
+        3,000      22  @0 > mid > (return)
+        2,000      22  @0 > high > (return)
+      """,
+  )
 }
 
 test "estimates that agree are the counts, however many samples crossed in their proportions" (
@@ -95,6 +314,39 @@ test "estimates that agree are the counts, however many samples crossed in their
       if crossing_cycles[edge.from] > 0.0 { expect counts.edges[index] == agreed.edges[index] }
     }
   }
+}
+
+const bare_branch = """
+  fn test
+    branch r, b
+  a:
+    add
+    ret
+  b:
+    add
+    ret
+  """
+
+test "samples that crossed a branch say which way it went, and add no time" with scenarios {
+  expect_report(
+    bare_branch,
+    "--max-skid 1 --period 10",
+    "1 10\n3 30\n",
+    """
+      40 samples, one every 10 cycles, landing 1 instruction late
+
+      fn test: 40 samples (100.0%), 100 entries
+        block  cycles  landed  shifted  estimate  count  basis     goes to   times  chance
+        @0          1       0     40.0       400    100  inferred  a            25   25.0%
+                                                                   b            75   75.0%
+        a           3      10      0.0         0     25  sampled   (return)     25
+        b           3      30      0.0         0     75  sampled   (return)     75
+
+        runs  cycles  likely route (? is inferred)
+          75       4  @0? > b > (return)
+          25       4  @0? > a > (return)
+      """,
+  )
 }
 
 // The only samples fired in the first block, and crossed the edges as given.

@@ -1,3 +1,6 @@
+import server/scenarios
+import ./main { expect_refusal, expect_report, never_late }
+
 const source = """
   # A comment
   fn first
@@ -143,4 +146,118 @@ test "a first operand is refused just if a label stands apart in it" (drawn: Pie
     } else {
       "accepted"
     }
+}
+
+test "a switch whose register was forgotten is refused" with scenarios {
+  expect_refusal(
+    "fn pick\nload\nswitch low, high\nlow:\nload\nadd\nadd\nret\nhigh:\nload\nadd\nadd\nret\n",
+    "1 70\n4 80\n8 80\n",
+    "line 3: 'low' is a label, but the first operand has to be a register",
+  )
+}
+
+test "a branch whose register was forgotten is refused" with scenarios {
+  (operands, message) = each(
+    ("top, done", "line 4: 'top' is a label, but the first operand has to be a register"),
+    ("top", "line 4: expected 'branch REGISTER, LABEL'"),
+  )
+  expect_refusal("fn scan\ntop:\nload\nbranch {operands}\nadd\ndone:\nret\n", "1 5\n", message)
+}
+
+test "a label that's joined to the register by a typo is refused" with scenarios {
+  (code, message) = each(
+    ("fn pick\nload\nswitch r;a, b\na:\nret\nb:\nret\n", "line 3: 'a'"),
+    ("fn pick\nload\nswitch r.low, high\nlow:\nret\nhigh:\nret\n", "line 3: 'low'"),
+    ("fn scan\ntop.1:\nload\nbranch [top.1], done\ntop:\nadd\ndone:\nret\n", "line 4: 'top.1'"),
+  )
+  expect_refusal(
+    code,
+    "2 5\n3 5\n",
+    "{message} is a label, but the first operand has to be a register",
+  )
+}
+
+test "a register's name can have a label's inside it" with scenarios {
+  expect_report(
+    "fn pick\nload\nswitch [ra+b_1], a, b\na:\nret\nb:\nret\n",
+    "--period 100 {never_late}",
+    "0 14\n2 1\n3 3\n",
+    """
+      18 samples, one every 100 cycles, landing 0 instructions late
+
+      fn pick: 18 samples (100.0%), 200 entries
+        block  cycles  landed  shifted  estimate  count  basis    goes to   times  chance
+        @0          7      14     14.0       200    200  sampled  a            50   25.0%
+                                                                  b           150   75.0%
+        a           2       1      1.0        50     50  sampled  (return)     50
+        b           2       3      3.0       150    150  sampled  (return)    150
+
+        runs  cycles  likely route (? is inferred)
+         150       9  @0 > b > (return)
+          50       9  @0 > a > (return)
+      """,
+  )
+}
+
+test "a register can share its name with another function's label" with scenarios {
+  expect_report(
+    """
+      fn pick
+        load
+        switch kind, low, high
+      low:
+        ret
+      high:
+        ret
+      fn other
+      kind:
+        ret
+      """,
+    "--period 100 {never_late} --routes 0",
+    "0 4\n1 3\n2 1\n3 1\n",
+    """
+      9 samples, one every 100 cycles, landing 0 instructions late
+
+      fn pick: 9 samples (100.0%), 100 entries
+        block  cycles  landed  shifted  estimate  count  basis    goes to   times  chance
+        @0          7       7      7.0       100    100  sampled  low          50   50.0%
+                                                                  high         50   50.0%
+        low         2       1      1.0        50     50  sampled  (return)     50
+        high        2       1      1.0        50     50  sampled  (return)     50
+
+      fn other: no samples
+      """,
+  )
+}
+
+test "several labels name one block, and several ways to it are one" with scenarios {
+  expect_report(
+    """
+      fn pick  # one of two
+        load
+        switch r, small, tiny, large, small
+      tiny:
+      small:
+        ret
+      large:
+        mul
+        ret
+      """,
+    "--period 100 {never_late}",
+    "# address count\n0 16\n1 12  # the switch\n\n2 5\n3 5\n2\n",
+    """
+      39 samples, one every 100 cycles, landing 0 instructions late
+
+      fn pick: 39 samples (100.0%), 400 entries
+        block  cycles  landed  shifted  estimate  count  basis    goes to   times  chance
+        @0          7      28     28.0       400    400  sampled  tiny        300   75.0%
+                                                                  large       100   25.0%
+        tiny        2       6      6.0       300    300  sampled  (return)    300
+        large       5       5      5.0       100    100  sampled  (return)    100
+
+        runs  cycles  likely route (? is inferred)
+         300       9  @0 > tiny > (return)
+         100      12  @0 > large > (return)
+      """,
+  )
 }

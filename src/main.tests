@@ -83,230 +83,6 @@ pub fn cached(name: Str) -> Text {
 
 pub const four_functions = "fn a\nret\nfn b\nret\nfn c\nret\nfn d\nret\n"
 
-const copy_loop = """
-  fn copy
-  top:
-    load
-    add
-    add
-    add
-    add
-    add
-    branch r, top
-  done:
-    add
-    add
-    add
-    add
-    ret
-  """
-
-const fork = """
-  fn fork
-    load
-    load
-    branch r, b
-  a:
-    load
-    ret
-  b:
-    load
-    ret
-  """
-
-const pick = """
-  fn pick
-    load
-    load
-    add
-    add
-    switch r, low, mid, high
-  low:
-    load
-    add
-    add
-    add
-    ret
-  mid:
-    load
-    add
-    add
-    add
-    ret
-  high:
-    load
-    add
-    add
-    add
-    ret
-  """
-
-const bare_branch = """
-  fn test
-    branch r, b
-  a:
-    add
-    ret
-  b:
-    add
-    ret
-  """
-
-test "a loop's estimates that agree are its counts" with scenarios {
-  expect_report(
-    copy_loop,
-    "",
-    "5 100\n11 6\n",
-    """
-      106 samples, one every 10,000 cycles, landing 1 to 3 instructions late
-
-      fn copy: 106 samples (100.0%), 10,000 entries
-        block  cycles  landed  shifted  estimate    count  basis    goes to    times  chance
-        top        10     100    100.0   100,000  100,000  sampled  top       90,000   90.0%
-                                                                    done      10,000   10.0%
-        done        6       6      6.0    10,000   10,000  sampled  (return)  10,000
-
-          runs  cycles  likely route (? is inferred)
-        90,000      10  top > (back to top)
-        10,000      16  top > done > (return)
-      """,
-  )
-}
-
-test "samples that crossed a loop's branch as its estimates do change nothing" with scenarios {
-  expect_report(
-    copy_loop,
-    "",
-    "0 36\n5 60\n7 4\n11 6\n",
-    """
-      106 samples, one every 10,000 cycles, landing 1 to 3 instructions late
-
-      fn copy: 106 samples (100.0%), 10,000 entries
-        block  cycles  landed  shifted  estimate    count  basis    goes to    times  chance
-        top        10      96    100.0   100,000  100,000  sampled  top       90,000   90.0%
-                                                                    done      10,000   10.0%
-        done        6      10      6.0    10,000   10,000  sampled  (return)  10,000
-
-          runs  cycles  likely route (? is inferred)
-        90,000      10  top > (back to top)
-        10,000      16  top > done > (return)
-      """,
-  )
-}
-
-test "a branch's estimates that agree are its counts" with scenarios {
-  expect_report(
-    fork,
-    "--max-skid 1 --period 100",
-    "1 35\n2 35\n3 14\n4 42\n5 6\n6 18\n",
-    """
-      150 samples, one every 100 cycles, landing 1 instruction late
-
-      fn fork: 150 samples (100.0%), 1,000 entries
-        block  cycles  landed  shifted  estimate  count  basis    goes to   times  chance
-        @0          9      70     90.0     1,000  1,000  sampled  a           700   70.0%
-                                                                  b           300   30.0%
-        a           6      56     42.0       700    700  sampled  (return)    700
-        b           6      24     18.0       300    300  sampled  (return)    300
-
-        runs  cycles  likely route (? is inferred)
-         700      15  @0 > a > (return)
-         300      15  @0 > b > (return)
-      """,
-  )
-}
-
-test "a switch's estimates that agree are its counts" with scenarios {
-  expect_report(
-    pick,
-    "--period 1000",
-    "3 120\n5 5\n9 45\n10 3\n14 27\n15 2\n19 18\n",
-    """
-      220 samples, one every 1,000 cycles, landing 1 to 3 instructions late
-
-      fn pick: 220 samples (100.0%), 10,000 entries
-        block  cycles  landed  shifted  estimate   count  basis    goes to   times  chance
-        @0         13     120    130.0    10,000  10,000  sampled  low       5,000   50.0%
-                                                                   mid       3,000   30.0%
-                                                                   high      2,000   20.0%
-        low         9      50     45.0     5,000   5,000  sampled  (return)  5,000
-        mid         9      30     27.0     3,000   3,000  sampled  (return)  3,000
-        high        9      20     18.0     2,000   2,000  sampled  (return)  2,000
-
-         runs  cycles  likely route (? is inferred)
-        5,000      22  @0 > low > (return)
-        3,000      22  @0 > mid > (return)
-        2,000      22  @0 > high > (return)
-      """,
-  )
-}
-
-test "estimates that disagree share the sampled time" with scenarios {
-  expect_report(
-    fork,
-    "--max-skid 1 --period 100",
-    "1 40\n2 40\n3 28\n4 42\n5 12\n6 18\n",
-    """
-      180 samples, one every 100 cycles, landing 1 instruction late
-
-      fn fork: 180 samples (100.0%), 1,200 entries
-        block  cycles  landed  shifted  estimate  count  basis    goes to   times  chance
-        @0          9      80    120.0     1,333  1,200  sampled  a           840   70.0%
-                                                                  b           360   30.0%
-        a           6      70     42.0       700    840  sampled  (return)    840
-        b           6      30     18.0       300    360  sampled  (return)    360
-
-        runs  cycles  likely route (? is inferred)
-         840      15  @0 > a > (return)
-         360      15  @0 > b > (return)
-      """,
-  )
-}
-
-test "samples that crossed a branch say which way it went, and add no time" with scenarios {
-  expect_report(
-    bare_branch,
-    "--max-skid 1 --period 10",
-    "1 10\n3 30\n",
-    """
-      40 samples, one every 10 cycles, landing 1 instruction late
-
-      fn test: 40 samples (100.0%), 100 entries
-        block  cycles  landed  shifted  estimate  count  basis     goes to   times  chance
-        @0          1       0     40.0       400    100  inferred  a            25   25.0%
-                                                                   b            75   75.0%
-        a           3      10      0.0         0     25  sampled   (return)     25
-        b           3      30      0.0         0     75  sampled   (return)     75
-
-        runs  cycles  likely route (? is inferred)
-          75       4  @0? > b > (return)
-          25       4  @0? > a > (return)
-      """,
-  )
-}
-
-test "fewer samples crossing a branch give the same counts" with scenarios {
-  expect_report(
-    fork,
-    "--max-skid 1 --period 100",
-    "1 40\n2 40\n3 7\n4 42\n5 3\n6 18\n",
-    """
-      150 samples, one every 100 cycles, landing 1 instruction late
-
-      fn fork: 150 samples (100.0%), 1,000 entries
-        block  cycles  landed  shifted  estimate  count  basis    goes to   times  chance
-        @0          9      80     90.0     1,000  1,000  sampled  a           700   70.0%
-                                                                  b           300   30.0%
-        a           6      49     42.0       700    700  sampled  (return)    700
-        b           6      21     18.0       300    300  sampled  (return)    300
-
-        runs  cycles  likely route (? is inferred)
-         700      15  @0 > a > (return)
-         300      15  @0 > b > (return)
-      """,
-  )
-}
-
 test "either file can start with a byte-order mark" with scenarios {
   with_tool(() => {
     plain = run_command("code samples")
@@ -320,89 +96,7 @@ pub fn expect_refusal(code: Str, lines: Str, message: Str) {
   expect run_on(code, "", lines) == refusal(1, "code: {message}")
 }
 
-test "a switch whose register was forgotten is refused" with scenarios {
-  expect_refusal(
-    "fn pick\nload\nswitch low, high\nlow:\nload\nadd\nadd\nret\nhigh:\nload\nadd\nadd\nret\n",
-    "1 70\n4 80\n8 80\n",
-    "line 3: 'low' is a label, but the first operand has to be a register",
-  )
-}
-
-test "a branch whose register was forgotten is refused" with scenarios {
-  (operands, message) = each(
-    ("top, done", "line 4: 'top' is a label, but the first operand has to be a register"),
-    ("top", "line 4: expected 'branch REGISTER, LABEL'"),
-  )
-  expect_refusal("fn scan\ntop:\nload\nbranch {operands}\nadd\ndone:\nret\n", "1 5\n", message)
-}
-
 pub const never_late = "--min-skid 0 --max-skid 0"
-
-test "a label that's joined to the register by a typo is refused" with scenarios {
-  (code, message) = each(
-    ("fn pick\nload\nswitch r;a, b\na:\nret\nb:\nret\n", "line 3: 'a'"),
-    ("fn pick\nload\nswitch r.low, high\nlow:\nret\nhigh:\nret\n", "line 3: 'low'"),
-    ("fn scan\ntop.1:\nload\nbranch [top.1], done\ntop:\nadd\ndone:\nret\n", "line 4: 'top.1'"),
-  )
-  expect_refusal(
-    code,
-    "2 5\n3 5\n",
-    "{message} is a label, but the first operand has to be a register",
-  )
-}
-
-test "a register's name can have a label's inside it" with scenarios {
-  expect_report(
-    "fn pick\nload\nswitch [ra+b_1], a, b\na:\nret\nb:\nret\n",
-    "--period 100 {never_late}",
-    "0 14\n2 1\n3 3\n",
-    """
-      18 samples, one every 100 cycles, landing 0 instructions late
-
-      fn pick: 18 samples (100.0%), 200 entries
-        block  cycles  landed  shifted  estimate  count  basis    goes to   times  chance
-        @0          7      14     14.0       200    200  sampled  a            50   25.0%
-                                                                  b           150   75.0%
-        a           2       1      1.0        50     50  sampled  (return)     50
-        b           2       3      3.0       150    150  sampled  (return)    150
-
-        runs  cycles  likely route (? is inferred)
-         150       9  @0 > b > (return)
-          50       9  @0 > a > (return)
-      """,
-  )
-}
-
-test "a register can share its name with another function's label" with scenarios {
-  expect_report(
-    """
-      fn pick
-        load
-        switch kind, low, high
-      low:
-        ret
-      high:
-        ret
-      fn other
-      kind:
-        ret
-      """,
-    "--period 100 {never_late} --routes 0",
-    "0 4\n1 3\n2 1\n3 1\n",
-    """
-      9 samples, one every 100 cycles, landing 0 instructions late
-
-      fn pick: 9 samples (100.0%), 100 entries
-        block  cycles  landed  shifted  estimate  count  basis    goes to   times  chance
-        @0          7       7      7.0       100    100  sampled  low          50   50.0%
-                                                                  high         50   50.0%
-        low         2       1      1.0        50     50  sampled  (return)     50
-        high        2       1      1.0        50     50  sampled  (return)     50
-
-      fn other: no samples
-      """,
-  )
-}
 
 test "--top prints the hottest functions, and says what's left" with scenarios {
   expect_report(
@@ -885,32 +579,6 @@ test "a function with one loop keeps the usual ranges" with scenarios {
   )
 }
 
-test "a run that can never return is unfinished" with scenarios {
-  expect_report(
-    """
-      fn serve
-        mov
-      top:
-        load
-        jump top
-      """,
-    "--period 100 {never_late} --routes 1",
-    "1 40\n2 10\n",
-    """
-      50 samples, one every 100 cycles, landing 0 instructions late
-
-      fn serve: 50 samples (100.0%), 1 entry
-        block  cycles  landed  shifted  estimate  count  basis     goes to       times  chance
-        @0          1       0      0.0         0      1  inferred  top               1
-        top         5      50     50.0     1,000  1,000  sampled   top             999
-                                                                   (unfinished)      1
-
-        runs  cycles  likely route (? is inferred)
-         998       5  top > (back to top)
-      """,
-  )
-}
-
 test "a way that's nearly never or nearly always taken isn't shown as certain" with scenarios {
   expect_report(
     """
@@ -937,38 +605,6 @@ test "a way that's nearly never or nearly always taken isn't shown as certain" w
           runs  cycles  likely route (? is inferred)
         99,990       7  @0 > usual > (return)
             10       7  @0 > rare > (return)
-      """,
-  )
-}
-
-test "several labels name one block, and several ways to it are one" with scenarios {
-  expect_report(
-    """
-      fn pick  # one of two
-        load
-        switch r, small, tiny, large, small
-      tiny:
-      small:
-        ret
-      large:
-        mul
-        ret
-      """,
-    "--period 100 {never_late}",
-    "# address count\n0 16\n1 12  # the switch\n\n2 5\n3 5\n2\n",
-    """
-      39 samples, one every 100 cycles, landing 0 instructions late
-
-      fn pick: 39 samples (100.0%), 400 entries
-        block  cycles  landed  shifted  estimate  count  basis    goes to   times  chance
-        @0          7      28     28.0       400    400  sampled  tiny        300   75.0%
-                                                                  large       100   25.0%
-        tiny        2       6      6.0       300    300  sampled  (return)    300
-        large       5       5      5.0       100    100  sampled  (return)    100
-
-        runs  cycles  likely route (? is inferred)
-         300       9  @0 > tiny > (return)
-         100      12  @0 > large > (return)
       """,
   )
 }
