@@ -1,14 +1,14 @@
 import random
 import ./blocks { Graph }
-import ./helpers { FewSteps, function_of, generated_function }
+import ./helpers { FewSteps, function_of, generated_function, no_skid }
 import ./machine { Function, Skid }
 
-fn never_late(function: Function, by_offset: [Size]) -> Climber {
-  Climber(Likelihood(function, Graph(function), by_offset, Skid { least: 0, most: 0 }))
+fn climber_with_no_skid(function: Function, by_offset: [Size]) -> Climber {
+  Climber(Likelihood(function, Graph(function), by_offset, no_skid))
 }
 
 test "two ways of equal cost are a coin toss" {
-  climber = never_late(function_of("branch r, other\nret\nother:\nret"), [20, 10, 30])
+  climber = climber_with_no_skid(function_of("branch r, other\nret\nother:\nret"), [20, 10, 30])
   circuit = climber.model.circuit
   way = Way { block: 0, arc: circuit.arcs_of(0).ways[0] }
   best = climber.peak(climber.floor)
@@ -29,7 +29,7 @@ test "with no skid, every start climbs to the same score" (steps: FewSteps, seed
   var by_offset: List<Size> =
     function.instructions.map(_ => rng.below(2) * rng.below(10.pow(rng.below(10))))
   by_offset[0] += 1
-  climber = never_late(function, by_offset)
+  climber = climber_with_no_skid(function, by_offset)
   score = climber.peak(climber.model.circuit.draw(edit rng)).score
   expect score.is_near(climber.peak(climber.floor).score, 1.0e-3)
 }

@@ -12,6 +12,15 @@ pub fn function_of(body: Str) -> Function {
   functions[0]
 }
 
+// Returns a function with this name, which does more work after a miss.
+pub fn cached(name: Str) -> Text {
+  "fn {name}\nload\nbranch r, hit\nmiss:\nload\nadd\nhit:\nmul\nret\n"
+}
+
+pub const four_functions = "fn a\nret\nfn b\nret\nfn c\nret\nfn d\nret\n"
+
+pub const no_skid = Skid { least: 0, most: 0 }
+
 pub type Place = Int where 0 <= it < 16
 
 // An instruction of a generated function. A place wraps around to fit the function's size.

@@ -1,10 +1,12 @@
 import random
+import server/scenarios
 import ./assembly
 import ./blocks { Graph }
 import ./helpers {
-  FewSteps, Input, Step, drawn_input, drawn_multiple, function_of, generated_function, next_offsets,
-  walked_counts,
+  FewSteps, Input, Step, drawn_input, drawn_multiple, four_functions, function_of,
+  generated_function, next_offsets, no_skid, walked_counts,
 }
+import ./main { expect_report, never_late }
 import ./printed { number }
 
 fn report_for(
@@ -36,32 +38,61 @@ const code = """
 
 test "a report, worked by hand" {
   // The 30 samples are 3,000 cycles, and the cheap way through takes 4.
-  expect report_for(assembly.parse(code), "1 10\n5 20\n6 2\n99 8", Skid { least: 0, most: 0 })
-    == """
-      40 samples, one every 100 cycles, landing 0 instructions late
-      left out: 8 samples outside the code
+  expect report_for(assembly.parse(code), "1 10\n5 20\n6 2\n99 8", no_skid) == """
+    40 samples, one every 100 cycles, landing 0 instructions late
+    left out: 8 samples outside the code
 
-      fn pick: 32 samples (80.0%), 750 entries
-        not shifted: 2 samples that no path leads to
-        block  cycles  landed  shifted  estimate  count  basis        goes to   times  chance
-        @1          1      10     10.0     1,000    750  sampled      @2            0    0.0%
-                                                                      cheap       750  100.0%
-        @2         21       0      0.0         0      0  inferred     join          0
-        cheap       1       0      0.0         0    750  inferred     join        750
-        join        2      20     20.0     1,000    750  sampled      (return)    750
-        dead        2       2      2.0       100      0  unreachable  (return)      0
+    fn pick: 32 samples (80.0%), 750 entries
+      not shifted: 2 samples that no path leads to
+      block  cycles  landed  shifted  estimate  count  basis        goes to   times  chance
+      @1          1      10     10.0     1,000    750  sampled      @2            0    0.0%
+                                                                    cheap       750  100.0%
+      @2         21       0      0.0         0      0  inferred     join          0
+      cheap       1       0      0.0         0    750  inferred     join        750
+      join        2      20     20.0     1,000    750  sampled      (return)    750
+      dead        2       2      2.0       100      0  unreachable  (return)      0
 
-        runs  cycles  likely route (? is inferred)
-         750       4  @1 > cheap? > join > (return)
+      runs  cycles  likely route (? is inferred)
+       750       4  @1 > cheap? > join > (return)
 
-      fn idle: no samples
+    fn idle: no samples
 
-      """
+    """
 }
 
 test "a share is only rounded to none or all if it is" {
   expect [0, 1, 1250, 9999, 10_000].map(part => percent(part, 10_000))
     == ["0.0%", "<0.1%", "12.5%", ">99.9%", "100.0%"]
+}
+
+test "a way that's nearly never or nearly always taken isn't shown as certain" with scenarios {
+  expect_report(
+    """
+      fn guard
+        load
+        branch r, rare
+      usual:
+        ret
+      rare:
+        ret
+      """,
+    "--period 10 {never_late}",
+    "0 50000\n2 19998\n3 2\n",
+    """
+      70,000 samples, one every 10 cycles, landing 0 instructions late
+
+      fn guard: 70,000 samples (100.0%), 100,000 entries
+        block  cycles  landed  shifted  estimate    count  basis    goes to    times  chance
+        @0          5  50,000  50000.0   100,000  100,000  sampled  usual     99,990  >99.9%
+                                                                    rare          10   <0.1%
+        usual       2  19,998  19998.0    99,990   99,990  sampled  (return)  99,990
+        rare        2       2      2.0        10       10  sampled  (return)      10
+
+          runs  cycles  likely route (? is inferred)
+        99,990       7  @0 > usual > (return)
+            10       7  @0 > rare > (return)
+      """,
+  )
 }
 
 // This reads the printed text, and compares it with the instructions and samples themselves.
@@ -265,6 +296,28 @@ test "a loop's only route has as many runs as its way back, however many that is
   expect shown.routes[0].runs == "987,654,321,009,999"
 }
 
+test "--top prints the hottest functions, and says what's left" with scenarios {
+  expect_report(
+    four_functions,
+    "--period 100 {never_late} --routes 0 --top 2",
+    "0 1\n2 6\n3 1\n9 2\n",
+    """
+      10 samples, one every 100 cycles, landing 0 instructions late
+      left out: 2 samples outside the code
+
+      fn c: 6 samples (60.0%), 300 entries
+        block  cycles  landed  shifted  estimate  count  basis    goes to   times  chance
+        @2          2       6      6.0       300    300  sampled  (return)    300
+
+      fn a: 1 sample (10.0%), 50 entries
+        block  cycles  landed  shifted  estimate  count  basis    goes to   times  chance
+        @0          2       1      1.0        50     50  sampled  (return)     50
+
+      not shown: 2 functions with 1 sample
+      """,
+  )
+}
+
 test "the top functions are the start of the whole report, and the rest are added up" (
   sampled: List<u8>,
   wanted: u8,
@@ -418,12 +471,7 @@ test "it's the printed whole number that's rounded" {
 test "a route with less than one run has less than the multiple" {
   // Two entries are spread over eight routes.
   function = function_of("branch r, a\nadd\na:\nbranch r, b\nadd\nb:\nbranch r, c\nadd\nc:\nret")
-  input = Input {
-    function,
-    by_offset: [2, 1, 2, 1, 2, 1, 4],
-    late_by: Skid { least: 0, most: 0 },
-    period: 1,
-  }
+  input = Input { function, by_offset: [2, 1, 2, 1, 2, 1, 4], late_by: no_skid, period: 1 }
 
   expect printed_section(input).routes.map(route => copy route.runs) == ["<1", "<1", "<1"]
   expect_only_rounded(input, false, each(1, 2, 1000))

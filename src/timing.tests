@@ -1,5 +1,7 @@
 import random
-import ./helpers { Input, Step, drawn_input, function_of, next_offsets, with_drawn_samples }
+import ./helpers {
+  Input, Step, drawn_input, function_of, next_offsets, no_skid, with_drawn_samples,
+}
 import ./machine { Function, Skid }
 import ./profile { Profile }
 
@@ -167,7 +169,7 @@ test "samples before an endless loop give the runs that account for them" (adds:
   var by_offset: List<Size> = function.instructions.map(_ => 0)
   by_offset[0] = Int(sampled)
   for period in [1, 23, 10_000, 1_000_000_000] {
-    input = Input { function, by_offset, late_by: Skid { least: 0, most: 0 }, period }
+    input = Input { function, by_offset, late_by: no_skid, period }
     each_run = function.instructions.size + period
     expect (counts_in_time(input).entries * each_run - Int(sampled) * period).abs() < each_run
   }
