@@ -6,7 +6,7 @@ import ./likeliest { Hop }
 import ./machine { Skid }
 
 // Each branch falls through with one of the chances, in order.
-fn plain_score(input: Input, graph: Graph, chances: [F64]) -> F64 {
+fn score_of_chances(input: Input, graph: Graph, chances: [F64]) -> F64 {
   var hops = List<Hop>(), branch = 0
   for from in 0..input.by_offset.size {
     next = next_offsets(input.function, from)
@@ -100,10 +100,10 @@ test "the ends are those of a scan, rounded outward" {
   way = Way { block, arc: model.circuit.arcs_of(block).ways[edge - graph.blocks[block].first_edge] }
 
   (top, likeliest_chance) =
-    highest(own => highest(other => plain_score(input, graph, [own, other])).0)
+    highest(own => highest(other => score_of_chances(input, graph, [own, other])).0)
   var low = (100.0 * likeliest_chance).floor(), high = (100.0 * likeliest_chance).ceil()
   for percent in 1..100 {
-    score = highest(other => plain_score(input, graph, [F64(percent) / 100.0, other])).0
+    score = highest(other => score_of_chances(input, graph, [F64(percent) / 100.0, other])).0
     if (top - score).exp() <= 7.0 {
       (low, high) = (min(low, F64(percent - 1)), max(high, F64(percent + 1)))
     }

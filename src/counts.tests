@@ -1,4 +1,4 @@
-import ./helpers { function_of }
+import ./helpers { function_of, returning_switch }
 
 // Its edges are from the entry to the loop, around the loop, and from the loop to the return.
 fn loop_graph() -> Graph { Graph(function_of("mov\ntop:\nbranch r, top\nret")) }
@@ -61,9 +61,7 @@ test "a forced run allows for more time, and dead code for none" {
 }
 
 test "runs through blocks that have no samples don't pass for forced ones" {
-  names = List.filled_by(20, index => "l{index}")
-  cases = names.map(name => "{name}:\nret\n").join("")
-  graph = Graph(function_of("{"div\n".repeat(100)}switch r, {names.join(", ")}\n{cases}"))
+  graph = Graph(function_of("div\n".repeat(100) + returning_switch(20)))
 
   // Each case runs once, which is forced only if a sample landed in it.
   once: List<Size> = List.filled(20, 1)

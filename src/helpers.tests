@@ -12,6 +12,12 @@ pub fn function_of(body: Str) -> Function {
   functions[0]
 }
 
+// Returns a switch with this many cases, each of which just returns.
+pub fn returning_switch(cases: Size) -> Text {
+  names = List.filled_by(cases, index => "c{index}")
+  "switch r, {names.join(", ")}\n{names.map(name => "{name}:\nret\n").join("")}"
+}
+
 // Returns a function with this name, which does more work after a miss.
 pub fn cached(name: Str) -> Text {
   "fn {name}\nload\nbranch r, hit\nmiss:\nload\nadd\nhit:\nmul\nret\n"

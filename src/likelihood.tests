@@ -9,7 +9,7 @@ fn small_input(steps: [Step], edit rng: random.Rng) -> Input {
   Input { function, by_offset, late_by: Skid { least: rng.below(most + 1), most }, period: 1 }
 }
 
-fn plain_score(input: Input, graph: Graph, circuit: Circuit, flows: [F64]) -> F64 {
+fn score_of_flows(input: Input, graph: Graph, circuit: Circuit, flows: [F64]) -> F64 {
   var runs = input.by_offset.map(_ => 0.0), hops = List<likeliest.Hop>()
   for index, block in graph.blocks {
     own = circuit.blocks[index] else continue
@@ -39,8 +39,8 @@ test "two sets of counts compare as they do in a plain version" (steps: List<Ste
 
   one = model.scaled(model.circuit.draw(edit rng), model.samples())
   other = model.scaled(model.circuit.draw(edit rng), model.samples())
-  plain =
-    plain_score(input, graph, model.circuit, one) - plain_score(input, graph, model.circuit, other)
+  plain = score_of_flows(input, graph, model.circuit, one)
+    - score_of_flows(input, graph, model.circuit, other)
   expect (model.score(one) - model.score(other)).is_near(plain, 1.0e-7)
 }
 

@@ -1,7 +1,7 @@
 import random
 import server/scenarios
 import ./demo
-import ./helpers { cached, function_of, no_skid }
+import ./helpers { cached, function_of, no_skid, returning_switch }
 import ./main { expect_report, never_late, run_on }
 import ./printed
 
@@ -34,12 +34,9 @@ fn coin_end(heads: F64, tosses: F64, toward: F64) -> F64 {
 test "ways of equal cost have the ranges of a coin" {
   var rng = random.new(each(0..60))
   ways: List<Size> = List.filled_by(2 + rng.below(3), _ => rng.below(10.pow(rng.below(6))))
-  var body = "switch r, {List.filled_by(ways.size, way => "w{way}").join(", ")}\n"
-  for way in 0..ways.size { body.add("w{way}:\nret\n") }
-
   var by_offset = copy ways
   by_offset.insert(0, 1 + rng.below(100))
-  for way, range in ranges_of(body, by_offset, no_skid, 1_000_000) {
+  for way, range in ranges_of(returning_switch(ways.size), by_offset, no_skid, 1_000_000) {
     expect F64(range.low) == coin_end(F64(ways[way]), F64(ways.sum()), 0.0).floor()
     expect F64(range.high) == coin_end(F64(ways[way]), F64(ways.sum()), 1.0).ceil()
   }

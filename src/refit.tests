@@ -1,6 +1,6 @@
 import random
 import server/scenarios
-import ./helpers { Input, Step, function_of, generated_body, walked_counts }
+import ./helpers { Input, Step, function_of, generated_body, returning_switch, walked_counts }
 import ./likeliest { expected_samples }
 import ./main { run_on }
 import ./printed
@@ -38,9 +38,8 @@ test "counts that the rounds leave unsettled still get chances that are allowed"
 // The samples are those of a seldom entered loop, and the switch after it is too large to climb.
 test "a function that the program gives up on says so" with scenarios {
   set_time_limit(120s)
-  cases = List.filled_by(700, index => "c{index}")
   code = "fn f\nload\nbranch r, done\nspin:\nsub\nbranch r, spin\ndone:\nload\ncall g\n"
-    + "switch r, {cases.join(", ")}\n{cases.map(name => "{name}:\nret\n").join("")}"
+    + returning_switch(700)
   lines = "1 133333\n2 53333\n3 55000\n4 163333\n5 795000\n6 1\n7 500000\n"
   result = run_on(code, "", lines)
   [_, _, title, first, second, heading, ..] = result.stdout.lines() else panic("it's too short")
@@ -50,7 +49,7 @@ test "a function that the program gives up on says so" with scenarios {
 }
 
 // Short blocks and many branches, in any shape.
-fn tangle(edit rng: random.Rng) -> Text {
+fn tangled_body(edit rng: random.Rng) -> Text {
   generated_body(List.filled_by(3 + rng.below(10), _ => match rng.below(16) {
     0..=5 => Step.add
     6 => Step.div
@@ -63,7 +62,7 @@ fn tangle(edit rng: random.Rng) -> Text {
 }
 
 // The log of how likely some counts make the samples, less a constant.
-fn plain_score(input: Input, graph: Graph, counts: Counts) -> F64 {
+fn score_of_counts(input: Input, graph: Graph, counts: Counts) -> F64 {
   var score = 0.0
   for offset, share in expected_samples(input, graph, counts, 1) {
     if input.by_offset[offset] > 0 { score += F64(input.by_offset[offset]) * share.ln() }
@@ -76,7 +75,7 @@ fn plain_score(input: Input, graph: Graph, counts: Counts) -> F64 {
 test "in any code, the counts make the samples at least a seventh as likely as the true ones do" {
   set_time_limit(120s)
   var rng = random.new(each(0..300))
-  function = function_of(tangle(edit rng))
+  function = function_of(tangled_body(edit rng))
   graph = Graph(function)
   truth = walked_counts(graph, 1, edit rng)
   if truth.entries == 0 { return }
@@ -91,20 +90,19 @@ test "in any code, the counts make the samples at least a seventh as likely as t
 
   found = Profile(function, input.by_offset, input.late_by, input.period)
   expect found.is_settled
-  expect plain_score(input, graph, truth) - plain_score(input, graph, found.counts) <= 7.0.ln()
+  expect score_of_counts(input, graph, truth) - score_of_counts(input, graph, found.counts)
+    <= 7.0.ln()
 }
 
 // Returns this body, with a switch in place of its last ret.
 fn with_switch(body: Str, cases: Size) -> Function {
-  names = List.filled_by(cases, index => "c{index}")
-  returns = names.map(name => "{name}:\nret\n").join("")
-  function_of("{body.trim_suffix("ret\n")}switch r, {names.join(", ")}\n{returns}")
+  function_of(body.trim_suffix("ret\n") + returning_switch(cases))
 }
 
 test "in a function that's too large to climb, a miss by more than noise isn't settled" {
   set_time_limit(120s)
   var rng = random.new(each(0..40))
-  body = tangle(edit rng)
+  body = tangled_body(edit rng)
   var input = Input {
     function: with_switch(body, 1),
     by_offset: [],
@@ -118,7 +116,7 @@ test "in a function that's too large to climb, a miss by more than noise isn't s
 
   input.by_offset = expected_samples(input, graph, truth, 10.pow(5 + rng.below(3)))
     .map(count => count.round().to_int(low: 0) else panic("not a count"))
-  true_score = plain_score(input, graph, truth)
+  true_score = score_of_counts(input, graph, truth)
 
   // The other cases never run.
   input.function = with_switch(body, 700)
@@ -128,7 +126,7 @@ test "in a function that's too large to climb, a miss by more than noise isn't s
   // This is a half for each address that's sampled, and three standard deviations more.
   sampled = F64(input.by_offset.count(count => count > 0))
   noise = sampled / 2.0 + 3.0 * (sampled / 2.0).sqrt()
-  missed = true_score - plain_score(input, found.graph, found.counts)
+  missed = true_score - score_of_counts(input, found.graph, found.counts)
   expect not found.is_settled or missed <= 7.0.ln() + noise
 }
 
@@ -181,7 +179,7 @@ test "a distant fit is found if the near one misses by more than noise" {
     }
   }
 
-  expect exact_fit - plain_score(input, found.graph, found.counts) <= 7.0.ln()
+  expect exact_fit - score_of_counts(input, found.graph, found.counts) <= 7.0.ln()
 }
 
 test "a function that's too large to climb is settled if its counts explain real samples" {

@@ -2,7 +2,7 @@ import random
 import server/scenarios
 import ./helpers {
   Step, cached, drawn_input, drawn_multiple, four_functions, function_of, generated_function,
-  walked_counts,
+  returning_switch, walked_counts,
 }
 import ./main { expect_report, never_late }
 import ./profile { Profile }
@@ -92,14 +92,14 @@ fn distance(exact: Counts, rounded: Counts, multiple: Multiple) -> (Int, Int) {
 }
 
 // Generated code seldom has many ways that ran, so this has a switch at each step but the last.
-fn tangle(size: Size, edit rng: random.Rng) -> Graph {
+fn chain_of_switches(size: Size, edit rng: random.Rng) -> Graph {
   steps = List.filled_by(size, at => Step.switch(at + 1, rng.below(size + 1), rng.below(size + 1)))
   Graph(generated_function(steps))
 }
 
 test "no rounding that balances is nearer" (seed: u32) {
   var rng = random.new(seed)
-  graph = tangle(1 + rng.below(4), edit rng)
+  graph = chain_of_switches(1 + rng.below(4), edit rng)
   exact = walked_counts(graph, 1, edit rng)
   multiple = each(2, 10, drawn_multiple(edit rng))
   rounded = round_counts(graph, exact, multiple)
@@ -122,9 +122,7 @@ test "any function's counts round to nearby multiples that balance" (steps: List
 }
 
 test "a large switch's rare cases share the multiples that their total needs" {
-  names = List.filled_by(300, index => "l{index}")
-  cases = names.map(name => "{name}:\nret\n").join("")
-  graph = Graph(function_of("switch r, {names.join(", ")}\n{cases}"))
+  graph = Graph(function_of(returning_switch(300)))
 
   // They have from 1 to 300 million runs, and 45,150 million between them.
   ways: List<Size> = List.filled_by(300, index => (index + 1) * 1_000_000)
