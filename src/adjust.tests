@@ -1,6 +1,6 @@
 import random
 import server/scenarios
-import ./helpers { Step, function_of, generated_function, walked_counts }
+import ./helpers { Step, function_of, generated_function, walked_counts, zero_counts }
 import ./main { expect_report, never_late }
 import ./timing
 
@@ -8,7 +8,7 @@ import ./timing
 pub fn adjusted(body: Str, landed: [Size], period: Period = 100) -> Counts {
   graph = Graph(function_of(body))
   shifted = Shifted { blocks: landed.map(count => F64(count)), edges: graph.edges.map(_ => 0.0) }
-  counts = final_counts(graph, landed, shifted, period, Counts.zero(graph).blocks)
+  counts = final_counts(graph, landed, shifted, period, zero_counts(graph).blocks)
   expect counts.is_balanced(graph)
   counts
 }
@@ -352,7 +352,7 @@ test "samples that crossed a branch say which way it went, and add no time" with
 // The only samples fired in the first block, and crossed the edges as given.
 fn ways_taken(body: Str, fired: Size, crossed: [F64], guess: [Size]) -> List<Size> {
   graph = Graph(function_of(body))
-  var landed = Counts.zero(graph).blocks
+  var landed = zero_counts(graph).blocks
   landed[0] = fired
   shifted = Shifted { blocks: landed.map(count => F64(count)), edges: crossed }
   final_counts(graph, landed, shifted, 100, guess).edges
@@ -404,7 +404,7 @@ test "scaling to the sampled time keeps each branch's probabilities" (
     })
 
     shifted = Shifted { blocks: landed.map(count => F64(count)), edges: crossed }
-    unknown = Counts.zero(graph).blocks
+    unknown = zero_counts(graph).blocks
     arcs = weighted_arcs(graph, landed, shifted, 1000, unknown)
     before = closest_counts(graph, landed, shifted, 1000, unknown)
 
@@ -441,7 +441,7 @@ test "scaling keeps the probabilities that the blocks' counts don't settle" {
     edges: [0.0, 0.0, 10.0, 30.0, 30.0, 30.0],
   }
 
-  arcs = weighted_arcs(graph, landed, shifted, 10, Counts.zero(graph).blocks)
+  arcs = weighted_arcs(graph, landed, shifted, 10, zero_counts(graph).blocks)
   expect timing.solve(graph, arcs, 600, 10).edges == [400, 600, 100, 300, 300, 300]
   expect timing.solve(graph, arcs, 1800, 10).edges == [1200, 1800, 300, 900, 900, 900]
   expect timing.solve(graph, arcs, 300, 10).edges == [200, 300, 50, 150, 150, 150]

@@ -7,11 +7,6 @@ import ./shape
 // `exits` has the runs of the function that ended in each block.
 pub data Counts { entries: Size, blocks: List<Size>, edges: List<Size>, exits: List<Size> }
 
-pub fn Counts.zero(graph: Graph) -> Counts {
-  zeros: List<Size> = List.filled(graph.blocks.size, 0)
-  Counts { entries: 0, blocks: zeros, edges: List.filled(graph.edges.size, 0), exits: zeros }
-}
-
 pub fn Counts.cycles(self, graph: Graph) -> Int {
   var cycles = 0
   for index, block in graph.blocks { cycles += @blocks[index] * block.cycles }

@@ -100,10 +100,15 @@ pub fn with_drawn_samples(take function: Function, seed: u32) -> Input {
 
 pub fn drawn_multiple(edit rng: random.Rng) -> Multiple { 1 + rng.below(10.pow(1 + rng.below(9))) }
 
+pub fn zero_counts(graph: Graph) -> Counts {
+  zeros: List<Size> = List.filled(graph.blocks.size, 0)
+  Counts { entries: 0, blocks: zeros, edges: List.filled(graph.edges.size, 0), exits: zeros }
+}
+
 // Returns counts that agree, by walking through the function. A walk that doesn't return is
 // dropped. They're multiples of the period, so that they stand for a whole number of samples.
 pub fn walked_counts(graph: Graph, period: Period, edit rng: random.Rng) -> Counts {
-  var counts = Counts.zero(graph)
+  var counts = zero_counts(graph)
   largest = 10.pow(rng.below(12)).ceil_div(period)
   for _ in 0..8 {
     runs = period * (1 + rng.below(largest))

@@ -1,5 +1,5 @@
 import random
-import ./helpers { Step, function_of, generated_function, walked_counts }
+import ./helpers { Step, function_of, generated_function, walked_counts, zero_counts }
 import ./machine { Skid }
 import ./profile { Profile }
 import ./samples
@@ -18,7 +18,7 @@ test "a loop with a choice in it, worked by hand" {
     == ["[1, 3] 64.8", "[1, 2, 3] 16.2"]
   expect routes.all(route => route.back_to == 1)
   expect hottest(graph, counts, 100).size == 8 and hottest(graph, counts, 0).is_empty()
-  expect hottest(graph, Counts.zero(graph), 3).is_empty()
+  expect hottest(graph, zero_counts(graph), 3).is_empty()
 }
 
 test "all the routes add up to the counts, and fewer are the best of them" (
