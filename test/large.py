@@ -2,10 +2,9 @@
 """Runs the built program, $PROGRAM, on large inputs, and checks its counts' balance and time."""
 import collections
 import concurrent.futures
-import os
 import random
-import subprocess
-import time
+
+import command
 
 PERIOD = 10_000
 MULTIPLE = 5_000
@@ -67,81 +66,58 @@ class Program:
             self.emit("jump top", 1, runs)
 
 
+def check_balance(section):
+    inflow = collections.Counter({section.blocks[0].name: section.entries})
+    for block in section.blocks:
+        for way in block.ways:
+            inflow[way.to] += way.times
+    for block in section.blocks:
+        outflow = sum(way.times for way in block.ways)
+        assert inflow[block.name] == block.count == outflow, (section.name, block)
+
+
+def check_time(section):
+    ways = [way for block in section.blocks for way in block.ways]
+    unfinished = sum(way.times for way in ways if way.to == "(unfinished)")
+    forced = sum(way.times == 1 for way in ways)  # Only a single run can be a forced one.
+    one_run_of_each = sum(block.cycles for block in section.blocks)
+    missing = section.samples * PERIOD - sum(block.count * block.cycles for block in section.blocks)
+    # The only endless loop here is the interpreter's, which has no code before it.
+    assert unfinished == (section.name == "interpreter"), section.name
+    assert missing <= one_run_of_each + unfinished * PERIOD, (section.name, missing)
+    assert -missing <= one_run_of_each * (1 + forced), (section.name, missing)
+
+
 def check_counts(report):
-    for section in report.split("\nfn ")[1:]:
-        title, *rows = section.split("\n\n")[0].splitlines()
-        if title.endswith("no samples"):
-            continue
-        counts, inflow, outflow = {}, collections.Counter(), collections.Counter()
-        counted = one_run_of_each = forced = 0
-        for row in rows:
-            words = row.replace(",", "").split()
-            if words[0] in ("block", "not"):
-                continue
-            if len(words) > 3:
-                block = words[0]
-                counts[block] = int(words[5])
-                counted += counts[block] * int(words[1])
-                one_run_of_each += int(words[1])
-                assert (words[6] == "inferred") == (words[2] == "0"), row
-                assert words[2] == "0" or counts[block] > 0, row
-                words = words[7:]
-            inflow[words[0]] += int(words[1])
-            outflow[block] += int(words[1])
-            forced += words[1] == "1"  # Only a single run can be a forced one.
-        inflow[next(iter(counts))] += int(title.replace(",", "").split()[-2])
-        for block, count in counts.items():
-            assert inflow[block] == count == outflow[block], (title, block)
-        missing = int(title.replace(",", "").split()[1]) * PERIOD - counted
-        # The only endless loop here is the interpreter's, which has no code before it.
-        assert inflow["(unfinished)"] == title.startswith("interpreter"), title
-        assert missing <= one_run_of_each + inflow["(unfinished)"] * PERIOD, (title, counted)
-        assert -missing <= one_run_of_each * (1 + forced), (title, counted)
+    for section in command.sections(report):
+        check_balance(section)
+        check_time(section)
+        for block in section.blocks:
+            assert (block.basis == "inferred") == (block.landed == 0), (section.name, block)
+            assert block.landed == 0 or block.count > 0, (section.name, block)
 
 
-def check_rounded(plain, report, multiple):
+def check_rounded(plain, report):
     """Checks that just the runs changed, by less than the multiple, and that they balance."""
+    before, after = (text[text.index("\nfn ") :].replace(",", "") for text in (plain, report))
+    for old, new in zip(before.split(), after.split(), strict=True):
+        if old != new and old != "entry":
+            assert new != "0" and command.runs(new) % MULTIPLE == 0, (old, new)
+            assert old != "0" and abs(command.runs(new) - command.runs(old)) < MULTIPLE, (old, new)
 
-    def runs(word):
-        return 0 if word.startswith("<") else int(word)
-
-    for before, after in zip(plain.split("\nfn ")[1:], report.split("\nfn ")[1:], strict=True):
-        before, after = before.replace(",", ""), after.replace(",", "")
-        for old, new in zip(before.split(), after.split(), strict=True):
-            if old != new and old != "entry":
-                assert new != "0" and runs(new) % multiple == 0, (old, new)
-                assert old != "0" and abs(runs(new) - runs(old)) < multiple, (old, new)
-
-        title, *rows = after.split("\n\n")[0].splitlines()
-        counts, inflow, outflow = {}, collections.Counter(), collections.Counter()
-        for words in map(str.split, rows):
-            if words[0] in ("block", "not"):
-                continue
-            if len(words) > 3:
-                block = words[0]
-                inflow[block] += 0 if counts else runs(title.split()[-2])
-                counts[block] = runs(words[5])
-                words = words[7:]
-            inflow[words[0]] += runs(words[1])
-            outflow[block] += runs(words[1])
-        for block, count in counts.items():
-            assert inflow[block] == count == outflow[block], (title, block)
-            assert count % multiple == 0, (title, block)
+    for section in command.sections(report):
+        check_balance(section)
+        assert all(block.count % MULTIPLE == 0 for block in section.blocks), section.name
 
 
-def run(name, program, sample_count):
-    with open(f"{name}.asm", "w") as file:
-        file.write("\n".join(program.lines))
+def check(name, program, sample_count):
+    code = "\n".join(program.lines)
     last = len(program.time) - 1
     fired = program.random.choices(range(last + 1), program.time, k=sample_count)
-    with open(f"{name}.samples", "w") as file:
-        file.writelines(f"{min(at + 1 + i % 3, last)}\n" for i, at in enumerate(fired))
+    samples = "".join(f"{min(at + 1 + i % 3, last)}\n" for i, at in enumerate(fired))
 
     def report_with(options):
-        start = time.monotonic()
-        command = [os.environ["PROGRAM"], f"{name}.asm", f"{name}.samples", *options]
-        text = subprocess.run(command, check=True, stdout=subprocess.PIPE, text=True).stdout
-        seconds = time.monotonic() - start
+        text, seconds = command.run(code, samples, options)
         print(f"{name}: {last + 1:,} instructions in {seconds:.1f} s", *options, flush=True)
         return text
 
@@ -151,19 +127,19 @@ def run(name, program, sample_count):
     assert report.startswith(f"{sample_count:,} samples")
     assert "not settled" not in report  # These samples ignore the branches, so they fit no skid.
     check_counts(report)
-    check_rounded(report, rounded, MULTIPLE)
+    check_rounded(report, rounded)
 
 
 service = Program()
 for rank in range(10_000):
     service.function(service.random.randint(1, 5), 1 / (rank + 1))
-run("service", service, 2_000_000)
+check("service", service, 2_000_000)
 
 long_function = Program()
 long_function.function(1_000, 1)
-run("long", long_function, 1_000_000)
-run("long_and_sparse", long_function, 2_000)
+check("long", long_function, 1_000_000)
+check("long_and_sparse", long_function, 2_000)
 
 interpreter = Program()
 interpreter.interpreter(2_000)
-run("interpreter", interpreter, 1_000_000)
+check("interpreter", interpreter, 1_000_000)

@@ -4,7 +4,7 @@ import random
 import sys
 
 sys.dont_write_bytecode = True
-from ranges import Function, run
+from ranges import Function, measure_ranges
 
 
 class Row(Function):
@@ -29,7 +29,7 @@ class Row(Function):
 for loops, widest in [(12, 45), (20, 55), (40, 65), (100, 80)]:
     alike = Row(loops, ["load add"], [0.2])
     for count in [30, 100, 300, 1_000]:
-        share, mean_width = run([alike] * (600 // loops), count)
+        share, mean_width = measure_ranges([alike] * (600 // loops), count)
         assert share >= 0.9
     assert mean_width <= widest
 
@@ -37,4 +37,4 @@ for loops, widest in [(12, 45), (20, 55), (40, 65), (100, 80)]:
     rare = Row(loops, ["load add"], [0.02])
     mixed = Row(loops, ["add", "load add", "mul store cmp", "load load"], [0.02, 0.2, 0.5, 0.8])
     for row, count in [(rare, 100), (rare, 20_000), (mixed, 100), (mixed, 1_000)]:
-        assert run([row] * (200 // loops), count)[0] >= 0.9
+        assert measure_ranges([row] * (200 // loops), count)[0] >= 0.9

@@ -2,11 +2,9 @@
 """Runs the built program, $PROGRAM, on simulated runs, and counts the ranges that hold the truth."""
 import collections
 import itertools
-import os
 import random
-import re
-import subprocess
-import time
+
+import command
 
 CYCLES = {"store": 2, "call": 2, "ret": 2, "mul": 3, "switch": 3, "load": 4, "div": 20}
 OPCODES = ["add", "add", "mov", "mov", "cmp", "load", "load", "store", "mul", "div", "call"]
@@ -97,37 +95,31 @@ def judge(section, function, address):
     def offset(name):
         return int(name[1:]) - (address if name[0] == "@" else 0)
 
-    for row in section.split("\n\n")[0].splitlines()[1:]:
-        words = row.split()
-        ends = re.fullmatch(r"(\d+)-(\d+)%", words[-1])
-        if not ends:
-            continue
-        if len(words) > 4:
-            branch = offset(words[0])
+    for block in section.blocks:
+        for way in block.ways:
+            if not way.range:
+                continue
+            branch = offset(block.name)
             while not function.code[branch][1]:
                 branch += 1
-        low, high = int(ends[1]), int(ends[2])
-        runs, taken = function.runs[branch], function.steps[branch, offset(words[-4])]
-        if runs:  # A branch that never really ran has no true chance.
-            yield low * runs <= 100 * taken <= high * runs, high - low
+            low, high = way.range
+            runs, taken = function.runs[branch], function.steps[branch, offset(way.to)]
+            if runs:  # A branch that never really ran has no true chance.
+                yield low * runs <= 100 * taken <= high * runs, high - low
 
 
-def run(functions, sample_count):
+def measure_ranges(functions, sample_count):
     """Returns the share of the ranges that hold the truth, and their mean width."""
     addresses = [0, *itertools.accumulate(len(function.code) for function in functions)]
-    with open("ranges.asm", "w") as code, open("ranges.samples", "w") as samples:
-        for index, function in enumerate(functions):
-            code.write(function.source(f"f{index}"))
-            samples.writelines(f"{addresses[index] + at}\n" for at in function.samples(sample_count))
+    code, samples = "", []
+    for index, function in enumerate(functions):
+        code += function.source(f"f{index}")
+        samples += (f"{addresses[index] + at}\n" for at in function.samples(sample_count))
 
-    start = time.monotonic()
-    command = [os.environ["PROGRAM"], "ranges.asm", "ranges.samples", "--ranges"]
-    report = subprocess.run(command, check=True, stdout=subprocess.PIPE, text=True).stdout
-    seconds = time.monotonic() - start
-
+    report, seconds = command.run(code, "".join(samples), ["--ranges"])
     verdicts = []
-    for section in report.split("\nfn f")[1:]:
-        index = int(section.split(":")[0])
+    for section in command.sections(report):
+        index = int(section.name[1:])
         verdicts += judge(section, functions[index], addresses[index])
     held, width = (sum(column) / len(verdicts) for column in zip(*verdicts))
     print(
@@ -142,6 +134,6 @@ if __name__ == "__main__":
     service = [Function(random.Random(seed), branches=12) for seed in range(60)]
     # Ranges of 0-100% would always hold, so the widths have to stay near those in README.md.
     for count, widest in [(30, 85), (100, 70), (1_000, 40), (20_000, 15)]:
-        share, mean_width = run(service, count)
+        share, mean_width = measure_ranges(service, count)
         assert share >= 0.9 and mean_width <= widest
-    assert run([Function(random.Random(0), branches=100)], 20_000)[0] >= 0.9
+    assert measure_ranges([Function(random.Random(0), branches=100)], 20_000)[0] >= 0.9

@@ -1,32 +1,26 @@
 #!/usr/bin/env python3
 """Runs the built program, $PROGRAM, on small functions whose ranges are hard to find quickly."""
-import os
 import random
-import re
 import resource
-import subprocess
+
+import command
 
 CORES = 4
 
 
-def run(name, body, seconds, samples=None, options=()):
+def timed_ranges(name, body, seconds, samples=None, options=()):
     """Returns the printed ranges. There are 100 samples at every address, unless they're given."""
     size = sum(not line.endswith(":") for line in body.splitlines())
-    with open("speed.asm", "w") as code:
-        code.write(f"fn {name}\n{body}")
     lines = "".join(f"{at} {count}\n" for at, count in samples or [(at, 100) for at in range(size)])
 
     # Other scripts run beside this one, so the limit is on the time that the cores spend on it.
-    def limit_time():
-        resource.setrlimit(resource.RLIMIT_CPU, (CORES * seconds, CORES * seconds))
-
     before = resource.getrusage(resource.RUSAGE_CHILDREN).ru_utime
-    command = [os.environ["PROGRAM"], "speed.asm", "-", "--ranges", *options]
-    done = subprocess.run(command, input=lines, capture_output=True, text=True, preexec_fn=limit_time)
+    print(f"{name}: ", end="", flush=True)
+    report, _ = command.run(f"fn {name}\n{body}", lines, ["--ranges", *options], CORES * seconds)
     spent = resource.getrusage(resource.RUSAGE_CHILDREN).ru_utime - before
-    print(f"{name}: {spent / CORES:.1f} s on each of {CORES} cores", flush=True)
-    assert done.returncode == 0, f"{name} failed, or took over {seconds} s: {done.stderr}"
-    return [(int(low), int(high)) for low, high in re.findall(r"(\d+)-(\d+)%", done.stdout)]
+    print(f"{spent / CORES:.1f} s on each of {CORES} cores", flush=True)
+    [section] = command.sections(report)
+    return [way.range for block in section.blocks for way in block.ways if way.range]
 
 
 def both_ways(to_bad):
@@ -39,7 +33,7 @@ def from_zero(*runs):
 
 # The ranges here are those of a search that took minutes, and climbed from a start for every way.
 checks = "load r\ncmp r\nbranch r, bad\n" * 100 + "ret\nbad:\nret\n"
-assert run("checks", checks, 10) == both_ways(
+assert timed_ranges("checks", checks, 10) == both_ways(
     [(7, 27)]
     + from_zero((11, 1), (8, 1), (7, 1), (6, 2), (5, 3), (4, 8), (3, 66), (4, 8), (5, 3), (6, 2))
     + from_zero((7, 1), (8, 1), (12, 1))
@@ -48,14 +42,14 @@ assert run("checks", checks, 10) == both_ways(
 
 labels = ", ".join(f"op{index}" for index in range(20))
 handlers = "".join(f"op{index}:\nload r\nadd r\nswitch r, {labels}, halt\n" for index in range(20))
-assert run("handlers", handlers + "halt:\nret\n", 30) == (
+assert timed_ranges("handlers", handlers + "halt:\nret\n", 30) == (
     from_zero((76, 1), (94, 19), (36, 1)) + from_zero((100, 20), (47, 1)) * 19
 )
 
 # Each check sends 100 of the 13,100 entries to bad.
 falling = [(3 * index, 786 - 6 * index) for index in range(100)] + [(300, 62), (301, 200)]
 never_late = ["--period", "100", "--min-skid", "0", "--max-skid", "0"]
-assert run("never_late", checks, 15, falling, never_late) == both_ways(
+assert timed_ranges("never_late", checks, 15, falling, never_late) == both_ways(
     from_zero((9, 1), (8, 13), (9, 20), (10, 15), (11, 11), (12, 9), (13, 8), (14, 6), (15, 5))
     + from_zero((16, 4), (17, 4), (18, 2), (19, 1), (27, 1))
 )
@@ -82,4 +76,4 @@ shapes = {
 }
 
 for name, body in shapes.items():
-    assert len(run(name, body, 15)) == 200
+    assert len(timed_ranges(name, body, 15)) == 200
