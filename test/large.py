@@ -5,65 +5,51 @@ import concurrent.futures
 import random
 
 import command
+from machine import Function, nested_function
 
 PERIOD = 10_000
 MULTIPLE = 5_000
-CYCLES = {"add": 1, "mov": 1, "store": 2, "call": 2, "mul": 3, "load": 4, "div": 20}
-OPCODES = ["add", "add", "mov", "mov", "load", "load", "store", "mul", "div", "call"]
+LONGEST_STRETCH = 7
+rng = random.Random(1)
 
 
-class Program:
-    """Code of nested choices and loops, and the time that's spent at each address."""
+def draw_chances(ways):
+    if ways == 2:
+        chance = rng.choice([0.01, 0.2, 0.5, 0.7, 0.9])
+        return [chance, 1 - chance]
+    odds = [rng.expovariate(1) for _ in range(ways)]
+    total = sum(odds)
+    return [each / total for each in odds]
 
-    def __init__(self):
-        self.random = random.Random(1)
-        self.lines, self.time, self.labels = [], [], 0
 
-    def emit(self, text, cycles, runs):
-        self.lines.append(text)
-        self.time.append(cycles * runs)
+def draw_time(function, calls):
+    """Returns the cycles that are spent at each offset. An endless loop counts as one lap a call."""
+    ways = function.ways()
+    chances = [draw_chances(len(each)) for each in ways]
 
-    def new_label(self):
-        self.labels += 1
-        return f"L{self.labels}"
+    # Any other loop is only left by the branch at its end.
+    around = {
+        targets[0]: chances[at][0]
+        for at, (opcode, targets) in enumerate(function.code)
+        if opcode == "branch" and targets[0] <= at
+    }
+    runs = [calls] + [0] * (len(ways) - 1)
+    for at in range(len(ways)):
+        runs[at] /= 1 - around.get(at, 0)
+        for to, chance in zip(ways[at], chances[at]):
+            if to > at:
+                runs[to] += runs[at] * chance
+    return [times * cycles for times, cycles in zip(runs, function.cycles())]
 
-    def straight(self, runs):
-        for opcode in self.random.choices(OPCODES, k=self.random.randint(1, 6)):
-            self.emit(opcode, CYCLES[opcode], runs)
 
-    def statement(self, runs, depth):
-        self.straight(runs)
-        if depth == 0:
-            return
-        label, chance = self.new_label(), self.random.choice([0.01, 0.2, 0.5, 0.7, 0.9])
-        if self.random.random() < 0.3:
-            self.lines.append(f"{label}:")
-            self.statement(runs / (1 - chance), depth - 1)
-            self.emit(f"branch r, {label}", 1, runs / (1 - chance))
-        else:
-            self.emit(f"branch r, {label}", 1, runs)
-            self.statement(runs * (1 - chance), depth - 1)
-            self.emit(f"jump {label}_end", 1, runs * (1 - chance))
-            self.lines.append(f"{label}:")
-            self.statement(runs * chance, depth - 1)
-            self.lines.append(f"{label}_end:")
-        self.straight(runs)
-
-    def function(self, statements, runs):
-        self.lines.append(f"fn {self.new_label()}")
-        for _ in range(statements):
-            self.statement(runs, self.random.randint(1, 3))
-        self.emit("ret", 2, runs)
-
-    def interpreter(self, cases):
-        labels = [self.new_label() for _ in range(cases)]
-        self.lines += ["fn interpreter", "top:"]
-        self.emit("switch r, " + ", ".join(labels), 3, cases)
-        for label in labels:
-            self.lines.append(f"{label}:")
-            runs = self.random.expovariate(1)
-            self.statement(runs, 1)
-            self.emit("jump top", 1, runs)
+def interpreter_of(cases):
+    function = Function(rng, LONGEST_STRETCH)
+    targets = function.emit("switch")
+    for _ in range(cases):
+        targets.append(len(function.code))
+        function.statements(branches=1)
+        function.emit("jump").append(0)
+    return function
 
 
 def check_balance(section):
@@ -110,14 +96,18 @@ def check_rounded(plain, report):
         assert all(block.count % MULTIPLE == 0 for block in section.blocks), section.name
 
 
-def check(name, program, sample_count):
-    code = "\n".join(program.lines)
-    last = len(program.time) - 1
-    fired = program.random.choices(range(last + 1), program.time, k=sample_count)
+def check_program(name, functions, sample_count):
+    """`functions` has each one by its name. The first is called the most, and the rest fall away."""
+    code, time = [], []
+    for rank, (function_name, function) in enumerate(functions.items()):
+        code.append(function.source(function_name))
+        time += draw_time(function, calls=1 / (rank + 1))
+    last = len(time) - 1
+    fired = rng.choices(range(last + 1), time, k=sample_count)
     samples = "".join(f"{min(at + 1 + i % 3, last)}\n" for i, at in enumerate(fired))
 
     def report_with(options):
-        text, seconds = command.run(code, samples, options)
+        text, seconds = command.run("".join(code), samples, options)
         print(f"{name}: {last + 1:,} instructions in {seconds:.1f} s", *options, flush=True)
         return text
 
@@ -130,16 +120,13 @@ def check(name, program, sample_count):
     check_rounded(report, rounded)
 
 
-service = Program()
-for rank in range(10_000):
-    service.function(service.random.randint(1, 5), 1 / (rank + 1))
-check("service", service, 2_000_000)
+service = {
+    f"f{rank}": nested_function(rng, rng.randint(1, 18), LONGEST_STRETCH) for rank in range(10_000)
+}
+check_program("service", service, 2_000_000)
 
-long_function = Program()
-long_function.function(1_000, 1)
-check("long", long_function, 1_000_000)
-check("long_and_sparse", long_function, 2_000)
+long_function = {"long": nested_function(rng, 3_300, LONGEST_STRETCH)}
+check_program("long", long_function, 1_000_000)
+check_program("long_and_sparse", long_function, 2_000)
 
-interpreter = Program()
-interpreter.interpreter(2_000)
-check("interpreter", interpreter, 1_000_000)
+check_program("interpreter", {"interpreter": interpreter_of(2_000)}, 1_000_000)
