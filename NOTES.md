@@ -18,7 +18,7 @@
 
 ### Code and samples
 - Several labels on one instruction name one block, by the first of them. Several ways from a branch to one block are one edge, so a `branch` or `switch` whose ways all go to one block has no chances, and isn't counted as a branch.
-- The letters and digits that can touch a label in a first operand are those of any script, so `éa` is a register. Any other mistake in that function's body is reported before such a label.
+- The first operand of a `branch` or a `switch` is refused if a label of its function stands apart in it, with no letter, digit or `_` of any script touching it. So `switch r;a, b` is refused, while `ra` and `éa` are registers. The message names the leftmost such label, and of those the longest. Any other mistake in that function's body is reported first.
 - Samples outside the code are left out, and the report says how many.
 - A sample that no path leads to, such as one just after a `call` when the least skid is 1, stays where it landed, and the report says how many did. In dead code, it adds no runs.
 
@@ -26,7 +26,8 @@
 - Each function is solved by itself, so its entries needn't match its callers' calls.
 - The same input always gives the same report, even where a tie could go either way.
 - Shifting and adjusting take turns until a round moves no block by more than a twentieth of its sampling noise, or for 1,000 rounds. A function whose rounds ran out is still settled if the climb from its counts finishes.
-- The search only goes far afield if the nearest fit misses the samples by more than noise. That means by two standard deviations in all, or at one address by what noise gives one function in a thousand. In that search each unfinished run accounts for a sample.
+- Those counts stand unless a search finds some that make the samples over seven times as likely, with each unfinished run accounting for a sample. Then the samples are shifted and adjusted once more, by those. The search for a distant fit stops once 12 ways in a row have gained little.
+- Counts miss their samples by more than noise if that's by two standard deviations in all, or at one address by what noise gives one function in a thousand.
 - A switch with many thousands of cases may be slow. Accuracy isn't traded for its speed.
 
 ### Forced and unfinished runs
@@ -39,10 +40,11 @@
 - Functions are printed with the most samples first, and then by address. One with no samples gets one line and no counts.
 - A branch that never ran has no chances. Only a way that was never or always taken shows 0.0% or 100.0%.
 - With `--top`, the functions' shares are still of all the samples. The `not shown` line counts the other functions, even those with no samples, and leaves out samples outside the code.
-- `--round N` rounds the whole number that would be printed without it, so an estimate of 499.5 counts as 500, and one of 0.4 stays `0`. A route's `<1` becomes `<N`. Where balance takes figures away from their nearest multiples, sending a half down counts as a thousandth of a run more than sending it up.
+- `--round N` rounds the whole number that would be printed without it, and a half goes up. So an estimate of 499.5 counts as 500, and one of 0.4 stays `0`. A route's `<1` becomes `<N`.
+- Where their nearest multiples don't balance, the entries, counts and times move as little as they can in total, and sending a half down counts as a thousandth of a run more than sending it up. Estimates and routes' runs always go to the nearest, so a count can be printed one multiple away from an estimate that it equals.
 
 ### Ranges
-- The counts that a range allows needn't be whole. Samples outside the code or in dead code play no part, and any other that no path leads to is time in its own block.
-- For loops in a row, a way out of the loop gets a higher high end, and its branch's other ways get lower low ends. A way that leaves several loops goes by the longest of their rows.
-- A range's ends are whole percents, and it's widened to hold the exact share of the report's own counts. So 1 run in 99 needs 2%, though it's printed as 1.0%.
-- `(unfinished)` has no say in whether a branch is decided.
+- A range runs from the lowest to the highest chance of any balanced counts, whole or not, that make the function's samples at least a seventh as likely as the likeliest counts do. Unfinished runs are as free as any others, so that it doesn't depend on the period. Samples outside the code or in dead code play no part, and any other that no path leads to is time in its own block.
+- Two loops with one way in each are in a row if neither is inside the other, and every way to one goes through the other. Toward leaving a loop more often, the seventh is divided by 1.5 for each other loop in its row. So a way out of the loop gets a higher high end, and its branch's other ways get lower low ends. A way that leaves several loops goes by the longest of their rows.
+- A range's ends are rounded outward to whole percents, and then widened to hold the exact share of the report's own counts. So 1 run in 99 needs 2%, though it's printed as 1.0%.
+- `(unfinished)` has no range, and no say in whether a branch is decided.
